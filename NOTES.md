@@ -1,0 +1,20 @@
+# Notes
+
+## Open questions
+- **Are all interrupts alike?** SPEC.md speaks only of interrupts being enabled or not, so a core
+  has one switch for all of them. Firmware that masks by priority should report "disabled" only when
+  every handler that takes a lock is masked, and may then get warnings that its priorities rule out.
+- **Are there try-locks or shared locks?** SPEC.md names neither, so every acquisition is taken to
+  be exclusive and able to wait.
+
+## Rules that must always hold
+1. **No hazard is missed.** If a slow search of all that I've reported would find a hazard, I'm
+   warned, by the very event that completes it.
+2. **No warning is made up.** I'm warned only of what that search would find, and only once.
+3. **Remembering chains changes only the speed.** I get the same warnings however many chains are
+   remembered or forgotten.
+4. **I can check every warning.** It's backed by acquisitions that I really reported, and they add
+   up to the hazard that it names.
+5. **My cores never deadlock unwarned** on locks that I reported.
+6. **An impossible event is refused, and spoils nothing.** The validator is left as it was.
+7. **It keeps up.** Millions of events over several hundred classes pass in seconds.
