@@ -1,0 +1,72 @@
+// A directed graph that only grows, and always knows which nodes lead to which. It may have cycles.
+import bitset { BitSet }
+
+type Edge<Label: Owned + Copy> { to: Size, label: Label }
+
+// Each list has an item for each node. A node's edges are in the order that they were added, and
+// its neighbors are the nodes that they go to.
+pub type Graph<Label: Owned + Copy> {
+  edges: List<List<Edge<Label>>> = [],
+  neighbors: List<BitSet> = [],
+  reachable: List<BitSet> = [],
+}
+
+pub fn Graph.new() -> Graph<Label> { Graph {} }
+
+// Nodes are numbered from 0, in the order that they're added.
+pub fn Graph.add_node(edit self) {
+  @reachable.push(BitSet.of([@edges.size]))
+  @neighbors.push(BitSet.new())
+  @edges.push([])
+}
+
+pub fn Graph.has_edge(self, from: Size, to: Size) -> Bool { @neighbors[from].has(to) }
+
+// Every node leads to itself.
+pub fn Graph.leads_to(self, from: Size, to: Size) -> Bool { @reachable[from].has(to) }
+
+pub fn Graph.add_edge(edit self, from: Size, to: Size, take label: Label) {
+  require not @has_edge(from, to)
+
+  @edges[from].push(Edge { to, label })
+  @neighbors[from].add(to)
+  if @leads_to(from, to) { return }
+
+  // Whatever led to `from` now leads to all that `to` does.
+  onward = copy @reachable[to]
+  for edit nodes in @reachable {
+    if nodes.has(from) and not nodes.has(to) { nodes.add_all(onward) }
+  }
+}
+
+pub fn Graph.label(self, from: Size, to: Size) -> Label? {
+  edge = try @edges[from].first_where(edge => edge.to == to)
+  edge.label
+}
+
+// How a search came to a node: from which node, and by which of that node's edges.
+type Arrival { from: Size, by: Size }
+
+// Returns the labels along a shortest path of usable edges. A node's path to itself is empty.
+pub fn Graph.path(self, from: Size, to: Size, is_usable: fn(Label) -> Bool) -> List<Label>? {
+  var arrivals = List<Arrival?>.filled(@edges.size, none), queue = Deque<Size>()
+  queue.push_back(from)
+  while to != from and arrivals[to] is none {
+    node = try queue.pop_front()
+    for position, edge in @edges[node] {
+      if edge.to == from or arrivals[edge.to] is not none { continue }
+      if not @leads_to(edge.to, to) or not is_usable(edge.label) { continue }
+      arrivals[edge.to] = Arrival { from: node, by: position }
+      queue.push_back(edge.to)
+    }
+  }
+
+  var labels = List<Label>(), at = to
+  while arrivals[at] is some(arrival) {
+    labels.push(@edges[arrival.from][arrival.by].label)
+    at = arrival.from
+  }
+
+  labels.reverse()
+  labels
+}
