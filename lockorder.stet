@@ -2,6 +2,10 @@
 
 pub module
 
+part evidence
+
+import ./graph { Graph }
+
 // A kind of lock, such as "a motor's lock". Use it only with the validator that it came from.
 pub type Class { index: u32 }
 
@@ -12,6 +16,18 @@ pub data Lock { class: Class, rank: Int = 0 }
 
 // A lock being taken. The event is its position among all that the validator has accepted, from 1.
 pub data Acquisition<Site: Owned + Copy> { event: Size, core: Size, lock: Lock, site: Site }
+
+// One lock being taken while the same core held another.
+pub data Step<Site: Owned + Copy> { held: Acquisition<Site>, taken: Acquisition<Site> }
+
+pub type Hazard =
+  // One class was taken while another was held, though it already led to that one.
+  | cycle(held: Class, taken: Class)
+
+// A hazard, and the event that completed it.
+pub type Warning { pub readonly hazard: Hazard, pub readonly event: Size }
+
+Warning is Equal
 
 // An event that can't have happened, given the ones before it.
 pub table Refusal | reason: Str {
@@ -30,8 +46,13 @@ type Core<Site: Owned + Copy> { held: List<Acquisition<Site>> = [] }
 // A Site is whatever says where in the firmware a lock was taken, such as a name or an address.
 pub type Validator<Site: Owned + Copy> {
   pub readonly events: Size = 0,
+  pub readonly warnings: List<Warning> = [],
   class_names: List<Text> = [],
   cores: List<Core<Site>>,
+
+  // Has an edge from each class to those that were taken while it was held, labeled with the first
+  // time that this happened. An edge that closes a cycle is kept too, since it may be part of more.
+  order: Graph<Step<Site>> = Graph.new(),
 }
 
 // The cores are numbered from 0.
@@ -43,6 +64,7 @@ pub fn Validator.new(cores: Size) -> Validator<Site> {
 pub fn Validator.add_class(edit self, name: Str) -> Class {
   class = Class { index: u32(@class_names.size) }
   @class_names.push(name)
+  @order.add_node()
   class
 }
 
@@ -54,6 +76,7 @@ pub fn Validator.acquire(edit self, core: Int, lock: Lock, take site: Site) fail
 
   @events += 1
   @cores[core].held.push(Acquisition { event: @events, core, lock, site })
+  @check_chain(core, @cores[core].held.size - 1)
 }
 
 // Locks may be released in any order.
@@ -68,3 +91,23 @@ pub fn Validator.release(edit self, core: Int, lock: Lock) fails Refusal {
 fn Validator.check_core(self, core: Int) fails Refusal {
   if not 0 <= core < @cores.size { fail :unknown_core }
 }
+
+// Learns that one of a core's locks comes after each of those that it took before.
+fn Validator.check_chain(edit self, core: Size, at: Size) {
+  taken = @cores[core].held[at].lock.class
+  for earlier in 0..at {
+    held = @cores[core].held[earlier].lock.class
+    if held != taken and not @order.has_edge(held.index, taken.index) {
+      @add_edge(Step { held: @cores[core].held[earlier], taken: @cores[core].held[at] })
+    }
+  }
+}
+
+fn Validator.add_edge(edit self, take step: Step<Site>) {
+  held = step.held.lock.class
+  taken = step.taken.lock.class
+  if @order.leads_to(taken.index, held.index) { @warn(:cycle(held, taken)) }
+  @order.add_edge(held.index, taken.index, step)
+}
+
+fn Validator.warn(edit self, hazard: Hazard) { @warnings.push(Warning { hazard, event: @events }) }

@@ -7,6 +7,14 @@ fn setup() -> (Validator<Text>, Lock, Lock, Lock) {
   (validator, a, b, c)
 }
 
+// Takes the locks in order, and then releases them all.
+fn nest(edit validator: Validator<Text>, core: Int, locks: [Lock]) {
+  for lock in locks { validator.acquire(core, lock, "nest") }
+  for lock in reverse locks { validator.release(core, lock) }
+}
+
+fn Validator.hazards(self) -> List<Hazard> { @warnings.map(warning => warning.hazard) }
+
 test "a lock is released once, by the core that holds it, in any order" {
   var (validator, a, b, _) = setup()
   validator.acquire(0, a, "here")
@@ -29,4 +37,34 @@ test "an unknown core or class is refused" {
   expect other.acquire(0, a, "here") fails :unknown_class
   expect "{Refusal.unknown_class}" == "the lock's class isn't from this validator"
   expect validator.events == 0 and other.events == 0
+}
+
+test "opposite orders are warned of once, though they never overlapped" {
+  var (validator, a, b, _) = setup()
+  nest(edit validator, 0, [a, b])
+  nest(edit validator, 1, [a, b])
+  expect validator.warnings.is_empty()
+  for _ in 0..3 { nest(edit validator, 1, [b, a]) }
+  expect validator.warnings == [Warning { hazard: :cycle(b.class, a.class), event: 10 }]
+}
+
+test "locks that different cores hold are in no order" {
+  var (validator, a, b, _) = setup()
+  nest(edit validator, 0, [a, b])
+  validator.acquire(0, b, "here")
+  validator.acquire(1, a, "here")
+  expect validator.warnings.is_empty()
+}
+
+test "a cycle's evidence is the acquisitions that made it, even after a shorter one appears" {
+  var (validator, a, b, c) = setup()
+  nest(edit validator, 0, [a, b])
+  nest(edit validator, 1, [b, c])
+  nest(edit validator, 0, [c, a])
+  nest(edit validator, 0, [a, c])
+  expect validator.hazards() == [:cycle(c.class, a.class), :cycle(a.class, c.class)]
+
+  :cycle(steps) = validator.evidence(validator.warnings[0]) else panic("not a cycle")
+  expect steps.map(step => (step.held.event, step.taken.event)) == [(1, 2), (5, 6), (9, 10)]
+  expect steps[1].taken == Acquisition<Text> { event: 6, core: 1, lock: c, site: "nest" }
 }

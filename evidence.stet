@@ -1,0 +1,26 @@
+// Finds the acquisitions behind a warning. That's done only on request, so that a flood of warnings
+// costs little time or memory while the firmware runs.
+
+part of lockorder
+
+pub type Evidence<Site: Owned + Copy> =
+  // Each step takes the class that the next one holds, and the last, which closed the cycle, takes
+  // the class that the first one holds.
+  | cycle(steps: List<Step<Site>>)
+
+// The warning has to be one of this validator's. Later events don't change its evidence.
+pub fn Validator.evidence(self, warning: Warning) -> Evidence<Site> {
+  match warning.hazard {
+    :cycle(held, taken) => {
+      closing = @order.label(held.index, taken.index) else panic(foreign_warning)
+      :cycle(@steps_between(taken, held, warning.event) + [closing])
+    }
+  }
+}
+
+const foreign_warning = "the warning isn't from this validator"
+
+// Returns the fewest steps that led from one class to another, as of an event.
+fn Validator.steps_between(self, from: Class, to: Class, event: Size) -> List<Step<Site>> {
+  @order.path(from.index, to.index, step => step.taken.event <= event) else panic(foreign_warning)
+}
