@@ -7,6 +7,7 @@ pub type Evidence<Site: Owned + Copy> =
   // Each step takes the class that the next one holds, and the last, which closed the cycle, takes
   // the class that the first one holds.
   | cycle(steps: List<Step<Site>>)
+  | nesting(Step<Site>)
 
 // The warning has to be one of this validator's. Later events don't change its evidence.
 pub fn Validator.evidence(self, warning: Warning) -> Evidence<Site> {
@@ -15,6 +16,7 @@ pub fn Validator.evidence(self, warning: Warning) -> Evidence<Site> {
       closing = @order.label(held.index, taken.index) else panic(foreign_warning)
       :cycle(@steps_between(taken, held, warning.event) + [closing])
     }
+    :nesting(class) => :nesting(@misnested.get(class) else panic(foreign_warning))
   }
 }
 

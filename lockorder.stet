@@ -11,7 +11,7 @@ pub type Class { index: u32 }
 
 Class is Equal
 
-// One lock. The rank tells the locks of a class apart.
+// One lock. Its rank tells it from the others of its class, which may only nest by rising rank.
 pub data Lock { class: Class, rank: Int = 0 }
 
 // A lock being taken. The event is its position among all that the validator has accepted, from 1.
@@ -23,6 +23,8 @@ pub data Step<Site: Owned + Copy> { held: Acquisition<Site>, taken: Acquisition<
 pub type Hazard =
   // One class was taken while another was held, though it already led to that one.
   | cycle(held: Class, taken: Class)
+  // A lock was taken while one of its class was held whose rank was no lower, such as itself.
+  | nesting(Class)
 
 // A hazard, and the event that completed it.
 pub type Warning { pub readonly hazard: Hazard, pub readonly event: Size }
@@ -53,6 +55,9 @@ pub type Validator<Site: Owned + Copy> {
   // Has an edge from each class to those that were taken while it was held, labeled with the first
   // time that this happened. An edge that closes a cycle is kept too, since it may be part of more.
   order: Graph<Step<Site>> = Graph.new(),
+
+  // For each class that has been nested out of order, the first time that it was.
+  misnested: Map<Class, Step<Site>> = Map(),
 }
 
 // The cores are numbered from 0.
@@ -76,7 +81,8 @@ pub fn Validator.acquire(edit self, core: Int, lock: Lock, take site: Site) fail
 
   @events += 1
   @cores[core].held.push(Acquisition { event: @events, core, lock, site })
-  @check_chain(core, @cores[core].held.size - 1)
+  at = @cores[core].held.size - 1
+  if @check_chain(core, at) { @check_rank(core, at) }
 }
 
 // Locks may be released in any order.
@@ -92,15 +98,32 @@ fn Validator.check_core(self, core: Int) fails Refusal {
   if not 0 <= core < @cores.size { fail :unknown_core }
 }
 
-// Learns that one of a core's locks comes after each of those that it took before.
-fn Validator.check_chain(edit self, core: Size, at: Size) {
+// Learns that one of a core's locks comes after each of those that it took before. Returns true if
+// one of those has its class.
+fn Validator.check_chain(edit self, core: Size, at: Size) -> Bool {
   taken = @cores[core].held[at].lock.class
+  var repeats_class = false
   for earlier in 0..at {
     held = @cores[core].held[earlier].lock.class
-    if held != taken and not @order.has_edge(held.index, taken.index) {
+    if held == taken {
+      repeats_class = true
+    } else if not @order.has_edge(held.index, taken.index) {
       @add_edge(Step { held: @cores[core].held[earlier], taken: @cores[core].held[at] })
     }
   }
+
+  repeats_class
+}
+
+// Until a class is first misnested, its held locks are in rising order, so the latest is the
+// highest.
+fn Validator.check_rank(edit self, core: Size, at: Size) {
+  lock = @cores[core].held[at].lock
+  latest = @cores[core].held[..at].last_where(held => held.lock.class == lock.class)
+    else panic("the chain repeats this class")
+  if latest.lock.rank < lock.rank or @misnested.has(lock.class) { return }
+  @misnested[lock.class] = Step { held: latest, taken: @cores[core].held[at] }
+  @warn(:nesting(lock.class))
 }
 
 fn Validator.add_edge(edit self, take step: Step<Site>) {

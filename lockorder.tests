@@ -68,3 +68,26 @@ test "a cycle's evidence is the acquisitions that made it, even after a shorter 
   expect steps.map(step => (step.held.event, step.taken.event)) == [(1, 2), (5, 6), (9, 10)]
   expect steps[1].taken == Acquisition<Text> { event: 6, core: 1, lock: c, site: "nest" }
 }
+
+fn ranked(lock: Lock, rank: Int) -> Lock { Lock { ..lock, rank } }
+
+test "locks of one class may nest by rising rank" {
+  var (validator, a, _, _) = setup()
+  nest(edit validator, 0, [ranked(a, Int.min_value()), a, ranked(a, Int.max_value())])
+  expect validator.warnings.is_empty()
+}
+
+test "a falling rank, or a lock that's taken twice, is warned of once" {
+  var (validator, a, _, _) = setup()
+  rank = each(1, 2)
+  for _ in 0..2 { nest(edit validator, 0, [a, ranked(a, 2), ranked(a, rank)]) }
+  expect validator.warnings == [Warning { hazard: :nesting(a.class), event: 3 }]
+  :nesting(step) = validator.evidence(validator.warnings[0]) else panic("not a nesting")
+  expect (step.held.event, step.taken.event) == (2, 3)
+}
+
+test "rising ranks don't excuse another class between them" {
+  var (validator, a, b, _) = setup()
+  nest(edit validator, 0, [a, b, ranked(a, 1)])
+  expect validator.hazards() == [:cycle(b.class, a.class)]
+}
