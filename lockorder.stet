@@ -32,18 +32,28 @@ pub type Warning { pub readonly hazard: Hazard, pub readonly event: Size }
 Warning is Equal
 
 // An event that can't have happened, given the ones before it.
-pub table Refusal | reason: Str {
-  unknown_core    | "the validator has no such core"
-  unknown_class   | "the lock's class isn't from this validator"
-  not_held        | "the lock isn't held by the code that's releasing it"
+pub table Refusal     | reason: Str {
+  unknown_core        | "the validator has no such core"
+  unknown_class       | "the lock's class isn't from this validator"
+  not_held            | "the lock isn't held by the code that's releasing it"
+  interrupts_disabled | "an interrupt arrived while interrupts were disabled"
+  not_in_handler      | "the core isn't in an interrupt handler"
+  still_holding       | "an interrupt handler returned while it held a lock"
 }
 
 Refusal is Shown {
   fn text(self) -> Text { @reason }
 }
 
-// The locks are in the order that they were taken.
-type Core<Site: Owned + Copy> { held: List<Acquisition<Site>> = [] }
+type Core<Site: Owned + Copy> {
+  // These are in the order that they were taken. Those before `base` belong to interrupted code.
+  held: List<Acquisition<Site>> = [],
+  base: Size = 0,
+
+  // The base of each piece of code that's waiting for a handler to return.
+  interrupted: List<Size> = [],
+  interrupts_enabled: Bool = true,
+}
 
 // A Site is whatever says where in the firmware a lock was taken, such as a name or an address.
 pub type Validator<Site: Owned + Copy> {
@@ -60,7 +70,7 @@ pub type Validator<Site: Owned + Copy> {
   misnested: Map<Class, Step<Site>> = Map(),
 }
 
-// The cores are numbered from 0.
+// The cores are numbered from 0, and start with interrupts enabled.
 pub fn Validator.new(cores: Size) -> Validator<Site> {
   Validator { cores: List.filled(cores, Core<Site> {}) }
 }
@@ -85,13 +95,54 @@ pub fn Validator.acquire(edit self, core: Int, lock: Lock, take site: Site) fail
   if @check_chain(core, at) { @check_rank(core, at) }
 }
 
-// Locks may be released in any order.
+// Locks may be released in any order, but a handler can only release those that it took.
 pub fn Validator.release(edit self, core: Int, lock: Lock) fails Refusal {
   @check_core(core)
   at = @cores[core].held.find_last_where(held => held.lock == lock) else fail :not_held
+  if at < @cores[core].base { fail :not_held }
 
   @events += 1
   _ = @cores[core].held.remove(at)
+}
+
+// Calls don't nest, so report the state that a core is left in, even if it was in it already.
+pub fn Validator.disable_interrupts(edit self, core: Int) fails Refusal {
+  @check_core(core)
+
+  @events += 1
+  @cores[core].interrupts_enabled = false
+}
+
+pub fn Validator.enable_interrupts(edit self, core: Int) fails Refusal {
+  @check_core(core)
+
+  @events += 1
+  @cores[core].interrupts_enabled = true
+}
+
+// A handler starts with interrupts disabled. If it enables them, it can be interrupted in turn.
+pub fn Validator.enter_interrupt(edit self, core: Int) fails Refusal {
+  @check_core(core)
+  edit state = @cores[core]
+  if not state.interrupts_enabled { fail :interrupts_disabled }
+
+  @events += 1
+  state.interrupted.push(state.base)
+  state.base = state.held.size
+  state.interrupts_enabled = false
+}
+
+// The interrupted code resumes with interrupts enabled, as it had them.
+pub fn Validator.exit_interrupt(edit self, core: Int) fails Refusal {
+  @check_core(core)
+  edit state = @cores[core]
+  base = state.interrupted.last() else fail :not_in_handler
+  if state.held.size > state.base { fail :still_holding }
+
+  @events += 1
+  _ = state.interrupted.pop()
+  state.base = base
+  state.interrupts_enabled = true
 }
 
 fn Validator.check_core(self, core: Int) fails Refusal {
@@ -99,11 +150,12 @@ fn Validator.check_core(self, core: Int) fails Refusal {
 }
 
 // Learns that one of a core's locks comes after each of those that it took before. Returns true if
-// one of those has its class.
+// one of those has its class. A handler's locks aren't put after those of the code that it
+// interrupted: whether they can clash doesn't depend on where an interrupt happened to arrive.
 fn Validator.check_chain(edit self, core: Size, at: Size) -> Bool {
   taken = @cores[core].held[at].lock.class
   var repeats_class = false
-  for earlier in 0..at {
+  for earlier in @cores[core].base..at {
     held = @cores[core].held[earlier].lock.class
     if held == taken {
       repeats_class = true

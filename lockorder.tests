@@ -32,6 +32,10 @@ test "an unknown core or class is refused" {
   core = each(-1, 2)
   expect validator.acquire(core, a, "here") fails :unknown_core
   expect validator.release(core, a) fails :unknown_core
+  expect validator.disable_interrupts(core) fails :unknown_core
+  expect validator.enable_interrupts(core) fails :unknown_core
+  expect validator.enter_interrupt(core) fails :unknown_core
+  expect validator.exit_interrupt(core) fails :unknown_core
 
   var other = Validator<Text>.new(1)
   expect other.acquire(0, a, "here") fails :unknown_class
@@ -90,4 +94,32 @@ test "rising ranks don't excuse another class between them" {
   var (validator, a, b, _) = setup()
   nest(edit validator, 0, [a, b, ranked(a, 1)])
   expect validator.hazards() == [:cycle(b.class, a.class)]
+}
+
+test "an interrupt needs interrupts enabled, and leaves them so" {
+  var (validator, _, _, _) = setup()
+  expect validator.exit_interrupt(0) fails :not_in_handler
+  validator.disable_interrupts(0)
+  expect validator.enter_interrupt(0) fails :interrupts_disabled
+  validator.enter_interrupt(1)
+  expect validator.enter_interrupt(1) fails :interrupts_disabled
+  validator.enable_interrupts(1)
+  validator.enter_interrupt(1)
+  validator.exit_interrupt(1)
+  validator.exit_interrupt(1)
+  expect validator.exit_interrupt(1) fails :not_in_handler
+  validator.enter_interrupt(1)
+}
+
+test "a handler releases its own locks, and no others" {
+  var (validator, a, b, _) = setup()
+  validator.acquire(0, a, "task")
+  validator.enter_interrupt(0)
+  validator.acquire(0, b, "handler")
+  expect validator.release(0, a) fails :not_held
+  expect validator.exit_interrupt(0) fails :still_holding
+  validator.release(0, b)
+  validator.exit_interrupt(0)
+  validator.release(0, a)
+  expect not validator.order.has_edge(a.class.index, b.class.index)
 }
