@@ -8,6 +8,8 @@ pub type Evidence<Site: Owned + Copy> =
   // the class that the first one holds.
   | cycle(steps: List<Step<Site>>)
   | nesting(Step<Site>)
+  // The steps lead from the handler's class to the exposed one. There are none if it's the same.
+  | interrupt(in_handler: Acquisition<Site>, steps: List<Step<Site>>, exposure: Exposure<Site>)
 
 // The warning has to be one of this validator's. Later events don't change its evidence.
 pub fn Validator.evidence(self, warning: Warning) -> Evidence<Site> {
@@ -17,6 +19,11 @@ pub fn Validator.evidence(self, warning: Warning) -> Evidence<Site> {
       :cycle(@steps_between(taken, held, warning.event) + [closing])
     }
     :nesting(class) => :nesting(@misnested.get(class) else panic(foreign_warning))
+    :interrupt(in_handler, exposed) => {
+      acquisition = @first_in_handler.get(in_handler) else panic(foreign_warning)
+      exposure = @first_exposure.get(exposed) else panic(foreign_warning)
+      :interrupt(acquisition, @steps_between(in_handler, exposed, warning.event), exposure)
+    }
   }
 }
 

@@ -25,6 +25,9 @@ pub fn Graph.has_edge(self, from: Size, to: Size) -> Bool { @neighbors[from].has
 // Every node leads to itself.
 pub fn Graph.leads_to(self, from: Size, to: Size) -> Bool { @reachable[from].has(to) }
 
+// Returns all the nodes that one leads to.
+pub fn Graph.reachable_from(self, from: Size) -> read BitSet { @reachable[from] }
+
 pub fn Graph.add_edge(edit self, from: Size, to: Size, take label: Label) {
   require not @has_edge(from, to)
 

@@ -4,6 +4,7 @@ pub module
 
 part evidence
 
+import bitset { BitSet }
 import ./graph { Graph }
 
 // A kind of lock, such as "a motor's lock". Use it only with the validator that it came from.
@@ -20,11 +21,17 @@ pub data Acquisition<Site: Owned + Copy> { event: Size, core: Size, lock: Lock, 
 // One lock being taken while the same core held another.
 pub data Step<Site: Owned + Copy> { held: Acquisition<Site>, taken: Acquisition<Site> }
 
+// A lock being held with interrupts enabled, from this event on. That's either its acquisition or a
+// later enabling of interrupts.
+pub data Exposure<Site: Owned + Copy> { held: Acquisition<Site>, event: Size }
+
 pub type Hazard =
   // One class was taken while another was held, though it already led to that one.
   | cycle(held: Class, taken: Class)
   // A lock was taken while one of its class was held whose rank was no lower, such as itself.
   | nesting(Class)
+  // A class that's used in a handler is, or leads to, one that's held with interrupts enabled.
+  | interrupt(in_handler: Class, exposed: Class)
 
 // A hazard, and the event that completed it.
 pub type Warning { pub readonly hazard: Hazard, pub readonly event: Size }
@@ -68,6 +75,13 @@ pub type Validator<Site: Owned + Copy> {
 
   // For each class that has been nested out of order, the first time that it was.
   misnested: Map<Class, Step<Site>> = Map(),
+
+  // The classes that handlers have taken, and those that have been held with interrupts enabled.
+  // The sets are for speed, and the Maps have each class's first time, for evidence.
+  in_handlers: BitSet = BitSet.new(),
+  exposed: BitSet = BitSet.new(),
+  first_in_handler: Map<Class, Acquisition<Site>> = Map(),
+  first_exposure: Map<Class, Exposure<Site>> = Map(),
 }
 
 // The cores are numbered from 0, and start with interrupts enabled.
@@ -93,6 +107,8 @@ pub fn Validator.acquire(edit self, core: Int, lock: Lock, take site: Site) fail
   @cores[core].held.push(Acquisition { event: @events, core, lock, site })
   at = @cores[core].held.size - 1
   if @check_chain(core, at) { @check_rank(core, at) }
+  if not @cores[core].interrupted.is_empty() { @note_in_handler(core, at) }
+  if @cores[core].interrupts_enabled { @note_exposed(core, at) }
 }
 
 // Locks may be released in any order, but a handler can only release those that it took.
@@ -118,6 +134,9 @@ pub fn Validator.enable_interrupts(edit self, core: Int) fails Refusal {
 
   @events += 1
   @cores[core].interrupts_enabled = true
+
+  // Any interrupted code had interrupts enabled, so its locks are exposed already.
+  for at in @cores[core].base..@cores[core].held.size { @note_exposed(core, at) }
 }
 
 // A handler starts with interrupts disabled. If it enables them, it can be interrupted in turn.
@@ -182,7 +201,46 @@ fn Validator.add_edge(edit self, take step: Step<Site>) {
   held = step.held.lock.class
   taken = step.taken.lock.class
   if @order.leads_to(taken.index, held.index) { @warn(:cycle(held, taken)) }
+  if not @order.leads_to(held.index, taken.index) { @check_new_paths(held, taken) }
   @order.add_edge(held.index, taken.index, step)
+}
+
+// An interrupt hazard has three parts: a use in a handler, an exposure, and a path between them.
+// Each of the next three functions warns of the hazards whose last part it sees, so none is warned
+// of twice. This one is called just before an edge is added.
+fn Validator.check_new_paths(edit self, held: Class, taken: Class) {
+  for source in @in_handlers.list() {
+    if not @order.leads_to(source, held.index) or @order.leads_to(source, taken.index) { continue }
+    var gained = copy @order.reachable_from(taken.index)
+    gained.remove_all(@order.reachable_from(source))
+    @warn_of_exposed(Class { index: u32(source) }, gained)
+  }
+}
+
+fn Validator.note_in_handler(edit self, core: Size, at: Size) {
+  class = @cores[core].held[at].lock.class
+  if @in_handlers.has(class.index) { return }
+  @in_handlers.add(class.index)
+  @first_in_handler[class] = @cores[core].held[at]
+  @warn_of_exposed(class, @order.reachable_from(class.index))
+}
+
+fn Validator.note_exposed(edit self, core: Size, at: Size) {
+  class = @cores[core].held[at].lock.class
+  if @exposed.has(class.index) { return }
+  @exposed.add(class.index)
+  @first_exposure[class] = Exposure { held: @cores[core].held[at], event: @events }
+  for source in @in_handlers.list() {
+    if @order.leads_to(source, class.index) {
+      @warn(:interrupt(Class { index: u32(source) }, class))
+    }
+  }
+}
+
+// Warns of each exposed class among some that a handler's class leads to.
+fn Validator.warn_of_exposed(edit self, in_handler: Class, take reached: BitSet) {
+  reached.retain_all(@exposed)
+  for index in reached.iter() { @warn(:interrupt(in_handler, Class { index: u32(index) })) }
 }
 
 fn Validator.warn(edit self, hazard: Hazard) { @warnings.push(Warning { hazard, event: @events }) }

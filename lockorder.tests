@@ -13,6 +13,18 @@ fn nest(edit validator: Validator<Text>, core: Int, locks: [Lock]) {
   for lock in reverse locks { validator.release(core, lock) }
 }
 
+fn nest_masked(edit validator: Validator<Text>, core: Int, locks: [Lock]) {
+  validator.disable_interrupts(core)
+  nest(edit validator, core, locks)
+  validator.enable_interrupts(core)
+}
+
+fn nest_in_handler(edit validator: Validator<Text>, core: Int, locks: [Lock]) {
+  validator.enter_interrupt(core)
+  nest(edit validator, core, locks)
+  validator.exit_interrupt(core)
+}
+
 fn Validator.hazards(self) -> List<Hazard> { @warnings.map(warning => warning.hazard) }
 
 test "a lock is released once, by the core that holds it, in any order" {
@@ -122,4 +134,45 @@ test "a handler releases its own locks, and no others" {
   validator.exit_interrupt(0)
   validator.release(0, a)
   expect not validator.order.has_edge(a.class.index, b.class.index)
+}
+
+test "a handler's lock is safe until it's held with interrupts enabled" {
+  var (validator, a, b, _) = setup()
+  nest_in_handler(edit validator, 0, [a])
+
+  // An exposed lock may lead to a handler's.
+  validator.acquire(1, b, "outer")
+  nest_masked(edit validator, 1, [a])
+  expect validator.warnings.is_empty()
+
+  for _ in 0..2 { nest(edit validator, 1, [a]) }
+  expect validator.warnings == [Warning { hazard: :interrupt(a.class, a.class), event: 10 }]
+}
+
+test "enabling interrupts exposes the locks that are held, even in a handler" {
+  var (validator, a, _, _) = setup()
+  validator.enter_interrupt(0)
+  validator.acquire(0, a, "handler")
+  validator.enable_interrupts(0)
+  expect validator.hazards() == [:interrupt(a.class, a.class)]
+
+  held = Acquisition<Text> { event: 2, core: 0, lock: a, site: "handler" }
+  expect validator.evidence(validator.warnings[0])
+    == :interrupt(held, [], Exposure { held, event: 3 })
+}
+
+test "a handler's lock that leads to an exposed one is found, whichever part comes last" {
+  var (validator, a, b, c) = setup()
+  last = each(0..4)
+  for turn in 1..=4 {
+    expect validator.warnings.is_empty()
+    match (last + turn) % 4 {
+      0 => nest_in_handler(edit validator, 0, [a])
+      1 => nest_masked(edit validator, 1, [a, b])
+      2 => nest_masked(edit validator, 1, [b, c])
+      else => nest(edit validator, 0, [c])
+    }
+  }
+
+  expect validator.hazards() == [:interrupt(a.class, c.class)]
 }
