@@ -1,0 +1,118 @@
+// Compares the validator with the plain version in history.tests, after every event.
+import lockorder { Class, Lock, Validator }
+import random
+import ./history { Event, Snapshot }
+
+const cores = 3
+
+type Trial { validator: Validator<Int>, classes: List<Class>, past: List<Snapshot> = [] }
+
+// The classes in use are far apart, so that their sets span several words.
+fn Trial.new(class_count: Size) -> Trial {
+  var validator = Validator<Int>.new(cores), classes = List<Class>()
+  for index in 0..class_count * 21 {
+    class = validator.add_class("class {index}")
+    if index % 21 == 0 { classes.push(class) }
+  }
+
+  Trial { validator, classes }
+}
+
+fn tell(edit validator: Validator<Int>, core: Int, event: Event, site: Int) {
+  match event {
+    :acquire(lock) => validator.acquire(core, lock, site)
+    :release(lock) => validator.release(core, lock)
+    :disable => validator.disable_interrupts(core)
+    :enable => validator.enable_interrupts(core)
+    :enter => validator.enter_interrupt(core)
+    :exit => validator.exit_interrupt(core)
+  }
+}
+
+fn Trial.play(edit self, core: Size, event: Event) {
+  site = 1000 + @past.size
+  warned = @validator.warnings.size
+  expected = history.refusal(@past, core, event)
+  tell(edit @validator, core, event, site) catch refusal {
+    expect refusal == expected
+    expect @validator.events == @past.size and @validator.warnings.size == warned
+    return
+  }
+
+  expect expected is none
+  history.record(edit @past, core, event, site)
+  fresh = @validator.warnings[warned..]
+  hazards = history.new_hazards(@past)
+  expect Set.of(fresh.map(warning => warning.hazard)) == hazards and fresh.size == hazards.size
+  expect fresh.all(warning => warning.event == @past.size)
+}
+
+fn Trial.finish(self) {
+  expect @validator.warnings.is_empty() == history.hazards(@past).is_empty()
+  for warning in @validator.warnings {
+    expect history.backs(@past[..warning.event], @validator.evidence(warning), warning.hazard)
+  }
+}
+
+type Few = Int where 0 <= it < 3
+type Move = acquire(Few, Few) | release(Few, Few) | disable | enable | enter | exit
+type Moves = List<(Few, Move)> where it.size <= 60
+
+test "any events at all are judged as the slow search judges them" (moves: Moves) {
+  var trial = Trial(3)
+  for (core, move) in moves {
+    event: Event = match move {
+      :acquire(class, rank) => :acquire(Lock { class: trial.classes[class], rank })
+      :release(class, rank) => :release(Lock { class: trial.classes[class], rank })
+      :disable => :disable
+      :enable => :enable
+      :enter => :enter
+      :exit => :exit
+    }
+
+    trial.play(core, event)
+  }
+
+  trial.finish()
+}
+
+// Firmware that mostly keeps to an order and masks interrupts, so that hazards come late, by long
+// paths, and on chains that have been seen before.
+fn Trial.likely_event(self, edit rng: random.Rng, core: Size) -> Event {
+  state = history.latest(@past, core)
+  held = state.running()
+  if rng.chance(0.3 * F64(held.size)) and rng.choice(held) is some(one) {
+    return :release(one.lock)
+  }
+
+  if state.is_enabled and rng.chance(0.9) {
+    return if rng.chance(0.3) { :enter } else { :disable }
+  }
+
+  if rng.chance(if held.is_empty() { 0.2 } else { 0.02 }) {
+    return if state.frames.size > 1 and rng.chance(0.8) { :exit } else { :enable }
+  }
+
+  var index = rng.below(@classes.size)
+  if held.last() is some(top) and rng.chance(0.9) {
+    position = @classes.find(top.lock.class) else panic("a class of this trial")
+    index = position + rng.below(3)
+    if index >= @classes.size { return :release(top.lock) }
+    if index == position {
+      return :acquire(Lock { ..top.lock, rank: top.lock.rank + 1 })
+    }
+  }
+
+  :acquire(Lock { class: @classes[index], rank: rng.below(3) })
+}
+
+test "long runs of likely events are judged as the slow search judges them" (seed: u32) {
+  set_time_limit(120s)
+  var rng = random.new(seed), trial = Trial(rng.between(2, 10))
+  for _ in 0..200 {
+    core = rng.below(cores)
+    trial.play(core, trial.likely_event(edit rng, core))
+  }
+
+  trial.finish()
+}

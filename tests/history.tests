@@ -1,0 +1,158 @@
+// The plain version: it keeps every event, and searches them all whenever it's asked. It uses the
+// package's data types, and none of its code.
+import lockorder { Acquisition, Class, Evidence, Hazard, Lock, Refusal, Step }
+
+pub type Event = acquire(Lock) | release(Lock) | disable | enable | enter | exit
+
+// A core's state just after one of its events. There's a list of locks for its main code, and one
+// for each handler that it's in.
+pub data Snapshot {
+  core: Int,
+  frames: List<List<Acquisition<Int>>> = [[]],
+  is_enabled: Bool = true,
+  taken: Acquisition<Int>? = none,
+}
+
+pub fn Snapshot.running(self) -> List<Acquisition<Int>> { @frames[@frames.size - 1] }
+
+pub fn latest(history: [Snapshot], core: Int) -> Snapshot {
+  history.last_where(each => each.core == core) else Snapshot { core }
+}
+
+pub fn refusal(history: [Snapshot], core: Int, event: Event) -> Refusal? {
+  state = latest(history, core)
+  match event {
+    :release(lock) if not state.running().any(held => held.lock == lock) => :not_held
+    :enter if not state.is_enabled => :interrupts_disabled
+    :exit if state.frames.size == 1 => :not_in_handler
+    :exit if not state.running().is_empty() => :still_holding
+    else => none
+  }
+}
+
+pub fn record(edit history: List<Snapshot>, core: Size, event: Event, site: Int) {
+  var state = Snapshot { ..latest(history, core), taken: none }
+  top = state.frames.size - 1
+  match event {
+    :acquire(lock) => {
+      taken = Acquisition<Int> { event: history.size + 1, core, lock, site }
+      state.frames[top].push(taken)
+      state.taken = taken
+    }
+    :release(lock) => {
+      at = state.frames[top].find_last_where(held => held.lock == lock) else panic("not held")
+      _ = state.frames[top].remove(at)
+    }
+    :disable | :enable => {}
+    :enter => state.frames.push([])
+    :exit => _ = state.frames.pop()
+  }
+
+  if event is :disable | :enter { state.is_enabled = false }
+  if event is :enable | :exit { state.is_enabled = true }
+  history.push(state)
+}
+
+// Every time that a lock was taken while the same code held another.
+fn steps(history: [Snapshot]) -> List<Step<Int>> {
+  var found = List<Step<Int>>()
+  for state in history {
+    taken = state.taken else continue
+    for held in state.running() {
+      if held != taken { found.push(Step { held, taken }) }
+    }
+  }
+
+  found
+}
+
+fn edges(history: [Snapshot]) -> Set<(Class, Class)> {
+  Set.of(steps(history).map(step => (step.held.lock.class, step.taken.lock.class)))
+}
+
+fn led_to(all_edges: Set<(Class, Class)>, start: Class) -> Set<Class> {
+  var reached = Set.of([start])
+  loop {
+    size = reached.size
+    for (from, to) in all_edges {
+      if reached.has(from) { reached.add(to) }
+    }
+
+    if reached.size == size { return reached }
+  }
+}
+
+// Returns all the hazards in a history. That includes every edge that's on a cycle.
+pub fn hazards(history: [Snapshot]) -> Set<Hazard> {
+  var found = Set<Hazard>(), in_handlers = Set<Class>(), exposed = Set<Class>()
+  all_edges = edges(history)
+  for (from, to) in all_edges {
+    if from != to and led_to(all_edges, to).has(from) { found.add(:cycle(from, to)) }
+  }
+
+  for step in steps(history) {
+    if is_misnested(step) { found.add(:nesting(step.held.lock.class)) }
+  }
+
+  for state in history {
+    for depth, frame in state.frames {
+      for held in frame {
+        if depth > 0 { in_handlers.add(held.lock.class) }
+        if state.is_enabled { exposed.add(held.lock.class) }
+      }
+    }
+  }
+
+  for source in in_handlers {
+    for class in led_to(all_edges, source) {
+      if exposed.has(class) { found.add(:interrupt(source, class)) }
+    }
+  }
+
+  found
+}
+
+fn is_misnested(step: Step<Int>) -> Bool {
+  step.held.lock.class == step.taken.lock.class and step.held.lock.rank >= step.taken.lock.rank
+}
+
+// Returns the hazards that the last event completed. A cycle is named by the edge that closed it.
+pub fn new_hazards(history: [Snapshot]) -> Set<Hazard> {
+  before = history[..history.size - 1]
+  var found = hazards(history).difference(hazards(before))
+  found.retain(hazard => not (hazard is :cycle(from, to) and edges(before).has((from, to))))
+  found
+}
+
+// Whether all of the evidence is in the history, and adds up to the hazard.
+pub fn backs(history: [Snapshot], evidence: Evidence<Int>, hazard: Hazard) -> Bool {
+  match (evidence, hazard) {
+    (:cycle(path), :cycle(held, taken)) =>
+      path.last()?.held.lock.class == held and is_path(history, path, taken, taken)
+    (:nesting(step), :nesting(class)) =>
+      is_path(history, [step], class, class) and is_misnested(step)
+    (:interrupt(acquisition, path, exposure), :interrupt(source, exposed)) => {
+      in_handler = history[acquisition.event - 1]
+      open = history[exposure.event - 1]
+      in_handler.taken == acquisition
+        and in_handler.frames.size > 1
+        and acquisition.lock.class == source
+        and is_path(history, path, source, exposed)
+        and open.is_enabled
+        and open.running().has(exposure.held)
+        and exposure.held.lock.class == exposed
+    }
+    else => false
+  }
+}
+
+fn is_path(history: [Snapshot], path: [Step<Int>], from: Class, to: Class) -> Bool {
+  real = steps(history)
+  var at = from
+  for step in path {
+    if step.held.lock.class != at or not real.has(step) { return false }
+    at = step.taken.lock.class
+  }
+
+  at == to
+}
