@@ -5,7 +5,11 @@ pub module
 part evidence
 
 import bitset { BitSet }
+import ./chains { Chain, Chains }
 import ./graph { Graph }
+
+// Remembering this many takes 12 MB.
+pub const default_max_chains = 1 << 18
 
 // A kind of lock, such as "a motor's lock". Use it only with the validator that it came from.
 pub type Class { index: u32 }
@@ -57,6 +61,9 @@ type Core<Site: Owned + Copy> {
   held: List<Acquisition<Site>> = [],
   base: Size = 0,
 
+  // For each held lock, the id of the chain that ends with it.
+  chain_ids: List<Size> = [],
+
   // The base of each piece of code that's waiting for a handler to return.
   interrupted: List<Size> = [],
   interrupts_enabled: Bool = true,
@@ -68,6 +75,7 @@ pub type Validator<Site: Owned + Copy> {
   pub readonly warnings: List<Warning> = [],
   class_names: List<Text> = [],
   cores: List<Core<Site>>,
+  checked: Chains,
 
   // Has an edge from each class to those that were taken while it was held, labeled with the first
   // time that this happened. An edge that closes a cycle is kept too, since it may be part of more.
@@ -84,10 +92,14 @@ pub type Validator<Site: Owned + Copy> {
   first_exposure: Map<Class, Exposure<Site>> = Map(),
 }
 
-// The cores are numbered from 0, and start with interrupts enabled.
-pub fn Validator.new(cores: Size) -> Validator<Site> {
-  Validator { cores: List.filled(cores, Core<Site> {}) }
+// The cores are numbered from 0, and start with interrupts enabled. Once `max_chains` chains are
+// remembered, it forgets them and starts again, which changes only its speed.
+pub fn Validator.new(cores: Size, max_chains: Size = default_max_chains) -> Validator<Site> {
+  Validator { cores: List.filled(cores, Core<Site> {}), checked: Chains(max_chains) }
 }
+
+// How many times a chain has had to be checked, because it wasn't remembered.
+pub fn Validator.chains_checked(self) -> Size { @checked.added }
 
 // Each call makes a new class. The name is only for reports.
 pub fn Validator.add_class(edit self, name: Str) -> Class {
@@ -106,7 +118,9 @@ pub fn Validator.acquire(edit self, core: Int, lock: Lock, take site: Site) fail
   @events += 1
   @cores[core].held.push(Acquisition { event: @events, core, lock, site })
   at = @cores[core].held.size - 1
-  if @check_chain(core, at) { @check_rank(core, at) }
+
+  // A chain has only classes, so remembering it says nothing about ranks or interrupts.
+  if @extend_chain(core).repeats_class { @check_rank(core, at) }
   if not @cores[core].interrupted.is_empty() { @note_in_handler(core, at) }
   if @cores[core].interrupts_enabled { @note_exposed(core, at) }
 }
@@ -118,7 +132,16 @@ pub fn Validator.release(edit self, core: Int, lock: Lock) fails Refusal {
   if at < @cores[core].base { fail :not_held }
 
   @events += 1
-  _ = @cores[core].held.remove(at)
+  edit state = @cores[core]
+  state.chain_ids.truncate(at)
+  if at == state.held.size - 1 {
+    _ = state.held.pop()
+    return
+  }
+
+  // The locks that were taken after this one are now in different chains.
+  _ = state.held.remove(at)
+  for _ in at..state.held.size { _ = @extend_chain(core) }
 }
 
 // Calls don't nest, so report the state that a core is left in, even if it was in it already.
@@ -166,6 +189,21 @@ pub fn Validator.exit_interrupt(edit self, core: Int) fails Refusal {
 
 fn Validator.check_core(self, core: Int) fails Refusal {
   if not 0 <= core < @cores.size { fail :unknown_core }
+}
+
+// Gives a chain to the first of a core's locks that has none, and checks it unless it's remembered.
+fn Validator.extend_chain(edit self, core: Size) -> Chain {
+  state = @cores[core]
+  at = state.chain_ids.size
+  parent = if at == state.base { chains.empty } else { state.chain_ids[at - 1] }
+  class = state.held[at].lock.class
+  chain = @checked.find(parent, class.index) else {
+    repeats_class = @check_chain(core, at)
+    @checked.add(parent, class.index, repeats_class)
+  }
+
+  @cores[core].chain_ids.push(chain.id)
+  chain
 }
 
 // Learns that one of a core's locks comes after each of those that it took before. Returns true if

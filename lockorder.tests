@@ -176,3 +176,32 @@ test "a handler's lock that leads to an exposed one is found, whichever part com
 
   expect validator.hazards() == [:interrupt(a.class, c.class)]
 }
+
+test "a chain is checked once, whichever core takes it" {
+  var (validator, a, b, c) = setup()
+  for round in 0..100 { nest(edit validator, round % 2, [a, b, c]) }
+  expect validator.chains_checked() == 3
+}
+
+test "a remembered chain doesn't hide a bad rank, an exposure or a use in a handler" {
+  var (validator, a, _, _) = setup()
+  nest_masked(edit validator, 0, [a, ranked(a, 1)])
+  nest_masked(edit validator, 0, [ranked(a, 1), a])
+  nest_in_handler(edit validator, 0, [a])
+  nest(edit validator, 0, [a])
+  expect validator.chains_checked() == 2
+  expect validator.hazards() == [:nesting(a.class), :interrupt(a.class, a.class)]
+}
+
+test "a lock that's released early leaves the chain" {
+  var (validator, a, b, c) = setup()
+  validator.acquire(0, a, "here")
+  validator.acquire(0, b, "here")
+  validator.release(0, a)
+  nest(edit validator, 0, [c])
+  expect not validator.order.has_edge(a.class.index, c.class.index)
+
+  // If that had been remembered as a, b, c, this would be skipped.
+  nest(edit validator, 1, [a, b, c])
+  expect validator.order.has_edge(a.class.index, c.class.index)
+}

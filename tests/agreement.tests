@@ -5,11 +5,14 @@ import ./history { Event, Snapshot }
 
 const cores = 3
 
+// The first remembers nothing, and the second keeps forgetting.
+const chain_limits = [0, 5, lockorder.default_max_chains]
+
 type Trial { validator: Validator<Int>, classes: List<Class>, past: List<Snapshot> = [] }
 
 // The classes in use are far apart, so that their sets span several words.
-fn Trial.new(class_count: Size) -> Trial {
-  var validator = Validator<Int>.new(cores), classes = List<Class>()
+fn Trial.new(class_count: Size, max_chains: Size) -> Trial {
+  var validator = Validator<Int>.new(cores, max_chains), classes = List<Class>()
   for index in 0..class_count * 21 {
     class = validator.add_class("class {index}")
     if index % 21 == 0 { classes.push(class) }
@@ -59,7 +62,7 @@ type Move = acquire(Few, Few) | release(Few, Few) | disable | enable | enter | e
 type Moves = List<(Few, Move)> where it.size <= 60
 
 test "any events at all are judged as the slow search judges them" (moves: Moves) {
-  var trial = Trial(3)
+  var trial = Trial(3, chain_limits[each(0..3)])
   for (core, move) in moves {
     event: Event = match move {
       :acquire(class, rank) => :acquire(Lock { class: trial.classes[class], rank })
@@ -108,7 +111,7 @@ fn Trial.likely_event(self, edit rng: random.Rng, core: Size) -> Event {
 
 test "long runs of likely events are judged as the slow search judges them" (seed: u32) {
   set_time_limit(120s)
-  var rng = random.new(seed), trial = Trial(rng.between(2, 10))
+  var rng = random.new(seed), trial = Trial(rng.between(2, 10), chain_limits[each(0..3)])
   for _ in 0..200 {
     core = rng.below(cores)
     trial.play(core, trial.likely_event(edit rng, core))
