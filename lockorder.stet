@@ -2,7 +2,7 @@
 
 pub module
 
-part evidence
+part evidence, report
 
 import bitset { BitSet }
 import ./chains { Chain, Chains }

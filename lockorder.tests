@@ -205,3 +205,27 @@ test "a lock that's released early leaves the chain" {
   nest(edit validator, 1, [a, b, c])
   expect validator.order.has_edge(a.class.index, c.class.index)
 }
+
+test "each kind of warning is explained" {
+  var (validator, a, b, c) = setup()
+  nest_in_handler(edit validator, 0, [a, b])
+  nest_masked(edit validator, 1, [b, a])
+  nest_masked(edit validator, 1, [ranked(c, 2), ranked(c, 1)])
+  validator.disable_interrupts(0)
+  validator.acquire(0, b, "late")
+  validator.enable_interrupts(0)
+  expect validator.warnings.map(warning => validator.explain(warning)).join("\n") == """
+    Possible deadlock at event 9: taking a while holding b closes a cycle
+      core 0 held a (nest, event 2) and took b (nest, event 3)
+      core 1 held b (nest, event 8) and took a (nest, event 9)
+    Possible deadlock at event 15: locks of class c are nested, and not by rising rank
+      core 1 held c[2] (nest, event 14) and took c[1] (nest, event 15)
+    Possible deadlock at event 21: a is taken in a handler, and leads to b, which is held with interrupts enabled
+      core 0 took a (nest, event 2) in a handler
+      core 0 held a (nest, event 2) and took b (nest, event 3)
+      core 0 held b (late, event 20) with interrupts enabled at event 21
+    Possible deadlock at event 21: b is taken in a handler, and is held with interrupts enabled
+      core 0 took b (nest, event 3) in a handler
+      core 0 held b (late, event 20) with interrupts enabled at event 21
+    """
+}
