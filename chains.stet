@@ -5,67 +5,79 @@
 // same at any depth. Both are compared in full, so no two chains are ever confused, as they could
 // be if only a hash were kept.
 
-// The id of the chain with no locks. No other chain has it, so it also marks a vacant slot.
+// The id of the chain with no locks, which no other chain has.
 pub const empty = 0
 
 // The chain repeats its class if its last class also comes earlier in it.
 pub data Chain { id: Size, repeats_class: Bool }
 
-type Slot { parent: Size = empty, id: Size = empty, class: u32 = 0, repeats_class: Bool = false }
+type Entry { parent: Size, class: u32, repeats_class: Bool }
 
-// A hash table with linear probing, which is never more than half full.
+const vacant: u32 = 0xffff_ffff
+
 pub type Chains {
-  slots: List<Slot> = List.filled(64, Slot {}),
-  size: Size = 0,
-  limit: Size,
+  // These are in the order of their ids, which go on from those of the forgotten chains. An id is
+  // never reused, since a core may still have it.
+  entries: List<Entry> = [],
+  forgotten: Size = 0,
+  limit: u32,
 
-  // How many chains have ever been added, which is also the latest id. Ids are never reused, so one
-  // that a core still has can't come to mean another chain after its own is forgotten.
-  pub readonly added: Size = 0,
+  // A hash table of positions in `entries`, with linear probing. It's at most a quarter full.
+  slots: List<u32> = List.filled(64, vacant),
 } where slots.size.is_power_of_two()
 
-pub fn Chains.new(limit: Size) -> Chains { Chains { limit } }
+pub fn Chains.new(limit: u32) -> Chains { Chains { limit } }
 
-pub fn Chains.find(self, parent: Size, class: u32) -> Chain? {
-  slot = @slots[position(@slots, parent, class)]
-  if slot.id == empty { none } else { Chain { id: slot.id, repeats_class: slot.repeats_class } }
+// How many chains have ever been added, which is also the latest id.
+pub fn Chains.added(self) -> Size { @forgotten + @entries.size }
+
+pub inline fn Chains.find(self, parent: Size, class: u32) -> Chain? {
+  // A routine's chains are first seen one after another, so the entry after the parent's is usually
+  // the one. Trying that first saves a cache miss.
+  var at = parent - @forgotten
+  if not (@entries.get(at) is some(next) and next.parent == parent and next.class == class) {
+    at = @slots[slot_for(@slots, @entries, parent, class)]
+    if at == vacant { return none }
+  }
+
+  Chain { id: @forgotten + at + 1, repeats_class: @entries[at].repeats_class }
 }
 
 // Adds a chain that wasn't found. If that would pass the limit, all the others are forgotten.
 pub fn Chains.add(edit self, parent: Size, class: u32, repeats_class: Bool) -> Chain {
-  @added += 1
-  if @limit > 0 {
+  if @limit == 0 {
+    @forgotten += 1
+  } else {
     @make_room()
-    @slots[position(@slots, parent, class)] = Slot { parent, id: @added, class, repeats_class }
-    @size += 1
+    @slots[slot_for(@slots, @entries, parent, class)] = u32(@entries.size)
+    @entries.push(Entry { parent, class, repeats_class })
   }
 
-  Chain { id: @added, repeats_class }
+  Chain { id: @added(), repeats_class }
 }
 
 fn Chains.make_room(edit self) {
-  if @size == @limit {
-    @slots.fill(Slot {})
-    @size = 0
-  } else if @size * 2 == @slots.size {
-    var larger = List.filled(@slots.size * 2, Slot {})
-    for slot in @slots {
-      if slot.id != empty { larger[position(larger, slot.parent, slot.class)] = slot }
+  if @entries.size == @limit {
+    @forgotten += @entries.size
+    @entries.clear()
+    @slots.fill(vacant)
+  } else if @entries.size * 4 == @slots.size {
+    @slots = List.filled(@slots.size * 2, vacant)
+    for at, entry in @entries {
+      @slots[slot_for(@slots, @entries, entry.parent, entry.class)] = u32(at)
     }
-
-    @slots = larger
   }
 }
 
 // Returns the slot that has this chain, or else the vacant one where it belongs.
-fn position(slots: [Slot], parent: Size, class: u32) -> Size {
+fn slot_for(slots: [u32], entries: [Entry], parent: Size, class: u32) -> Size {
   require slots.size.is_power_of_two()
 
-  hash = (u64(parent).rotate_left(32) ^ u64(class)) *% 0x9e37_79b9_7f4a_7c15
-  var at = Int(hash.mul_high(u64(slots.size)))
+  hash = u64(parent) *% 0x9e37_79b9_7f4a_7c15 +% u64(class) *% 0xc2b2_ae3d_27d4_eb4f
+  var slot = Int(hash.mul_high(u64(slots.size)))
   loop {
-    slot = slots[at]
-    if (slot.parent == parent and slot.class == class) or slot.id == empty { return at }
-    at = (at + 1) & (slots.size - 1)
+    at = slots[slot]
+    if at == vacant or (entries[at].parent == parent and entries[at].class == class) { return slot }
+    slot = (slot + 1) & (slots.size - 1)
   }
 }

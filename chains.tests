@@ -2,7 +2,10 @@ import random
 
 test "it's a Map that's emptied at its limit, and never reuses an id" (seed: u32) {
   limit = each(1, 32, 33, 10_000)
-  var rng = random.new(seed), chains = Chains(limit), model = Map<(Int, u32), Chain>(), added = 0
+  var rng = random.new(seed)
+  var chains = Chains(u32(limit))
+  var model = Map<(Int, u32), Chain>()
+  var added = 0
   for _ in 0..1000 {
     parent = rng.below(30)
     class = u32(rng.below(30))
@@ -16,7 +19,7 @@ test "it's a Map that's emptied at its limit, and never reuses an id" (seed: u32
     model[(parent, class)] = chain
   }
 
-  expect chains.slots.size <= max(64, 4 * limit)
+  expect chains.slots.size <= max(64, 8 * limit)
 }
 
 test "a limit of 0 remembers nothing" {

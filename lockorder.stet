@@ -5,11 +5,11 @@ pub module
 part evidence, report
 
 import bitset { BitSet }
-import ./chains { Chain, Chains }
+import ./chains { Chains }
 import ./graph { Graph }
 
-// Remembering this many takes 12 MB.
-pub const default_max_chains = 1 << 18
+// Remembering this many takes 8 MB.
+pub const default_max_chains: u32 = 1 << 18
 
 // A kind of lock, such as "a motor's lock". Use it only with the validator that it came from.
 pub type Class { index: u32 }
@@ -61,7 +61,8 @@ type Core<Site: Owned + Copy> {
   held: List<Acquisition<Site>> = [],
   base: Size = 0,
 
-  // For each held lock, the id of the chain that ends with it.
+  // For each held lock, the id of the chain that ends with it. Releasing a lock puts the later ones
+  // in different chains, and those have no ids until they're next needed.
   chain_ids: List<Size> = [],
 
   // The base of each piece of code that's waiting for a handler to return.
@@ -94,12 +95,12 @@ pub type Validator<Site: Owned + Copy> {
 
 // The cores are numbered from 0, and start with interrupts enabled. Once `max_chains` chains are
 // remembered, it forgets them and starts again, which changes only its speed.
-pub fn Validator.new(cores: Size, max_chains: Size = default_max_chains) -> Validator<Site> {
+pub fn Validator.new(cores: Size, max_chains: u32 = default_max_chains) -> Validator<Site> {
   Validator { cores: List.filled(cores, Core<Site> {}), checked: Chains(max_chains) }
 }
 
 // How many times a chain has had to be checked, because it wasn't remembered.
-pub fn Validator.chains_checked(self) -> Size { @checked.added }
+pub fn Validator.chains_checked(self) -> Size { @checked.added() }
 
 // Each call makes a new class. The name is only for reports.
 pub fn Validator.add_class(edit self, name: Str) -> Class {
@@ -120,7 +121,7 @@ pub fn Validator.acquire(edit self, core: Int, lock: Lock, take site: Site) fail
   at = @cores[core].held.size - 1
 
   // A chain has only classes, so remembering it says nothing about ranks or interrupts.
-  if @extend_chain(core).repeats_class { @check_rank(core, at) }
+  if @update_chains(core) { @check_rank(core, at) }
   if not @cores[core].interrupted.is_empty() { @note_in_handler(core, at) }
   if @cores[core].interrupts_enabled { @note_exposed(core, at) }
 }
@@ -134,14 +135,7 @@ pub fn Validator.release(edit self, core: Int, lock: Lock) fails Refusal {
   @events += 1
   edit state = @cores[core]
   state.chain_ids.truncate(at)
-  if at == state.held.size - 1 {
-    _ = state.held.pop()
-    return
-  }
-
-  // The locks that were taken after this one are now in different chains.
-  _ = state.held.remove(at)
-  for _ in at..state.held.size { _ = @extend_chain(core) }
+  if at == state.held.size - 1 { _ = state.held.pop() } else { _ = state.held.remove(at) }
 }
 
 // Calls don't nest, so report the state that a core is left in, even if it was in it already.
@@ -165,10 +159,11 @@ pub fn Validator.enable_interrupts(edit self, core: Int) fails Refusal {
 // A handler starts with interrupts disabled. If it enables them, it can be interrupted in turn.
 pub fn Validator.enter_interrupt(edit self, core: Int) fails Refusal {
   @check_core(core)
-  edit state = @cores[core]
-  if not state.interrupts_enabled { fail :interrupts_disabled }
+  if not @cores[core].interrupts_enabled { fail :interrupts_disabled }
 
   @events += 1
+  _ = @update_chains(core)
+  edit state = @cores[core]
   state.interrupted.push(state.base)
   state.base = state.held.size
   state.interrupts_enabled = false
@@ -191,19 +186,23 @@ fn Validator.check_core(self, core: Int) fails Refusal {
   if not 0 <= core < @cores.size { fail :unknown_core }
 }
 
-// Gives a chain to the first of a core's locks that has none, and checks it unless it's remembered.
-fn Validator.extend_chain(edit self, core: Size) -> Chain {
-  state = @cores[core]
-  at = state.chain_ids.size
-  parent = if at == state.base { chains.empty } else { state.chain_ids[at - 1] }
-  class = state.held[at].lock.class
-  chain = @checked.find(parent, class.index) else {
-    repeats_class = @check_chain(core, at)
-    @checked.add(parent, class.index, repeats_class)
+// Finds the chain of each of a core's locks that has none, and checks it unless it's remembered.
+// Returns true if the last of them repeats its class.
+inline fn Validator.update_chains(edit self, core: Size) -> Bool {
+  var repeats_class = false
+  for at in @cores[core].chain_ids.size..@cores[core].held.size {
+    state = @cores[core]
+    parent = if at == state.base { chains.empty } else { state.chain_ids[at - 1] }
+    class = state.held[at].lock.class
+    chain = @checked.find(parent, class.index) else {
+      @checked.add(parent, class.index, @check_chain(core, at))
+    }
+
+    @cores[core].chain_ids.push(chain.id)
+    repeats_class = chain.repeats_class
   }
 
-  @cores[core].chain_ids.push(chain.id)
-  chain
+  repeats_class
 }
 
 // Learns that one of a core's locks comes after each of those that it took before. Returns true if

@@ -64,7 +64,7 @@ table Load | routines: Size | depth: Int | is_reckless: Bool {
   tangled  | 500_000        | 8          | true   // Nearly every pair of classes is a hazard.
 }
 
-fn time(load: Load, max_chains: Size) {
+fn time(load: Load, max_chains: u32) {
   var rng = random.new(1), validator = Validator<u32>.new(cores, max_chains)
   locks = List.filled_by(class_count, index => Lock { class: validator.add_class("lock {index}") })
   routines = List.filled_by(load.routines, _ => {

@@ -6,12 +6,12 @@ import ./history { Event, Snapshot }
 const cores = 3
 
 // The first remembers nothing, and the second keeps forgetting.
-const chain_limits = [0, 5, lockorder.default_max_chains]
+const chain_limits: [u32; 3] = [0, 5, lockorder.default_max_chains]
 
 type Trial { validator: Validator<Int>, classes: List<Class>, past: List<Snapshot> = [] }
 
 // The classes in use are far apart, so that their sets span several words.
-fn Trial.new(class_count: Size, max_chains: Size) -> Trial {
+fn Trial.new(class_count: Size, max_chains: u32) -> Trial {
   var validator = Validator<Int>.new(cores, max_chains), classes = List<Class>()
   for index in 0..class_count * 21 {
     class = validator.add_class("class {index}")
