@@ -1,0 +1,50 @@
+import random
+
+// Four routines that each take one or two locks, chosen at random. Half the tasks mask interrupts,
+// so that a machine often has just one hazard, or none.
+fn random_machine(seed: Int) -> Machine {
+  var rng = random.new(seed), validator = Validator<Text>.new(core_count)
+  classes = List.filled_by(5, index => validator.add_class("class {index}"))
+  routines = List.filled_by(4, index => {
+    var ops: List<Op> = [:work(2)]
+    for _ in 0..=rng.below(2) {
+      ops = holding(Lock { class: classes[rng.below(5)], rank: rng.below(2) }, ops)
+    }
+
+    kind: Kind = if rng.chance(0.3) { :handler } else { :task }
+    if kind == :task and rng.chance(0.5) { ops = masked(ops) }
+    Routine { name: "routine {index}", core: rng.below(3), kind, period: 15, ops }
+  })
+
+  Machine(validator, routines, seed)
+}
+
+test "random firmware never deadlocks without a warning" {
+  set_time_limit(120s)
+  var deadlocks = 0, unwarned = 0
+  for seed in 0..1000 {
+    var machine = random_machine(seed)
+    for _ in 0..500 {
+      machine.tick()
+      if machine.deadlock() is not none {
+        expect not machine.validator.warnings.is_empty()
+        deadlocks += 1
+        break
+      }
+    }
+
+    if machine.validator.warnings.is_empty() { unwarned += 1 }
+  }
+
+  // The test would show nothing if none deadlocked, or if all were warned.
+  expect deadlocks > 200 and unwarned > 200
+}
+
+test "a seed repeats a run" (seed: u16) {
+  var first = random_machine(seed), second = random_machine(seed)
+  for _ in 0..200 {
+    first.tick()
+    second.tick()
+    expect first.cores == second.cores and first.validator.warnings == second.validator.warnings
+  }
+}
