@@ -1,0 +1,87 @@
+// The bridge's firmware. Its rules are that locks are taken in the order of the fields of Locks,
+// and that the brake and the position, which handlers use, are held only with interrupts masked. So
+// is the valve, since the brake leads to it.
+import lockorder { Lock, Validator }
+import ./bridge { Action, open_angle }
+import ./machine { Kind, Machine, Op, Routine, holding, masked }
+
+type Locks {
+  west_barrier: Lock,
+  east_barrier: Lock,
+  motor: Lock,
+  pump: Lock,
+  log: Lock,
+  radio: Lock,
+  brake: Lock,
+  valve: Lock,
+  position: Lock,
+}
+
+fn Locks.new(edit validator: Validator<Text>) -> Locks {
+  barrier = validator.add_class("barrier")
+  Locks {
+    west_barrier: Lock { class: barrier, rank: 1 },
+    east_barrier: Lock { class: barrier, rank: 2 },
+    motor: Lock { class: validator.add_class("motor") },
+    pump: Lock { class: validator.add_class("pump") },
+    log: Lock { class: validator.add_class("log") },
+    radio: Lock { class: validator.add_class("radio") },
+    brake: Lock { class: validator.add_class("brake") },
+    valve: Lock { class: validator.add_class("valve") },
+    position: Lock { class: validator.add_class("position") },
+  }
+}
+
+// Returns a machine that's about to run the firmware.
+pub fn boot(seed: Int) -> Machine {
+  var validator = Validator<Text>.new(machine.core_count)
+  locks = Locks(edit validator)
+  routines: List<Routine> = [
+    task("swing", 0, 3000, locks.swing()),
+    task("check_pressure", 1, 9000, both(locks.motor, locks.pump)),
+    task("test_lamps", 1, 9000, both(locks.west_barrier, locks.east_barrier)),
+    task("bleed_valve", 1, 2000, masked(holding(locks.valve, [:work(4)]))),
+    handler("wind_gust", 1, 500, holding(locks.brake, [:work(1)])),
+    task("upload_log", 2, 300, both(locks.log, locks.radio)),
+    task("show_angle", 2, 9000, masked(holding(locks.position, []))),
+    handler("encoder_pulse", 2, 900, holding(locks.position, [])),
+    task("answer_boat", 3, 2000, holding(locks.motor, []) + holding(locks.radio, [])),
+  ]
+
+  Machine(validator, routines, seed)
+}
+
+fn task(name: Str, core: Size, period: Int, take ops: List<Op>) -> Routine {
+  Routine { name, core, kind: :task, period, ops }
+}
+
+fn handler(name: Str, core: Size, period: Int, take ops: List<Op>) -> Routine {
+  Routine { name, core, kind: :handler, period, ops }
+}
+
+fn both(first: Lock, second: Lock) -> List<Op> { holding(first, holding(second, [])) }
+
+// Opens the bridge, waits for a boat to pass, and closes it.
+fn Locks.swing(self) -> List<Op> {
+  var ops: List<Op> = [:act(:stop_traffic), :work(20)]
+  ops += @move_barriers(:lower_barriers) + @move_wedges(:draw_wedges) + @turn_span(15)
+  ops.push(:work(100))
+  ops += @turn_span(-15) + @move_wedges(:drive_wedges) + @move_barriers(:raise_barriers)
+  ops.push(:act(:start_traffic))
+  ops
+}
+
+fn Locks.move_barriers(self, action: Action) -> List<Op> {
+  holding(@west_barrier, holding(@east_barrier, [:work(10), :act(action)]))
+}
+
+fn Locks.move_wedges(self, action: Action) -> List<Op> { holding(@pump, [:work(10), :act(action)]) }
+
+// Turns the span all the way, a few degrees at a time, and checks it with the brake after each.
+fn Locks.turn_span(self, degrees: Int) -> List<Op> {
+  drive = holding(@pump, [:work(3), :act(:turn(degrees))]) + holding(@log, [])
+  step = holding(@motor, drive) + masked(both(@brake, @valve) + holding(@position, []))
+  var ops = List<Op>()
+  for _ in 0..open_angle / degrees.abs() { ops.extend(step) }
+  ops
+}
