@@ -32,20 +32,43 @@ fn Locks.new(edit validator: Validator<Text>) -> Locks {
   }
 }
 
-// Returns a machine that's about to run the firmware.
-pub fn boot(seed: Int) -> Machine {
+pub table Mistake   | story: Str {
+  opposite_orders   | "check_pressure takes the pump and then the motor, the reverse of a swing"
+  ring_of_three     | "answer_boat keeps the radio while it asks the motor for its speed"
+  barriers_backward | "test_lamps takes the east barrier before the west"
+  unmasked_position | "show_angle reads the position without masking the encoder's interrupt"
+  unmasked_valve    | "bleed_valve doesn't mask interrupts, since no handler takes the valve"
+}
+
+// Returns a machine that's about to run the firmware, with some mistakes planted in it.
+pub fn boot(mistakes: [Mistake], seed: Int) -> Machine {
   var validator = Validator<Text>.new(machine.core_count)
   locks = Locks(edit validator)
+  var check_pressure = both(locks.motor, locks.pump)
+  var answer_boat = holding(locks.motor, []) + holding(locks.radio, [])
+  var test_lamps = both(locks.west_barrier, locks.east_barrier)
+  var show_angle = masked(holding(locks.position, []))
+  var bleed_valve = masked(holding(locks.valve, [:work(4)]))
+  for mistake in mistakes {
+    match mistake {
+      :opposite_orders => check_pressure = both(locks.pump, locks.motor)
+      :ring_of_three => answer_boat = both(locks.radio, locks.motor)
+      :barriers_backward => test_lamps = both(locks.east_barrier, locks.west_barrier)
+      :unmasked_position => show_angle = holding(locks.position, [])
+      :unmasked_valve => bleed_valve = holding(locks.valve, [:work(4)])
+    }
+  }
+
   routines: List<Routine> = [
     task("swing", 0, 3000, locks.swing()),
-    task("check_pressure", 1, 9000, both(locks.motor, locks.pump)),
-    task("test_lamps", 1, 9000, both(locks.west_barrier, locks.east_barrier)),
-    task("bleed_valve", 1, 2000, masked(holding(locks.valve, [:work(4)]))),
+    task("check_pressure", 1, 9000, check_pressure),
+    task("test_lamps", 1, 9000, test_lamps),
+    task("bleed_valve", 1, 2000, bleed_valve),
     handler("wind_gust", 1, 500, holding(locks.brake, [:work(1)])),
     task("upload_log", 2, 300, both(locks.log, locks.radio)),
-    task("show_angle", 2, 9000, masked(holding(locks.position, []))),
+    task("show_angle", 2, 9000, show_angle),
     handler("encoder_pulse", 2, 900, holding(locks.position, [])),
-    task("answer_boat", 3, 2000, holding(locks.motor, []) + holding(locks.radio, [])),
+    task("answer_boat", 3, 2000, answer_boat),
   ]
 
   Machine(validator, routines, seed)
