@@ -10,11 +10,40 @@ pub type Graph<Label: Owned + Copy> {
   neighbors: List<BitSet> = [],
   reachable: List<BitSet> = [],
 }
+  claim @neighbors.size == @edges.size and @reachable.size == @edges.size
+  claim every nodes in @reachable {
+    every node: Int {
+      if nodes.has(node) { 0 <= node < @edges.size }
+    }
+  }
 
-pub fn Graph.new() -> Graph<Label> { Graph {} }
+  // No path is missed: a node leads to itself, to its neighbors, and to all that those lead to.
+  claim every a, nodes in @reachable { nodes.has(a) and nodes.has_all(@neighbors[a]) }
+  claim every from_a in @reachable {
+    every b, from_b in @reachable {
+      every c: Int {
+        if from_a.has(b) and from_b.has(c) { from_a.has(c) }
+      }
+    }
+  }
+
+pub fn Graph.new() -> Graph<Label> {
+  claim result.edges.is_empty()
+
+  Graph {}
+}
 
 // Nodes are numbered from 0, in the order that they're added.
 pub fn Graph.add_node(edit self) {
+  spec added = old @edges.size
+
+  claim @edges.size == added + 1
+  claim identical(@reachable[..added], old @reachable)
+    and identical(@neighbors[..added], old @neighbors)
+  claim every b: Size {
+    @leads_to(added, b) == (b == added) and not @has_edge(added, b)
+  }
+
   @reachable.push(BitSet.of([@edges.size]))
   @neighbors.push(BitSet.new())
   @edges.push([])
@@ -29,15 +58,40 @@ pub fn Graph.leads_to(self, from: Size, to: Size) -> Bool { @reachable[from].has
 pub fn Graph.reachable_from(self, from: Size) -> read BitSet { @reachable[from] }
 
 pub fn Graph.add_edge(edit self, from: Size, to: Size, take label: Label) {
-  require not @has_edge(from, to)
+  require from < @edges.size, to < @edges.size, not @has_edge(from, to)
 
+  // Nothing is made up: there's one new edge, and the only new paths are those that go by it.
+  claim @edges.size == old @edges.size
+  claim every a in 0..@edges.size {
+    every b: Size {
+      @has_edge(a, b) == ((old self).has_edge(a, b) or (a == from and b == to))
+    }
+  }
+
+  claim every a in 0..@edges.size {
+    every b: Size {
+      @leads_to(a, b)
+        == ((old self).leads_to(a, b)
+          or ((old self).leads_to(a, from) and (old self).leads_to(to, b)))
+    }
+  }
+
+  is_shortcut = @leads_to(from, to)
   @edges[from].push(Edge { to, label })
   @neighbors[from].add(to)
-  if @leads_to(from, to) { return }
+  if is_shortcut { return }
 
   // Whatever led to `from` now leads to all that `to` does.
   onward = copy @reachable[to]
-  for edit nodes in @reachable {
+  for node in 0..@reachable.size {
+    invariant @reachable.size == old @reachable.size
+    invariant every a, before in old @reachable {
+      every b: Int {
+        @reachable[a].has(b) == (before.has(b) or (a < node and before.has(from) and onward.has(b)))
+      }
+    }
+
+    edit nodes = @reachable[node]
     if nodes.has(from) and not nodes.has(to) { nodes.add_all(onward) }
   }
 }
