@@ -25,13 +25,22 @@ pub type Chains {
   // A hash table of positions in `entries`, with linear probing. It's at most a quarter full.
   slots: List<u32> = List.filled(64, vacant),
 } where slots.size.is_power_of_two()
+  claim @entries.size <= @limit
 
 pub fn Chains.new(limit: u32) -> Chains { Chains { limit } }
 
 // How many chains have ever been added, which is also the latest id.
 pub fn Chains.added(self) -> Size { @forgotten + @entries.size }
 
+// What's remembered about the chain with an id.
+spec fn Chains.entry(self, id: Int) -> Entry? { @entries.get(id - @forgotten - 1) }
+
 pub inline fn Chains.find(self, parent: Size, class: u32) -> Chain? {
+  // One chain is never taken for another.
+  claim if result is some(chain) {
+    @entry(chain.id) == Entry { parent, class, repeats_class: chain.repeats_class }
+  }
+
   // A routine's chains are first seen one after another, so the entry after the parent's is usually
   // the one. Trying that first saves a cache miss.
   var at = parent - @forgotten
@@ -45,6 +54,20 @@ pub inline fn Chains.find(self, parent: Size, class: u32) -> Chain? {
 
 // Adds a chain that wasn't found. If that would pass the limit, all the others are forgotten.
 pub fn Chains.add(edit self, parent: Size, class: u32, repeats_class: Bool) -> Chain {
+  // An id is never reused, and its chain may be forgotten but never changes.
+  claim result.id == (old self).added() + 1 and @added() == result.id
+  claim result.repeats_class == repeats_class
+  claim every id: Int {
+    if @entry(id) is some(entry) {
+      entry
+        == if id == result.id {
+          Entry { parent, class, repeats_class }
+        } else {
+          (old self).entry(id)
+        }
+    }
+  }
+
   if @limit == 0 {
     @forgotten += 1
   } else {

@@ -70,6 +70,13 @@ type Core<Site: Owned + Copy> {
   interrupts_enabled: Bool = true,
 }
 
+// Whether the code that's running on a core holds a lock.
+spec fn Core.holds(self, lock: Lock) -> Bool {
+  any at in @base..@held.size { @held[at].lock == lock }
+}
+
+spec fn Core.may_leave_handler(self) -> Bool { @interrupted.size > 0 and @held.size <= @base }
+
 // A Site is whatever says where in the firmware a lock was taken, such as a name or an address.
 pub type Validator<Site: Owned + Copy> {
   pub readonly events: Size = 0,
@@ -113,6 +120,9 @@ pub fn Validator.add_class(edit self, name: Str) -> Class {
 // Call this before the core waits for the lock, so that a warning comes even if the wait never
 // ends.
 pub fn Validator.acquire(edit self, core: Int, lock: Lock, take site: Site) fails Refusal {
+  claim succeeds == (0 <= core < old @cores.size and lock.class.index < old @class_names.size)
+  claim if fails { identical(self, old self) }
+
   @check_core(core)
   if lock.class.index >= @class_names.size { fail :unknown_class }
 
@@ -128,6 +138,9 @@ pub fn Validator.acquire(edit self, core: Int, lock: Lock, take site: Site) fail
 
 // Locks may be released in any order, but a handler can only release those that it took.
 pub fn Validator.release(edit self, core: Int, lock: Lock) fails Refusal {
+  claim succeeds == (0 <= core < old @cores.size and (old @cores)[core].holds(lock))
+  claim if fails { identical(self, old self) }
+
   @check_core(core)
   at = @cores[core].held.find_last_where(held => held.lock == lock) else fail :not_held
   if at < @cores[core].base { fail :not_held }
@@ -140,6 +153,9 @@ pub fn Validator.release(edit self, core: Int, lock: Lock) fails Refusal {
 
 // Calls don't nest, so report the state that a core is left in, even if it was in it already.
 pub fn Validator.disable_interrupts(edit self, core: Int) fails Refusal {
+  claim succeeds == (0 <= core < old @cores.size)
+  claim if fails { identical(self, old self) }
+
   @check_core(core)
 
   @events += 1
@@ -147,6 +163,9 @@ pub fn Validator.disable_interrupts(edit self, core: Int) fails Refusal {
 }
 
 pub fn Validator.enable_interrupts(edit self, core: Int) fails Refusal {
+  claim succeeds == (0 <= core < old @cores.size)
+  claim if fails { identical(self, old self) }
+
   @check_core(core)
 
   @events += 1
@@ -158,6 +177,9 @@ pub fn Validator.enable_interrupts(edit self, core: Int) fails Refusal {
 
 // A handler starts with interrupts disabled. If it enables them, it can be interrupted in turn.
 pub fn Validator.enter_interrupt(edit self, core: Int) fails Refusal {
+  claim succeeds == (0 <= core < old @cores.size and (old @cores)[core].interrupts_enabled)
+  claim if fails { identical(self, old self) }
+
   @check_core(core)
   if not @cores[core].interrupts_enabled { fail :interrupts_disabled }
 
@@ -171,6 +193,9 @@ pub fn Validator.enter_interrupt(edit self, core: Int) fails Refusal {
 
 // The interrupted code resumes with interrupts enabled, as it had them.
 pub fn Validator.exit_interrupt(edit self, core: Int) fails Refusal {
+  claim succeeds == (0 <= core < old @cores.size and (old @cores)[core].may_leave_handler())
+  claim if fails { identical(self, old self) }
+
   @check_core(core)
   edit state = @cores[core]
   base = state.interrupted.last() else fail :not_in_handler
