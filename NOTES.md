@@ -18,3 +18,18 @@
 5. **My cores never deadlock unwarned** on locks that I reported.
 6. **An impossible event is refused, and spoils nothing.** The validator is left as it was.
 7. **It keeps up.** Millions of events over several hundred classes pass in seconds.
+
+## Other rules
+- A cycle is warned of once for each new edge that closes one, and is shown by its shortest path at
+  that time. An interrupt hazard is warned of once for each pair of classes, and a nesting once for
+  each class.
+- Hazards are judged by class alone. A cycle is warned of even if one core made all of it, or an
+  outer lock keeps its parts from overlapping, or its two ends are different locks of one class.
+- A handler's locks aren't ordered after those of the code that it interrupted. A clash between
+  them shows as an interrupt hazard.
+- A handler may enable interrupts, and be interrupted. The locks that it then holds count as held
+  with interrupts enabled.
+- A handler has to release all its own locks, and can release no others. An interrupt that arrives
+  while interrupts are disabled is refused.
+- Disabling and enabling interrupts don't nest, and repeating either is allowed.
+- Events are numbered from 1, across all cores. A refused event gets no number.
