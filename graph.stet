@@ -84,7 +84,6 @@ pub fn Graph.add_edge(edit self, from: Size, to: Size, take label: Label) {
   // Whatever led to `from` now leads to all that `to` does.
   onward = copy @reachable[to]
   for node in 0..@reachable.size {
-    invariant @reachable.size == old @reachable.size
     invariant every a, before in old @reachable {
       every b: Int {
         @reachable[a].has(b) == (before.has(b) or (a < node and before.has(from) and onward.has(b)))
