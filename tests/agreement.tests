@@ -1,6 +1,7 @@
-// Compares the validator with the plain version in history.tests, after every event.
+// Compares the validator with the slow search in history.tests, after every event.
 import lockorder { Class, Lock, Validator }
 import random
+import ./driver
 import ./history { Event, Snapshot }
 
 const cores = 3
@@ -21,22 +22,11 @@ fn Trial.new(class_count: Size, max_chains: u32) -> Trial {
   Trial { validator, classes }
 }
 
-fn tell(edit validator: Validator<Int>, core: Int, event: Event, site: Int) {
-  match event {
-    :acquire(lock) => validator.acquire(core, lock, site)
-    :release(lock) => validator.release(core, lock)
-    :disable => validator.disable_interrupts(core)
-    :enable => validator.enable_interrupts(core)
-    :enter => validator.enter_interrupt(core)
-    :exit => validator.exit_interrupt(core)
-  }
-}
-
 fn Trial.play(edit self, core: Size, event: Event) {
   site = 1000 + @past.size
   warned = @validator.warnings.size
   expected = history.refusal(@past, core, event)
-  tell(edit @validator, core, event, site) catch refusal {
+  driver.tell(edit @validator, core, event, site) catch refusal {
     expect refusal == expected
     expect @validator.events == @past.size and @validator.warnings.size == warned
     return

@@ -1,0 +1,14 @@
+// Reports a test's event to a validator.
+import lockorder { Validator }
+import ./history { Event }
+
+pub fn tell(edit validator: Validator<Int>, core: Int, event: Event, site: Int) {
+  match event {
+    :acquire(lock) => validator.acquire(core, lock, site)
+    :release(lock) => validator.release(core, lock)
+    :disable => validator.disable_interrupts(core)
+    :enable => validator.enable_interrupts(core)
+    :enter => validator.enter_interrupt(core)
+    :exit => validator.exit_interrupt(core)
+  }
+}

@@ -1,0 +1,176 @@
+// The validator as it was before it was tuned, in plain Maps and Lists. The slow search in
+// history.tests says which warnings are right. This also fixes their order, which evidence each is
+// given, and how many chains are checked. It takes only events that are possible.
+import lockorder { Acquisition, Class, Evidence, Exposure, Hazard, Lock, Step }
+import ./history { Event }
+
+type Core {
+  held: List<Acquisition<Int>> = [],
+  base: Int = 0,
+  chain_ids: List<Int> = [],
+  interrupted: List<Int> = [],
+  is_enabled: Bool = true,
+}
+
+pub type Plain {
+  pub readonly warnings: List<(Hazard, Int)> = [],
+  pub readonly chains_checked: Int = 0,
+  events: Int = 0,
+  classes: List<Class>,
+  cores: List<Core>,
+  max_chains: Int,
+  chains: Map<(Int, Class), Int> = Map(),
+  edges: Map<Class, Map<Class, Step<Int>>>,
+  reachable: Map<Class, Set<Class>>,
+  misnested: Map<Class, Step<Int>> = Map(),
+  in_handlers: Map<Class, Acquisition<Int>> = Map(),
+  exposed: Map<Class, Exposure<Int>> = Map(),
+}
+
+// The classes are in the order that they were made.
+pub fn Plain.new(cores: Size, classes: [Class], max_chains: Int) -> Plain {
+  Plain {
+    classes: copy classes,
+    cores: List.filled(cores, Core {}),
+    max_chains,
+    edges: Map.of(classes, class => (class, Map<Class, Step<Int>>())),
+    reachable: Map.of(classes, class => (class, Set.of([class]))),
+  }
+}
+
+pub fn Plain.tell(edit self, core: Size, event: Event, site: Int) {
+  @events += 1
+  match event {
+    :acquire(lock) => @acquire(Acquisition { event: @events, core, lock, site })
+    :release(lock) => {
+      edit state = @cores[core]
+      at = state.held.find_last_where(held => held.lock == lock) else panic("not held")
+      state.chain_ids.truncate(at)
+      state.held.remove(at)
+    }
+    :disable => @cores[core].is_enabled = false
+    :enable => {
+      @cores[core].is_enabled = true
+      for held in copy @cores[core].held[@cores[core].base..] { @note_exposed(held) }
+    }
+    :enter => {
+      @update_chains(core)
+      edit state = @cores[core]
+      state.interrupted.push(state.base)
+      state.base = state.held.size
+      state.is_enabled = false
+    }
+    :exit => {
+      edit state = @cores[core]
+      state.base = state.interrupted.pop() else panic("not in a handler")
+      state.is_enabled = true
+    }
+  }
+}
+
+fn Plain.acquire(edit self, taken: Acquisition<Int>) {
+  class = taken.lock.class
+  earlier = copy @cores[taken.core].held[@cores[taken.core].base..]
+  @cores[taken.core].held.push(taken)
+  @update_chains(taken.core)
+  for held in earlier {
+    if held.lock.class != class { @add_edge(Step { held, taken }) }
+  }
+
+  if earlier.last_where(held => held.lock.class == class) is some(held) {
+    if held.lock.rank >= taken.lock.rank and not @misnested.has(class) {
+      @misnested[class] = Step { held, taken }
+      @warn(:nesting(class))
+    }
+  }
+
+  if not @cores[taken.core].interrupted.is_empty() and not @in_handlers.has(class) {
+    @in_handlers[class] = taken
+    for exposed in @among(@exposed) {
+      if @leads_to(class, exposed) { @warn(:interrupt(class, exposed)) }
+    }
+  }
+
+  if @cores[taken.core].is_enabled { @note_exposed(taken) }
+}
+
+// The chains are only counted, and every acquisition is checked anyway.
+fn Plain.update_chains(edit self, core: Size) {
+  edit state = @cores[core]
+  for at in state.chain_ids.size..state.held.size {
+    key = (if at == state.base { 0 } else { state.chain_ids[at - 1] }, state.held[at].lock.class)
+    id = @chains.get(key) else {
+      if @chains.size == @max_chains { @chains.clear() }
+      @chains_checked += 1
+      if @max_chains > 0 { @chains[key] = @chains_checked }
+      @chains_checked
+    }
+
+    state.chain_ids.push(id)
+  }
+}
+
+fn Plain.add_edge(edit self, step: Step<Int>) {
+  held = step.held.lock.class
+  taken = step.taken.lock.class
+  if @edges[held].has(taken) { return }
+  @edges[held][taken] = step
+  if @leads_to(taken, held) { @warn(:cycle(held, taken)) }
+  if @leads_to(held, taken) { return }
+
+  for source in @among(@in_handlers) {
+    if not @leads_to(source, held) { continue }
+    for exposed in @among(@exposed) {
+      if @leads_to(taken, exposed) and not @leads_to(source, exposed) {
+        @warn(:interrupt(source, exposed))
+      }
+    }
+  }
+
+  onward = copy @reachable[taken]
+  for class in @classes {
+    if @reachable[class].has(held) { @reachable[class].add_all(onward) }
+  }
+}
+
+fn Plain.note_exposed(edit self, held: Acquisition<Int>) {
+  class = held.lock.class
+  if @exposed.has(class) { return }
+  @exposed[class] = Exposure { held, event: @events }
+  for source in @among(@in_handlers) {
+    if @leads_to(source, class) { @warn(:interrupt(source, class)) }
+  }
+}
+
+fn Plain.among<T>(self, some_classes: Map<Class, T>) -> List<Class> {
+  @classes.filter(class => some_classes.has(class))
+}
+
+fn Plain.leads_to(self, from: Class, to: Class) -> Bool { @reachable[from].has(to) }
+
+fn Plain.warn(edit self, hazard: Hazard) { @warnings.push((hazard, @events)) }
+
+pub fn Plain.evidence(self, hazard: Hazard, event: Int) -> Evidence<Int> {
+  match hazard {
+    :cycle(held, taken) => :cycle(@path(taken, held, event) + [@edges[held][taken]])
+    :nesting(class) => :nesting(@misnested[class])
+    :interrupt(source, exposed) =>
+      :interrupt(@in_handlers[source], @path(source, exposed, event), @exposed[exposed])
+  }
+}
+
+// A breadth-first search, which tries each class's edges in the order that they were seen.
+fn Plain.path(self, from: Class, to: Class, event: Int) -> List<Step<Int>> {
+  var paths = Map.of_pairs([(from, List<Step<Int>>())]), queue = Deque<Class>()
+  queue.push_back(from)
+  while not paths.has(to) {
+    class = queue.pop_front() else panic("there's no path")
+    for next, step in @edges[class] {
+      if step.taken.event > event or paths.has(next) { continue }
+      paths[next] = paths[class] + [step]
+      queue.push_back(next)
+    }
+  }
+
+  paths[to]
+}

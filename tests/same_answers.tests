@@ -1,0 +1,95 @@
+// Compares all of the validator's answers with those of the plain one, on runs that are too long
+// for the slow search.
+import lockorder { Class, Lock, Validator }
+import random
+import /bench/workload { Workload }
+import ./driver
+import ./history { Event }
+import ./plain { Plain }
+
+const cores = workload.cores
+
+type Pair { validator: Validator<Int>, plain: Plain, classes: List<Class> }
+
+fn Pair.new(class_count: Size, max_chains: u32) -> Pair {
+  var validator = Validator<Int>.new(cores, max_chains)
+  classes = List.filled_by(class_count, index => validator.add_class("class {index}"))
+  Pair { validator, plain: Plain(cores, classes, max_chains), classes }
+}
+
+// Returns false if the event was refused.
+fn Pair.play(edit self, core: Size, event: Event) -> Bool {
+  site = -@validator.events
+  driver.tell(edit @validator, core, event, site) catch _ { return false }
+  @plain.tell(core, event, site)
+  expect @validator.chains_checked() == @plain.chains_checked
+  expect @validator.warnings.size == @plain.warnings.size
+  true
+}
+
+// Compares all of the warnings, and the evidence for about this many of them.
+fn Pair.finish(self, explained: Int) {
+  warnings = @validator.warnings
+  expect warnings.map(warning => (warning.hazard, Int(warning.event))) == @plain.warnings
+  for at in 0..warnings.size by 1 + warnings.size / explained {
+    warning = warnings[at]
+    expect @validator.evidence(warning) == @plain.evidence(warning.hazard, warning.event)
+  }
+}
+
+test "the benchmark's firmware gets the plain validator's answers" {
+  set_time_limit(120s)
+  var firmware = Workload(1, 600), pair = Pair(workload.class_count, each(300, 1 << 18))
+  locks = pair.classes.map(class => Lock { class })
+  for _ in 0..60_000 {
+    next = firmware.next()
+    event: Event = match next.kind {
+      :acquire => :acquire(next.lock(locks))
+      :release => :release(next.lock(locks))
+      :disable => :disable
+      :enable => :enable
+      :enter => :enter
+      :exit => :exit
+    }
+
+    expect pair.play(next.core, event)
+  }
+
+  expect not pair.validator.warnings.is_empty()
+  pair.finish(200)
+}
+
+const ranks: [Int; 6] = [0, 0, 1, 2, Int.min_value(), Int.max_value()]
+const chain_limits: [u32; 6] = [0, 1, 5, 40, 200, lockorder.default_max_chains]
+const interrupt_events: [Event; 5] = [:disable, :enable, :enter, :exit, :exit]
+
+// A short reach makes long paths, and a long one makes many paths of the same length.
+test "unruly firmware gets the plain validator's answers" (seed: u32) {
+  set_time_limit(120s)
+  var rng = random.new(seed)
+  var pair = Pair(rng.between(1, 80), chain_limits[rng.below(chain_limits.size)])
+  var held = List.filled(cores, List<Lock>())
+  depth = rng.between(2, 14)
+  reach = rng.between(1, pair.classes.size)
+  for _ in 0..600 {
+    core = rng.below(cores)
+    edit locks = held[core]
+    if rng.chance(0.15) {
+      _ = pair.play(core, interrupt_events[rng.below(interrupt_events.size)])
+    } else if rng.below(depth) < locks.size {
+      at = if rng.chance(0.7) { locks.size - 1 } else { rng.below(locks.size) }
+      if pair.play(core, :release(locks[at])) { locks.remove(at) }
+    } else {
+      var index = rng.below(pair.classes.size)
+      if locks.last() is some(top) and pair.classes.find(top.class) is some(position) {
+        index = (position + rng.between(0, reach)) % pair.classes.size
+      }
+
+      lock = Lock { class: pair.classes[index], rank: ranks[rng.below(ranks.size)] }
+      expect pair.play(core, :acquire(lock))
+      locks.push(lock)
+    }
+  }
+
+  pair.finish(50)
+}
