@@ -1,106 +1,174 @@
 // Remembers the chains that have been checked. A chain is the classes of the locks that one piece
 // of code holds, in the order that it took them.
 //
-// A chain is found by its last class and the id of the chain before that, so a lookup costs the
-// same at any depth. Both are compared in full, so no two chains are ever confused, as they could
-// be if only a hash were kept.
+// A chain is found by its last class and the id of the chain before that, its parent, so a lookup
+// costs the same at any depth. Its id is its slot in a hash table, and the slot is only 32 bits. It
+// has the class and how many slots were passed over, but not the parent. Given the other two, each
+// parent leads to a different slot, so no two chains are ever confused, as they could be if only a
+// hash were kept.
 
-// The id of the chain with no locks, which no other chain has.
-pub const empty = 0
+pub type Id = u32
 
-// The chain repeats its class if its last class also comes earlier in it.
-pub data Chain { id: Size, repeats_class: Bool }
+// The chain with no locks, and a stand-in for one that hasn't been looked up, which has no
+// children.
+pub const empty: Id = 1
+pub const unknown: Id = 2
 
-type Entry { parent: Size, class: u32, repeats_class: Bool }
+// From its lowest bit, a slot has a class, a count of slots passed over, and its user's marks.
+const class_bits = 23
+const class_mask: u32 = (1 << class_bits) - 1
+const max_passed = 62
+const key_mask: u32 = (1 << 29) - 1
 
-const vacant: u32 = 0xffff_ffff
+// This many classes would need over 4 TB for their graph.
+pub type ClassIndex = u32 where it <= class_mask
+
+// Any of the three top bits.
+pub type Marks = u32
+
+// No lookup passes over enough slots to match either of these. A nameless slot keeps an id in use.
+const vacant: u32 = key_mask
+const nameless: u32 = key_mask - 1
+
+const first_size = 64
+const golden_ratio: u64 = 0x9e37_79b9
 
 pub type Chains {
-  // These are in the order of their ids, which go on from those of the forgotten chains. An id is
-  // never reused, since a core may still have it.
-  entries: List<Entry> = [],
-  forgotten: Size = 0,
+  // It's at most five eighths full.
+  slots: List<u32>,
+
+  // An odd number that spreads the parents evenly over this many slots.
+  stride: u64,
+
+  // The slots that have been filled, oldest first.
+  filled: List<Id> = [],
+  remembered: Size = 0,
   limit: u32,
 
-  // A hash table of positions in `entries`, with linear probing. It's at most a quarter full.
-  slots: List<u32> = List.filled(64, vacant),
+  // How many chains have ever been added.
+  pub readonly added: Size = 0,
 } where slots.size.is_power_of_two()
-  claim @entries.size <= @limit
 
-pub fn Chains.new(limit: u32) -> Chains { Chains { limit } }
-
-// How many chains have ever been added, which is also the latest id.
-pub fn Chains.added(self) -> Size { @forgotten + @entries.size }
-
-// What's remembered about the chain with an id.
-spec fn Chains.entry(self, id: Int) -> Entry? { @entries.get(id - @forgotten - 1) }
-
-pub inline fn Chains.find(self, parent: Size, class: u32) -> Chain? {
-  // One chain is never taken for another.
-  claim if result is some(chain) {
-    @entry(chain.id) == Entry { parent, class, repeats_class: chain.repeats_class }
-  }
-
-  // A routine's chains are first seen one after another, so the entry after the parent's is usually
-  // the one. Trying that first saves a cache miss.
-  var at = parent - @forgotten
-  if not (@entries.get(at) is some(next) and next.parent == parent and next.class == class) {
-    at = @slots[slot_for(@slots, @entries, parent, class)]
-    if at == vacant { return none }
-  }
-
-  Chain { id: @forgotten + at + 1, repeats_class: @entries[at].repeats_class }
+pub fn Chains.new(limit: u32) -> Chains {
+  Chains { slots: vacant_slots(first_size), stride: stride_for(first_size), limit }
 }
 
-// Adds a chain that wasn't found. If that would pass the limit, all the others are forgotten.
-pub fn Chains.add(edit self, parent: Size, class: u32, repeats_class: Bool) -> Chain {
-  // An id is never reused, and its chain may be forgotten but never changes.
-  claim result.id == (old self).added() + 1 and @added() == result.id
-  claim result.repeats_class == repeats_class
-  claim every id: Int {
-    if @entry(id) is some(entry) {
-      entry
-        == if id == result.id {
-          Entry { parent, class, repeats_class }
-        } else {
-          (old self).entry(id)
-        }
-    }
+fn vacant_slots(size: Size) -> List<u32> {
+  var slots = List.filled(size, vacant)
+  slots[empty] = nameless
+  slots[unknown] = nameless
+  slots
+}
+
+fn stride_for(size: Size) -> u64 { ((golden_ratio * u64(size)) >> 32) | 1 }
+
+// The slot to try after passing over some others. In time that gives every slot.
+inline fn Chains.slot_for(self, parent: Id, class: u32, passed: u64) -> Size {
+  hash = u64(parent) *% @stride +% u64(class) +% detour(passed)
+  Int(hash & u64(@slots.size - 1))
+}
+
+inline fn detour(passed: u64) -> u64 { ((passed *% (passed +% 1)) >> 1) *% golden_ratio }
+
+// Says which bits of a slot `find_quickly` compares: its key, and the marks that rule a chain out.
+pub type Filter = u32
+
+pub fn filter(unwanted: Marks) -> Filter { key_mask | unwanted }
+
+// Finds a chain if it's in the first slot that it tried, as most are, and passes the filter.
+pub inline fn Chains.find_quickly(self, parent: Id, class: ClassIndex, wanted: Filter) -> Id? {
+  slot = @slot_for(parent, class, 0)
+  if @slots[slot] & wanted == class { u32(slot) } else { none }
+}
+
+pub inline fn Chains.find(self, parent: Id, class: ClassIndex) -> Id? {
+  for passed in 0..=max_passed {
+    slot = @slot_for(parent, class, u64(passed))
+    if @slots[slot] & key_mask == class | (u32(passed) << class_bits) { return u32(slot) }
+    if @slots[slot] == vacant { break }
   }
 
+  none
+}
+
+pub fn Chains.marks(self, id: Id) -> Marks { @slots[id] & ~key_mask }
+
+pub fn Chains.set_marks(edit self, id: Id, marks: Marks) {
+  @slots[id] = (@slots[id] & key_mask) | (marks & ~key_mask)
+}
+
+// Adds a chain that wasn't found. There has to be room for it.
+pub fn Chains.add(edit self, parent: Id, class: ClassIndex, marks: Marks) -> Id {
+  @added += 1
+
+  // With no chains in the table, none can be found by this id. It only carries the marks.
   if @limit == 0 {
-    @forgotten += 1
-  } else {
-    @make_room()
-    @slots[slot_for(@slots, @entries, parent, class)] = u32(@entries.size)
-    @entries.push(Entry { parent, class, repeats_class })
+    @set_marks(empty, marks)
+    return empty
   }
 
-  Chain { id: @added(), repeats_class }
+  @remembered += 1
+  @place(parent, class | (marks & ~key_mask))
 }
 
-fn Chains.make_room(edit self) {
-  if @entries.size == @limit {
-    @forgotten += @entries.size
-    @entries.clear()
-    @slots.fill(vacant)
-  } else if @entries.size * 4 == @slots.size {
-    @slots = List.filled(@slots.size * 2, vacant)
-    for at, entry in @entries {
-      @slots[slot_for(@slots, @entries, entry.parent, entry.class)] = u32(at)
+// A chain that would pass over too many slots is left nameless, and so is checked again next time.
+fn Chains.place(edit self, parent: Id, entry: u32) -> Id {
+  var passed: u64 = 0
+  while @slots[@slot_for(parent, entry & class_mask, passed)] != vacant { passed += 1 }
+
+  slot = @slot_for(parent, entry & class_mask, passed)
+  is_named = entry != nameless and passed <= max_passed
+  @slots[slot] = if is_named { entry | (u32(passed) << class_bits) } else { nameless }
+  @filled.push(u32(slot))
+  u32(slot)
+}
+
+pub fn Chains.is_at_limit(self) -> Bool { @remembered == @limit and @limit > 0 }
+
+// Forgets every chain. The ids that are in use stay so, and won't be given to other chains.
+pub fn Chains.forget(edit self, in_use: [Id]) {
+  @slots.fill(vacant)
+  @slots[empty] = nameless
+  @slots[unknown] = nameless
+  @filled.clear()
+  @remembered = 0
+  for id in in_use {
+    if @slots[id] != vacant { continue }
+    @slots[id] = nameless
+    @filled.push(id)
+  }
+}
+
+pub fn Chains.is_crowded(self) -> Bool { @filled.size * 8 >= @slots.size * 5 }
+
+// Doubles the table, and returns the new id for each old one. The chains move oldest first. That
+// puts parents before their children, and gives the busy ones, which are seen early, their first
+// slots.
+pub fn Chains.grow(edit self) -> List<Id> {
+  size = @slots.size
+  undo_stride = inverse(@stride)
+  var ids = replace(edit @slots, vacant_slots(size * 2))
+  @stride = stride_for(size * 2)
+  ids[empty] = empty
+  ids[unknown] = unknown
+  for id in @filled.take() {
+    entry = ids[id]
+    if entry & key_mask == nameless {
+      ids[id] = @place(id, nameless)
+    } else {
+      class = entry & class_mask
+      passed = u64((entry & key_mask) >> class_bits)
+      parent = ((u64(id) -% u64(class) -% detour(passed)) *% undo_stride) & u64(size - 1)
+      ids[id] = @place(ids[Int(parent)], class | (entry & ~key_mask))
     }
   }
+
+  ids
 }
 
-// Returns the slot that has this chain, or else the vacant one where it belongs.
-fn slot_for(slots: [u32], entries: [Entry], parent: Size, class: u32) -> Size {
-  require slots.size.is_power_of_two()
-
-  hash = u64(parent) *% 0x9e37_79b9_7f4a_7c15 +% u64(class) *% 0xc2b2_ae3d_27d4_eb4f
-  var slot = Int(hash.mul_high(u64(slots.size)))
-  loop {
-    at = slots[slot]
-    if at == vacant or (entries[at].parent == parent and entries[at].class == class) { return slot }
-    slot = (slot + 1) & (slots.size - 1)
-  }
+// Returns the number whose wrapping product with an odd one is 1, by Newton's method.
+fn inverse(odd: u64) -> u64 {
+  var guess = odd
+  for _ in 0..5 { guess = guess *% (2 -% odd *% guess) }
+  guess
 }

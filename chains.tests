@@ -1,22 +1,45 @@
 import random
 
-test "it's a Map that's emptied at its limit, and never reuses an id" (seed: u32) {
+// The model numbers its chains for good, and `ids` has the table's id for each that's still in use.
+test "it's a Map that's emptied at its limit, and never reuses an id that's in use" (seed: u32) {
   limit = each(1, 32, 33, 10_000)
-  var rng = random.new(seed)
-  var chains = Chains(u32(limit))
-  var model = Map<(Int, u32), Chain>()
-  var added = 0
+  var rng = random.new(seed), chains = Chains(u32(limit))
+  var model = Map<(Int, u32), (Int, Marks)>()
+  var ids = Map.of_pairs([(0, empty)])
+  var usable: List<Int> = [0]
   for _ in 0..1000 {
-    parent = rng.below(30)
-    class = u32(rng.below(30))
-    expect chains.find(parent, class) == model.get((parent, class))
-    if model.has((parent, class)) { continue }
+    parent = usable[rng.below(min(usable.size, rng.between(1, 200)))]
+    class = u32(if rng.chance(0.9) { rng.below(30) } else { class_mask - 64 * rng.below(3) })
+    expect chains.find(unknown, class) is none
+    found = chains.find(ids[parent], class)
+    quickly = chains.find_quickly(ids[parent], class, filter(1 << 30))
+    if model.get((parent, class)) is some((number, marks)) {
+      expect found == ids[number] and chains.marks(ids[number]) == marks
+      expect quickly is none or (quickly == found and marks & (1 << 30) == 0)
+      continue
+    }
 
-    added += 1
-    chain = Chain { id: added, repeats_class: rng.chance(0.5) }
-    expect chains.add(parent, class, chain.repeats_class) == chain
-    if model.size == limit { model.clear() }
-    model[(parent, class)] = chain
+    expect found is none and quickly is none
+    expect chains.is_at_limit() == (model.size == limit)
+    if chains.is_at_limit() {
+      usable.retain(number => number == 0 or number == parent or rng.chance(0.3))
+      ids.retain((number, _) => usable.has(number))
+      chains.forget(ids.values())
+      model.clear()
+    }
+
+    if chains.is_crowded() {
+      new_ids = chains.grow()
+      for number in usable { ids[number] = new_ids[ids[number]] }
+    }
+
+    number = chains.added + 1
+    marks = u32(rng.below(8)) << 29
+    id = chains.add(ids[parent], class, marks)
+    expect chains.added == number and id != unknown and not ids.any((_, other) => other == id)
+    model[(parent, class)] = (number, marks)
+    ids[number] = id
+    usable.push(number)
   }
 
   expect chains.slots.size <= max(64, 8 * limit)
@@ -24,6 +47,20 @@ test "it's a Map that's emptied at its limit, and never reuses an id" (seed: u32
 
 test "a limit of 0 remembers nothing" {
   var chains = Chains(0)
-  expect chains.add(empty, 0, false).id == 1
-  expect chains.find(empty, 0) is none
+  id = chains.add(empty, 0, 1 << 31)
+  expect chains.added == 1 and chains.marks(id) == 1 << 31
+  expect chains.find(empty, 0) is none and chains.find(id, 0) is none
+}
+
+test "a chain that passes over too many slots is forgotten, and not confused" {
+  var chains = Chains(1000)
+  for _ in 0..4 { _ = chains.grow() }
+
+  // These all try the same slots.
+  classes = List.filled_by(70, at => u32(at * chains.slots.size))
+  ids = classes.map(class => chains.add(empty, class, 0))
+  expect Set.of(ids).size == 70 and chains.find_quickly(empty, 0, filter(0)) == ids[0]
+  for at, class in classes {
+    expect chains.find(empty, class) == if at <= max_passed { ids[at] } else { none }
+  }
 }

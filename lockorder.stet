@@ -5,14 +5,15 @@ pub module
 part evidence, report
 
 import bitset { BitSet }
-import ./chains { Chains }
+import hint
+import ./chains { Chains, ClassIndex }
 import ./graph { Graph }
 
-// Remembering this many takes 8 MB.
+// Remembering this many takes 3 MB.
 pub const default_max_chains: u32 = 1 << 18
 
 // A kind of lock, such as "a motor's lock". Use it only with the validator that it came from.
-pub type Class { index: u32 }
+pub type Class { index: ClassIndex }
 
 Class is Equal
 
@@ -56,23 +57,45 @@ Refusal is Shown {
   fn text(self) -> Text { @reason }
 }
 
+// A lock that a core holds, and the chain of those that the same code took before it.
+type Held<Site: Owned + Copy> {
+  event: Size,
+  rank: Int,
+  class: Class,
+  parent: chains.Id,
+  site: Site,
+}
+
+fn Held.lock(self) -> Lock { Lock { class: @class, rank: @rank } }
+
+// A chain's marks say what may be left to check when it's taken again, since it has only classes.
+// Its last class also comes earlier in it, or hadn't yet been in a handler, or been exposed.
+const repeats_class: chains.Marks = 1 << 29
+const new_to_handlers: chains.Marks = 1 << 30
+const unexposed: chains.Marks = 1 << 31
+
+// Code that's waiting for a handler to return.
+type Interrupted { base: Size, chain: chains.Id, filter: chains.Filter }
+
 type Core<Site: Owned + Copy> {
   // These are in the order that they were taken. Those before `base` belong to interrupted code.
-  held: List<Acquisition<Site>> = [],
+  held: List<Held<Site>> = [],
   base: Size = 0,
 
-  // For each held lock, the id of the chain that ends with it. Releasing a lock puts the later ones
-  // in different chains, and those have no ids until they're next needed.
-  chain_ids: List<Size> = [],
+  // The chain of the running code's locks. Releasing a lock puts the later ones in different
+  // chains, and those are unknown until they're next needed.
+  chain: chains.Id = chains.empty,
 
-  // The base of each piece of code that's waiting for a handler to return.
-  interrupted: List<Size> = [],
-  interrupts_enabled: Bool = true,
+  // Has the marks that matter here, and so says whether interrupts are enabled.
+  filter: chains.Filter = chains.filter(repeats_class | unexposed),
+  interrupted: List<Interrupted> = [],
 }
+
+fn Core.interrupts_enabled(self) -> Bool { @filter & unexposed != 0 }
 
 // Whether the code that's running on a core holds a lock.
 spec fn Core.holds(self, lock: Lock) -> Bool {
-  any at in @base..@held.size { @held[at].lock == lock }
+  any at in @base..@held.size { @held[at].lock() == lock }
 }
 
 spec fn Core.may_leave_handler(self) -> Bool { @interrupted.size > 0 and @held.size <= @base }
@@ -107,7 +130,7 @@ pub fn Validator.new(cores: Size, max_chains: u32 = default_max_chains) -> Valid
 }
 
 // How many times a chain has had to be checked, because it wasn't remembered.
-pub fn Validator.chains_checked(self) -> Size { @checked.added() }
+pub fn Validator.chains_checked(self) -> Size { @checked.added }
 
 // Each call makes a new class. The name is only for reports.
 pub fn Validator.add_class(edit self, name: Str) -> Class {
@@ -119,143 +142,237 @@ pub fn Validator.add_class(edit self, name: Str) -> Class {
 
 // Call this before the core waits for the lock, so that a warning comes even if the wait never
 // ends.
-pub fn Validator.acquire(edit self, core: Int, lock: Lock, take site: Site) fails Refusal {
-  claim succeeds == (0 <= core < old @cores.size and lock.class.index < old @class_names.size)
-  claim if fails { identical(self, old self) }
+pub inline fn Validator.acquire(edit self, core: Int, lock: Lock, take site: Site) fails Refusal {
+  tested claim succeeds
+    == (0 <= core < old @cores.size and lock.class.index < old @class_names.size)
+  tested claim if fails { identical(self, old self) }
 
   @check_core(core)
-  if lock.class.index >= @class_names.size { fail :unknown_class }
+  edit state = @cores[core]
+
+  // Only a class that this validator knows can be in a chain that it remembers.
+  chain = @checked.find_quickly(state.chain, lock.class.index, state.filter) else {
+    hint.cold_path()
+    return @acquire_slowly(core, lock, site)
+  }
 
   @events += 1
-  @cores[core].held.push(Acquisition { event: @events, core, lock, site })
-  at = @cores[core].held.size - 1
+  state.held.push(Held {
+    event: @events,
+    rank: lock.rank,
+    class: lock.class,
+    parent: state.chain,
+    site,
+  })
 
-  // A chain has only classes, so remembering it says nothing about ranks or interrupts.
-  if @update_chains(core) { @check_rank(core, at) }
-  if not @cores[core].interrupted.is_empty() { @note_in_handler(core, at) }
-  if @cores[core].interrupts_enabled { @note_exposed(core, at) }
+  state.chain = chain
+}
+
+fn Validator.acquire_slowly(edit self, core: Size, lock: Lock, take site: Site) fails Refusal {
+  hint.no_inline()
+  class = lock.class
+  if class.index >= @class_names.size { fail :unknown_class }
+  if @cores[core].chain == chains.unknown { @update_chains(core) }
+
+  @events += 1
+  at = @cores[core].held.size
+  parent = @cores[core].chain
+  @cores[core].held.push(Held { event: @events, rank: lock.rank, class, parent, site })
+  chain = @checked.find(parent, class.index) else @add_chain(core, at)
+  @cores[core].chain = chain
+
+  marks = @checked.marks(chain)
+  due = marks & @cores[core].filter
+  if due & repeats_class != 0 { @check_rank(core, at) }
+  if due & new_to_handlers != 0 { @note_in_handler(core, at) }
+  if due & unexposed != 0 { @note_exposed(core, at) }
+  @checked.set_marks(chain, (marks & ~due) | (marks & repeats_class))
 }
 
 // Locks may be released in any order, but a handler can only release those that it took.
-pub fn Validator.release(edit self, core: Int, lock: Lock) fails Refusal {
-  claim succeeds == (0 <= core < old @cores.size and (old @cores)[core].holds(lock))
-  claim if fails { identical(self, old self) }
+pub inline fn Validator.release(edit self, core: Int, lock: Lock) fails Refusal {
+  tested claim succeeds == (0 <= core < old @cores.size and (old @cores)[core].holds(lock))
+  tested claim if fails { identical(self, old self) }
 
   @check_core(core)
-  at = @cores[core].held.find_last_where(held => held.lock == lock) else fail :not_held
-  if at < @cores[core].base { fail :not_held }
+  edit state = @cores[core]
+  if state.held.size <= state.base { fail :not_held }
+
+  last = state.held[state.held.size - 1]
+  if last.class == lock.class and last.rank == lock.rank {
+    state.chain = last.parent
+    state.held.pop()
+  } else {
+    hint.cold_path()
+    state.release_early(lock)
+  }
 
   @events += 1
-  edit state = @cores[core]
-  state.chain_ids.truncate(at)
-  if at == state.held.size - 1 { _ = state.held.pop() } else { _ = state.held.remove(at) }
+}
+
+// Releases a lock that isn't the last that was taken.
+fn Core.release_early(edit self, lock: Lock) fails Refusal {
+  hint.no_inline()
+  var at = @held.size - 1
+  loop {
+    if at <= @base { fail :not_held }
+    at -= 1
+    if @held[at].lock() == lock { break }
+  }
+
+  var parent = @held[at].parent
+  for later in at + 1..@held.size {
+    @held.swap(later - 1, later)
+    @held[later - 1].parent = replace(edit parent, chains.unknown)
+  }
+
+  @held.pop()
+  @chain = chains.unknown
 }
 
 // Calls don't nest, so report the state that a core is left in, even if it was in it already.
-pub fn Validator.disable_interrupts(edit self, core: Int) fails Refusal {
-  claim succeeds == (0 <= core < old @cores.size)
-  claim if fails { identical(self, old self) }
+pub inline fn Validator.disable_interrupts(edit self, core: Int) fails Refusal {
+  tested claim succeeds == (0 <= core < old @cores.size)
+  tested claim if fails { identical(self, old self) }
 
   @check_core(core)
 
   @events += 1
-  @cores[core].interrupts_enabled = false
+  @cores[core].filter &= ~unexposed
 }
 
-pub fn Validator.enable_interrupts(edit self, core: Int) fails Refusal {
-  claim succeeds == (0 <= core < old @cores.size)
-  claim if fails { identical(self, old self) }
+pub inline fn Validator.enable_interrupts(edit self, core: Int) fails Refusal {
+  tested claim succeeds == (0 <= core < old @cores.size)
+  tested claim if fails { identical(self, old self) }
 
   @check_core(core)
 
   @events += 1
-  @cores[core].interrupts_enabled = true
+  @cores[core].filter |= unexposed
 
   // Any interrupted code had interrupts enabled, so its locks are exposed already.
   for at in @cores[core].base..@cores[core].held.size { @note_exposed(core, at) }
 }
 
 // A handler starts with interrupts disabled. If it enables them, it can be interrupted in turn.
-pub fn Validator.enter_interrupt(edit self, core: Int) fails Refusal {
-  claim succeeds == (0 <= core < old @cores.size and (old @cores)[core].interrupts_enabled)
-  claim if fails { identical(self, old self) }
+pub inline fn Validator.enter_interrupt(edit self, core: Int) fails Refusal {
+  tested claim succeeds == (0 <= core < old @cores.size and (old @cores)[core].interrupts_enabled())
+  tested claim if fails { identical(self, old self) }
 
   @check_core(core)
-  if not @cores[core].interrupts_enabled { fail :interrupts_disabled }
+  if not @cores[core].interrupts_enabled() { fail :interrupts_disabled }
 
   @events += 1
-  _ = @update_chains(core)
+  if @cores[core].chain == chains.unknown { @update_chains(core) }
   edit state = @cores[core]
-  state.interrupted.push(state.base)
+  state.interrupted.push(Interrupted { base: state.base, chain: state.chain, filter: state.filter })
   state.base = state.held.size
-  state.interrupts_enabled = false
+  state.chain = chains.empty
+  state.filter = chains.filter(repeats_class | new_to_handlers)
 }
 
 // The interrupted code resumes with interrupts enabled, as it had them.
-pub fn Validator.exit_interrupt(edit self, core: Int) fails Refusal {
-  claim succeeds == (0 <= core < old @cores.size and (old @cores)[core].may_leave_handler())
-  claim if fails { identical(self, old self) }
+pub inline fn Validator.exit_interrupt(edit self, core: Int) fails Refusal {
+  tested claim succeeds == (0 <= core < old @cores.size and (old @cores)[core].may_leave_handler())
+  tested claim if fails { identical(self, old self) }
 
   @check_core(core)
   edit state = @cores[core]
-  base = state.interrupted.last() else fail :not_in_handler
+  resumed = state.interrupted.last() else fail :not_in_handler
   if state.held.size > state.base { fail :still_holding }
 
   @events += 1
-  _ = state.interrupted.pop()
-  state.base = base
-  state.interrupts_enabled = true
+  state.interrupted.pop()
+  state.base = resumed.base
+  state.chain = resumed.chain
+  state.filter = resumed.filter
 }
 
 fn Validator.check_core(self, core: Int) fails Refusal {
   if not 0 <= core < @cores.size { fail :unknown_core }
 }
 
-// Finds the chain of each of a core's locks that has none, and checks it unless it's remembered.
-// Returns true if the last of them repeats its class.
-inline fn Validator.update_chains(edit self, core: Size) -> Bool {
-  var repeats_class = false
-  for at in @cores[core].chain_ids.size..@cores[core].held.size {
-    state = @cores[core]
-    parent = if at == state.base { chains.empty } else { state.chain_ids[at - 1] }
-    class = state.held[at].lock.class
-    chain = @checked.find(parent, class.index) else {
-      @checked.add(parent, class.index, @check_chain(core, at))
+// Finds the chains that an early release left unknown, and checks those that aren't remembered.
+fn Validator.update_chains(edit self, core: Size) {
+  hint.no_inline()
+  size = @cores[core].held.size
+  var first = size - 1
+  while @cores[core].held[first].parent == chains.unknown { first -= 1 }
+  for at in first..size {
+    held = @cores[core].held[at]
+    chain = @checked.find(held.parent, held.class.index) else @add_chain(core, at)
+    if at + 1 < size {
+      @cores[core].held[at + 1].parent = chain
+    } else {
+      @cores[core].chain = chain
     }
+  }
+}
 
-    @cores[core].chain_ids.push(chain.id)
-    repeats_class = chain.repeats_class
+// Checks the chain that ends with one of a core's locks, and remembers it.
+fn Validator.add_chain(edit self, core: Size, at: Size) -> chains.Id {
+  hint.no_inline()
+  class = @cores[core].held[at].class
+  var marks = if @check_chain(core, at) { repeats_class } else { 0 }
+  if not @in_handlers.has(class.index) { marks |= new_to_handlers }
+  if not @exposed.has(class.index) { marks |= unexposed }
+
+  if @checked.is_at_limit() { @forget_chains() }
+  if @checked.is_crowded() { @grow_chains() }
+  @checked.add(@cores[core].held[at].parent, class.index, marks)
+}
+
+fn Validator.forget_chains(edit self) {
+  var in_use = List<chains.Id>()
+  for state in @cores {
+    in_use.push(state.chain)
+    for held in state.held { in_use.push(held.parent) }
+    for waiting in state.interrupted { in_use.push(waiting.chain) }
   }
 
-  repeats_class
+  @checked.forget(in_use)
+}
+
+fn Validator.grow_chains(edit self) {
+  new_ids = @checked.grow()
+  for edit state in @cores {
+    state.chain = new_ids[state.chain]
+    for edit held in state.held { held.parent = new_ids[held.parent] }
+    for edit waiting in state.interrupted { waiting.chain = new_ids[waiting.chain] }
+  }
+}
+
+fn Validator.acquisition(self, core: Size, at: Size) -> Acquisition<Site> {
+  held = @cores[core].held[at]
+  Acquisition { event: held.event, core, lock: held.lock(), site: held.site }
 }
 
 // Learns that one of a core's locks comes after each of those that it took before. Returns true if
 // one of those has its class. A handler's locks aren't put after those of the code that it
 // interrupted: whether they can clash doesn't depend on where an interrupt happened to arrive.
 fn Validator.check_chain(edit self, core: Size, at: Size) -> Bool {
-  taken = @cores[core].held[at].lock.class
-  var repeats_class = false
+  taken = @cores[core].held[at].class
+  var is_repeated = false
   for earlier in @cores[core].base..at {
-    held = @cores[core].held[earlier].lock.class
+    held = @cores[core].held[earlier].class
     if held == taken {
-      repeats_class = true
+      is_repeated = true
     } else if not @order.has_edge(held.index, taken.index) {
-      @add_edge(Step { held: @cores[core].held[earlier], taken: @cores[core].held[at] })
+      @add_edge(Step { held: @acquisition(core, earlier), taken: @acquisition(core, at) })
     }
   }
 
-  repeats_class
+  is_repeated
 }
 
 // Until a class is first misnested, its held locks are in rising order, so the latest is the
 // highest.
 fn Validator.check_rank(edit self, core: Size, at: Size) {
-  lock = @cores[core].held[at].lock
-  latest = @cores[core].held[..at].last_where(held => held.lock.class == lock.class)
+  lock = @cores[core].held[at].lock()
+  latest = @cores[core].held[..at].find_last_where(held => held.class == lock.class)
     else panic("the chain repeats this class")
-  if latest.lock.rank < lock.rank or @misnested.has(lock.class) { return }
-  @misnested[lock.class] = Step { held: latest, taken: @cores[core].held[at] }
+  if @cores[core].held[latest].rank < lock.rank or @misnested.has(lock.class) { return }
+  @misnested[lock.class] = Step { held: @acquisition(core, latest), taken: @acquisition(core, at) }
   @warn(:nesting(lock.class))
 }
 
@@ -280,18 +397,18 @@ fn Validator.check_new_paths(edit self, held: Class, taken: Class) {
 }
 
 fn Validator.note_in_handler(edit self, core: Size, at: Size) {
-  class = @cores[core].held[at].lock.class
+  class = @cores[core].held[at].class
   if @in_handlers.has(class.index) { return }
   @in_handlers.add(class.index)
-  @first_in_handler[class] = @cores[core].held[at]
+  @first_in_handler[class] = @acquisition(core, at)
   @warn_of_exposed(class, @order.reachable_from(class.index))
 }
 
 fn Validator.note_exposed(edit self, core: Size, at: Size) {
-  class = @cores[core].held[at].lock.class
+  class = @cores[core].held[at].class
   if @exposed.has(class.index) { return }
   @exposed.add(class.index)
-  @first_exposure[class] = Exposure { held: @cores[core].held[at], event: @events }
+  @first_exposure[class] = Exposure { held: @acquisition(core, at), event: @events }
   for source in @in_handlers.list() {
     if @order.leads_to(source, class.index) {
       @warn(:interrupt(Class { index: u32(source) }, class))
