@@ -15,8 +15,10 @@ pub type Evidence<Site: Owned + Copy> =
 pub fn Validator.evidence(self, warning: Warning) -> Evidence<Site> {
   match warning.hazard {
     :cycle(held, taken) => {
-      closing = @order.label(held.index, taken.index) else panic(foreign_warning)
-      :cycle(@steps_between(taken, held, warning.event) + [closing])
+      closing = @order.edge_number(held.index, taken.index) else panic(foreign_warning)
+      var steps = @steps_between(taken, held, warning.event)
+      steps.push(@steps.get(closing, held, taken))
+      :cycle(steps)
     }
     :nesting(class) => :nesting(@misnested.get(class) else panic(foreign_warning))
     :interrupt(in_handler, exposed) => {
@@ -31,5 +33,13 @@ const foreign_warning = "the warning isn't from this validator"
 
 // Returns the fewest steps that led from one class to another, as of an event.
 fn Validator.steps_between(self, from: Class, to: Class, event: Size) -> List<Step<Site>> {
-  @order.path(from.index, to.index, step => step.taken.event <= event) else panic(foreign_warning)
+  edges = @order.path(from.index, to.index, @steps.count_at(event)) else panic(foreign_warning)
+  var steps = List<Step<Site>>(), held = from
+  for edge in edges {
+    taken = Class { index: edge.to }
+    steps.push(@steps.get(edge.number, held, taken))
+    held = taken
+  }
+
+  steps
 }

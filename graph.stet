@@ -1,14 +1,16 @@
 // A directed graph that only grows, and always knows which nodes lead to which. It may have cycles.
 import bitset { BitSet }
 
-type Edge<Label: Owned + Copy> { to: Size, label: Label }
+// Edges are numbered from 0, in the order that they're added.
+pub data Edge { to: u32, number: u32 }
 
 // Each list has an item for each node. A node's edges are in the order that they were added, and
 // its neighbors are the nodes that they go to.
-pub type Graph<Label: Owned + Copy> {
-  edges: List<List<Edge<Label>>> = [],
+pub type Graph {
+  edges: List<List<Edge>> = [],
   neighbors: List<BitSet> = [],
   reachable: List<BitSet> = [],
+  edge_count: Size = 0,
 }
   claim @neighbors.size == @edges.size and @reachable.size == @edges.size
   claim every nodes in @reachable {
@@ -27,7 +29,7 @@ pub type Graph<Label: Owned + Copy> {
     }
   }
 
-pub fn Graph.new() -> Graph<Label> {
+pub fn Graph.new() -> Graph {
   claim result.edges.is_empty()
 
   Graph {}
@@ -57,7 +59,7 @@ pub fn Graph.leads_to(self, from: Size, to: Size) -> Bool { @reachable[from].has
 // Returns all the nodes that one leads to.
 pub fn Graph.reachable_from(self, from: Size) -> read BitSet { @reachable[from] }
 
-pub fn Graph.add_edge(edit self, from: Size, to: Size, take label: Label) {
+pub fn Graph.add_edge(edit self, from: Size, to: Size) {
   require from < @edges.size, to < @edges.size, not @has_edge(from, to)
 
   // Nothing is made up: there's one new edge, and the only new paths are those that go by it.
@@ -77,7 +79,8 @@ pub fn Graph.add_edge(edit self, from: Size, to: Size, take label: Label) {
   }
 
   is_shortcut = @leads_to(from, to)
-  @edges[from].push(Edge { to, label })
+  push_tightly(edit @edges[from], Edge { to: u32(to), number: u32(@edge_count) })
+  @edge_count += 1
   @neighbors[from].add(to)
   if is_shortcut { return }
 
@@ -95,34 +98,41 @@ pub fn Graph.add_edge(edit self, from: Size, to: Size, take label: Label) {
   }
 }
 
-pub fn Graph.label(self, from: Size, to: Size) -> Label? {
+// The lists of edges are most of the graph, so they grow by a few at a time, and not by doubling.
+fn push_tightly(edit edges: List<Edge>, edge: Edge) {
+  step = max(4, (1 << edges.size.bit_width()) / 8)
+  if edges.size % step == 0 { edges.reserve_exact(step) }
+  edges.push(edge)
+}
+
+pub fn Graph.edge_number(self, from: Size, to: Size) -> u32? {
   edge = try @edges[from].first_where(edge => edge.to == to)
-  edge.label
+  edge.number
 }
 
 // How a search came to a node: from which node, and by which of that node's edges.
 type Arrival { from: Size, by: Size }
 
-// Returns the labels along a shortest path of usable edges. A node's path to itself is empty.
-pub fn Graph.path(self, from: Size, to: Size, is_usable: fn(Label) -> Bool) -> List<Label>? {
+// Returns a shortest path among the first edges that were added. A node's path to itself is empty.
+pub fn Graph.path(self, from: Size, to: Size, usable: Size) -> List<Edge>? {
   var arrivals = List<Arrival?>.filled(@edges.size, none), queue = Deque<Size>()
   queue.push_back(from)
   while to != from and arrivals[to] is none {
     node = try queue.pop_front()
     for position, edge in @edges[node] {
       if edge.to == from or arrivals[edge.to] is not none { continue }
-      if not @leads_to(edge.to, to) or not is_usable(edge.label) { continue }
+      if not @leads_to(edge.to, to) or edge.number >= usable { continue }
       arrivals[edge.to] = Arrival { from: node, by: position }
       queue.push_back(edge.to)
     }
   }
 
-  var labels = List<Label>(), at = to
+  var path = List<Edge>(), at = to
   while arrivals[at] is some(arrival) {
-    labels.push(@edges[arrival.from][arrival.by].label)
+    path.push(@edges[arrival.from][arrival.by])
     at = arrival.from
   }
 
-  labels.reverse()
-  labels
+  path.reverse()
+  path
 }

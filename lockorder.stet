@@ -2,10 +2,11 @@
 
 pub module
 
-part evidence, report
+part evidence, report, steps
 
 import bitset { BitSet }
 import hint
+import leb128
 import ./chains { Chains, ClassIndex }
 import ./graph { Graph }
 
@@ -108,9 +109,11 @@ pub type Validator<Site: Owned + Copy> {
   cores: List<Core<Site>>,
   checked: Chains,
 
-  // Has an edge from each class to those that were taken while it was held, labeled with the first
-  // time that this happened. An edge that closes a cycle is kept too, since it may be part of more.
-  order: Graph<Step<Site>> = Graph.new(),
+  // Has an edge from each class to those that were taken while it was held. An edge that closes a
+  // cycle is kept too, since it may be part of more. The step with an edge's number is the first
+  // time that this happened.
+  order: Graph = Graph.new(),
+  steps: StepLog<Site> = StepLog {},
 
   // For each class that has been nested out of order, the first time that it was.
   misnested: Map<Class, Step<Site>> = Map(),
@@ -381,7 +384,8 @@ fn Validator.add_edge(edit self, take step: Step<Site>) {
   taken = step.taken.lock.class
   if @order.leads_to(taken.index, held.index) { @warn(:cycle(held, taken)) }
   if not @order.leads_to(held.index, taken.index) { @check_new_paths(held, taken) }
-  @order.add_edge(held.index, taken.index, step)
+  @order.add_edge(held.index, taken.index)
+  @steps.add(step)
 }
 
 // An interrupt hazard has three parts: a use in a handler, an exposure, and a path between them.

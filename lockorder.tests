@@ -229,3 +229,37 @@ test "each kind of warning is explained" {
       core 0 held b (late, event 20) with interrupts enabled at event 21
     """
 }
+
+// Each is how long after the last step it came, how long its first lock had been held, its core and
+// its ranks.
+type DrawnSteps = List<(u32, u32, u32, Int, Int)> where it.size <= 50
+
+test "the log gives back the steps that it packed, and counts them by event" (drawn: DrawnSteps) {
+  (_, a, b, _) = setup()
+  var log = StepLog<Text> {}, steps = List<Step<Text>>(), event = 1 << 32
+
+  // Going round three times fills several blocks, and gives some steps the same event.
+  for round in 0..3 {
+    for (wait, held_for, core, first, second) in drawn {
+      if round != 1 { event += wait }
+      held = Acquisition<Text> {
+        event: event - held_for,
+        core,
+        lock: ranked(a, first),
+        site: "a{round}",
+      }
+
+      taken = Acquisition<Text> { event, core, lock: ranked(b, second), site: "b{wait}" }
+      steps.push(Step { held, taken })
+      log.add(Step { held, taken })
+    }
+  }
+
+  expect log.count_at(0) == 0
+  for number, step in steps {
+    expect log.get(number, a.class, b.class) == step
+    for at in step.taken.event - 1..=step.taken.event {
+      expect log.count_at(at) == steps.count(other => other.taken.event <= at)
+    }
+  }
+}
