@@ -110,27 +110,50 @@ pub fn Graph.edge_number(self, from: Size, to: Size) -> u32? {
   edge.number
 }
 
-// How a search came to a node: from which node, and by which of that node's edges.
-type Arrival { from: Size, by: Size }
+// How a search came to a node: by which edge, and from which of the earlier arrivals.
+type Arrival { edge: Edge, from: u32 }
 
-// Returns a shortest path among the first edges that were added. A node's path to itself is empty.
+// Returns a shortest path among the first edges that were added. Of those that are as short, it's
+// the one that takes the oldest edge at each node. A node's path to itself is empty.
 pub fn Graph.path(self, from: Size, to: Size, usable: Size) -> List<Edge>? {
-  var arrivals = List<Arrival?>.filled(@edges.size, none), queue = Deque<Size>()
-  queue.push_back(from)
-  while to != from and arrivals[to] is none {
-    node = try queue.pop_front()
-    for position, edge in @edges[node] {
-      if edge.to == from or arrivals[edge.to] is not none { continue }
-      if not @leads_to(edge.to, to) or edge.number >= usable { continue }
-      arrivals[edge.to] = Arrival { from: node, by: position }
-      queue.push_back(edge.to)
+  if from == to { return List() }
+  if @usable_edge(from, to, usable) is some(edge) { return [edge] }
+
+  // This is a breadth-first search, which ends as soon as it arrives one edge short of its goal.
+  var unseen = copy @reachable[from], arrivals = List<Arrival>(), next = 0
+  unseen.remove(from)
+  arrivals.push(Arrival { edge: Edge { to: u32(from), number: 0 }, from: 0 })
+  while next < arrivals.size {
+    node = arrivals[next].edge.to
+    next += 1
+
+    // In a dense graph, most nodes have nothing new, and their sets tell that 64 nodes at a time.
+    if @edges[node].size * 64 > @edges.size and not @neighbors[node].has_any(unseen) { continue }
+    for edge in @edges[node] {
+      if edge.number >= usable { break }
+      if not unseen.has(edge.to) { continue }
+      unseen.remove(edge.to)
+      if not @leads_to(edge.to, to) { continue }
+      arrivals.push(Arrival { edge, from: u32(next - 1) })
+      if @usable_edge(edge.to, to, usable) is some(last) { return retrace(arrivals, last) }
     }
   }
 
-  var path = List<Edge>(), at = to
-  while arrivals[at] is some(arrival) {
-    path.push(@edges[arrival.from][arrival.by])
-    at = arrival.from
+  none
+}
+
+inline fn Graph.usable_edge(self, from: Size, to: Size, usable: Size) -> Edge? {
+  if not @has_edge(from, to) { return none }
+  edge = try @edges[from].first_where(edge => edge.to == to or edge.number >= usable)
+  if edge.number < usable { edge } else { none }
+}
+
+// Returns the path that goes by the latest arrival, and then by one last edge.
+fn retrace(arrivals: [Arrival], last: Edge) -> List<Edge> {
+  var path: List<Edge> = [last], at = arrivals.size - 1
+  while at > 0 {
+    path.push(arrivals[at].edge)
+    at = arrivals[at].from
   }
 
   path.reverse()

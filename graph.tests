@@ -59,3 +59,9 @@ test "two long lines are joined by one edge" {
   expect graph.path(0, 199, 199)?.size == 199
   expect graph.leads_to(0, 199) and not graph.leads_to(199, 0)
 }
+
+test "of two paths that are as short, it takes the older edge at the first node where they part" {
+  graph = graph_of(6, [(1, 3), (3, 5), (0, 2), (0, 1), (4, 5), (2, 4), (2, 3)])
+  expect graph.path(0, 5, 7).map(path => path.map(edge => edge.number)) == [2, 5, 4]
+  expect graph.path(0, 5, 5).map(path => path.map(edge => edge.number)) == [3, 0, 1]
+}
