@@ -112,13 +112,19 @@ pub fn Chains.add(edit self, parent: Id, class: ClassIndex, marks: Marks) -> Id 
 }
 
 // A chain that would pass over too many slots is left nameless, and so is checked again next time.
+// It keeps its marks, which still say what's left to check this time.
 fn Chains.place(edit self, parent: Id, entry: u32) -> Id {
   var passed: u64 = 0
   while @slots[@slot_for(parent, entry & class_mask, passed)] != vacant { passed += 1 }
 
   slot = @slot_for(parent, entry & class_mask, passed)
   is_named = entry != nameless and passed <= max_passed
-  @slots[slot] = if is_named { entry | (u32(passed) << class_bits) } else { nameless }
+  @slots[slot] = if is_named {
+    entry | (u32(passed) << class_bits)
+  } else {
+    nameless | (entry & ~key_mask)
+  }
+
   @filled.push(u32(slot))
   u32(slot)
 }

@@ -263,3 +263,19 @@ test "the log gives back the steps that it packed, and counts them by event" (dr
     }
   }
 }
+
+test "a chain that finds no slot to be remembered in hides no hazard" {
+  set_time_limit(120s)
+
+  // In a table of 128 slots, these all try the same ones, and the last pass over too many.
+  var validator = Validator<Text>.new(1)
+  classes = List.filled_by(70 * 128, _ => validator.add_class("lock"))
+  for at in 0..classes.size by 128 {
+    nest_in_handler(edit validator, 0, [Lock { class: classes[at] }])
+  }
+
+  last = classes[69 * 128]
+  expect validator.checked.find(chains.empty, last.index) is none
+  nest(edit validator, 0, [Lock { class: last }])
+  expect validator.hazards() == [:interrupt(last, last)]
+}
