@@ -6,6 +6,7 @@
 // has the class and how many slots were passed over, but not the parent. Given the other two, each
 // parent leads to a different slot, so no two chains are ever confused, as they could be if only a
 // hash were kept.
+import bitset { BitSet }
 
 pub type Id = u32
 
@@ -31,6 +32,7 @@ const vacant: u32 = key_mask
 const nameless: u32 = key_mask - 1
 
 const first_size = 64
+const max_oldest = 8192
 const golden_ratio: u64 = 0x9e37_79b9
 
 pub type Chains {
@@ -40,8 +42,9 @@ pub type Chains {
   // An odd number that spreads the parents evenly over this many slots.
   stride: u64,
 
-  // The slots that have been filled, oldest first.
-  filled: List<Id> = [],
+  // How many slots have been filled, and the first of them. The busy chains are among those.
+  filled: Size = 0,
+  oldest: List<Id> = [],
   remembered: Size = 0,
   limit: u32,
 
@@ -125,7 +128,8 @@ fn Chains.place(edit self, parent: Id, entry: u32) -> Id {
     nameless | (entry & ~key_mask)
   }
 
-  @filled.push(u32(slot))
+  @filled += 1
+  if @oldest.size < max_oldest { @oldest.push(u32(slot)) }
   u32(slot)
 }
 
@@ -136,40 +140,72 @@ pub fn Chains.forget(edit self, in_use: [Id]) {
   @slots.fill(vacant)
   @slots[empty] = nameless
   @slots[unknown] = nameless
-  @filled.clear()
+  @filled = 0
+  @oldest.clear()
   @remembered = 0
   for id in in_use {
     if @slots[id] != vacant { continue }
     @slots[id] = nameless
-    @filled.push(id)
+    @filled += 1
   }
 }
 
-pub fn Chains.is_crowded(self) -> Bool { @filled.size * 8 >= @slots.size * 5 }
+pub fn Chains.is_crowded(self) -> Bool { @filled * 8 >= @slots.size * 5 }
 
-// Doubles the table, and returns the new id for each old one. The chains move oldest first. That
-// puts parents before their children, and gives the busy ones, which are seen early, their first
-// slots.
+// A table whose chains are being moved to a larger one. Each slot is replaced by its chain's new
+// id.
+type OldTable { slots: List<u32>, undo_stride: u64, moved: BitSet, waiting: List<Id> = [] }
+
+// Doubles the table, and returns the new id for each old one. The oldest chains move first, so that
+// the busy ones get the first slots that they try.
 pub fn Chains.grow(edit self) -> List<Id> {
   size = @slots.size
-  undo_stride = inverse(@stride)
-  var ids = replace(edit @slots, vacant_slots(size * 2))
-  @stride = stride_for(size * 2)
-  ids[empty] = empty
-  ids[unknown] = unknown
-  for id in @filled.take() {
-    entry = ids[id]
-    if entry & key_mask == nameless {
-      ids[id] = @place(id, nameless)
-    } else {
-      class = entry & class_mask
-      passed = u64((entry & key_mask) >> class_bits)
-      parent = ((u64(id) -% u64(class) -% detour(passed)) *% undo_stride) & u64(size - 1)
-      ids[id] = @place(ids[Int(parent)], class | (entry & ~key_mask))
-    }
+  var table = OldTable {
+    slots: replace(edit @slots, vacant_slots(size * 2)),
+    undo_stride: inverse(@stride),
+    moved: BitSet.of([empty, unknown]),
   }
 
-  ids
+  table.slots[empty] = empty
+  table.slots[unknown] = unknown
+  @stride = stride_for(size * 2)
+  @filled = 0
+  for id in @oldest.take() { @move_from(edit table, id) }
+  for id in 0..size {
+    if table.slots[id] != vacant { @move_from(edit table, u32(id)) }
+  }
+
+  table.slots
+}
+
+// A chain's new slot depends on its parent's, so it waits for any ancestors that haven't moved.
+fn Chains.move_from(edit self, edit table: OldTable, id: Id) {
+  var ancestor = id
+  while table.moved.add(ancestor) {
+    table.waiting.push(ancestor)
+    ancestor = table.parent(ancestor)
+  }
+
+  var parent = table.slots[ancestor]
+  while table.waiting.pop() is some(child) {
+    entry = table.slots[child]
+    parent = if entry & key_mask == nameless {
+      @place(child, nameless)
+    } else {
+      @place(parent, entry & (class_mask | ~key_mask))
+    }
+
+    table.slots[child] = parent
+  }
+}
+
+// Undoes `slot_for`.
+fn OldTable.parent(self, id: Id) -> Id {
+  entry = @slots[id]
+  if entry & key_mask == nameless { return empty }
+  passed = u64((entry & key_mask) >> class_bits)
+  scaled = u64(id) -% u64(entry & class_mask) -% detour(passed)
+  u32((scaled *% @undo_stride) & u64(@slots.size - 1))
 }
 
 // Returns the number whose wrapping product with an odd one is 1, by Newton's method.

@@ -64,3 +64,27 @@ test "a chain that passes over too many slots is forgotten, and not confused" {
     expect chains.find(empty, class) == if at <= max_passed { ids[at] } else { none }
   }
 }
+
+test "growing keeps every chain, however new or deep it is" {
+  set_time_limit(120s)
+  var rng = random.new(1), chains = Chains(1 << 20), ids: List<Id> = [empty]
+  var keys = Map<(Int, u32), Int>()
+  while ids.size < 3 * max_oldest {
+    parent = if rng.chance(0.9) { ids.size - 1 } else { rng.below(ids.size) }
+    class = u32(rng.below(600))
+    if keys.has((parent, class)) { continue }
+    if chains.is_crowded() {
+      new_ids = chains.grow()
+      for edit id in ids { id = new_ids[id] }
+    }
+
+    keys[(parent, class)] = ids.size
+    ids.push(chains.add(ids[parent], class, u32(ids.size % 8) << 29))
+  }
+
+  expect chains.filled == keys.size and Set.of(ids).size == ids.size
+  for (parent, class), number in keys {
+    expect chains.find(ids[parent], class) == ids[number]
+    expect chains.marks(ids[number]) == u32(number % 8) << 29
+  }
+}
