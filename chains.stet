@@ -42,11 +42,15 @@ pub type Chains {
   // An odd number that spreads the parents evenly over this many slots.
   stride: u64,
 
-  // How many slots have been filled, and the first of them. The busy chains are among those.
+  // How many slots are filled, and the first to be filled since chains were last forgotten. The
+  // busy chains are among those.
   filled: Size = 0,
   oldest: List<Id> = [],
   remembered: Size = 0,
   limit: u32,
+
+  // Ids aren't freed again until this many chains have been added.
+  next_freeing: Size = 0,
 
   // How many chains have ever been added.
   pub readonly added: Size = 0,
@@ -135,7 +139,20 @@ fn Chains.place(edit self, parent: Id, entry: u32) -> Id {
 
 pub fn Chains.is_at_limit(self) -> Bool { @remembered == @limit and @limit > 0 }
 
-// Forgets every chain. The ids that are in use stay so, and won't be given to other chains.
+// Listing the ids in use takes a visit to every core, which is too slow to do often under a low
+// limit. So until it's due, this forgets every chain but leaves all ids in use, and returns true.
+pub fn Chains.forget_without_freeing(edit self) -> Bool {
+  if @added >= @next_freeing or @oldest.size == max_oldest { return false }
+  for id in @oldest { @slots[id] = nameless }
+  @oldest.clear()
+  @remembered = 0
+
+  // Otherwise a chain that came back would have to pass over each slot that it had before.
+  @stride = @stride *% golden_ratio
+  true
+}
+
+// Forgets every chain, and frees the ids that aren't in use to be given to other chains.
 pub fn Chains.forget(edit self, in_use: [Id]) {
   @slots.fill(vacant)
   @slots[empty] = nameless
@@ -143,6 +160,8 @@ pub fn Chains.forget(edit self, in_use: [Id]) {
   @filled = 0
   @oldest.clear()
   @remembered = 0
+  @stride = stride_for(@slots.size)
+  @next_freeing = @added + in_use.size
   for id in in_use {
     if @slots[id] != vacant { continue }
     @slots[id] = nameless

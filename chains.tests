@@ -24,7 +24,7 @@ test "it's a Map that's emptied at its limit, and never reuses an id that's in u
     if chains.is_at_limit() {
       usable.retain(number => number == 0 or number == parent or rng.chance(0.3))
       ids.retain((number, _) => usable.has(number))
-      chains.forget(ids.values())
+      if not chains.forget_without_freeing() { chains.forget(ids.values()) }
       model.clear()
     }
 

@@ -326,6 +326,8 @@ fn Validator.add_chain(edit self, core: Size, at: Size) -> chains.Id {
 }
 
 fn Validator.forget_chains(edit self) {
+  if @checked.forget_without_freeing() { return }
+
   var in_use = List<chains.Id>()
   for state in @cores {
     in_use.push(state.chain)

@@ -279,3 +279,13 @@ test "a chain that finds no slot to be remembered in hides no hazard" {
   nest(edit validator, 0, [Lock { class: last }])
   expect validator.hazards() == [:interrupt(last, last)]
 }
+
+test "with many cores and a low limit, a chain is checked once each time that it's forgotten" {
+  var validator = Validator<Text>.new(500, max_chains: 2)
+  locks = List.filled_by(3, _ => Lock { class: validator.add_class("lock") })
+  for round in 0..600 {
+    for core in 0..2 { nest(edit validator, core, [locks[round % 3]]) }
+  }
+
+  expect validator.chains_checked() == 600
+}
