@@ -5,19 +5,22 @@ part of lockorder
 // Returns a line that names the hazard, and then an indented line for each piece of its evidence.
 // The warning has to be one of this validator's.
 pub fn Validator.explain<Site: Owned + Copy + Shown>(self, warning: Warning) -> Text {
-  var lines: List<Text> = ["Possible deadlock at event {warning.event}: {@summary(warning.hazard)}"]
+  var text = "Possible deadlock at event {warning.event}: {@summary(warning.hazard)}"
   match @evidence(warning) {
-    :cycle(steps) => for step in steps { lines.push(@step_text(step)) }
-    :nesting(step) => lines.push(@step_text(step))
+    :cycle(steps) => for step in steps { @write_step(edit text, step) }
+    :nesting(step) => @write_step(edit text, step)
     :interrupt(in_handler, steps, exposure) => {
-      lines.push("core {in_handler.core} took {@acquisition_text(in_handler)} in a handler")
-      for step in steps { lines.push(@step_text(step)) }
-      held = "core {exposure.held.core} held {@acquisition_text(exposure.held)}"
-      lines.push("{held} with interrupts enabled at event {exposure.event}")
+      text.add("\n  core {in_handler.core} took ")
+      @write_acquisition(edit text, in_handler)
+      text.add(" in a handler")
+      for step in steps { @write_step(edit text, step) }
+      text.add("\n  core {exposure.held.core} held ")
+      @write_acquisition(edit text, exposure.held)
+      text.add(" with interrupts enabled at event {exposure.event}")
     }
   }
 
-  lines.join("\n  ")
+  text
 }
 
 // Names a hazard in one line.
@@ -39,12 +42,19 @@ pub fn Validator.summary(self, hazard: Hazard) -> Text {
 
 pub fn Validator.name(self, class: Class) -> Str { @class_names[class.index] }
 
-fn Validator.step_text<Site: Owned + Copy + Shown>(self, step: Step<Site>) -> Text {
-  held = @acquisition_text(step.held)
-  "core {step.held.core} held {held} and took {@acquisition_text(step.taken)}"
+fn Validator.write_step<Site: Owned + Copy + Shown>(self, edit text: Text, step: Step<Site>) {
+  text.add("\n  core {step.held.core} held ")
+  @write_acquisition(edit text, step.held)
+  text.add(" and took ")
+  @write_acquisition(edit text, step.taken)
 }
 
-fn Validator.acquisition_text<Site: Owned + Copy + Shown>(self, taken: Acquisition<Site>) -> Text {
-  rank = if taken.lock.rank == 0 { "" } else { "[{taken.lock.rank}]" }
-  "{@name(taken.lock.class)}{rank} ({taken.site}, event {taken.event})"
+fn Validator.write_acquisition<Site: Owned + Copy + Shown>(
+  self,
+  edit text: Text,
+  taken: Acquisition<Site>,
+) {
+  text.add(@name(taken.lock.class))
+  if taken.lock.rank != 0 { text.add("[{taken.lock.rank}]") }
+  text.add(" ({taken.site}, event {taken.event})")
 }
