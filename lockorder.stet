@@ -10,7 +10,7 @@ import leb128
 import ./chains { Chains, ClassIndex }
 import ./graph { Graph }
 
-// Remembering this many takes 3 MB.
+// Remembering this many takes 2 MB.
 pub const default_max_chains: u32 = 1 << 18
 
 // A kind of lock, such as "a motor's lock". Use it only with the validator that it came from.
@@ -146,14 +146,13 @@ pub fn Validator.add_class(edit self, name: Str) -> Class {
 // Call this before the core waits for the lock, so that a warning comes even if the wait never
 // ends.
 pub inline fn Validator.acquire(edit self, core: Int, lock: Lock, take site: Site) fails Refusal {
-  tested claim succeeds
-    == (0 <= core < old @cores.size and lock.class.index < old @class_names.size)
-  tested claim if fails { identical(self, old self) }
+  claim succeeds == (0 <= core < old @cores.size and lock.class.index < old @class_names.size)
+  claim if fails { identical(self, old self) }
 
   @check_core(core)
-  edit state = @cores[core]
+  if lock.class.index >= @class_names.size { fail :unknown_class }
 
-  // Only a class that this validator knows can be in a chain that it remembers.
+  edit state = @cores[core]
   chain = @checked.find_quickly(state.chain, lock.class.index, state.filter) else {
     hint.cold_path()
     return @acquire_slowly(core, lock, site)
@@ -171,10 +170,10 @@ pub inline fn Validator.acquire(edit self, core: Int, lock: Lock, take site: Sit
   state.chain = chain
 }
 
-fn Validator.acquire_slowly(edit self, core: Size, lock: Lock, take site: Site) fails Refusal {
+// Takes a lock whose chain is new, isn't in its first slot, or has something left to check.
+fn Validator.acquire_slowly(edit self, core: Size, lock: Lock, take site: Site) {
   hint.no_inline()
   class = lock.class
-  if class.index >= @class_names.size { fail :unknown_class }
   if @cores[core].chain == chains.unknown { @update_chains(core) }
 
   @events += 1
@@ -189,13 +188,15 @@ fn Validator.acquire_slowly(edit self, core: Size, lock: Lock, take site: Site) 
   if due & repeats_class != 0 { @check_rank(core, at) }
   if due & new_to_handlers != 0 { @note_in_handler(core, at) }
   if due & unexposed != 0 { @note_exposed(core, at) }
+
+  // A class is only noted once, but ranks differ from one time to the next.
   @checked.set_marks(chain, (marks & ~due) | (marks & repeats_class))
 }
 
 // Locks may be released in any order, but a handler can only release those that it took.
 pub inline fn Validator.release(edit self, core: Int, lock: Lock) fails Refusal {
-  tested claim succeeds == (0 <= core < old @cores.size and (old @cores)[core].holds(lock))
-  tested claim if fails { identical(self, old self) }
+  claim succeeds == (0 <= core < old @cores.size and (old @cores)[core].holds(lock))
+  claim if fails { identical(self, old self) }
 
   @check_core(core)
   edit state = @cores[core]
@@ -235,8 +236,8 @@ fn Core.release_early(edit self, lock: Lock) fails Refusal {
 
 // Calls don't nest, so report the state that a core is left in, even if it was in it already.
 pub inline fn Validator.disable_interrupts(edit self, core: Int) fails Refusal {
-  tested claim succeeds == (0 <= core < old @cores.size)
-  tested claim if fails { identical(self, old self) }
+  claim succeeds == (0 <= core < old @cores.size)
+  claim if fails { identical(self, old self) }
 
   @check_core(core)
 
@@ -245,8 +246,8 @@ pub inline fn Validator.disable_interrupts(edit self, core: Int) fails Refusal {
 }
 
 pub inline fn Validator.enable_interrupts(edit self, core: Int) fails Refusal {
-  tested claim succeeds == (0 <= core < old @cores.size)
-  tested claim if fails { identical(self, old self) }
+  claim succeeds == (0 <= core < old @cores.size)
+  claim if fails { identical(self, old self) }
 
   @check_core(core)
 
@@ -259,8 +260,8 @@ pub inline fn Validator.enable_interrupts(edit self, core: Int) fails Refusal {
 
 // A handler starts with interrupts disabled. If it enables them, it can be interrupted in turn.
 pub inline fn Validator.enter_interrupt(edit self, core: Int) fails Refusal {
-  tested claim succeeds == (0 <= core < old @cores.size and (old @cores)[core].interrupts_enabled())
-  tested claim if fails { identical(self, old self) }
+  claim succeeds == (0 <= core < old @cores.size and (old @cores)[core].interrupts_enabled())
+  claim if fails { identical(self, old self) }
 
   @check_core(core)
   if not @cores[core].interrupts_enabled() { fail :interrupts_disabled }
@@ -276,8 +277,8 @@ pub inline fn Validator.enter_interrupt(edit self, core: Int) fails Refusal {
 
 // The interrupted code resumes with interrupts enabled, as it had them.
 pub inline fn Validator.exit_interrupt(edit self, core: Int) fails Refusal {
-  tested claim succeeds == (0 <= core < old @cores.size and (old @cores)[core].may_leave_handler())
-  tested claim if fails { identical(self, old self) }
+  claim succeeds == (0 <= core < old @cores.size and (old @cores)[core].may_leave_handler())
+  claim if fails { identical(self, old self) }
 
   @check_core(core)
   edit state = @cores[core]
