@@ -67,31 +67,41 @@ Swing 77: DEADLOCK, with the span 45 degrees open, the barriers down and the lig
 ```
 
 ## Speed
+    stet build bench/long_run.stet -o tmp/long_run && tmp/long_run
+
+This is a long test run of firmware: 300 million events over 600 classes, from 50,000 routines on 8
+interleaved cores. Reporting them takes about 5 s, of which 3.4 s is the caller's own loop choosing
+which call to make. Explaining all 6,671 warnings takes 0.15 s, and the validator needs about 3 MB.
+These times are from a shared machine, where they vary by a third.
+
     stet build bench/main.stet -o tmp/bench && tmp/bench
 
 | 20 million events over 600 classes | Remembering chains | Not remembering them |
 |-|-|-|
-| 5,000 routines that hold up to 8 locks | 0.25 s | 0.3 s |
-| 1,000 routines that hold up to 48 | 0.2 s | 0.45 s |
-| 500,000 routines | 1.5 s | 0.9 s |
-| 500,000 routines in no order, with 716,089 warnings | 1.6 s | 0.9 s |
+| 5,000 routines that hold up to 8 locks | 0.5 s | 0.7 s |
+| 1,000 routines that hold up to 48 | 0.35 s | 1.1 s |
+| 500,000 routines | 2 s | 1.5 s |
+| 500,000 routines in no order, with 716,089 warnings | 2.1 s | 1.5 s |
 
-It remembers up to 262,144 chains, in 8 MB, and then starts afresh. If chains seldom repeat, as in
+It remembers up to 262,144 chains, in 2 MB, and then starts afresh. If chains seldom repeat, as in
 the last two rows, `Validator<u32>.new(cores, max_chains: 0)` is faster. It's made for hundreds or a
 few thousand classes. Their memory grows with the square of their number, and a single line of
-20,000, each taken inside the last, took 43 s to learn.
+20,000, each taken inside the last, took 42 s to learn.
 
 ## What's proved, and what's tested
 Proved, for calls that return:
 - An event is refused exactly when it's impossible in the state that the validator has for its core,
   and a refusal changes nothing. Keeping that state right is only tested.
 - The graph knows exactly which classes lead to which, by the edges that it has been given.
-- The table of chains never answers for one chain with another's entry, and never reuses an id.
 
 Only tested:
 - After every event of generated histories, the warnings are exactly those of a slow search of the
   whole history (tests/history.tests), whether it remembers no chains, five or all of them.
 - Each warning's evidence is in that history, and adds up to its hazard.
+- On longer runs, the order of the warnings, their evidence and the count of chains checked are
+  those of a plain validator (tests/plain.tests).
+- The table of chains never answers for one chain with another's entry, and never gives a new chain
+  an id that's in use.
 - Of a thousand random firmwares on the simulated cores, none deadlocks without a warning.
 - The speed, and the demo's warnings and deadlocks.
 
