@@ -5,7 +5,6 @@ pub module
 part evidence, report, steps
 
 import bitset { BitSet }
-import hint
 import leb128
 import ./chains { Chains, ClassIndex }
 import ./graph { Graph }
@@ -153,10 +152,8 @@ pub inline fn Validator.acquire(edit self, core: Int, lock: Lock, take site: Sit
   if lock.class.index >= @class_names.size { fail :unknown_class }
 
   edit state = @cores[core]
-  chain = @checked.find_quickly(state.chain, lock.class.index, state.filter) else {
-    hint.cold_path()
-    return @acquire_slowly(core, lock, site)
-  }
+  chain = @checked.find_quickly(state.chain, lock.class.index, state.filter)
+    else return @acquire_slowly(core, lock, site)
 
   @events += 1
   state.held.push(Held {
@@ -172,7 +169,6 @@ pub inline fn Validator.acquire(edit self, core: Int, lock: Lock, take site: Sit
 
 // Takes a lock whose chain is new, isn't in its first slot, or has something left to check.
 fn Validator.acquire_slowly(edit self, core: Size, lock: Lock, take site: Site) {
-  hint.no_inline()
   class = lock.class
   if @cores[core].chain == chains.unknown { @update_chains(core) }
 
@@ -207,7 +203,6 @@ pub inline fn Validator.release(edit self, core: Int, lock: Lock) fails Refusal 
     state.chain = last.parent
     state.held.pop()
   } else {
-    hint.cold_path()
     state.release_early(lock)
   }
 
@@ -216,7 +211,6 @@ pub inline fn Validator.release(edit self, core: Int, lock: Lock) fails Refusal 
 
 // Releases a lock that isn't the last that was taken.
 fn Core.release_early(edit self, lock: Lock) fails Refusal {
-  hint.no_inline()
   var at = @held.size - 1
   loop {
     if at <= @base { fail :not_held }
@@ -298,7 +292,6 @@ fn Validator.check_core(self, core: Int) fails Refusal {
 
 // Finds the chains that an early release left unknown, and checks those that aren't remembered.
 fn Validator.update_chains(edit self, core: Size) {
-  hint.no_inline()
   size = @cores[core].held.size
   var first = size - 1
   while @cores[core].held[first].parent == chains.unknown { first -= 1 }
@@ -315,7 +308,6 @@ fn Validator.update_chains(edit self, core: Size) {
 
 // Checks the chain that ends with one of a core's locks, and remembers it.
 fn Validator.add_chain(edit self, core: Size, at: Size) -> chains.Id {
-  hint.no_inline()
   class = @cores[core].held[at].class
   var marks = if @check_chain(core, at) { repeats_class } else { 0 }
   if not @in_handlers.has(class.index) { marks |= new_to_handlers }
