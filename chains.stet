@@ -6,7 +6,10 @@
 // has the class and how many slots were passed over, but not the parent. Given the other two, each
 // parent leads to a different slot, so no two chains are ever confused, as they could be if only a
 // hash were kept.
+part proofs/chains
+
 import bitset { BitSet }
+import ./proofs/wrapping
 
 pub type Id = u32
 
@@ -67,10 +70,16 @@ fn vacant_slots(size: Size) -> List<u32> {
   slots
 }
 
-fn stride_for(size: Size) -> u64 { ((golden_ratio * u64(size)) >> 32) | 1 }
+fn stride_for(size: Size) -> u64 {
+  claim result % 2 == 1
+
+  ((golden_ratio * u64(size)) >> 32) | 1
+}
 
 // The slot to try after passing over some others. In time that gives every slot.
 inline fn Chains.slot_for(self, parent: Id, class: u32, passed: u64) -> Size {
+  claim result == slot_at(@slots.size, @stride, parent, class, passed)
+
   hash = u64(parent) *% @stride +% u64(class) +% detour(passed)
   Int(hash & u64(@slots.size - 1))
 }
@@ -218,18 +227,31 @@ fn Chains.move_from(edit self, edit table: OldTable, id: Id) {
   }
 }
 
-// Undoes `slot_for`.
 fn OldTable.parent(self, id: Id) -> Id {
   entry = @slots[id]
   if entry & key_mask == nameless { return empty }
   passed = u64((entry & key_mask) >> class_bits)
-  scaled = u64(id) -% u64(entry & class_mask) -% detour(passed)
-  u32((scaled *% @undo_stride) & u64(@slots.size - 1))
+  u32(parent_for(@slots.size, @undo_stride, id, entry & class_mask, passed))
+}
+
+// Undoes `slot_for`.
+inline fn parent_for(size: Size, undo_stride: u64, slot: Size, class: u32, passed: u64) -> u64 {
+  require size > 0
+
+  ((u64(slot) -% u64(class) -% detour(passed)) *% undo_stride) & u64(size - 1)
 }
 
 // Returns the number whose wrapping product with an odd one is 1, by Newton's method.
 fn inverse(odd: u64) -> u64 {
+  claim if odd % 2 == 1 { odd *% result == 1 }
+
   var guess = odd
-  for _ in 0..5 { guess = guess *% (2 -% odd *% guess) }
+  for round in 0..5 {
+    invariant if odd % 2 == 1 { wrapping.is_near_inverse(odd, guess, round) }
+
+    proof wrapping.newton_doubles_the_bits(odd, guess, round)
+    guess = guess *% (2 -% odd *% guess)
+  }
+
   guess
 }
