@@ -38,6 +38,9 @@ const first_size = 64
 const max_oldest = 8192
 const golden_ratio: u64 = 0x9e37_79b9
 
+// The chain that an id stands for, and the id that it was added under.
+spec data Meaning { chain: List<u32>, parent: Id }
+
 pub type Chains {
   // It's at most five eighths full.
   slots: List<u32>,
@@ -50,20 +53,98 @@ pub type Chains {
   filled: Size = 0,
   oldest: List<Id> = [],
   remembered: Size = 0,
-  limit: u32,
+  pub readonly limit: u32,
 
   // Ids aren't freed again until this many chains have been added.
   next_freeing: Size = 0,
 
   // How many chains have ever been added.
   pub readonly added: Size = 0,
-} where slots.size.is_power_of_two()
+
+  // There's one for each slot, though a vacant slot's is stale.
+  meanings: ProofOnly<List<Meaning>>,
+} where slots.size.is_power_of_two(), slots.size <= 1 << 32
+  claim @slots.size >= first_size and @meanings.size == @slots.size and @stride % 2 == 1
+  claim is_nameless(@slots[empty]) and is_nameless(@slots[unknown])
+  claim @meanings[empty].chain.is_empty()
+  claim every id, entry in @slots {
+    entry == vacant
+      or is_nameless(entry)
+      or (@limit > 0 and is_linked(@slots, @stride, @meanings, id))
+  }
+
+  claim every id in @oldest {
+    id < @slots.size and @slots[id] != vacant and id != empty and id != unknown
+  }
+  claim @oldest.size <= max_oldest
+  claim if @oldest.size < max_oldest {
+    every id, entry in @slots {
+      if is_named(entry) { @oldest.has(u32(id)) }
+    }
+  }
+
+// An id that's in use keeps its meaning, even once its chain has been forgotten.
+pub spec fn Chains.is_in_use(self, id: Id) -> Bool { id < @slots.size and @slots[id] != vacant }
+
+// Whether a lookup could return this id.
+pub spec fn Chains.remembers(self, id: Id) -> Bool { id < @slots.size and is_named(@slots[id]) }
+
+pub spec fn Chains.chain(self, id: Id) -> [u32] {
+  if id < @meanings.size { @meanings[id].chain } else { [] }
+}
+
+// Whether an id is the right answer to a lookup.
+pub spec fn Chains.is_child(self, id: Id, parent: Id, class: u32) -> Bool {
+  @remembers(id) and parent != unknown and @chain(id) == @chain(parent) + [class]
+}
+
+// Whether a lookup could return this chain with these marks.
+pub spec fn Chains.has(self, chain: [u32], marks: Marks) -> Bool {
+  any id: Id {
+    @remembers(id) and @chain(id) == chain and @marks(id) == marks
+  }
+}
+
+// Whether an id of an earlier table has become another in this one, with the same meaning.
+pub spec fn Chains.renames(self, earlier: Chains, from: Id, to: Id) -> Bool {
+  @is_in_use(to) and (to == unknown) == (from == unknown) and @chain(to) == earlier.chain(from)
+}
+
+pub spec fn Chains.differs_only_at(self, earlier: Chains, id: Id) -> Bool {
+  @limit == earlier.limit and every other: Id {
+    if other != id {
+      @is_in_use(other) == earlier.is_in_use(other)
+        and @remembers(other) == earlier.remembers(other)
+        and @chain(other) == earlier.chain(other)
+        and if @is_in_use(other) { @marks(other) == earlier.marks(other) }
+    }
+  }
+}
+
+pub spec fn Chains.is_drawn_from(self, earlier: Chains) -> Bool {
+  @limit == earlier.limit and every id: Id {
+    if @remembers(id) { earlier.has(@chain(id), @marks(id)) }
+  }
+}
 
 pub fn Chains.new(limit: u32) -> Chains {
-  Chains { slots: vacant_slots(first_size), stride: stride_for(first_size), limit }
+  claim result.limit == limit
+  claim every id: Id { not result.remembers(id) }
+
+  Chains {
+    slots: vacant_slots(first_size),
+    stride: stride_for(first_size),
+    limit,
+    meanings: proof_only(no_meanings(first_size)),
+  }
 }
 
 fn vacant_slots(size: Size) -> List<u32> {
+  claim result.size == size
+  claim every id, entry in result {
+    entry == if id == empty or id == unknown { nameless } else { vacant }
+  }
+
   var slots = List.filled(size, vacant)
   slots[empty] = nameless
   slots[unknown] = nameless
@@ -93,13 +174,23 @@ pub fn filter(unwanted: Marks) -> Filter { key_mask | unwanted }
 
 // Finds a chain if it's in the first slot that it tried, as most are, and passes the filter.
 pub inline fn Chains.find_quickly(self, parent: Id, class: ClassIndex, wanted: Filter) -> Id? {
+  proved require @is_in_use(parent), wanted & key_mask == key_mask
+  claim if result is some(id) { @is_child(id, parent, class) and @marks(id) & wanted == 0 }
+
   slot = @slot_for(parent, class, 0)
+  proof match_is_child(self, parent, class, 0)
+  proof filter_tests_key_and_marks(@slots[slot], class, wanted)
   if @slots[slot] & wanted == class { u32(slot) } else { none }
 }
 
 pub inline fn Chains.find(self, parent: Id, class: ClassIndex) -> Id? {
+  // One chain is never taken for another.
+  proved require @is_in_use(parent)
+  claim if result is some(id) { @is_child(id, parent, class) }
+
   for passed in 0..=max_passed {
     slot = @slot_for(parent, class, u64(passed))
+    proof match_is_child(self, parent, class, u32(passed))
     if @slots[slot] & key_mask == class | (u32(passed) << class_bits) { return u32(slot) }
     if @slots[slot] == vacant { break }
   }
@@ -107,14 +198,47 @@ pub inline fn Chains.find(self, parent: Id, class: ClassIndex) -> Id? {
   none
 }
 
-pub fn Chains.marks(self, id: Id) -> Marks { @slots[id] & ~key_mask }
+pub fn Chains.marks(self, id: Id) -> Marks {
+  claim result == marks_of(@slots[id])
+
+  @slots[id] & ~key_mask
+}
 
 pub fn Chains.set_marks(edit self, id: Id, marks: Marks) {
-  @slots[id] = (@slots[id] & key_mask) | (marks & ~key_mask)
+  proved require @is_in_use(id)
+  claim @marks(id) == marks & ~key_mask and @limit == old @limit
+  claim every other: Id {
+    @is_in_use(other) == (old self).is_in_use(other)
+      and @remembers(other) == (old self).remembers(other)
+      and @chain(other) == (old self).chain(other)
+      and if other != id and @is_in_use(other) { @marks(other) == (old self).marks(other) }
+  }
+
+  @slots[id] = with_marks(@slots[id], marks)
+}
+
+inline fn with_marks(entry: u32, marks: Marks) -> u32 {
+  claim class_of(result) == class_of(entry) and passed_of(result) == passed_of(entry)
+  claim is_named(result) == is_named(entry) and is_nameless(result) == is_nameless(entry)
+  claim marks_of(result) == marks & ~key_mask
+
+  (entry & key_mask) | (marks & ~key_mask)
 }
 
 // Adds a chain that wasn't found. There has to be room for it.
 pub fn Chains.add(edit self, parent: Id, class: ClassIndex, marks: Marks) -> Id {
+  proved require @is_in_use(parent), parent != unknown
+
+  // It keeps what it's told, under an id that wasn't in use, and no other chain changes.
+  claim @is_in_use(result) and result != unknown and @marks(result) == marks & ~key_mask
+  claim if @limit > 0 {
+    not (old self).is_in_use(result) and @chain(result) == (old self).chain(parent) + [class]
+  } else {
+    not @remembers(result)
+  }
+
+  claim @differs_only_at(old self, result)
+
   @added += 1
 
   // With no chains in the table, none can be found by this id. It only carries the marks.
@@ -124,23 +248,56 @@ pub fn Chains.add(edit self, parent: Id, class: ClassIndex, marks: Marks) -> Id 
   }
 
   @remembered += 1
-  @place(parent, class | (marks & ~key_mask))
+  @place(parent, first_try(class, marks), proof_only(@chain(parent) + [class]))
+}
+
+// What a slot holds for a chain that passed over no others.
+inline fn first_try(class: ClassIndex, marks: Marks) -> u32 {
+  claim is_named(result) and class_of(result) == class and passed_of(result) == 0
+  claim marks_of(result) == marks & ~key_mask
+
+  class | (marks & ~key_mask)
 }
 
 // A chain that would pass over too many slots is left nameless, and so is checked again next time.
 // It keeps its marks, which still say what's left to check this time.
-fn Chains.place(edit self, parent: Id, entry: u32) -> Id {
-  var passed: u64 = 0
-  while @slots[@slot_for(parent, entry & class_mask, passed)] != vacant { passed += 1 }
+inline fn after_passing(entry: u32, passed: u64) -> u32 {
+  proved require entry == nameless or passed_of(entry) == 0
+  claim marks_of(result) == marks_of(entry)
+  claim is_nameless(result)
+    or (entry != nameless
+      and is_named(result)
+      and class_of(result) == class_of(entry)
+      and passed_of(result) == passed)
 
-  slot = @slot_for(parent, entry & class_mask, passed)
-  is_named = entry != nameless and passed <= max_passed
-  @slots[slot] = if is_named {
+  if entry != nameless and passed <= max_passed {
     entry | (u32(passed) << class_bits)
   } else {
     nameless | (entry & ~key_mask)
   }
+}
 
+fn Chains.place(edit self, parent: Id, entry: u32, chain: ProofOnly<List<u32>>) -> Id {
+  proved require entry == nameless
+    or (passed_of(entry) == 0
+      and @limit > 0
+      and @is_in_use(parent)
+      and parent != unknown
+      and chain == @chain(parent) + [class_of(entry)])
+  claim @is_in_use(result) and not (old self).is_in_use(result)
+  claim @chain(result) == chain and @marks(result) == marks_of(entry)
+  claim if entry == nameless { not @remembers(result) }
+  claim @differs_only_at(old self, result)
+
+  class = entry & class_mask
+  prove class == class_of(entry)
+
+  var passed: u64 = 0
+  while @slots[@slot_for(parent, class, passed)] != vacant { passed += 1 }
+
+  slot = @slot_for(parent, class, passed)
+  @slots[slot] = after_passing(entry, passed)
+  @meanings = proof_only(@meanings.with_item_at(slot, Meaning { chain, parent }))
   @filled += 1
   if @oldest.size < max_oldest { @oldest.push(u32(slot)) }
   u32(slot)
@@ -151,8 +308,27 @@ pub fn Chains.is_at_limit(self) -> Bool { @remembered == @limit and @limit > 0 }
 // Listing the ids in use takes a visit to every core, which is too slow to do often under a low
 // limit. So until it's due, this forgets every chain but leaves all ids in use, and returns true.
 pub fn Chains.forget_without_freeing(edit self) -> Bool {
+  claim if result {
+    every id: Id { not @remembers(id) }
+  } else {
+    identical(self, old self)
+  }
+
+  claim every id: Id {
+    if (old self).is_in_use(id) { @renames(old self, id, id) }
+  }
+
   if @added >= @next_freeing or @oldest.size == max_oldest { return false }
-  for id in @oldest { @slots[id] = nameless }
+  for done, id in @oldest {
+    invariant every at, entry in @slots {
+      entry == (old @slots)[at] or (entry == nameless and (old @slots)[at] != vacant)
+    }
+
+    invariant every at in 0..done { @slots[@oldest[at]] == nameless }
+
+    @slots[id] = nameless
+  }
+
   @oldest.clear()
   @remembered = 0
 
@@ -163,6 +339,9 @@ pub fn Chains.forget_without_freeing(edit self) -> Bool {
 
 // Forgets every chain, and frees the ids that aren't in use to be given to other chains.
 pub fn Chains.forget(edit self, in_use: [Id]) {
+  claim every id: Id { not @remembers(id) }
+  claim every id in in_use { @renames(old self, id, id) }
+
   @slots.fill(vacant)
   @slots[empty] = nameless
   @slots[unknown] = nameless
@@ -171,7 +350,11 @@ pub fn Chains.forget(edit self, in_use: [Id]) {
   @remembered = 0
   @stride = stride_for(@slots.size)
   @next_freeing = @added + in_use.size
-  for id in in_use {
+  for done, id in in_use {
+    invariant every entry in @slots { entry == vacant or entry == nameless }
+    invariant @slots[empty] == nameless and @slots[unknown] == nameless
+    invariant every at in 0..done { in_use[at] < @slots.size and @slots[in_use[at]] == nameless }
+
     if @slots[id] != vacant { continue }
     @slots[id] = nameless
     @filled += 1
@@ -182,13 +365,31 @@ pub fn Chains.is_crowded(self) -> Bool { @filled * 8 >= @slots.size * 5 }
 
 // A table whose chains are being moved to a larger one. Each slot is replaced by its chain's new
 // id.
-type OldTable { slots: List<u32>, undo_stride: u64, moved: BitSet, waiting: List<Id> = [] }
+type OldTable {
+  slots: List<u32>,
+  undo_stride: u64,
+  moved: BitSet,
+  waiting: List<Id> = [],
+
+  // The table as it was, and its slots without the chains that have been placed.
+  original: ProofOnly<Chains>,
+  left: ProofOnly<List<u32>>,
+}
 
 // Doubles the table, and returns the new id for each old one. The oldest chains move first, so that
 // the busy ones get the first slots that they try.
 pub fn Chains.grow(edit self) -> List<Id> {
+  // Each id that was in use has a new one for the same chain, and nothing is made up.
+  claim every id: Id {
+    if (old self).is_in_use(id) { id < result.size and @renames(old self, id, result[id]) }
+  }
+
+  claim @is_drawn_from(old self)
+
   size = @slots.size
   var table = OldTable {
+    original: proof_only(self),
+    left: proof_only(@slots.with_item_at(empty, vacant).with_item_at(unknown, vacant)),
     slots: replace(edit @slots, vacant_slots(size * 2)),
     undo_stride: inverse(@stride),
     moved: BitSet.of([empty, unknown]),
@@ -197,9 +398,22 @@ pub fn Chains.grow(edit self) -> List<Id> {
   table.slots[empty] = empty
   table.slots[unknown] = unknown
   @stride = stride_for(size * 2)
+  @meanings = proof_only(no_meanings(size * 2).with_item_at(unknown, @meanings[unknown]))
   @filled = 0
-  for id in @oldest.take() { @move_from(edit table, id) }
+  for id in @oldest.take() {
+    invariant identical(table.original, old self)
+      and table.is_moving_to(self)
+      and table.is_at_rest()
+
+    @move_from(edit table, id)
+  }
+
   for id in 0..size {
+    invariant identical(table.original, old self)
+      and table.is_moving_to(self)
+      and table.is_at_rest()
+    invariant every at in 0..id { table.left[at] == vacant }
+
     if table.slots[id] != vacant { @move_from(edit table, u32(id)) }
   }
 
@@ -208,29 +422,75 @@ pub fn Chains.grow(edit self) -> List<Id> {
 
 // A chain's new slot depends on its parent's, so it waits for any ancestors that haven't moved.
 fn Chains.move_from(edit self, edit table: OldTable, id: Id) {
+  proved require table.is_moving_to(self), table.is_at_rest(), table.original.is_in_use(id)
+  claim table.is_moving_to(self) and table.is_at_rest() and table.left[id] == vacant
+  claim identical(table.original, old table.original)
+  claim every at, entry in old table.left {
+    if entry == vacant { table.left[at] == vacant }
+  }
+
   var ancestor = id
   while table.moved.add(ancestor) {
+    invariant table.is_waiting_for(ancestor)
+    invariant (table.waiting.first() else ancestor) == id
+
     table.waiting.push(ancestor)
     ancestor = table.parent(ancestor)
   }
 
   var parent = table.slots[ancestor]
   while table.waiting.pop() is some(child) {
-    entry = table.slots[child]
-    parent = if entry & key_mask == nameless {
-      @place(child, nameless)
-    } else {
-      @place(parent, entry & (class_mask | ~key_mask))
+    invariant table.is_moving_to(self) and table.is_waiting_for(ancestor)
+    invariant table.left[ancestor] == vacant and parent == table.slots[ancestor]
+    invariant (table.waiting.first() else ancestor) == id
+    invariant every at, entry in old table.left {
+      if entry == vacant { table.left[at] == vacant }
     }
 
-    table.slots[child] = parent
+    parent = @move_one(edit table, child, parent)
+    ancestor = child
   }
 }
 
+// Moves a chain whose parent has been given this id, and returns its own.
+inline fn Chains.move_one(edit self, edit table: OldTable, id: Id, parent: Id) -> Id {
+  spec old_parent = (old table.original).parent_of(id)
+
+  proved require table.is_moving_to(self), table.original.is_in_use(id), table.left[id] != vacant
+  proved require table.left[old_parent] == vacant, parent == table.slots[old_parent]
+  claim table.is_moving_to(self) and table.slots[id] == result
+  claim table.left == (old table.left).with_item_at(id, vacant)
+
+  entry = table.slots[id]
+  prove is_nameless(entry) == (entry & key_mask == nameless)
+  prove class_of(entry) == entry & class_mask and marks_of(entry) == entry & ~key_mask
+  moved = if entry & key_mask == nameless {
+    @place(id, nameless, proof_only(table.original.chain(id)))
+  } else {
+    @place(parent, first_try(entry & class_mask, entry), proof_only(table.original.chain(id)))
+  }
+
+  table.slots[id] = moved
+  table.left = proof_only(table.left.with_item_at(id, vacant))
+  moved
+}
+
 fn OldTable.parent(self, id: Id) -> Id {
+  proved require @original.is_in_use(id), @slots.size == @original.slots.size
+  proved require @slots[id] == @original.slots[id], @original.stride *% @undo_stride == 1
+  claim result == @original.parent_of(id)
+
   entry = @slots[id]
   if entry & key_mask == nameless { return empty }
   passed = u64((entry & key_mask) >> class_bits)
+  proof parent_is_recovered(
+    @slots.size,
+    @original.stride,
+    @undo_stride,
+    @original.parent_of(id),
+    entry & class_mask,
+    passed,
+  )
   u32(parent_for(@slots.size, @undo_stride, id, entry & class_mask, passed))
 }
 
