@@ -83,6 +83,9 @@ pub type Chains {
     }
   }
 
+  // It keeps to its limit.
+  claim named_count(@slots) <= @remembered <= @limit
+
 // An id that's in use keeps its meaning, even once its chain has been forgotten.
 pub spec fn Chains.is_in_use(self, id: Id) -> Bool { id < @slots.size and @slots[id] != vacant }
 
@@ -140,7 +143,7 @@ pub fn Chains.new(limit: u32) -> Chains {
 }
 
 fn vacant_slots(size: Size) -> List<u32> {
-  claim result.size == size
+  claim result.size == size and named_count(result) == 0
   claim every id, entry in result {
     entry == if id == empty or id == unknown { nameless } else { vacant }
   }
@@ -227,7 +230,7 @@ inline fn with_marks(entry: u32, marks: Marks) -> u32 {
 
 // Adds a chain that wasn't found. There has to be room for it.
 pub fn Chains.add(edit self, parent: Id, class: ClassIndex, marks: Marks) -> Id {
-  proved require @is_in_use(parent), parent != unknown
+  proved require @is_in_use(parent), parent != unknown, not @is_at_limit()
 
   // It keeps what it's told, under an id that wasn't in use, and no other chain changes.
   claim @is_in_use(result) and result != unknown and @marks(result) == marks & ~key_mask
@@ -284,6 +287,8 @@ fn Chains.place(edit self, parent: Id, entry: u32, chain: ProofOnly<List<u32>>) 
       and @is_in_use(parent)
       and parent != unknown
       and chain == @chain(parent) + [class_of(entry)])
+  proved require entry == nameless or named_count(@slots) < @remembered
+  claim named_count(@slots) <= named_count(old @slots) + Int(entry != nameless)
   claim @is_in_use(result) and not (old self).is_in_use(result)
   claim @chain(result) == chain and @marks(result) == marks_of(entry)
   claim if entry == nameless { not @remembers(result) }
@@ -318,6 +323,8 @@ pub fn Chains.forget_without_freeing(edit self) -> Bool {
     if (old self).is_in_use(id) { @renames(old self, id, id) }
   }
 
+  claim if result { not @is_at_limit() }
+
   if @added >= @next_freeing or @oldest.size == max_oldest { return false }
   for done, id in @oldest {
     invariant every at, entry in @slots {
@@ -341,6 +348,7 @@ pub fn Chains.forget_without_freeing(edit self) -> Bool {
 pub fn Chains.forget(edit self, in_use: [Id]) {
   claim every id: Id { not @remembers(id) }
   claim every id in in_use { @renames(old self, id, id) }
+  claim not @is_at_limit()
 
   @slots.fill(vacant)
   @slots[empty] = nameless
@@ -384,7 +392,7 @@ pub fn Chains.grow(edit self) -> List<Id> {
     if (old self).is_in_use(id) { id < result.size and @renames(old self, id, result[id]) }
   }
 
-  claim @is_drawn_from(old self)
+  claim @is_drawn_from(old self) and @is_at_limit() == (old self).is_at_limit()
 
   size = @slots.size
   var table = OldTable {

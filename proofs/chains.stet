@@ -79,6 +79,8 @@ spec fn is_nameless(entry: u32) -> Bool {
   entry & key_mask == nameless
 }
 
+spec fn named_count(slots: [u32]) -> Int { slots.count(entry => is_named(entry)) }
+
 spec fn no_meanings(size: Int) -> [Meaning] {
   claim result.size == max(size, 0)
   claim every meaning in result { meaning.chain.is_empty() }
@@ -153,6 +155,7 @@ spec fn OldTable.is_moving_to(self, larger: Chains) -> Bool {
     and @left[empty] == vacant
     and @left[unknown] == vacant
     and larger.is_drawn_from(@original)
+    and named_count(larger.slots) + named_count(@left) <= larger.remembered
     and every id: Id {
       if id < @slots.size {
         if @has_placed(id) {
