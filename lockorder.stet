@@ -2,7 +2,7 @@
 
 pub module
 
-part evidence, report, steps
+part evidence, report, steps, proofs/steps
 
 import bitset { BitSet }
 import leb128
