@@ -1,5 +1,6 @@
 // A directed graph that only grows, and always knows which nodes lead to which. It may have cycles.
 import bitset { BitSet }
+import ./proofs/walks { Link, has_walk }
 
 // Edges are numbered from 0, in the order that they're added.
 pub data Edge { to: u32, number: u32 }
@@ -11,6 +12,9 @@ pub type Graph {
   neighbors: List<BitSet> = [],
   reachable: List<BitSet> = [],
   edge_count: Size = 0,
+
+  // All the edges, by number.
+  pub readonly links: ProofOnly<List<Link>> = proof_only([]),
 }
   claim @neighbors.size == @edges.size and @reachable.size == @edges.size
   claim every nodes in @reachable {
@@ -29,8 +33,19 @@ pub type Graph {
     }
   }
 
+  // Its answers are those of a search of its edges.
+  claim @links.size == @edge_count
+  claim every link in @links { 0 <= link.from < @edges.size }
+  claim every from, nodes in @neighbors {
+    every to: Int { nodes.has(to) == @links.has(Link { from, to }) }
+  }
+
+  claim every from, nodes in @reachable {
+    every to: Int { nodes.has(to) == has_walk(@links, from, to) }
+  }
+
 pub fn Graph.new() -> Graph {
-  claim result.edges.is_empty()
+  claim result.edges.is_empty() and result.links.is_empty()
 
   Graph {}
 }
@@ -46,24 +61,43 @@ pub fn Graph.add_node(edit self) {
     @leads_to(added, b) == (b == added) and not @has_edge(added, b)
   }
 
+  proof walks.leads_to_itself(@links, added)
+  prove every to: Int {
+    if has_walk(@links, added, to) { to == added }
+  } by {
+    walks.needs_an_edge(@links, added, to)
+  }
+
   @reachable.push(BitSet.of([@edges.size]))
   @neighbors.push(BitSet.new())
   @edges.push([])
 }
 
-pub fn Graph.has_edge(self, from: Size, to: Size) -> Bool { @neighbors[from].has(to) }
+pub fn Graph.has_edge(self, from: Size, to: Size) -> Bool {
+  claim result == @links.has(Link { from, to })
+
+  @neighbors[from].has(to)
+}
 
 // Every node leads to itself.
-pub fn Graph.leads_to(self, from: Size, to: Size) -> Bool { @reachable[from].has(to) }
+pub fn Graph.leads_to(self, from: Size, to: Size) -> Bool {
+  claim result == has_walk(@links, from, to)
+
+  @reachable[from].has(to)
+}
 
 // Returns all the nodes that one leads to.
-pub fn Graph.reachable_from(self, from: Size) -> read BitSet { @reachable[from] }
+pub fn Graph.reachable_from(self, from: Size) -> read BitSet {
+  claim every to: Int { result.has(to) == has_walk(@links, from, to) }
+
+  @reachable[from]
+}
 
 pub fn Graph.add_edge(edit self, from: Size, to: Size) {
   require from < @edges.size, to < @edges.size, not @has_edge(from, to)
 
   // Nothing is made up: there's one new edge, and the only new paths are those that go by it.
-  claim @edges.size == old @edges.size
+  claim @edges.size == old @edges.size and @links == old @links + [Link { from, to }]
   claim every a in 0..@edges.size {
     every b: Size {
       @has_edge(a, b) == ((old self).has_edge(a, b) or (a == from and b == to))
@@ -81,6 +115,8 @@ pub fn Graph.add_edge(edit self, from: Size, to: Size) {
   is_shortcut = @leads_to(from, to)
   push_tightly(edit @edges[from], Edge { to: u32(to), number: u32(@edge_count) })
   @edge_count += 1
+  proof walks.one_more_link(@links, Link { from, to })
+  @links = proof_only(@links + [Link { from, to }])
   @neighbors[from].add(to)
   if is_shortcut { return }
 
