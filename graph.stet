@@ -44,6 +44,26 @@ pub type Graph {
     every to: Int { nodes.has(to) == has_walk(@links, from, to) }
   }
 
+  claim every from, edges in @edges {
+    every edge in edges { goes_from(@links, from, edge) }
+  }
+
+// Whether an edge is the one with its number, and starts at this node.
+pub spec fn goes_from(links: [Link], from: Int, edge: Edge) -> Bool {
+  links.get(edge.number) == Link { from, to: edge.to }
+}
+
+// Whether some of the first edges lead from one node to another, each from where the last ended.
+pub spec fn is_path(links: [Link], path: [Edge], from: Int, to: Int, usable: Int) -> Bool {
+  node_after(path, from, path.size) == to and every at, edge in path {
+    edge.number < usable and goes_from(links, node_after(path, from, at), edge)
+  }
+}
+
+pub spec fn node_after(path: [Edge], from: Int, count: Int) -> Int {
+  if 0 < count <= path.size { path[count - 1].to } else { from }
+}
+
 pub fn Graph.new() -> Graph {
   claim result.edges.is_empty() and result.links.is_empty()
 
@@ -136,12 +156,16 @@ pub fn Graph.add_edge(edit self, from: Size, to: Size) {
 
 // The lists of edges are most of the graph, so they grow by a few at a time, and not by doubling.
 fn push_tightly(edit edges: List<Edge>, edge: Edge) {
+  claim edges == old edges + [edge]
+
   step = max(4, (1 << edges.size.bit_width()) / 8)
   if edges.size % step == 0 { edges.reserve_exact(step) }
   edges.push(edge)
 }
 
 pub fn Graph.edge_number(self, from: Size, to: Size) -> u32? {
+  claim if result is some(number) { @links.get(number) == Link { from, to } }
+
   edge = try @edges[from].first_where(edge => edge.to == to)
   edge.number
 }
@@ -149,9 +173,20 @@ pub fn Graph.edge_number(self, from: Size, to: Size) -> u32? {
 // How a search came to a node: by which edge, and from which of the earlier arrivals.
 type Arrival { edge: Edge, from: u32 }
 
+// The first arrival is at the start, and each later one came by a usable edge.
+spec fn are_real(links: [Link], arrivals: [Arrival], start: Int, usable: Int) -> Bool {
+  arrivals.size > 0 and arrivals[0].edge.to == start and every at in 1..arrivals.size {
+    arrivals[at].from < at
+      and arrivals[at].edge.number < usable
+      and goes_from(links, arrivals[arrivals[at].from].edge.to, arrivals[at].edge)
+  }
+}
+
 // Returns a shortest path among the first edges that were added. Of those that are as short, it's
 // the one that takes the oldest edge at each node. A node's path to itself is empty.
 pub fn Graph.path(self, from: Size, to: Size, usable: Size) -> List<Edge>? {
+  claim if result is some(path) { is_path(@links, path, from, to, usable) }
+
   if from == to { return List() }
   if @usable_edge(from, to, usable) is some(edge) { return [edge] }
 
@@ -160,18 +195,25 @@ pub fn Graph.path(self, from: Size, to: Size, usable: Size) -> List<Edge>? {
   unseen.remove(from)
   arrivals.push(Arrival { edge: Edge { to: u32(from), number: 0 }, from: 0 })
   while next < arrivals.size {
+    invariant next >= 0 and are_real(@links, arrivals, from, usable)
+
     node = arrivals[next].edge.to
     next += 1
 
     // In a dense graph, most nodes have nothing new, and their sets tell that 64 nodes at a time.
     if @edges[node].size * 64 > @edges.size and not @neighbors[node].has_any(unseen) { continue }
     for edge in @edges[node] {
+      invariant are_real(@links, arrivals, from, usable)
+      invariant next <= arrivals.size and arrivals[next - 1].edge.to == node
+
       if edge.number >= usable { break }
       if not unseen.has(edge.to) { continue }
       unseen.remove(edge.to)
       if not @leads_to(edge.to, to) { continue }
       arrivals.push(Arrival { edge, from: u32(next - 1) })
-      if @usable_edge(edge.to, to, usable) is some(last) { return retrace(arrivals, last) }
+      if @usable_edge(edge.to, to, usable) is some(last) {
+        return @retrace(arrivals, last, proof_only(usable))
+      }
     }
   }
 
@@ -179,15 +221,29 @@ pub fn Graph.path(self, from: Size, to: Size, usable: Size) -> List<Edge>? {
 }
 
 inline fn Graph.usable_edge(self, from: Size, to: Size, usable: Size) -> Edge? {
+  claim if result is some(edge) {
+    edge.to == to and edge.number < usable and goes_from(@links, from, edge)
+  }
+
   if not @has_edge(from, to) { return none }
   edge = try @edges[from].first_where(edge => edge.to == to or edge.number >= usable)
   if edge.number < usable { edge } else { none }
 }
 
 // Returns the path that goes by the latest arrival, and then by one last edge.
-fn retrace(arrivals: [Arrival], last: Edge) -> List<Edge> {
+fn Graph.retrace(self, arrivals: [Arrival], last: Edge, usable: ProofOnly<Size>) -> List<Edge> {
+  proved require arrivals.size > 0, are_real(@links, arrivals, arrivals[0].edge.to, usable)
+  proved require last.number < usable, goes_from(@links, arrivals[arrivals.size - 1].edge.to, last)
+  claim is_path(@links, result, arrivals[0].edge.to, last.to, usable)
+
   var path: List<Edge> = [last], at = arrivals.size - 1
   while at > 0 {
+    invariant 0 <= at < arrivals.size and path.size > 0 and path[0] == last
+    invariant every place, edge in path {
+      edge.number < usable
+        and goes_from(@links, (path.get(place + 1) else arrivals[at].edge).to, edge)
+    }
+
     path.push(arrivals[at].edge)
     at = arrivals[at].from
   }
