@@ -12,7 +12,9 @@ pub type Evidence<Site: Owned + Copy> =
   | interrupt(in_handler: Acquisition<Site>, steps: List<Step<Site>>, exposure: Exposure<Site>)
 
 // The warning has to be one of this validator's. Later events don't change its evidence.
-pub fn Validator.evidence(self, warning: Warning) -> Evidence<Site> {
+pub fn Validator.evidence(self, warning: Warning) -> Evidence<Site> { @findings.evidence(warning) }
+
+fn Findings.evidence(self, warning: Warning) -> Evidence<Site> {
   match warning.hazard {
     :cycle(held, taken) => {
       closing = @order.edge_number(held.index, taken.index) else panic(foreign_warning)
@@ -32,7 +34,7 @@ pub fn Validator.evidence(self, warning: Warning) -> Evidence<Site> {
 const foreign_warning = "the warning isn't from this validator"
 
 // Returns the fewest steps that led from one class to another, as of an event.
-fn Validator.steps_between(self, from: Class, to: Class, event: Size) -> List<Step<Site>> {
+fn Findings.steps_between(self, from: Class, to: Class, event: Size) -> List<Step<Site>> {
   edges = @order.path(from.index, to.index, @steps.count_at(event)) else panic(foreign_warning)
   var steps = List<Step<Site>>(), held = from
   for edge in edges {

@@ -2,7 +2,7 @@
 
 pub module
 
-part evidence, report, steps, proofs/steps
+part evidence, findings, report, steps, proofs/steps
 
 import bitset { BitSet }
 import leb128
@@ -68,6 +68,10 @@ type Held<Site: Owned + Copy> {
 
 fn Held.lock(self) -> Lock { Lock { class: @class, rank: @rank } }
 
+fn Held.acquisition(self, core: Size) -> Acquisition<Site> {
+  Acquisition { event: @event, core, lock: @lock(), site: @site }
+}
+
 // A chain's marks say what may be left to check when it's taken again, since it has only classes.
 // Its last class also comes earlier in it, or hadn't yet been in a handler, or been exposed.
 const repeats_class: chains.Marks = 1 << 29
@@ -107,22 +111,7 @@ pub type Validator<Site: Owned + Copy> {
   class_names: List<Text> = [],
   cores: List<Core<Site>>,
   checked: Chains,
-
-  // Has an edge from each class to those that were taken while it was held. An edge that closes a
-  // cycle is kept too, since it may be part of more. The step with an edge's number is the first
-  // time that this happened.
-  order: Graph = Graph.new(),
-  steps: StepLog<Site> = StepLog {},
-
-  // For each class that has been nested out of order, the first time that it was.
-  misnested: Map<Class, Step<Site>> = Map(),
-
-  // The classes that handlers have taken, and those that have been held with interrupts enabled.
-  // The sets are for speed, and the Maps have each class's first time, for evidence.
-  in_handlers: BitSet = BitSet.new(),
-  exposed: BitSet = BitSet.new(),
-  first_in_handler: Map<Class, Acquisition<Site>> = Map(),
-  first_exposure: Map<Class, Exposure<Site>> = Map(),
+  findings: Findings<Site> = Findings {},
 }
 
 // The cores are numbered from 0, and start with interrupts enabled. Once `max_chains` chains are
@@ -138,7 +127,7 @@ pub fn Validator.chains_checked(self) -> Size { @checked.added }
 pub fn Validator.add_class(edit self, name: Str) -> Class {
   class = Class { index: u32(@class_names.size) }
   @class_names.push(name)
-  @order.add_node()
+  @findings.order.add_node()
   class
 }
 
@@ -176,17 +165,17 @@ fn Validator.acquire_slowly(edit self, core: Size, lock: Lock, take site: Site) 
   at = @cores[core].held.size
   parent = @cores[core].chain
   @cores[core].held.push(Held { event: @events, rank: lock.rank, class, parent, site })
-  chain = @checked.find(parent, class.index) else @add_chain(core, at)
-  @cores[core].chain = chain
+  base = @cores[core].base
+  chain = @checked.find(parent, class.index) else {
+    is_repeated = @findings.check_chain(core, @cores[core].held[base..], edit @warnings)
+    add_chain(edit @checked, edit @cores, core, at, @findings.marks_for(class, is_repeated))
+  }
 
+  edit state = @cores[core]
+  state.chain = chain
   marks = @checked.marks(chain)
-  due = marks & @cores[core].filter
-  if due & repeats_class != 0 { @check_rank(core, at) }
-  if due & new_to_handlers != 0 { @note_in_handler(core, at) }
-  if due & unexposed != 0 { @note_exposed(core, at) }
-
-  // A class is only noted once, but ranks differ from one time to the next.
-  @checked.set_marks(chain, (marks & ~due) | (marks & repeats_class))
+  left = @findings.check_marks(core, state.held[base..], marks, state.filter, edit @warnings)
+  @checked.set_marks(chain, left)
 }
 
 // Locks may be released in any order, but a handler can only release those that it took.
@@ -249,7 +238,9 @@ pub inline fn Validator.enable_interrupts(edit self, core: Int) fails Refusal {
   @cores[core].filter |= unexposed
 
   // Any interrupted code had interrupts enabled, so its locks are exposed already.
-  for at in @cores[core].base..@cores[core].held.size { @note_exposed(core, at) }
+  for held in @cores[core].held[@cores[core].base..] {
+    @findings.note_exposed(core, held, @events, edit @warnings)
+  }
 }
 
 // A handler starts with interrupts disabled. If it enables them, it can be interrupted in turn.
@@ -290,14 +281,18 @@ fn Validator.check_core(self, core: Int) fails Refusal {
   if not 0 <= core < @cores.size { fail :unknown_core }
 }
 
-// Finds the chains that an early release left unknown, and checks those that aren't remembered.
+// Finds the chains that an early release left unknown. Their locks were checked as they were taken.
 fn Validator.update_chains(edit self, core: Size) {
   size = @cores[core].held.size
   var first = size - 1
   while @cores[core].held[first].parent == chains.unknown { first -= 1 }
   for at in first..size {
     held = @cores[core].held[at]
-    chain = @checked.find(held.parent, held.class.index) else @add_chain(core, at)
+    chain = @checked.find(held.parent, held.class.index) else {
+      is_repeated = @cores[core].held[@cores[core].base..at].any(other => other.class == held.class)
+      add_chain(edit @checked, edit @cores, core, at, @findings.marks_for(held.class, is_repeated))
+    }
+
     if at + 1 < size {
       @cores[core].held[at + 1].parent = chain
     } else {
@@ -306,119 +301,37 @@ fn Validator.update_chains(edit self, core: Size) {
   }
 }
 
-// Checks the chain that ends with one of a core's locks, and remembers it.
-fn Validator.add_chain(edit self, core: Size, at: Size) -> chains.Id {
-  class = @cores[core].held[at].class
-  var marks = if @check_chain(core, at) { repeats_class } else { 0 }
-  if not @in_handlers.has(class.index) { marks |= new_to_handlers }
-  if not @exposed.has(class.index) { marks |= unexposed }
-
-  if @checked.is_at_limit() { @forget_chains() }
-  if @checked.is_crowded() { @grow_chains() }
-  @checked.add(@cores[core].held[at].parent, class.index, marks)
+// Remembers the chain that ends with one of a core's locks.
+fn add_chain<Site: Owned + Copy>(
+  edit checked: Chains,
+  edit cores: [Core<Site>],
+  core: Size,
+  at: Size,
+  marks: chains.Marks,
+) -> chains.Id {
+  if checked.is_at_limit() { forget_chains(edit checked, cores) }
+  if checked.is_crowded() { grow_chains(edit checked, edit cores) }
+  checked.add(cores[core].held[at].parent, cores[core].held[at].class.index, marks)
 }
 
-fn Validator.forget_chains(edit self) {
-  if @checked.forget_without_freeing() { return }
+fn forget_chains<Site: Owned + Copy>(edit checked: Chains, cores: [Core<Site>]) {
+  if checked.forget_without_freeing() { return }
 
   var in_use = List<chains.Id>()
-  for state in @cores {
+  for state in cores {
     in_use.push(state.chain)
     for held in state.held { in_use.push(held.parent) }
     for waiting in state.interrupted { in_use.push(waiting.chain) }
   }
 
-  @checked.forget(in_use)
+  checked.forget(in_use)
 }
 
-fn Validator.grow_chains(edit self) {
-  new_ids = @checked.grow()
-  for edit state in @cores {
+fn grow_chains<Site: Owned + Copy>(edit checked: Chains, edit cores: [Core<Site>]) {
+  new_ids = checked.grow()
+  for edit state in cores {
     state.chain = new_ids[state.chain]
     for edit held in state.held { held.parent = new_ids[held.parent] }
     for edit waiting in state.interrupted { waiting.chain = new_ids[waiting.chain] }
   }
 }
-
-fn Validator.acquisition(self, core: Size, at: Size) -> Acquisition<Site> {
-  held = @cores[core].held[at]
-  Acquisition { event: held.event, core, lock: held.lock(), site: held.site }
-}
-
-// Learns that one of a core's locks comes after each of those that it took before. Returns true if
-// one of those has its class. A handler's locks aren't put after those of the code that it
-// interrupted: whether they can clash doesn't depend on where an interrupt happened to arrive.
-fn Validator.check_chain(edit self, core: Size, at: Size) -> Bool {
-  taken = @cores[core].held[at].class
-  var is_repeated = false
-  for earlier in @cores[core].base..at {
-    held = @cores[core].held[earlier].class
-    if held == taken {
-      is_repeated = true
-    } else if not @order.has_edge(held.index, taken.index) {
-      @add_edge(Step { held: @acquisition(core, earlier), taken: @acquisition(core, at) })
-    }
-  }
-
-  is_repeated
-}
-
-// Until a class is first misnested, its held locks are in rising order, so the latest is the
-// highest.
-fn Validator.check_rank(edit self, core: Size, at: Size) {
-  lock = @cores[core].held[at].lock()
-  latest = @cores[core].held[..at].find_last_where(held => held.class == lock.class)
-    else panic("the chain repeats this class")
-  if @cores[core].held[latest].rank < lock.rank or @misnested.has(lock.class) { return }
-  @misnested[lock.class] = Step { held: @acquisition(core, latest), taken: @acquisition(core, at) }
-  @warn(:nesting(lock.class))
-}
-
-fn Validator.add_edge(edit self, take step: Step<Site>) {
-  held = step.held.lock.class
-  taken = step.taken.lock.class
-  if @order.leads_to(taken.index, held.index) { @warn(:cycle(held, taken)) }
-  if not @order.leads_to(held.index, taken.index) { @check_new_paths(held, taken) }
-  @order.add_edge(held.index, taken.index)
-  @steps.add(step)
-}
-
-// An interrupt hazard has three parts: a use in a handler, an exposure, and a path between them.
-// Each of the next three functions warns of the hazards whose last part it sees, so none is warned
-// of twice. This one is called just before an edge is added.
-fn Validator.check_new_paths(edit self, held: Class, taken: Class) {
-  for source in @in_handlers.list() {
-    if not @order.leads_to(source, held.index) or @order.leads_to(source, taken.index) { continue }
-    var gained = copy @order.reachable_from(taken.index)
-    gained.remove_all(@order.reachable_from(source))
-    @warn_of_exposed(Class { index: u32(source) }, gained)
-  }
-}
-
-fn Validator.note_in_handler(edit self, core: Size, at: Size) {
-  class = @cores[core].held[at].class
-  if @in_handlers.has(class.index) { return }
-  @in_handlers.add(class.index)
-  @first_in_handler[class] = @acquisition(core, at)
-  @warn_of_exposed(class, @order.reachable_from(class.index))
-}
-
-fn Validator.note_exposed(edit self, core: Size, at: Size) {
-  class = @cores[core].held[at].class
-  if @exposed.has(class.index) { return }
-  @exposed.add(class.index)
-  @first_exposure[class] = Exposure { held: @acquisition(core, at), event: @events }
-  for source in @in_handlers.list() {
-    if @order.leads_to(source, class.index) {
-      @warn(:interrupt(Class { index: u32(source) }, class))
-    }
-  }
-}
-
-// Warns of each exposed class among some that a handler's class leads to.
-fn Validator.warn_of_exposed(edit self, in_handler: Class, take reached: BitSet) {
-  reached.retain_all(@exposed)
-  for index in reached.iter() { @warn(:interrupt(in_handler, Class { index: u32(index) })) }
-}
-
-fn Validator.warn(edit self, hazard: Hazard) { @warnings.push(Warning { hazard, event: @events }) }

@@ -133,7 +133,7 @@ test "a handler releases its own locks, and no others" {
   validator.release(0, b)
   validator.exit_interrupt(0)
   validator.release(0, a)
-  expect not validator.order.has_edge(a.class.index, b.class.index)
+  expect not validator.findings.order.has_edge(a.class.index, b.class.index)
 }
 
 test "a handler's lock is safe until it's held with interrupts enabled" {
@@ -199,11 +199,11 @@ test "a lock that's released early leaves the chain" {
   validator.acquire(0, b, "here")
   validator.release(0, a)
   nest(edit validator, 0, [c])
-  expect not validator.order.has_edge(a.class.index, c.class.index)
+  expect not validator.findings.order.has_edge(a.class.index, c.class.index)
 
   // If that had been remembered as a, b, c, this would be skipped.
   nest(edit validator, 1, [a, b, c])
-  expect validator.order.has_edge(a.class.index, c.class.index)
+  expect validator.findings.order.has_edge(a.class.index, c.class.index)
 }
 
 test "each kind of warning is explained" {
