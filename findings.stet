@@ -19,6 +19,13 @@ type Findings<Site: Owned + Copy> {
   exposed: BitSet = BitSet.new(),
   first_in_handler: Map<Class, Acquisition<Site>> = Map(),
   first_exposure: Map<Class, Exposure<Site>> = Map(),
+
+  // The events that it has been told of. This takes no time or memory.
+  history: ProofOnly<List<Report<Site>>> = proof_only([]),
+}
+
+inline fn Findings.record(edit self, core: Int, event: ProofOnly<Event<Site>>) {
+  @history = proof_only(@history + [Report { core, event }])
 }
 
 // The marks for a new chain that ends with this class.

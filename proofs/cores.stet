@@ -1,0 +1,169 @@
+// Why each core's held locks, handlers and interrupt switch are those that its events add up to.
+
+part of lockorder
+
+spec fn acquisitions<Site: Owned + Copy>(locks: [Held<Site>], core: Size) -> [Acquisition<Site>] {
+  claim result.size == locks.size
+  claim every at, held in locks { identical(result[at], held.acquisition(core)) }
+
+  locks.map(held => held.acquisition(core))
+}
+
+// Splits the locks of a core's interrupted code among the pieces that hold them.
+spec fn waiting_locks<Site: Owned + Copy>(
+  locks: [Acquisition<Site>],
+  interrupted: [Interrupted],
+) -> [List<Acquisition<Site>>] {
+  opaque
+
+  claim result.size == interrupted.size
+
+  last = interrupted.last() else return []
+  base = min(last.base, locks.size)
+  waiting_locks(locks[..base], interrupted[..interrupted.size - 1]) + [locks[base..]]
+}
+
+spec fn Core.state(self, core: Size) -> CoreState<Site> {
+  CoreState {
+    running: acquisitions(@held[@base..], core),
+    waiting: waiting_locks(acquisitions(@held[..@base], core), @interrupted),
+    is_enabled: @interrupts_enabled(),
+  }
+}
+
+spec fn Core.is_after(self, earlier: Core<Site>, core: Size, event: Event<Site>) -> Bool {
+  opaque
+
+  identical(@state(core), earlier.state(core).after(event))
+}
+
+spec fn follow<Site: Owned + Copy>(cores: [Core<Site>], history: [Report<Site>]) -> Bool {
+  every core, state in cores { state.follows(core, history) }
+}
+
+spec fn Core.follows(self, core: Size, history: [Report<Site>]) -> Bool {
+  opaque
+
+  identical(@state(core), state_of(history, core))
+}
+
+proof fn one_core_moves<Site: Owned + Copy>(
+  before: [Core<Site>],
+  after: [Core<Site>],
+  history: [Report<Site>],
+  core: Size,
+  event: Event<Site>,
+) {
+  spec longer = history + [Report { core, event }]
+
+  require follow(before, history), core < before.size, after.size == before.size
+  require every other, state in before { other == core or identical(after[other], state) }
+  require after[core].is_after(before[core], core, event)
+
+  claim follow(after, longer)
+
+  prove every other, state in after { state.follows(other, longer) } by {
+    prove before[other].follows(other, history)
+    unfold state_of(longer, other)
+    prove identical(longer[..history.size], history)
+  }
+}
+
+spec fn Held.is_same_lock(self, other: Held<Site>) -> Bool {
+  identical(self, Held { ..other, parent: @parent })
+}
+
+// Whether two cores differ only in their ids.
+spec fn Core.has_same_locks(self, other: Core<Site>) -> Bool {
+  @base == other.base
+    and @filter == other.filter
+    and @held.size == other.held.size
+    and @interrupted.size == other.interrupted.size
+    and (every at, held in @held { held.is_same_lock(other.held[at]) })
+    and (every depth, waiting in @interrupted { waiting.base == other.interrupted[depth].base })
+}
+
+spec fn have_same_locks<Site: Owned + Copy>(cores: [Core<Site>], others: [Core<Site>]) -> Bool {
+  cores.size == others.size and every core, state in cores { state.has_same_locks(others[core]) }
+}
+
+proof fn waiting_locks_ignore_ids<Site: Owned + Copy>(
+  locks: [Acquisition<Site>],
+  a: [Interrupted],
+  b: [Interrupted],
+) {
+  require a.size == b.size, every depth, waiting in a { waiting.base == b[depth].base }
+  decreases a.size
+  claim identical(waiting_locks(locks, a), waiting_locks(locks, b))
+
+  unfold waiting_locks(locks, a)
+  unfold waiting_locks(locks, b)
+  if a.last() is some(last) {
+    waiting_locks_ignore_ids(locks[..min(last.base, locks.size)], a[..a.size - 1], b[..b.size - 1])
+  }
+}
+
+proof fn state_ignores_ids<Site: Owned + Copy>(
+  a: Core<Site>,
+  b: Core<Site>,
+  core: Size,
+  history: [Report<Site>],
+) {
+  about a.has_same_locks(b), b.follows(core, history)
+  claim if a.has_same_locks(b) and b.follows(core, history) { a.follows(core, history) }
+
+  if a.has_same_locks(b) {
+    prove identical(acquisitions(a.held[a.base..], core), acquisitions(b.held[b.base..], core))
+    prove identical(acquisitions(a.held[..a.base], core), acquisitions(b.held[..b.base], core))
+    waiting_locks_ignore_ids(acquisitions(a.held[..a.base], core), a.interrupted, b.interrupted)
+  }
+}
+
+proof fn lock_is_released<Site: Owned + Copy>(
+  before: Core<Site>,
+  after: Core<Site>,
+  at: Size,
+  core: Size,
+) {
+  require before.base <= at < before.held.size, after.held.size == before.held.size - 1
+  require after.base == before.base,
+    after.filter == before.filter,
+    after.interrupted == before.interrupted
+  require identical(after.held[..at], before.held[..at])
+  require every later in at..after.held.size {
+    after.held[later].is_same_lock(before.held[later + 1])
+      and before.held[later + 1].lock() != before.held[at].lock()
+  }
+
+  claim after.is_after(before, core, :release(before.held[at].lock()))
+
+  lock = before.held[at].lock()
+  running = before.state(core).running
+  prove running[at - before.base].lock == lock
+  prove every later in at - before.base + 1..running.size { running[later].lock != lock }
+  prove running.find_last_where(held => held.lock == lock) == at - before.base
+  prove identical(after.state(core).running, running.without(at - before.base))
+  prove identical(after.held[..after.base], before.held[..before.base])
+}
+
+// Entering a handler and leaving it undo each other.
+proof fn code_waits<Site: Owned + Copy>(outside: Core<Site>, inside: Core<Site>, core: Size) {
+  require identical(inside.held, outside.held),
+    inside.base == inside.held.size,
+    outside.interrupts_enabled()
+  require inside.interrupted
+    == outside.interrupted
+      + [Interrupted { base: outside.base, chain: outside.chain, filter: outside.filter }]
+  claim if not inside.interrupts_enabled() { inside.is_after(outside, core, :enter) }
+  claim outside.is_after(inside, core, :exit)
+
+  all = acquisitions(inside.held[..inside.base], core)
+  unfold waiting_locks(all, inside.interrupted)
+  prove inside.interrupted[..outside.interrupted.size] == outside.interrupted
+  prove identical(all[..outside.base], acquisitions(outside.held[..outside.base], core))
+  prove identical(all[outside.base..], outside.state(core).running)
+  prove identical(
+    inside.state(core).waiting,
+    outside.state(core).waiting + [outside.state(core).running],
+  )
+}
