@@ -1,0 +1,213 @@
+// Keeps each core's held locks, handlers and interrupt switch, and the ids of its chains.
+
+part of lockorder
+
+// A lock that a core holds, and the chain of those that the same code took before it.
+type Held<Site: Owned + Copy> {
+  event: Size,
+  rank: Int,
+  class: Class,
+  parent: chains.Id,
+  site: Site,
+}
+
+fn Held.lock(self) -> Lock { Lock { class: @class, rank: @rank } }
+
+fn Held.acquisition(self, core: Size) -> Acquisition<Site> {
+  Acquisition { event: @event, core, lock: @lock(), site: @site }
+}
+
+// A chain's marks say what may be left to check when it's taken again, since it has only classes.
+// Its last class also comes earlier in it, or hadn't yet been in a handler, or been exposed.
+const repeats_class: chains.Marks = 1 << 29
+const new_to_handlers: chains.Marks = 1 << 30
+const unexposed: chains.Marks = 1 << 31
+
+// Code that's waiting for a handler to return.
+type Interrupted { base: Size, chain: chains.Id, filter: chains.Filter }
+
+type Core<Site: Owned + Copy> {
+  // These are in the order that they were taken. Those before `base` belong to interrupted code.
+  held: List<Held<Site>> = [],
+  base: Size = 0,
+
+  // The chain of the running code's locks. Releasing a lock puts the later ones in different
+  // chains, and those are unknown until they're next needed.
+  chain: chains.Id = chains.empty,
+
+  // Has the marks that matter here, and so says whether interrupts are enabled.
+  filter: chains.Filter = chains.filter(repeats_class | unexposed),
+  interrupted: List<Interrupted> = [],
+}
+  claim @base <= @held.size
+  claim @filter == filter_for(@interrupted.size > 0, @filter & unexposed != 0)
+  claim every depth, waiting in @interrupted {
+    waiting.base <= @base
+      and waiting.filter == filter_for(depth > 0, true)
+      and every outer in 0..depth { @interrupted[outer].base <= waiting.base }
+  }
+
+spec fn filter_for(is_in_handler: Bool, is_enabled: Bool) -> chains.Filter {
+  chains.filter(repeats_class)
+    | (if is_in_handler { new_to_handlers } else { 0 })
+    | (if is_enabled { unexposed } else { 0 })
+}
+
+fn Core.interrupts_enabled(self) -> Bool { @filter & unexposed != 0 }
+
+// The chain is the one that ends with this lock.
+inline fn Core.push(edit self, event: Size, lock: Lock, take site: Site, chain: chains.Id) {
+  claim every core: Size {
+    @is_after(old self, core, :acquire(Acquisition { event, core, lock, site }))
+  }
+
+  @held.push(Held { event, rank: lock.rank, class: lock.class, parent: @chain, site })
+  @chain = chain
+}
+
+inline fn Core.release(edit self, lock: Lock) fails Refusal {
+  claim every core: Size { succeeds == (old self).state(core).allows(:release(lock)) }
+  claim if succeeds {
+    every core: Size { @is_after(old self, core, :release(lock)) }
+  }
+
+  claim if fails { identical(self, old self) }
+
+  if @held.size <= @base { fail :not_held }
+
+  last = @held[@held.size - 1]
+  if last.class == lock.class and last.rank == lock.rank {
+    @chain = last.parent
+    @held.pop()
+    prove every core: Size { @is_after(old self, core, :release(lock)) } by {
+      lock_is_released(old self, self, @held.size, core)
+    }
+  } else {
+    @release_early(lock)
+  }
+}
+
+// Releases a lock that isn't the last that was taken.
+fn Core.release_early(edit self, lock: Lock) fails Refusal {
+  proved require @base < @held.size, @held[@held.size - 1].lock() != lock
+  claim every core: Size { succeeds == (old self).state(core).allows(:release(lock)) }
+  claim if succeeds {
+    every core: Size { @is_after(old self, core, :release(lock)) }
+  }
+
+  claim if fails { identical(self, old self) }
+
+  var at = @held.size - 1
+  loop {
+    invariant @base <= at < @held.size
+      and every later in at..@held.size { @held[later].lock() != lock }
+
+    if at <= @base { fail :not_held }
+    at -= 1
+    if @held[at].lock() == lock { break }
+  }
+
+  var parent = @held[at].parent
+  for later in at + 1..@held.size {
+    invariant @held.size == old @held.size and identical(@held[..at], (old @held)[..at])
+    invariant every moved in at..later - 1 {
+      @held[moved].is_same_lock((old @held)[moved + 1])
+        and @held[moved].parent == if moved == at { (old @held)[at].parent } else { chains.unknown }
+    }
+
+    invariant every ahead in later..@held.size { identical(@held[ahead], (old @held)[ahead]) }
+    invariant parent == if later == at + 1 { (old @held)[at].parent } else { chains.unknown }
+
+    @held.swap(later - 1, later)
+    @held[later - 1].parent = replace(edit parent, chains.unknown)
+  }
+
+  @held.pop()
+  @chain = chains.unknown
+  prove every core: Size { @is_after(old self, core, :release(lock)) } by {
+    lock_is_released(old self, self, at, core)
+  }
+}
+
+inline fn Core.enter_handler(edit self) {
+  proved require @interrupts_enabled()
+  claim every core: Size { @is_after(old self, core, :enter) }
+
+  @interrupted.push(Interrupted { base: @base, chain: @chain, filter: @filter })
+  @base = @held.size
+  @chain = chains.empty
+  @filter = chains.filter(repeats_class | new_to_handlers)
+  prove every core: Size { @is_after(old self, core, :enter) } by {
+    code_waits(old self, self, core)
+  }
+}
+
+inline fn Core.exit_handler(edit self) fails Refusal {
+  claim every core: Size { succeeds == (old self).state(core).allows(:exit) }
+  claim if succeeds {
+    every core: Size { @is_after(old self, core, :exit) }
+  }
+
+  claim if fails { identical(self, old self) }
+
+  resumed = @interrupted.last() else fail :not_in_handler
+  if @held.size > @base { fail :still_holding }
+
+  @interrupted.pop()
+  @base = resumed.base
+  @chain = resumed.chain
+  @filter = resumed.filter
+  prove every core: Size { @is_after(old self, core, :exit) } by {
+    code_waits(self, old self, core)
+  }
+}
+
+// Sets the id of the chain that ends with one of the running code's locks.
+inline fn Core.set_chain_after(edit self, at: Size, chain: chains.Id) {
+  claim @has_same_locks(old self)
+
+  if at + 1 < @held.size { @held[at + 1].parent = chain } else { @chain = chain }
+}
+
+// Remembers the chain that ends with one of a core's locks.
+fn add_chain<Site: Owned + Copy>(
+  edit checked: Chains,
+  edit cores: [Core<Site>],
+  core: Size,
+  at: Size,
+  marks: chains.Marks,
+) -> chains.Id {
+  claim have_same_locks(cores, old cores)
+
+  if checked.is_at_limit() { forget_chains(edit checked, cores) }
+  if checked.is_crowded() { grow_chains(edit checked, edit cores) }
+  checked.add(cores[core].held[at].parent, cores[core].held[at].class.index, marks)
+}
+
+fn forget_chains<Site: Owned + Copy>(edit checked: Chains, cores: [Core<Site>]) {
+  if checked.forget_without_freeing() { return }
+
+  var in_use = List<chains.Id>()
+  for state in cores {
+    in_use.push(state.chain)
+    for held in state.held { in_use.push(held.parent) }
+    for waiting in state.interrupted { in_use.push(waiting.chain) }
+  }
+
+  checked.forget(in_use)
+}
+
+fn grow_chains<Site: Owned + Copy>(edit checked: Chains, edit cores: [Core<Site>]) {
+  claim have_same_locks(cores, old cores)
+
+  new_ids = checked.grow()
+  for edit state in cores { state.renumber(new_ids) }
+}
+
+fn Core.renumber(edit self, new_ids: [chains.Id]) {
+  claim @has_same_locks(old self)
+
+  @chain = new_ids[@chain]
+  for edit held in @held { held.parent = new_ids[held.parent] }
+  for edit waiting in @interrupted { waiting.chain = new_ids[waiting.chain] }
+}
