@@ -96,6 +96,11 @@ pub spec fn Chains.chain(self, id: Id) -> [u32] {
   if id < @meanings.size { @meanings[id].chain } else { [] }
 }
 
+// A table with a limit of 0 gives every chain the same id, by which nothing can be found.
+pub spec fn Chains.stands_for(self, id: Id, chain: [u32]) -> Bool {
+  @is_in_use(id) and id != unknown and (@limit == 0 or @chain(id) == chain)
+}
+
 // Whether an id is the right answer to a lookup.
 pub spec fn Chains.is_child(self, id: Id, parent: Id, class: u32) -> Bool {
   @remembers(id) and parent != unknown and @chain(id) == @chain(parent) + [class]
@@ -111,6 +116,14 @@ pub spec fn Chains.has(self, chain: [u32], marks: Marks) -> Bool {
 // Whether an id of an earlier table has become another in this one, with the same meaning.
 pub spec fn Chains.renames(self, earlier: Chains, from: Id, to: Id) -> Bool {
   @is_in_use(to) and (to == unknown) == (from == unknown) and @chain(to) == earlier.chain(from)
+}
+
+pub spec fn Chains.carries_over(self, earlier: Chains, from: Id, to: Id) -> Bool {
+  if earlier.is_in_use(from) { @renames(earlier, from, to) }
+}
+
+pub spec fn Chains.keeps_ids_of(self, earlier: Chains) -> Bool {
+  @limit == earlier.limit and every id: Id { @carries_over(earlier, id, id) }
 }
 
 pub spec fn Chains.differs_only_at(self, earlier: Chains, id: Id) -> Bool {
@@ -209,7 +222,7 @@ pub fn Chains.marks(self, id: Id) -> Marks {
 
 pub fn Chains.set_marks(edit self, id: Id, marks: Marks) {
   proved require @is_in_use(id)
-  claim @marks(id) == marks & ~key_mask and @limit == old @limit
+  claim @marks(id) == marks & ~key_mask and @keeps_ids_of(old self)
   claim every other: Id {
     @is_in_use(other) == (old self).is_in_use(other)
       and @remembers(other) == (old self).remembers(other)
@@ -240,7 +253,7 @@ pub fn Chains.add(edit self, parent: Id, class: ClassIndex, marks: Marks) -> Id 
     not @remembers(result)
   }
 
-  claim @differs_only_at(old self, result)
+  claim @differs_only_at(old self, result) and @keeps_ids_of(old self)
 
   @added += 1
 
@@ -319,9 +332,7 @@ pub fn Chains.forget_without_freeing(edit self) -> Bool {
     identical(self, old self)
   }
 
-  claim every id: Id {
-    if (old self).is_in_use(id) { @renames(old self, id, id) }
-  }
+  claim @keeps_ids_of(old self)
 
   claim if result { not @is_at_limit() }
 

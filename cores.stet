@@ -61,16 +61,32 @@ inline fn Core.push(edit self, event: Size, lock: Lock, take site: Site, chain: 
     @is_after(old self, core, :acquire(Acquisition { event, core, lock, site }))
   }
 
+  claim every table: Chains {
+    if (old self).has_right_ids(table)
+        and (chain == chains.unknown
+          or table.stands_for(
+            chain,
+            (old self).chain_before(old @held.size) + [lock.class.index],
+          )) {
+      @has_right_ids(table)
+    }
+  } by {
+    lock_is_pushed(old self, self, table)
+  }
+
   @held.push(Held { event, rank: lock.rank, class: lock.class, parent: @chain, site })
   @chain = chain
 }
 
+inline fn Core.switch_interrupts(edit self, is_enabled: Bool) {
+  claim @goes_through(old self, if is_enabled { :enable } else { :disable })
+
+  if is_enabled { @filter |= unexposed } else { @filter &= ~unexposed }
+}
+
 inline fn Core.release(edit self, lock: Lock) fails Refusal {
   claim every core: Size { succeeds == (old self).state(core).allows(:release(lock)) }
-  claim if succeeds {
-    every core: Size { @is_after(old self, core, :release(lock)) }
-  }
-
+  claim if succeeds { @goes_through(old self, :release(lock)) }
   claim if fails { identical(self, old self) }
 
   if @held.size <= @base { fail :not_held }
@@ -79,9 +95,7 @@ inline fn Core.release(edit self, lock: Lock) fails Refusal {
   if last.class == lock.class and last.rank == lock.rank {
     @chain = last.parent
     @held.pop()
-    prove every core: Size { @is_after(old self, core, :release(lock)) } by {
-      lock_is_released(old self, self, @held.size, core)
-    }
+    proof lock_is_released(old self, self, @held.size)
   } else {
     @release_early(lock)
   }
@@ -91,10 +105,7 @@ inline fn Core.release(edit self, lock: Lock) fails Refusal {
 fn Core.release_early(edit self, lock: Lock) fails Refusal {
   proved require @base < @held.size, @held[@held.size - 1].lock() != lock
   claim every core: Size { succeeds == (old self).state(core).allows(:release(lock)) }
-  claim if succeeds {
-    every core: Size { @is_after(old self, core, :release(lock)) }
-  }
-
+  claim if succeeds { @goes_through(old self, :release(lock)) }
   claim if fails { identical(self, old self) }
 
   var at = @held.size - 1
@@ -124,30 +135,23 @@ fn Core.release_early(edit self, lock: Lock) fails Refusal {
 
   @held.pop()
   @chain = chains.unknown
-  prove every core: Size { @is_after(old self, core, :release(lock)) } by {
-    lock_is_released(old self, self, at, core)
-  }
+  proof lock_is_released(old self, self, at)
 }
 
 inline fn Core.enter_handler(edit self) {
   proved require @interrupts_enabled()
-  claim every core: Size { @is_after(old self, core, :enter) }
+  claim @goes_through(old self, :enter)
 
   @interrupted.push(Interrupted { base: @base, chain: @chain, filter: @filter })
   @base = @held.size
   @chain = chains.empty
   @filter = chains.filter(repeats_class | new_to_handlers)
-  prove every core: Size { @is_after(old self, core, :enter) } by {
-    code_waits(old self, self, core)
-  }
+  proof code_waits(old self, self)
 }
 
 inline fn Core.exit_handler(edit self) fails Refusal {
   claim every core: Size { succeeds == (old self).state(core).allows(:exit) }
-  claim if succeeds {
-    every core: Size { @is_after(old self, core, :exit) }
-  }
-
+  claim if succeeds { @goes_through(old self, :exit) }
   claim if fails { identical(self, old self) }
 
   resumed = @interrupted.last() else fail :not_in_handler
@@ -157,14 +161,21 @@ inline fn Core.exit_handler(edit self) fails Refusal {
   @base = resumed.base
   @chain = resumed.chain
   @filter = resumed.filter
-  prove every core: Size { @is_after(old self, core, :exit) } by {
-    code_waits(self, old self, core)
-  }
+  proof code_waits(self, old self)
 }
 
 // Sets the id of the chain that ends with one of the running code's locks.
 inline fn Core.set_chain_after(edit self, at: Size, chain: chains.Id) {
-  claim @has_same_locks(old self)
+  proved require @base <= at < @held.size, chain != chains.unknown
+  claim @has_same_locks(old self) and @id_before(at + 1) == chain
+  claim every table: Chains {
+    if (old self).has_right_ids(table)
+        and table.stands_for(chain, (old self).chain_before(at + 1)) {
+      @has_right_ids(table)
+    }
+  } by {
+    id_is_set(old self, self, at + 1, table)
+  }
 
   if at + 1 < @held.size { @held[at + 1].parent = chain } else { @chain = chain }
 }
@@ -177,35 +188,71 @@ fn add_chain<Site: Owned + Copy>(
   at: Size,
   marks: chains.Marks,
 ) -> chains.Id {
-  claim have_same_locks(cores, old cores)
+  proved require have_right_ids(cores, checked), core < cores.size
+  proved require cores[core].base <= at < cores[core].held.size
+  proved require cores[core].id_before(at) != chains.unknown
+  claim have_same_locks(cores, old cores) and have_right_ids(cores, checked)
+  claim checked.stands_for(result, cores[core].chain_before(at + 1))
 
   if checked.is_at_limit() { forget_chains(edit checked, cores) }
   if checked.is_crowded() { grow_chains(edit checked, edit cores) }
-  checked.add(cores[core].held[at].parent, cores[core].held[at].class.index, marks)
+
+  spec table = checked
+  proof id_is_right(cores[core], at, checked)
+  id = checked.add(cores[core].held[at].parent, cores[core].held[at].class.index, marks)
+  proof ids_stay_right(cores, table, checked)
+  id
 }
 
 fn forget_chains<Site: Owned + Copy>(edit checked: Chains, cores: [Core<Site>]) {
-  if checked.forget_without_freeing() { return }
+  proved require have_right_ids(cores, checked)
+  claim have_right_ids(cores, checked) and not checked.is_at_limit()
+
+  if checked.forget_without_freeing() {
+    proof ids_stay_right(cores, old checked, checked)
+    return
+  }
 
   var in_use = List<chains.Id>()
-  for state in cores {
-    in_use.push(state.chain)
-    for held in state.held { in_use.push(held.parent) }
-    for waiting in state.interrupted { in_use.push(waiting.chain) }
+  for core, state in cores {
+    invariant every done in 0..core { cores[done].has_ids_among(in_use) }
+
+    state.list_ids(edit in_use)
   }
 
   checked.forget(in_use)
+  prove every state in cores { state.has_right_ids(checked) } by {
+    ids_carry_over(state, state, old checked, checked)
+  }
+}
+
+inline fn Core.list_ids(self, edit ids: List<chains.Id>) {
+  claim @has_ids_among(ids) and every id in old ids { ids.has(id) }
+
+  ids.push(@chain)
+  for held in @held { ids.push(held.parent) }
+  for waiting in @interrupted { ids.push(waiting.chain) }
 }
 
 fn grow_chains<Site: Owned + Copy>(edit checked: Chains, edit cores: [Core<Site>]) {
-  claim have_same_locks(cores, old cores)
+  proved require have_right_ids(cores, checked)
+  claim have_same_locks(cores, old cores) and have_right_ids(cores, checked)
+  claim every core, state in cores { state.is_renamed((old cores)[core], old checked, checked) }
+  claim checked.is_at_limit() == (old checked).is_at_limit()
 
   new_ids = checked.grow()
   for edit state in cores { state.renumber(new_ids) }
+  prove every core, state in cores { state.has_right_ids(checked) } by {
+    ids_carry_over((old cores)[core], state, old checked, checked)
+  }
 }
 
 fn Core.renumber(edit self, new_ids: [chains.Id]) {
-  claim @has_same_locks(old self)
+  claim @has_same_locks(old self) and new_ids.get(old @chain) == @chain
+  claim every at, held in old @held { new_ids.get(held.parent) == @held[at].parent }
+  claim every at, waiting in old @interrupted {
+    new_ids.get(waiting.chain) == @interrupted[at].chain
+  }
 
   @chain = new_ids[@chain]
   for edit held in @held { held.parent = new_ids[held.parent] }

@@ -2,7 +2,7 @@
 
 pub module
 
-part cores, evidence, findings, history, report, steps, proofs/cores, proofs/steps
+part cores, evidence, findings, history, report, steps, proofs/cores, proofs/ids, proofs/steps
 
 import bitset { BitSet }
 import leb128
@@ -69,6 +69,9 @@ pub type Validator<Site: Owned + Copy> {
   // Each core's held locks, handlers and interrupt switch are those that its events add up to.
   claim @events == @findings.history.size and follow(@cores, @findings.history)
 
+  // Each id that a core has stands for the locks that it took before.
+  claim have_right_ids(@cores, @checked)
+
 // All the events that have been accepted, in order.
 spec fn Validator.history(self) -> [Report<Site>] { @findings.history }
 
@@ -121,6 +124,7 @@ pub inline fn Validator.acquire(edit self, core: Int, lock: Lock, take site: Sit
   if lock.class.index >= @class_names.size { fail :unknown_class }
 
   edit state = @cores[core]
+  proof id_is_right(state, state.held.size, @checked)
   chain = @checked.find_quickly(state.chain, lock.class.index, state.filter)
     else return @acquire_slowly(core, lock, site)
 
@@ -149,6 +153,7 @@ fn Validator.acquire_slowly(edit self, core: Size, lock: Lock, take site: Site) 
   @findings.record(core, proof_only(event))
 
   base = @cores[core].base
+  proof id_is_right(@cores[core], at, @checked)
   chain = @checked.find(parent, class.index) else {
     is_repeated = @findings.check_chain(core, @cores[core].held[base..], edit @warnings)
     add_chain(edit @checked, edit @cores, core, at, @findings.marks_for(class, is_repeated))
@@ -158,7 +163,9 @@ fn Validator.acquire_slowly(edit self, core: Size, lock: Lock, take site: Site) 
   state.set_chain_after(at, chain)
   marks = @checked.marks(chain)
   left = @findings.check_marks(core, state.held[base..], marks, state.filter, edit @warnings)
+  spec table = @checked
   @checked.set_marks(chain, left)
+  proof ids_stay_right(@cores, table, @checked)
 }
 
 // Locks may be released in any order, but a handler can only release those that it took.
@@ -183,7 +190,7 @@ pub inline fn Validator.disable_interrupts(edit self, core: Int) fails Refusal {
   @check_core(core)
 
   @events += 1
-  @cores[core].filter &= ~unexposed
+  @cores[core].switch_interrupts(false)
   proof one_core_moves(old @cores, @cores, @findings.history, core, :disable)
   @findings.record(core, proof_only(:disable))
 }
@@ -196,7 +203,7 @@ pub inline fn Validator.enable_interrupts(edit self, core: Int) fails Refusal {
   @check_core(core)
 
   @events += 1
-  @cores[core].filter |= unexposed
+  @cores[core].switch_interrupts(true)
   proof one_core_moves(old @cores, @cores, @findings.history, core, :enable)
   @findings.record(core, proof_only(:enable))
 
@@ -242,12 +249,23 @@ fn Validator.check_core(self, core: Int) fails Refusal {
 
 // Finds the chains that an early release left unknown. Their locks were checked as they were taken.
 fn Validator.update_chains(edit self, core: Size) {
-  size = @cores[core].held.size
-  var first = size - 1
-  while @cores[core].held[first].parent == chains.unknown { first -= 1 }
-  for at in first..size {
-    invariant follow(@cores, @findings.history)
+  proved require core < @cores.size, @cores[core].chain == chains.unknown
+  claim have_same_locks(@cores, old @cores) and @cores[core].chain != chains.unknown
 
+  size = @cores[core].held.size
+  proof id_is_right(@cores[core], @cores[core].base, @checked)
+  var first = size - 1
+  while @cores[core].held[first].parent == chains.unknown {
+    invariant @cores[core].base <= first < size
+
+    first -= 1
+  }
+
+  for at in first..size {
+    invariant have_same_locks(@cores, old @cores) and have_right_ids(@cores, @checked)
+    invariant @cores[core].id_before(at) != chains.unknown
+
+    proof id_is_right(@cores[core], at, @checked)
     held = @cores[core].held[at]
     chain = @checked.find(held.parent, held.class.index) else {
       is_repeated = @cores[core].held[@cores[core].base..at].any(other => other.class == held.class)

@@ -37,6 +37,13 @@ spec fn Core.is_after(self, earlier: Core<Site>, core: Size, event: Event<Site>)
   identical(@state(core), earlier.state(core).after(event))
 }
 
+// Whether a core has done just what an event says, and kept its ids right in any table.
+spec fn Core.goes_through(self, earlier: Core<Site>, event: Event<Site>) -> Bool {
+  (every core: Size { @is_after(earlier, core, event) }) and every table: Chains {
+    if earlier.has_right_ids(table) { @has_right_ids(table) }
+  }
+}
+
 spec fn follow<Site: Owned + Copy>(cores: [Core<Site>], history: [Report<Site>]) -> Bool {
   every core, state in cores { state.follows(core, history) }
 }
@@ -119,22 +126,44 @@ proof fn state_ignores_ids<Site: Owned + Copy>(
   }
 }
 
-proof fn lock_is_released<Site: Owned + Copy>(
+// Whether a lock has been taken out of a core's list, and those after it have moved up.
+spec fn Core.is_without(self, before: Core<Site>, at: Size) -> Bool {
+  before.base <= at < before.held.size
+    and @held.size == before.held.size - 1
+    and (@base, @filter, @interrupted) == (before.base, before.filter, before.interrupted)
+    and identical(@held[..at], before.held[..at])
+    and @id_before(at) == before.id_before(at)
+    and every later in at..@held.size {
+      @held[later].is_same_lock(before.held[later + 1])
+        and before.held[later + 1].lock() != before.held[at].lock()
+        and @id_before(later + 1) == chains.unknown
+    }
+}
+
+proof fn lock_is_released<Site: Owned + Copy>(before: Core<Site>, after: Core<Site>, at: Size) {
+  require after.is_without(before, at)
+  claim after.goes_through(before, :release(before.held[at].lock()))
+
+  prove every core: Size {
+    after.is_after(before, core, :release(before.held[at].lock()))
+  } by {
+    state_loses_lock(before, after, at, core)
+  }
+
+  prove every table: Chains {
+    if before.has_right_ids(table) { after.has_right_ids(table) }
+  } by {
+    ids_lose_lock(before, after, at, table)
+  }
+}
+
+proof fn state_loses_lock<Site: Owned + Copy>(
   before: Core<Site>,
   after: Core<Site>,
   at: Size,
   core: Size,
 ) {
-  require before.base <= at < before.held.size, after.held.size == before.held.size - 1
-  require after.base == before.base,
-    after.filter == before.filter,
-    after.interrupted == before.interrupted
-  require identical(after.held[..at], before.held[..at])
-  require every later in at..after.held.size {
-    after.held[later].is_same_lock(before.held[later + 1])
-      and before.held[later + 1].lock() != before.held[at].lock()
-  }
-
+  require after.is_without(before, at)
   claim after.is_after(before, core, :release(before.held[at].lock()))
 
   lock = before.held[at].lock()
@@ -146,14 +175,43 @@ proof fn lock_is_released<Site: Owned + Copy>(
   prove identical(after.held[..after.base], before.held[..before.base])
 }
 
+// Whether a core has just begun a handler, or is about to leave one, with other code waiting.
+spec fn Core.has_interrupted(self, outside: Core<Site>) -> Bool {
+  identical(@held, outside.held)
+    and @base == @held.size
+    and outside.interrupts_enabled()
+    and @interrupted
+      == outside.interrupted
+        + [Interrupted { base: outside.base, chain: outside.chain, filter: outside.filter }]
+}
+
 // Entering a handler and leaving it undo each other.
-proof fn code_waits<Site: Owned + Copy>(outside: Core<Site>, inside: Core<Site>, core: Size) {
-  require identical(inside.held, outside.held),
-    inside.base == inside.held.size,
-    outside.interrupts_enabled()
-  require inside.interrupted
-    == outside.interrupted
-      + [Interrupted { base: outside.base, chain: outside.chain, filter: outside.filter }]
+proof fn code_waits<Site: Owned + Copy>(outside: Core<Site>, inside: Core<Site>) {
+  require inside.has_interrupted(outside)
+  claim outside.goes_through(inside, :exit)
+  claim if inside.chain == chains.empty and not inside.interrupts_enabled() {
+    inside.goes_through(outside, :enter)
+  }
+
+  prove every core: Size {
+    outside.is_after(inside, core, :exit)
+      and (inside.interrupts_enabled() or inside.is_after(outside, core, :enter))
+  } by {
+    state_waits(outside, inside, core)
+  }
+
+  prove every table: Chains {
+    (if inside.has_right_ids(table) { outside.has_right_ids(table) })
+      and (if outside.has_right_ids(table) and inside.chain == chains.empty {
+        inside.has_right_ids(table)
+      })
+  } by {
+    ids_wait(outside, inside, table)
+  }
+}
+
+proof fn state_waits<Site: Owned + Copy>(outside: Core<Site>, inside: Core<Site>, core: Size) {
+  require inside.has_interrupted(outside)
   claim if not inside.interrupts_enabled() { inside.is_after(outside, core, :enter) }
   claim outside.is_after(inside, core, :exit)
 
