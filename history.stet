@@ -55,3 +55,131 @@ spec fn state_of<Site: Owned + Copy>(history: [Report<Site>], core: Int) -> Core
   before = state_of(history[..history.size - 1], core)
   if last.core == core { before.after(last.event) } else { before }
 }
+
+spec fn is_among<Site: Owned + Copy>(held: Acquisition<Site>, locks: [Acquisition<Site>]) -> Bool {
+  any other in locks { identical(other, held) }
+}
+
+// Whether some code really took the step's second lock while it held the first.
+spec fn is_step<Site: Owned + Copy>(history: [Report<Site>], step: Step<Site>) -> Bool {
+  opaque
+
+  last = history.last() else return false
+  before = history[..history.size - 1]
+  is_step(before, step)
+    or (identical(last.event, :acquire(step.taken))
+      and is_among(step.held, state_of(before, last.core).running))
+}
+
+// Whether a handler really took this lock.
+spec fn is_handler_use<Site: Owned + Copy>(
+  history: [Report<Site>],
+  taken: Acquisition<Site>,
+) -> Bool {
+  opaque
+
+  last = history.last() else return false
+  before = history[..history.size - 1]
+  is_handler_use(before, taken)
+    or (identical(last.event, :acquire(taken)) and state_of(before, last.core).waiting.size > 0)
+}
+
+// Whether the event really left its core holding this lock with interrupts enabled.
+spec fn is_exposure<Site: Owned + Copy>(history: [Report<Site>], exposure: Exposure<Site>) -> Bool {
+  opaque
+
+  last = history.last() else return false
+  state = state_of(history, last.core)
+  is_exposure(history[..history.size - 1], exposure)
+    or (exposure.event == history.size
+      and state.is_enabled
+      and is_among(exposure.held, state.running))
+}
+
+spec fn Step.link(self) -> Link {
+  Link { from: @held.lock.class.index, to: @taken.lock.class.index }
+}
+
+spec fn Step.is_misnested(self) -> Bool {
+  @held.lock.class == @taken.lock.class and @held.lock.rank >= @taken.lock.rank
+}
+
+// An edge for each step from one class to another, in the order that they were first seen.
+spec fn links_of<Site: Owned + Copy>(history: [Report<Site>]) -> [Link] {
+  opaque
+
+  last = history.last() else return []
+  before = history[..history.size - 1]
+  :acquire(taken) = last.event else return links_of(before)
+  with_links(
+    links_of(before),
+    classes_of(state_of(before, last.core).running),
+    taken.lock.class.index,
+  )
+}
+
+spec fn classes_of<Site: Owned + Copy>(locks: [Acquisition<Site>]) -> [u32] {
+  claim result.size == locks.size
+  claim every at, held in locks { result[at] == held.lock.class.index }
+
+  locks.map(held => u32(held.lock.class.index))
+}
+
+// Adds an edge to a class from each other one that's held, unless it's there already.
+spec fn with_links(links: [Link], held: [u32], taken: u32) -> [Link] {
+  opaque
+
+  last = held.last() else return links
+  before = with_links(links, held[..held.size - 1], taken)
+  link = Link { from: last, to: taken }
+  if last == taken or before.has(link) { before } else { before + [link] }
+}
+
+// Whether an edge is in the list, and those before it already led from its end to its start.
+spec fn closes_cycle(links: [Link], link: Link) -> Bool {
+  opaque
+
+  claim if result { links.has(link) }
+
+  last = links.last() else return false
+  before = links[..links.size - 1]
+  closes_cycle(before, link) or (last == link and has_walk(before, link.to, link.from))
+}
+
+// The slow search of a whole history.
+spec fn has_hazard<Site: Owned + Copy>(history: [Report<Site>], hazard: Hazard) -> Bool {
+  match hazard {
+    :cycle(held, taken) =>
+      closes_cycle(links_of(history), Link { from: held.index, to: taken.index })
+    :nesting(class) => any step: Step<Site> {
+      is_step(history, step) and step.is_misnested() and step.taken.lock.class == class
+    }
+    :interrupt(in_handler, exposed) => (any taken: Acquisition<Site> {
+      is_handler_use(history, taken) and taken.lock.class == in_handler
+    })
+      and has_walk(links_of(history), in_handler.index, exposed.index)
+      and any exposure: Exposure<Site> {
+        is_exposure(history, exposure) and exposure.held.lock.class == exposed
+      }
+  }
+}
+
+// The search's edges are exactly those of the history's steps between different classes.
+internal proof fn links_are_steps<Site: Owned + Copy>(history: [Report<Site>], link: Link) {
+  decreases history.size
+  claim links_of(history).has(link) == any step: Step<Site> {
+    is_step(history, step) and step.link() == link and link.from != link.to
+  }
+
+  if history.last() is some(last) {
+    before = history[..history.size - 1]
+    links_are_steps(before, link)
+    prove identical(history, before + [last])
+    one_more_event(before, last)
+    if last.event is :acquire(taken) {
+      running = state_of(before, last.core).running
+      links_are_added(links_of(before), classes_of(running), taken.lock.class.index)
+      prove every held in running { is_step(history, Step { held, taken }) }
+    }
+  }
+}

@@ -2,12 +2,22 @@
 
 pub module
 
-part cores, evidence, findings, history, report, steps, proofs/cores, proofs/ids, proofs/steps
+part cores
+part evidence
+part findings
+part history
+part report
+part steps
+part proofs/cores
+part proofs/history
+part proofs/ids
+part proofs/steps
 
 import bitset { BitSet }
 import leb128
 import ./chains { Chains, ClassIndex }
 import ./graph { Graph }
+import ./proofs/walks { Link, has_walk }
 
 // Remembering this many takes 2 MB.
 pub const default_max_chains: u32 = 1 << 18
