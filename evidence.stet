@@ -12,9 +12,53 @@ pub type Evidence<Site: Owned + Copy> =
   | interrupt(in_handler: Acquisition<Site>, steps: List<Step<Site>>, exposure: Exposure<Site>)
 
 // The warning has to be one of this validator's. Later events don't change its evidence.
-pub fn Validator.evidence(self, warning: Warning) -> Evidence<Site> { @findings.evidence(warning) }
+pub fn Validator.evidence(self, warning: Warning) -> Evidence<Site> {
+  // All of it was really reported, and it adds up to the hazard.
+  claim backs(@history(), result, warning.hazard)
+
+  @findings.evidence(warning)
+}
+
+spec fn backs<Site: Owned + Copy>(
+  history: [Report<Site>],
+  evidence: Evidence<Site>,
+  hazard: Hazard,
+) -> Bool {
+  match (evidence, hazard) {
+    (:cycle(steps), :cycle(held, taken)) =>
+      steps.last()?.held.lock.class == held and is_route(history, steps, taken, taken)
+    (:nesting(step), :nesting(class)) =>
+      is_route(history, [step], class, class) and step.is_misnested()
+    (:interrupt(taken, steps, exposure), :interrupt(in_handler, exposed)) => is_handler_use(
+      history, taken,
+    )
+      and taken.lock.class == in_handler
+      and is_route(history, steps, in_handler, exposed)
+      and is_exposure(history, exposure)
+      and exposure.held.lock.class == exposed
+    else => false
+  }
+}
+
+// Whether the steps are real, and each starts from the class that the one before it reached.
+spec fn is_route<Site: Owned + Copy>(
+  history: [Report<Site>],
+  steps: [Step<Site>],
+  from: Class,
+  to: Class,
+) -> Bool {
+  class_after(steps, from, steps.size) == to and every at, step in steps {
+    is_step(history, step) and step.held.lock.class == class_after(steps, from, at)
+  }
+}
+
+spec fn class_after<Site: Owned + Copy>(steps: [Step<Site>], from: Class, count: Int) -> Class {
+  if 0 < count <= steps.size { steps[count - 1].taken.lock.class } else { from }
+}
 
 fn Findings.evidence(self, warning: Warning) -> Evidence<Site> {
+  claim backs(@history, result, warning.hazard)
+
   match warning.hazard {
     :cycle(held, taken) => {
       closing = @order.edge_number(held.index, taken.index) else panic(foreign_warning)
@@ -35,9 +79,16 @@ const foreign_warning = "the warning isn't from this validator"
 
 // Returns the fewest steps that led from one class to another, as of an event.
 fn Findings.steps_between(self, from: Class, to: Class, event: Size) -> List<Step<Site>> {
+  claim is_route(@history, result, from, to)
+  claim every step in result { step.taken.event <= event }
+
   edges = @order.path(from.index, to.index, @steps.count_at(event)) else panic(foreign_warning)
   var steps = List<Step<Site>>(), held = from
-  for edge in edges {
+  for at, edge in edges {
+    invariant steps.size == at and held.index == graph.node_after(edges, from.index, at)
+    invariant is_route(@history, steps, from, held)
+      and every step in steps { step.taken.event <= event }
+
     taken = Class { index: edge.to }
     steps.push(@steps.get(edge.number, held, taken))
     held = taken

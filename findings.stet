@@ -23,8 +23,33 @@ type Findings<Site: Owned + Copy> {
   // The events that it has been told of. This takes no time or memory.
   history: ProofOnly<List<Report<Site>>> = proof_only([]),
 }
+  // Nothing is made up: each edge, nesting, use in a handler and exposure is in the history.
+  claim @steps.added.size == @order.links.size
+  claim every number, step in @steps.added {
+    is_step(@history, step) and step.link() == @order.links[number]
+  }
+
+  claim every class, step in @misnested {
+    is_step(@history, step) and step.is_misnested() and step.taken.lock.class == class
+  }
+
+  claim every class, taken in @first_in_handler {
+    is_handler_use(@history, taken) and taken.lock.class == class
+  }
+
+  claim every class, exposure in @first_exposure {
+    is_exposure(@history, exposure) and exposure.held.lock.class == class
+  }
+
+  claim every class: Class {
+    @in_handlers.has(class.index) == @first_in_handler.has(class)
+      and @exposed.has(class.index) == @first_exposure.has(class)
+  }
 
 inline fn Findings.record(edit self, core: Int, event: ProofOnly<Event<Site>>) {
+  claim identical(@history, old @history + [Report { core, event }])
+
+  proof one_more_event(@history, Report { core, event })
   @history = proof_only(@history + [Report { core, event }])
 }
 
@@ -45,6 +70,9 @@ inline fn Findings.check_marks(
   filter: chains.Filter,
   edit warnings: List<Warning>,
 ) -> chains.Marks {
+  proved require has_just_taken(@history, core, locks)
+  proved require last_is_seen(@history, core, locks, filter)
+
   taken = locks[locks.size - 1]
   due = marks & filter
   if due & repeats_class != 0 { @check_rank(core, locks, edit warnings) }
@@ -64,6 +92,8 @@ fn Findings.check_chain(
   locks: [Held<Site>],
   edit warnings: List<Warning>,
 ) -> Bool {
+  proved require has_just_taken(@history, core, locks)
+
   taken = locks[locks.size - 1]
   var is_repeated = false
   for held in locks[..locks.size - 1] {
@@ -83,6 +113,8 @@ fn Findings.check_chain(
 // Until a class is first misnested, its held locks are in rising order, so the latest is the
 // highest.
 fn Findings.check_rank(edit self, core: Size, locks: [Held<Site>], edit warnings: List<Warning>) {
+  proved require has_just_taken(@history, core, locks)
+
   taken = locks[locks.size - 1]
   latest = locks[..locks.size - 1].find_last_where(held => held.class == taken.class)
     else panic("the chain repeats this class")
@@ -97,6 +129,8 @@ fn Findings.check_rank(edit self, core: Size, locks: [Held<Site>], edit warnings
 }
 
 fn Findings.add_edge(edit self, take step: Step<Site>, edit warnings: List<Warning>) {
+  proved require is_step(@history, step), step.held.core == step.taken.core
+
   held = step.held.lock.class
   taken = step.taken.lock.class
   event = step.taken.event
@@ -133,6 +167,8 @@ fn Findings.note_in_handler(
   taken: Held<Site>,
   edit warnings: List<Warning>,
 ) {
+  proved require is_handler_use(@history, taken.acquisition(core))
+
   class = taken.class
   if @in_handlers.has(class.index) { return }
   @warn_of_exposed(class, @order.reachable_from(class.index), taken.event, edit warnings)
@@ -147,6 +183,8 @@ fn Findings.note_exposed(
   event: Size,
   edit warnings: List<Warning>,
 ) {
+  proved require is_exposure(@history, Exposure { held: held.acquisition(core), event })
+
   class = held.class
   if @exposed.has(class.index) { return }
   for source in @in_handlers.list() {

@@ -2,16 +2,8 @@
 
 pub module
 
-part cores
-part evidence
-part findings
-part history
-part report
-part steps
-part proofs/cores
-part proofs/history
-part proofs/ids
-part proofs/steps
+part cores, evidence, findings, history, report, steps
+part proofs/cores, proofs/findings, proofs/history, proofs/ids, proofs/steps
 
 import bitset { BitSet }
 import leb128
@@ -160,17 +152,20 @@ fn Validator.acquire_slowly(edit self, core: Size, lock: Lock, take site: Site) 
   spec before = @cores
   @cores[core].push(@events, lock, site, chains.unknown)
   proof one_core_moves(before, @cores, @findings.history, core, event)
+  spec history = @findings.history
   @findings.record(core, proof_only(event))
 
   base = @cores[core].base
   proof id_is_right(@cores[core], at, @checked)
   chain = @checked.find(parent, class.index) else {
+    proof acquisition_is_seen(history, core, event, @cores[core])
     is_repeated = @findings.check_chain(core, @cores[core].held[base..], edit @warnings)
     add_chain(edit @checked, edit @cores, core, at, @findings.marks_for(class, is_repeated))
   }
 
   edit state = @cores[core]
   state.set_chain_after(at, chain)
+  proof acquisition_is_seen(history, core, event, state)
   marks = @checked.marks(chain)
   left = @findings.check_marks(core, state.held[base..], marks, state.filter, edit @warnings)
   spec table = @checked
@@ -215,6 +210,7 @@ pub inline fn Validator.enable_interrupts(edit self, core: Int) fails Refusal {
   @events += 1
   @cores[core].switch_interrupts(true)
   proof one_core_moves(old @cores, @cores, @findings.history, core, :enable)
+  proof enabling_is_seen(@findings.history, core, @cores[core], @events)
   @findings.record(core, proof_only(:enable))
 
   // Any interrupted code had interrupts enabled, so its locks are exposed already.
