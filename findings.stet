@@ -72,6 +72,7 @@ inline fn Findings.check_marks(
 ) -> chains.Marks {
   proved require has_just_taken(@history, core, locks)
   proved require last_is_seen(@history, core, locks, filter)
+  claim @has_warned(old self, warnings, old warnings, locks[locks.size - 1].event)
 
   taken = locks[locks.size - 1]
   due = marks & filter
@@ -93,10 +94,13 @@ fn Findings.check_chain(
   edit warnings: List<Warning>,
 ) -> Bool {
   proved require has_just_taken(@history, core, locks)
+  claim @has_warned(old self, warnings, old warnings, locks[locks.size - 1].event)
 
   taken = locks[locks.size - 1]
   var is_repeated = false
   for held in locks[..locks.size - 1] {
+    invariant @has_warned(old self, warnings, old warnings, taken.event)
+
     if held.class == taken.class {
       is_repeated = true
     } else if not @order.has_edge(held.class.index, taken.class.index) {
@@ -114,6 +118,7 @@ fn Findings.check_chain(
 // highest.
 fn Findings.check_rank(edit self, core: Size, locks: [Held<Site>], edit warnings: List<Warning>) {
   proved require has_just_taken(@history, core, locks)
+  claim @has_warned(old self, warnings, old warnings, locks[locks.size - 1].event)
 
   taken = locks[locks.size - 1]
   latest = locks[..locks.size - 1].find_last_where(held => held.class == taken.class)
@@ -130,6 +135,7 @@ fn Findings.check_rank(edit self, core: Size, locks: [Held<Site>], edit warnings
 
 fn Findings.add_edge(edit self, take step: Step<Site>, edit warnings: List<Warning>) {
   proved require is_step(@history, step), step.held.core == step.taken.core
+  claim @has_warned(old self, warnings, old warnings, step.taken.event)
 
   held = step.held.lock.class
   taken = step.taken.lock.class
@@ -137,6 +143,18 @@ fn Findings.add_edge(edit self, take step: Step<Site>, edit warnings: List<Warni
   if @order.leads_to(taken.index, held.index) { warn(edit warnings, :cycle(held, taken), event) }
   if not @order.leads_to(held.index, taken.index) {
     @check_new_paths(held, taken, event, edit warnings)
+  }
+
+  proof closes_cycle_once(@order.links, step.link())
+  proof walks.one_more_link(@order.links, step.link())
+  prove every from: Int {
+    every to: Int {
+      if has_walk(@order.links, held.index, taken.index) {
+        not is_new_walk(@order.links, step.link(), from, to)
+      }
+    }
+  } by {
+    shortcut_adds_no_walk(@order.links, step.link(), from, to)
   }
 
   @order.add_edge(held.index, taken.index)
@@ -153,7 +171,41 @@ fn Findings.check_new_paths(
   event: Size,
   edit warnings: List<Warning>,
 ) {
-  for source in @in_handlers.list() {
+  spec link = Link { from: held.index, to: taken.index }
+
+  claim are_added_by(warnings, old warnings, event)
+  claim every hazard: Hazard {
+    times_warned(warnings, hazard)
+      == times_warned(old warnings, hazard) + Int(
+        hazard is :interrupt(from, to)
+          and @in_handlers.has(from.index)
+          and @exposed.has(to.index)
+          and is_new_walk(@order.links, link, from.index, to.index)
+      )
+  }
+
+  sources = @in_handlers.list()
+  proof rises_throughout(sources)
+  for at, source in sources {
+    invariant are_added_by(warnings, old warnings, event)
+    invariant every hazard: Hazard {
+      times_warned(warnings, hazard)
+        == times_warned(old warnings, hazard) + Int(
+          hazard is :interrupt(from, to)
+            and sources[..at].has(from.index)
+            and @exposed.has(to.index)
+            and is_new_walk(@order.links, link, from.index, to.index)
+        )
+    }
+
+    prove every to: Int {
+      if has_walk(@order.links, source, taken.index) {
+        not is_new_walk(@order.links, link, source, to)
+      }
+    } by {
+      walks.joins(@order.links, source, taken.index, to)
+    }
+
     if not @order.leads_to(source, held.index) or @order.leads_to(source, taken.index) { continue }
     var gained = copy @order.reachable_from(taken.index)
     gained.remove_all(@order.reachable_from(source))
@@ -168,6 +220,7 @@ fn Findings.note_in_handler(
   edit warnings: List<Warning>,
 ) {
   proved require is_handler_use(@history, taken.acquisition(core))
+  claim @has_warned(old self, warnings, old warnings, taken.event)
 
   class = taken.class
   if @in_handlers.has(class.index) { return }
@@ -184,10 +237,25 @@ fn Findings.note_exposed(
   edit warnings: List<Warning>,
 ) {
   proved require is_exposure(@history, Exposure { held: held.acquisition(core), event })
+  claim @has_warned(old self, warnings, old warnings, event)
 
   class = held.class
   if @exposed.has(class.index) { return }
-  for source in @in_handlers.list() {
+
+  sources = @in_handlers.list()
+  proof rises_throughout(sources)
+  for at, source in sources {
+    invariant are_added_by(warnings, old warnings, event)
+    invariant every hazard: Hazard {
+      times_warned(warnings, hazard)
+        == times_warned(old warnings, hazard) + Int(
+          hazard is :interrupt(from, to)
+            and sources[..at].has(from.index)
+            and to == class
+            and has_walk(@order.links, from.index, to.index)
+        )
+    }
+
     if @order.leads_to(source, class.index) {
       warn(edit warnings, :interrupt(Class { index: u32(source) }, class), event)
     }
@@ -195,6 +263,27 @@ fn Findings.note_exposed(
 
   @exposed.add(class.index)
   @first_exposure[class] = Exposure { held: held.acquisition(core), event }
+}
+
+// Notes all of the running code's locks, once it has enabled interrupts.
+inline fn Findings.expose_all(
+  edit self,
+  core: Size,
+  locks: [Held<Site>],
+  event: Size,
+  edit warnings: List<Warning>,
+) {
+  proved require every held in locks {
+    is_exposure(@history, Exposure { held: held.acquisition(core), event })
+  }
+
+  claim @has_warned(old self, warnings, old warnings, event)
+
+  for held in locks {
+    invariant @has_warned(old self, warnings, old warnings, event)
+
+    @note_exposed(core, held, event, edit warnings)
+  }
 }
 
 // Warns of each exposed class among some that a handler's class leads to.
@@ -205,12 +294,38 @@ fn Findings.warn_of_exposed(
   event: Size,
   edit warnings: List<Warning>,
 ) {
+  claim are_added_by(warnings, old warnings, event)
+  claim every hazard: Hazard {
+    times_warned(warnings, hazard)
+      == times_warned(old warnings, hazard) + Int(
+        hazard is :interrupt(from, to)
+          and from == in_handler
+          and reached.has(to.index)
+          and @exposed.has(to.index)
+      )
+  }
+
   reached.retain_all(@exposed)
-  for index in reached.list() {
+  indexes = reached.list()
+  proof rises_throughout(indexes)
+  for at, index in indexes {
+    invariant are_added_by(warnings, old warnings, event)
+    invariant every hazard: Hazard {
+      times_warned(warnings, hazard)
+        == times_warned(old warnings, hazard) + Int(
+          hazard is :interrupt(from, to) and from == in_handler and indexes[..at].has(to.index)
+        )
+    }
+
     warn(edit warnings, :interrupt(in_handler, Class { index: u32(index) }), event)
   }
 }
 
 inline fn warn(edit warnings: List<Warning>, hazard: Hazard, event: Size) {
+  claim are_added_by(warnings, old warnings, event)
+  claim every other: Hazard {
+    times_warned(warnings, other) == times_warned(old warnings, other) + Int(other == hazard)
+  }
+
   warnings.push(Warning { hazard, event })
 }

@@ -183,3 +183,17 @@ internal proof fn links_are_steps<Site: Owned + Copy>(history: [Report<Site>], l
     }
   }
 }
+
+spec fn times_warned(warnings: [Warning], hazard: Hazard) -> Int {
+  opaque
+
+  claim result >= 0
+
+  warnings.count(warning => warning.hazard == hazard)
+}
+
+// Whether the earlier warnings are all still there, and any new ones are of this event.
+spec fn are_added_by(warnings: [Warning], before: [Warning], event: Size) -> Bool {
+  before.is_prefix_of(warnings)
+    and every at in before.size..warnings.size { warnings[at].event == event }
+}

@@ -74,6 +74,10 @@ pub type Validator<Site: Owned + Copy> {
   // Each id that a core has stands for the locks that it took before.
   claim have_right_ids(@cores, @checked)
 
+  // Each hazard among the findings has been warned of once, by the event that completed it.
+  claim @findings.known().is_warned_of(@warnings)
+  claim every method { are_added_by(@warnings, old @warnings, @events) }
+
 // All the events that have been accepted, in order.
 spec fn Validator.history(self) -> [Report<Site>] { @findings.history }
 
@@ -214,9 +218,7 @@ pub inline fn Validator.enable_interrupts(edit self, core: Int) fails Refusal {
   @findings.record(core, proof_only(:enable))
 
   // Any interrupted code had interrupts enabled, so its locks are exposed already.
-  for held in @cores[core].held[@cores[core].base..] {
-    @findings.note_exposed(core, held, @events, edit @warnings)
-  }
+  @findings.expose_all(core, @cores[core].held[@cores[core].base..], @events, edit @warnings)
 }
 
 // A handler starts with interrupts disabled. If it enables them, it can be interrupted in turn.

@@ -67,3 +67,72 @@ proof fn enabling_is_seen<Site: Owned + Copy>(
   running_are_exposed(history, Report<Site> { core, event: :enable }, event)
   unfold state.follows(core, longer)
 }
+
+// The part of the findings that decides which hazards there are.
+spec data Known<Site: Owned + Copy> {
+  links: List<Link>,
+  misnested: Map<Class, Step<Site>>,
+  in_handlers: BitSet,
+  exposed: BitSet,
+}
+
+spec fn Findings.known(self) -> Known<Site> {
+  Known { links: @order.links, misnested: @misnested, in_handlers: @in_handlers, exposed: @exposed }
+}
+
+spec fn Known.shows(self, hazard: Hazard) -> Bool {
+  match hazard {
+    :cycle(held, taken) => closes_cycle(@links, Link { from: held.index, to: taken.index })
+    :nesting(class) => @misnested.has(class)
+    :interrupt(in_handler, exposed) => @in_handlers.has(in_handler.index)
+      and @exposed.has(exposed.index)
+      and has_walk(@links, in_handler.index, exposed.index)
+  }
+}
+
+// Whether there's one warning for each hazard that this shows, and no others.
+spec fn Known.is_warned_of(self, warnings: [Warning]) -> Bool {
+  opaque
+
+  every hazard: Hazard { times_warned(warnings, hazard) == Int(@shows(hazard)) }
+}
+
+// Whether the warnings have kept up with the findings, and the new ones are of this event.
+spec fn Findings.has_warned(
+  self,
+  earlier: Findings<Site>,
+  warnings: [Warning],
+  before: [Warning],
+  event: Size,
+) -> Bool {
+  are_added_by(warnings, before, event)
+    and if earlier.known().is_warned_of(before) { @known().is_warned_of(warnings) }
+}
+
+proof fn closes_cycle_once(links: [Link], last: Link) {
+  claim every link: Link {
+    closes_cycle(links + [last], link)
+      == (closes_cycle(links, link) or (link == last and has_walk(links, link.to, link.from)))
+  } by {
+    unfold closes_cycle(links + [last], link)
+    prove (links + [last])[..links.size] == links
+  }
+}
+
+// A set's list has each number once.
+proof fn rises_throughout(numbers: [Size]) {
+  require every at in 1..numbers.size { numbers[at - 1] < numbers[at] }
+  claim every at, number in numbers { not numbers[..at].has(number) }
+}
+
+spec fn is_new_walk(links: [Link], link: Link, from: Int, to: Int) -> Bool {
+  walks.has_walk_with(links, link, from, to) and not has_walk(links, from, to)
+}
+
+proof fn shortcut_adds_no_walk(links: [Link], link: Link, from: Int, to: Int) {
+  require has_walk(links, link.from, link.to)
+  claim not is_new_walk(links, link, from, to)
+
+  walks.joins(links, from, link.from, link.to)
+  walks.joins(links, from, link.to, to)
+}
