@@ -96,6 +96,11 @@ pub spec fn Chains.chain(self, id: Id) -> [u32] {
   if id < @meanings.size { @meanings[id].chain } else { [] }
 }
 
+pub spec fn Chains.marks_at(self, id: Id) -> Marks { marks_of(@slots.get(id) else vacant) }
+
+// The bits of a number that the table keeps as marks.
+pub spec fn kept(marks: u32) -> Marks { marks & ~key_mask }
+
 // A table with a limit of 0 gives every chain the same id, by which nothing can be found.
 pub spec fn Chains.stands_for(self, id: Id, chain: [u32]) -> Bool {
   @is_in_use(id) and id != unknown and (@limit == 0 or @chain(id) == chain)
@@ -109,7 +114,7 @@ pub spec fn Chains.is_child(self, id: Id, parent: Id, class: u32) -> Bool {
 // Whether a lookup could return this chain with these marks.
 pub spec fn Chains.has(self, chain: [u32], marks: Marks) -> Bool {
   any id: Id {
-    @remembers(id) and @chain(id) == chain and @marks(id) == marks
+    @remembers(id) and @chain(id) == chain and @marks_at(id) == marks
   }
 }
 
@@ -132,14 +137,14 @@ pub spec fn Chains.differs_only_at(self, earlier: Chains, id: Id) -> Bool {
       @is_in_use(other) == earlier.is_in_use(other)
         and @remembers(other) == earlier.remembers(other)
         and @chain(other) == earlier.chain(other)
-        and if @is_in_use(other) { @marks(other) == earlier.marks(other) }
+        and if @is_in_use(other) { @marks_at(other) == earlier.marks_at(other) }
     }
   }
 }
 
 pub spec fn Chains.is_drawn_from(self, earlier: Chains) -> Bool {
   @limit == earlier.limit and every id: Id {
-    if @remembers(id) { earlier.has(@chain(id), @marks(id)) }
+    if @remembers(id) { earlier.has(@chain(id), @marks_at(id)) }
   }
 }
 
@@ -191,7 +196,7 @@ pub fn filter(unwanted: Marks) -> Filter { key_mask | unwanted }
 // Finds a chain if it's in the first slot that it tried, as most are, and passes the filter.
 pub inline fn Chains.find_quickly(self, parent: Id, class: ClassIndex, wanted: Filter) -> Id? {
   proved require @is_in_use(parent), wanted & key_mask == key_mask
-  claim if result is some(id) { @is_child(id, parent, class) and @marks(id) & wanted == 0 }
+  claim if result is some(id) { @is_child(id, parent, class) and @marks_at(id) & wanted == 0 }
 
   slot = @slot_for(parent, class, 0)
   proof match_is_child(self, parent, class, 0)
@@ -215,19 +220,19 @@ pub inline fn Chains.find(self, parent: Id, class: ClassIndex) -> Id? {
 }
 
 pub fn Chains.marks(self, id: Id) -> Marks {
-  claim result == marks_of(@slots[id])
+  claim result == @marks_at(id)
 
   @slots[id] & ~key_mask
 }
 
 pub fn Chains.set_marks(edit self, id: Id, marks: Marks) {
   proved require @is_in_use(id)
-  claim @marks(id) == marks & ~key_mask and @keeps_ids_of(old self)
+  claim @marks_at(id) == kept(marks) and @keeps_ids_of(old self)
   claim every other: Id {
     @is_in_use(other) == (old self).is_in_use(other)
       and @remembers(other) == (old self).remembers(other)
       and @chain(other) == (old self).chain(other)
-      and if other != id and @is_in_use(other) { @marks(other) == (old self).marks(other) }
+      and if other != id and @is_in_use(other) { @marks_at(other) == (old self).marks_at(other) }
   }
 
   @slots[id] = with_marks(@slots[id], marks)
@@ -236,7 +241,7 @@ pub fn Chains.set_marks(edit self, id: Id, marks: Marks) {
 inline fn with_marks(entry: u32, marks: Marks) -> u32 {
   claim class_of(result) == class_of(entry) and passed_of(result) == passed_of(entry)
   claim is_named(result) == is_named(entry) and is_nameless(result) == is_nameless(entry)
-  claim marks_of(result) == marks & ~key_mask
+  claim marks_of(result) == kept(marks)
 
   (entry & key_mask) | (marks & ~key_mask)
 }
@@ -246,7 +251,7 @@ pub fn Chains.add(edit self, parent: Id, class: ClassIndex, marks: Marks) -> Id 
   proved require @is_in_use(parent), parent != unknown, not @is_at_limit()
 
   // It keeps what it's told, under an id that wasn't in use, and no other chain changes.
-  claim @is_in_use(result) and result != unknown and @marks(result) == marks & ~key_mask
+  claim @is_in_use(result) and result != unknown and @marks_at(result) == kept(marks)
   claim if @limit > 0 {
     not (old self).is_in_use(result) and @chain(result) == (old self).chain(parent) + [class]
   } else {
@@ -270,7 +275,7 @@ pub fn Chains.add(edit self, parent: Id, class: ClassIndex, marks: Marks) -> Id 
 // What a slot holds for a chain that passed over no others.
 inline fn first_try(class: ClassIndex, marks: Marks) -> u32 {
   claim is_named(result) and class_of(result) == class and passed_of(result) == 0
-  claim marks_of(result) == marks & ~key_mask
+  claim marks_of(result) == kept(marks)
 
   class | (marks & ~key_mask)
 }
@@ -303,7 +308,7 @@ fn Chains.place(edit self, parent: Id, entry: u32, chain: ProofOnly<List<u32>>) 
   proved require entry == nameless or named_count(@slots) < @remembered
   claim named_count(@slots) <= named_count(old @slots) + Int(entry != nameless)
   claim @is_in_use(result) and not (old self).is_in_use(result)
-  claim @chain(result) == chain and @marks(result) == marks_of(entry)
+  claim @chain(result) == chain and @marks_at(result) == marks_of(entry)
   claim if entry == nameless { not @remembers(result) }
   claim @differs_only_at(old self, result)
 

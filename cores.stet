@@ -188,16 +188,20 @@ fn add_chain<Site: Owned + Copy>(
   at: Size,
   marks: chains.Marks,
 ) -> chains.Id {
-  proved require have_right_ids(cores, checked), core < cores.size
-  proved require cores[core].base <= at < cores[core].held.size
-  proved require cores[core].id_before(at) != chains.unknown
+  spec chain = (old cores)[core].chain_before(at + 1)
+
+  proved require have_right_ids(cores, checked), core < cores.size, cores[core].can_extend(at)
   claim have_same_locks(cores, old cores) and have_right_ids(cores, checked)
-  claim checked.stands_for(result, cores[core].chain_before(at + 1))
+  claim checked.stands_for(result, chain) and checked.marks_at(result) == chains.kept(marks)
+  claim has_been_told(checked, old checked, chain, marks)
 
   if checked.is_at_limit() { forget_chains(edit checked, cores) }
   if checked.is_crowded() { grow_chains(edit checked, edit cores) }
 
   spec table = checked
+  prove table.is_drawn_from(old checked)
+  proof same_chains(cores[core], (old cores)[core])
+  proof chain_ends_at(cores[core], at)
   proof id_is_right(cores[core], at, checked)
   id = checked.add(cores[core].held[at].parent, cores[core].held[at].class.index, marks)
   proof ids_stay_right(cores, table, checked)
@@ -207,6 +211,7 @@ fn add_chain<Site: Owned + Copy>(
 fn forget_chains<Site: Owned + Copy>(edit checked: Chains, cores: [Core<Site>]) {
   proved require have_right_ids(cores, checked)
   claim have_right_ids(cores, checked) and not checked.is_at_limit()
+  claim every id: chains.Id { not checked.remembers(id) }
 
   if checked.forget_without_freeing() {
     proof ids_stay_right(cores, old checked, checked)
@@ -238,7 +243,7 @@ fn grow_chains<Site: Owned + Copy>(edit checked: Chains, edit cores: [Core<Site>
   proved require have_right_ids(cores, checked)
   claim have_same_locks(cores, old cores) and have_right_ids(cores, checked)
   claim every core, state in cores { state.is_renamed((old cores)[core], old checked, checked) }
-  claim checked.is_at_limit() == (old checked).is_at_limit()
+  claim checked.is_drawn_from(old checked) and checked.is_at_limit() == (old checked).is_at_limit()
 
   new_ids = checked.grow()
   for edit state in cores { state.renumber(new_ids) }

@@ -48,6 +48,7 @@ type Findings<Site: Owned + Copy> {
 
 inline fn Findings.record(edit self, core: Int, event: ProofOnly<Event<Site>>) {
   claim identical(@history, old @history + [Report { core, event }])
+  claim if event is not :acquire(_) { links_of(@history) == links_of(old @history) }
 
   proof one_more_event(@history, Report { core, event })
   @history = proof_only(@history + [Report { core, event }])
@@ -55,14 +56,95 @@ inline fn Findings.record(edit self, core: Int, event: ProofOnly<Event<Site>>) {
 
 // The marks for a new chain that ends with this class.
 fn Findings.marks_for(self, class: Class, is_repeated: Bool) -> chains.Marks {
+  claim (result & repeats_class != 0) == is_repeated
+  claim (result & new_to_handlers == 0) == @in_handlers.has(class.index)
+  claim (result & unexposed == 0) == @exposed.has(class.index)
+
   var marks = if is_repeated { repeats_class } else { 0 }
   if not @in_handlers.has(class.index) { marks |= new_to_handlers }
   if not @exposed.has(class.index) { marks |= unexposed }
   marks
 }
 
-// Makes the checks that a chain's marks call for under a core's filter. Returns the marks left.
+// Returns the id for the chain that a core's latest lock has made, and checks it if it's new.
+inline fn Findings.find_chain(
+  edit self,
+  edit checked: Chains,
+  edit cores: [Core<Site>],
+  core: Size,
+  edit warnings: List<Warning>,
+) -> chains.Id {
+  spec state = (old cores)[core]
+  spec last = state.held.size - 1
+
+  proved require core < cores.size, state.can_extend(last), have_right_ids(cores, checked)
+  proved require has_just_taken(@history, core, state.held[state.base..])
+  proved require @known().has_checked_all(checked)
+  claim have_same_locks(cores, old cores) and have_right_ids(cores, checked)
+  claim checked.stands_for(result, state.chain_before(last + 1))
+  claim @known().has_checked(state.chain_before(last + 1), checked.marks_at(result))
+  claim @known().has_checked_all(checked) and (old self).known().is_within(@known())
+  claim @order.links
+    == with_links(old @order.links, state.chain_before(last), state.held[last].class.index)
+  claim @has_warned(old self, warnings, old warnings, state.held[last].event)
+
+  at = cores[core].held.size - 1
+  class = cores[core].held[at].class
+  proof id_is_right(state, at, checked)
+  proof chain_ends_at(state, at)
+  if checked.find(cores[core].held[at].parent, class.index) is some(id) {
+    proof found_is_checked(@known(), checked, id)
+    proof checked_chain_adds_no_edge(
+      @known(),
+      state.chain_before(at),
+      class.index,
+      checked.marks_at(id),
+    )
+    return id
+  }
+
+  is_repeated = @check_chain(core, cores[core].held[cores[core].base..], edit warnings)
+  marks = @marks_for(class, is_repeated)
+
+  spec chain = state.chain_before(at + 1)
+  prove chain_of(state.held[state.base..])[..at - state.base] == state.chain_before(at)
+  proof links_are_added(old @order.links, state.chain_before(at), class.index)
+  prove @known().has_checked(chain, marks)
+  proof marks_stay_right((old self).known(), @known(), checked)
+  id = add_chain(edit checked, edit cores, core, at, marks)
+  proof told_marks_are_right(@known(), old checked, checked, chain, marks)
+  proof marks_are_kept(@known(), chain, marks)
+  id
+}
+
+// Makes the checks that the marks on a core's chain call for, and clears those that are done.
 inline fn Findings.check_marks(
+  edit self,
+  core: Size,
+  state: Core<Site>,
+  edit checked: Chains,
+  edit warnings: List<Warning>,
+) {
+  spec chain = state.chain_before(state.held.size)
+
+  proved require has_just_taken(@history, core, state.held[state.base..])
+  proved require last_is_seen(@history, core, state.held[state.base..], state.filter)
+  proved require checked.stands_for(state.chain, chain), @known().has_checked_all(checked)
+  proved require @known().has_checked(chain, checked.marks_at(state.chain))
+  claim checked.keeps_ids_of(old checked) and @known().has_checked_all(checked)
+  claim @adds_no_edge(old self)
+  claim @has_warned(old self, warnings, old warnings, state.held[state.held.size - 1].event)
+
+  marks = checked.marks(state.chain)
+  left = @make_checks(core, state.held[state.base..], marks, state.filter, edit warnings)
+  proof marks_stay_right((old self).known(), @known(), checked)
+  checked.set_marks(state.chain, left)
+  prove chain_of(state.held[state.base..]) == chain
+  proof told_marks_are_right(@known(), old checked, checked, chain, left)
+}
+
+// Returns the marks that are left.
+inline fn Findings.make_checks(
   edit self,
   core: Size,
   locks: [Held<Site>],
@@ -70,8 +152,12 @@ inline fn Findings.check_marks(
   filter: chains.Filter,
   edit warnings: List<Warning>,
 ) -> chains.Marks {
-  proved require has_just_taken(@history, core, locks)
-  proved require last_is_seen(@history, core, locks, filter)
+  proved require has_just_taken(@history, core, locks), last_is_seen(@history, core, locks, filter)
+  claim if (old self).known().has_checked(chain_of(locks), marks) {
+    @known().has_checked(chain_of(locks), result)
+  }
+
+  claim @adds_no_edge(old self)
   claim @has_warned(old self, warnings, old warnings, locks[locks.size - 1].event)
 
   taken = locks[locks.size - 1]
@@ -81,7 +167,9 @@ inline fn Findings.check_marks(
   if due & unexposed != 0 { @note_exposed(core, taken, taken.event, edit warnings) }
 
   // A class is only noted once, but ranks differ from one time to the next.
-  (marks & ~due) | (marks & repeats_class)
+  left = (marks & ~due) | (marks & repeats_class)
+  proof marks_left_are_right((old self).known(), @known(), chain_of(locks), marks, due)
+  left
 }
 
 // Learns that the last lock comes after each of the others. Returns true if one of those has its
@@ -93,14 +181,24 @@ fn Findings.check_chain(
   locks: [Held<Site>],
   edit warnings: List<Warning>,
 ) -> Bool {
+  spec earlier = chain_of(locks)[..locks.size - 1]
+  spec class = locks[locks.size - 1].class.index
+
   proved require has_just_taken(@history, core, locks)
+  claim result == earlier.has(class)
+    and @order.links == with_links(old @order.links, earlier, class)
   claim @has_warned(old self, warnings, old warnings, locks[locks.size - 1].event)
 
   taken = locks[locks.size - 1]
   var is_repeated = false
-  for held in locks[..locks.size - 1] {
+  proof unfold with_links(@order.links, earlier[..0], class)
+  for at, held in locks[..locks.size - 1] {
+    invariant is_repeated == earlier[..at].has(class)
+    invariant @order.links == with_links(old @order.links, earlier[..at], class)
     invariant @has_warned(old self, warnings, old warnings, taken.event)
 
+    proof unfold with_links(old @order.links, earlier[..at + 1], class)
+    prove earlier[..at + 1][..at] == earlier[..at]
     if held.class == taken.class {
       is_repeated = true
     } else if not @order.has_edge(held.class.index, taken.class.index) {
@@ -119,6 +217,7 @@ fn Findings.check_chain(
 fn Findings.check_rank(edit self, core: Size, locks: [Held<Site>], edit warnings: List<Warning>) {
   proved require has_just_taken(@history, core, locks)
   claim @has_warned(old self, warnings, old warnings, locks[locks.size - 1].event)
+  claim @adds_no_edge(old self)
 
   taken = locks[locks.size - 1]
   latest = locks[..locks.size - 1].find_last_where(held => held.class == taken.class)
@@ -135,6 +234,7 @@ fn Findings.check_rank(edit self, core: Size, locks: [Held<Site>], edit warnings
 
 fn Findings.add_edge(edit self, take step: Step<Site>, edit warnings: List<Warning>) {
   proved require is_step(@history, step), step.held.core == step.taken.core
+  claim @order.links == old @order.links + [step.link()]
   claim @has_warned(old self, warnings, old warnings, step.taken.event)
 
   held = step.held.lock.class
@@ -220,6 +320,7 @@ fn Findings.note_in_handler(
   edit warnings: List<Warning>,
 ) {
   proved require is_handler_use(@history, taken.acquisition(core))
+  claim @in_handlers.has(taken.class.index) and @adds_no_edge(old self)
   claim @has_warned(old self, warnings, old warnings, taken.event)
 
   class = taken.class
@@ -237,6 +338,7 @@ fn Findings.note_exposed(
   edit warnings: List<Warning>,
 ) {
   proved require is_exposure(@history, Exposure { held: held.acquisition(core), event })
+  claim @exposed.has(held.class.index) and @adds_no_edge(old self)
   claim @has_warned(old self, warnings, old warnings, event)
 
   class = held.class
@@ -277,9 +379,12 @@ inline fn Findings.expose_all(
     is_exposure(@history, Exposure { held: held.acquisition(core), event })
   }
 
+  claim @adds_no_edge(old self) and every held in locks { @exposed.has(held.class.index) }
   claim @has_warned(old self, warnings, old warnings, event)
 
-  for held in locks {
+  for at, held in locks {
+    invariant @adds_no_edge(old self)
+      and every done in 0..at { @exposed.has(locks[done].class.index) }
     invariant @has_warned(old self, warnings, old warnings, event)
 
     @note_exposed(core, held, event, edit warnings)

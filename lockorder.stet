@@ -3,7 +3,7 @@
 pub module
 
 part cores, evidence, findings, history, report, steps
-part proofs/cores, proofs/findings, proofs/history, proofs/ids, proofs/steps
+part proofs/cores, proofs/findings, proofs/history, proofs/ids, proofs/marks, proofs/steps
 
 import bitset { BitSet }
 import leb128
@@ -74,6 +74,12 @@ pub type Validator<Site: Owned + Copy> {
   // Each id that a core has stands for the locks that it took before.
   claim have_right_ids(@cores, @checked)
 
+  // Each remembered chain's edges are known, and its marks call for every check that's left.
+  claim @findings.known().has_checked_all(@checked)
+
+  // The graph has been given exactly the history's edges.
+  claim @findings.order.links == links_of(@findings.history)
+
   // Each hazard among the findings has been warned of once, by the event that completed it.
   claim @findings.known().is_warned_of(@warnings)
   claim every method { are_added_by(@warnings, old @warnings, @events) }
@@ -134,8 +140,20 @@ pub inline fn Validator.acquire(edit self, core: Int, lock: Lock, take site: Sit
   chain = @checked.find_quickly(state.chain, lock.class.index, state.filter)
     else return @acquire_slowly(core, lock, site)
 
+  proof {
+    found_is_checked(@findings.known(), @checked, chain)
+    checked_chain_adds_no_edge(
+      @findings.known(),
+      state.chain_before(state.held.size),
+      lock.class.index,
+      @checked.marks_at(chain),
+    )
+    running_chain(state, core, @findings.history)
+  }
+
   @events += 1
   spec event: Event<Site> = :acquire(Acquisition { event: @events, core, lock, site })
+  proof one_more_event(@findings.history, Report { core, event })
   state.push(@events, lock, site, chain)
   proof one_core_moves(old @cores, @cores, @findings.history, core, event)
   @findings.record(core, proof_only(event))
@@ -146,34 +164,32 @@ fn Validator.acquire_slowly(edit self, core: Size, lock: Lock, take site: Site) 
   proved require core < @cores.size
   claim @has_recorded(old self, core, :acquire(Acquisition { event: @events, core, lock, site }))
 
-  class = lock.class
   if @cores[core].chain == chains.unknown { @update_chains(core) }
 
   @events += 1
-  at = @cores[core].held.size
-  parent = @cores[core].chain
   spec event: Event<Site> = :acquire(Acquisition { event: @events, core, lock, site })
   spec before = @cores
-  @cores[core].push(@events, lock, site, chains.unknown)
-  proof one_core_moves(before, @cores, @findings.history, core, event)
   spec history = @findings.history
-  @findings.record(core, proof_only(event))
-
-  base = @cores[core].base
-  proof id_is_right(@cores[core], at, @checked)
-  chain = @checked.find(parent, class.index) else {
-    proof acquisition_is_seen(history, core, event, @cores[core])
-    is_repeated = @findings.check_chain(core, @cores[core].held[base..], edit @warnings)
-    add_chain(edit @checked, edit @cores, core, at, @findings.marks_for(class, is_repeated))
+  @cores[core].push(@events, lock, site, chains.unknown)
+  proof {
+    one_core_moves(before, @cores, history, core, event)
+    acquisition_is_seen(history, core, event, @cores[core])
+    running_chain(before[core], core, history)
+    one_more_event(history, Report { core, event })
+    prove @cores[core].chain_before(before[core].held.size)
+      == before[core].chain_before(before[core].held.size)
   }
 
+  @findings.record(core, proof_only(event))
+  spec pushed = @cores
+  chain = @findings.find_chain(edit @checked, edit @cores, core, edit @warnings)
+
   edit state = @cores[core]
-  state.set_chain_after(at, chain)
+  state.set_chain_after(state.held.size - 1, chain)
   proof acquisition_is_seen(history, core, event, state)
-  marks = @checked.marks(chain)
-  left = @findings.check_marks(core, state.held[base..], marks, state.filter, edit @warnings)
+  proof same_chains(state, pushed[core])
   spec table = @checked
-  @checked.set_marks(chain, left)
+  @findings.check_marks(core, state, edit @checked, edit @warnings)
   proof ids_stay_right(@cores, table, @checked)
 }
 
@@ -219,6 +235,7 @@ pub inline fn Validator.enable_interrupts(edit self, core: Int) fails Refusal {
 
   // Any interrupted code had interrupts enabled, so its locks are exposed already.
   @findings.expose_all(core, @cores[core].held[@cores[core].base..], @events, edit @warnings)
+  proof marks_stay_right((old @findings).known(), @findings.known(), @checked)
 }
 
 // A handler starts with interrupts disabled. If it enables them, it can be interrupted in turn.
@@ -272,14 +289,31 @@ fn Validator.update_chains(edit self, core: Size) {
   for at in first..size {
     invariant have_same_locks(@cores, old @cores) and have_right_ids(@cores, @checked)
     invariant @cores[core].id_before(at) != chains.unknown
+      and @findings.known().has_checked_all(@checked)
 
     proof id_is_right(@cores[core], at, @checked)
     held = @cores[core].held[at]
-    chain = @checked.find(held.parent, held.class.index) else {
-      is_repeated = @cores[core].held[@cores[core].base..at].any(other => other.class == held.class)
-      add_chain(edit @checked, edit @cores, core, at, @findings.marks_for(held.class, is_repeated))
-    }
+    chain = @checked.find(held.parent, held.class.index) else @restore_chain(core, at)
 
     @cores[core].set_chain_after(at, chain)
   }
+}
+
+// Remembers a chain that an early release made. All of its edges are known already.
+fn Validator.restore_chain(edit self, core: Size, at: Size) -> chains.Id {
+  proved require core < @cores.size, @cores[core].can_extend(at)
+  claim have_same_locks(@cores, old @cores)
+  claim @checked.stands_for(result, @cores[core].chain_before(at + 1))
+
+  class = @cores[core].held[at].class
+  is_repeated = @cores[core].held[@cores[core].base..at].any(held => held.class == class)
+  marks = @findings.marks_for(class, is_repeated)
+
+  spec chain = @cores[core].chain_before(at + 1)
+  proof held_locks_have_links(@cores[core], core, at, @findings.history, @events)
+  proof chain_ends_at(@cores[core], at)
+  prove @findings.known().has_checked(chain, marks)
+  id = add_chain(edit @checked, edit @cores, core, at, marks)
+  proof told_marks_are_right(@findings.known(), old @checked, @checked, chain, marks)
+  id
 }
