@@ -131,15 +131,17 @@ inline fn Findings.check_marks(
   proved require last_is_seen(@history, core, state.held[state.base..], state.filter)
   proved require checked.stands_for(state.chain, chain), @known().has_checked_all(checked)
   proved require @known().has_checked(chain, checked.marks_at(state.chain))
+  proved require are_earlier_ranks_checked(@misnested, state.held[state.base..])
+  claim @known().has_judged(state.held[state.base..], state.filter)
   claim checked.keeps_ids_of(old checked) and @known().has_checked_all(checked)
   claim @adds_no_edge(old self)
   claim @has_warned(old self, warnings, old warnings, state.held[state.held.size - 1].event)
 
+  prove chain_of(state.held[state.base..]) == chain
   marks = checked.marks(state.chain)
   left = @make_checks(core, state.held[state.base..], marks, state.filter, edit warnings)
   proof marks_stay_right((old self).known(), @known(), checked)
   checked.set_marks(state.chain, left)
-  prove chain_of(state.held[state.base..]) == chain
   proof told_marks_are_right(@known(), old checked, checked, chain, left)
 }
 
@@ -153,10 +155,9 @@ inline fn Findings.make_checks(
   edit warnings: List<Warning>,
 ) -> chains.Marks {
   proved require has_just_taken(@history, core, locks), last_is_seen(@history, core, locks, filter)
-  claim if (old self).known().has_checked(chain_of(locks), marks) {
-    @known().has_checked(chain_of(locks), result)
-  }
-
+  proved require @known().has_checked(chain_of(locks), marks), filter & repeats_class != 0
+  proved require are_earlier_ranks_checked(@misnested, locks)
+  claim @known().has_judged(locks, filter) and @known().has_checked(chain_of(locks), result)
   claim @adds_no_edge(old self)
   claim @has_warned(old self, warnings, old warnings, locks[locks.size - 1].event)
 
@@ -165,6 +166,8 @@ inline fn Findings.make_checks(
   if due & repeats_class != 0 { @check_rank(core, locks, edit warnings) }
   if due & new_to_handlers != 0 { @note_in_handler(core, taken, edit warnings) }
   if due & unexposed != 0 { @note_exposed(core, taken, taken.event, edit warnings) }
+
+  proof due_checks_are_enough((old self).known(), @known(), locks, marks, filter)
 
   // A class is only noted once, but ranks differ from one time to the next.
   left = (marks & ~due) | (marks & repeats_class)
@@ -217,7 +220,8 @@ fn Findings.check_chain(
 fn Findings.check_rank(edit self, core: Size, locks: [Held<Site>], edit warnings: List<Warning>) {
   proved require has_just_taken(@history, core, locks)
   claim @has_warned(old self, warnings, old warnings, locks[locks.size - 1].event)
-  claim @adds_no_edge(old self)
+  proved require are_earlier_ranks_checked(@misnested, locks)
+  claim is_rank_checked(@misnested, locks, locks.size - 1) and @adds_no_edge(old self)
 
   taken = locks[locks.size - 1]
   latest = locks[..locks.size - 1].find_last_where(held => held.class == taken.class)

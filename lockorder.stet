@@ -3,7 +3,8 @@
 pub module
 
 part cores, evidence, findings, history, report, steps
-part proofs/cores, proofs/findings, proofs/history, proofs/ids, proofs/marks, proofs/steps
+part proofs/cores, proofs/coverage, proofs/findings, proofs/history
+part proofs/ids, proofs/marks, proofs/steps
 
 import bitset { BitSet }
 import leb128
@@ -80,9 +81,26 @@ pub type Validator<Site: Owned + Copy> {
   // The graph has been given exactly the history's edges.
   claim @findings.order.links == links_of(@findings.history)
 
+  // No nesting, use in a handler or exposure in the history is missing from the findings.
+  claim @findings.known().covers(@findings.history)
+
   // Each hazard among the findings has been warned of once, by the event that completed it.
   claim @findings.known().is_warned_of(@warnings)
   claim every method { are_added_by(@warnings, old @warnings, @events) }
+
+// No hazard is missed or made up: there's one warning for each that a slow search of the whole
+// history finds, and none for anything else. That doesn't depend on how many chains are remembered.
+internal proof fn warnings_are_exact<Site: Owned + Copy>(
+  validator: Validator<Site>,
+  hazard: Hazard,
+) {
+  claim validator.warnings.count(warning => warning.hazard == hazard)
+    == Int(has_hazard(validator.history(), hazard))
+
+  findings_show_the_hazards(validator.findings, hazard)
+  unfold validator.findings.known().is_warned_of(validator.warnings)
+  unfold times_warned(validator.warnings, hazard)
+}
 
 // All the events that have been accepted, in order.
 spec fn Validator.history(self) -> [Report<Site>] { @findings.history }
@@ -140,23 +158,22 @@ pub inline fn Validator.acquire(edit self, core: Int, lock: Lock, take site: Sit
   chain = @checked.find_quickly(state.chain, lock.class.index, state.filter)
     else return @acquire_slowly(core, lock, site)
 
-  proof {
-    found_is_checked(@findings.known(), @checked, chain)
-    checked_chain_adds_no_edge(
-      @findings.known(),
-      state.chain_before(state.held.size),
-      lock.class.index,
-      @checked.marks_at(chain),
-    )
-    running_chain(state, core, @findings.history)
-  }
+  proof found_is_checked(@findings.known(), @checked, chain)
+  proof running_chain(state, core, @findings.history)
 
   @events += 1
-  spec event: Event<Site> = :acquire(Acquisition { event: @events, core, lock, site })
-  proof one_more_event(@findings.history, Report { core, event })
+  spec taken = Acquisition<Site> { event: @events, core, lock, site }
   state.push(@events, lock, site, chain)
-  proof one_core_moves(old @cores, @cores, @findings.history, core, event)
-  @findings.record(core, proof_only(event))
+  proof one_core_moves(old @cores, @cores, @findings.history, core, :acquire(taken))
+  proof skipping_is_safe(
+    @findings.known(),
+    @findings.history,
+    core,
+    taken,
+    state,
+    @checked.marks_at(chain),
+  )
+  @findings.record(core, proof_only(:acquire(taken)))
 }
 
 // Takes a lock whose chain is new, isn't in its first slot, or has something left to check.
@@ -167,7 +184,9 @@ fn Validator.acquire_slowly(edit self, core: Size, lock: Lock, take site: Site) 
   if @cores[core].chain == chains.unknown { @update_chains(core) }
 
   @events += 1
-  spec event: Event<Site> = :acquire(Acquisition { event: @events, core, lock, site })
+  spec taken = Acquisition<Site> { event: @events, core, lock, site }
+  spec event: Event<Site> = :acquire(taken)
+  spec known = @findings.known()
   spec before = @cores
   spec history = @findings.history
   @cores[core].push(@events, lock, site, chains.unknown)
@@ -188,9 +207,11 @@ fn Validator.acquire_slowly(edit self, core: Size, lock: Lock, take site: Site) 
   state.set_chain_after(state.held.size - 1, chain)
   proof acquisition_is_seen(history, core, event, state)
   proof same_chains(state, pushed[core])
+  proof earlier_ranks_are_checked(known, history, core, taken, state)
   spec table = @checked
   @findings.check_marks(core, state, edit @checked, edit @warnings)
   proof ids_stay_right(@cores, table, @checked)
+  proof acquisition_is_covered(known, @findings.known(), history, core, taken, state)
 }
 
 // Locks may be released in any order, but a handler can only release those that it took.
@@ -203,6 +224,7 @@ pub inline fn Validator.release(edit self, core: Int, lock: Lock) fails Refusal 
   @cores[core].release(lock)
   @events += 1
   proof one_core_moves(old @cores, @cores, @findings.history, core, :release(lock))
+  proof nothing_is_new(@findings.known(), @findings.history, core, :release(lock), old @events)
   @findings.record(core, proof_only(:release(lock)))
 }
 
@@ -217,6 +239,7 @@ pub inline fn Validator.disable_interrupts(edit self, core: Int) fails Refusal {
   @events += 1
   @cores[core].switch_interrupts(false)
   proof one_core_moves(old @cores, @cores, @findings.history, core, :disable)
+  proof nothing_is_new(@findings.known(), @findings.history, core, :disable, old @events)
   @findings.record(core, proof_only(:disable))
 }
 
@@ -236,6 +259,13 @@ pub inline fn Validator.enable_interrupts(edit self, core: Int) fails Refusal {
   // Any interrupted code had interrupts enabled, so its locks are exposed already.
   @findings.expose_all(core, @cores[core].held[@cores[core].base..], @events, edit @warnings)
   proof marks_stay_right((old @findings).known(), @findings.known(), @checked)
+  proof enabling_is_covered(
+    (old @findings).known(),
+    @findings.known(),
+    old @findings.history,
+    core,
+    @cores[core],
+  )
 }
 
 // A handler starts with interrupts disabled. If it enables them, it can be interrupted in turn.
@@ -252,6 +282,7 @@ pub inline fn Validator.enter_interrupt(edit self, core: Int) fails Refusal {
   spec before = @cores
   @cores[core].enter_handler()
   proof one_core_moves(before, @cores, @findings.history, core, :enter)
+  proof nothing_is_new(@findings.known(), @findings.history, core, :enter, old @events)
   @findings.record(core, proof_only(:enter))
 }
 
@@ -265,6 +296,7 @@ pub inline fn Validator.exit_interrupt(edit self, core: Int) fails Refusal {
   @cores[core].exit_handler()
   @events += 1
   proof one_core_moves(old @cores, @cores, @findings.history, core, :exit)
+  proof nothing_is_new(@findings.known(), @findings.history, core, :exit, old @events)
   @findings.record(core, proof_only(:exit))
 }
 

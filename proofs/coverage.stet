@@ -1,0 +1,273 @@
+// Why no nesting, use in a handler or exposure is missed, even where a check is skipped.
+
+part of lockorder
+
+spec fn Known.covers(self, history: [Report<Site>]) -> Bool {
+  opaque
+
+  (every step: Step<Site> {
+    if is_step(history, step) and step.is_misnested() { @misnested.has(step.taken.lock.class) }
+  })
+    and (every taken: Acquisition<Site> {
+      if is_handler_use(history, taken) { @in_handlers.has(taken.lock.class.index) }
+    })
+    and (every exposure: Exposure<Site> {
+      if is_exposure(history, exposure) { @exposed.has(exposure.held.lock.class.index) }
+    })
+}
+
+// Whether one of the locks outranks no earlier one of its class, or else that has been noted.
+spec fn is_rank_checked<Site: Owned + Copy>(
+  misnested: Map<Class, Step<Site>>,
+  locks: [Held<Site>],
+  at: Int,
+) -> Bool {
+  locks.get(at) is some(taken)
+    and (misnested.has(taken.class) or every earlier in 0..at {
+      locks[earlier].class != taken.class or locks[earlier].rank < taken.rank
+    })
+}
+
+spec fn are_earlier_ranks_checked<Site: Owned + Copy>(
+  misnested: Map<Class, Step<Site>>,
+  locks: [Held<Site>],
+) -> Bool {
+  every at in 0..locks.size - 1 { is_rank_checked(misnested, locks, at) }
+}
+
+// Whether the last of the locks has had every check that applies under a filter.
+spec fn Known.has_judged(self, locks: [Held<Site>], filter: chains.Filter) -> Bool {
+  opaque
+
+  taken = locks.last() else return false
+  is_rank_checked(@misnested, locks, locks.size - 1)
+    and (filter & new_to_handlers == 0 or @in_handlers.has(taken.class.index))
+    and (filter & unexposed == 0 or @exposed.has(taken.class.index))
+}
+
+// It's enough to make the checks that are both marked and in the filter.
+proof fn due_checks_are_enough<Site: Owned + Copy>(
+  known: Known<Site>,
+  later: Known<Site>,
+  locks: [Held<Site>],
+  marks: chains.Marks,
+  filter: chains.Filter,
+) {
+  spec due = marks & filter
+  spec last = locks.size - 1
+
+  require known.has_checked(chain_of(locks), marks), known.is_within(later), locks.size > 0
+  require filter & repeats_class != 0
+  require due & repeats_class == 0 or is_rank_checked(later.misnested, locks, last)
+  require due & new_to_handlers == 0 or later.in_handlers.has(locks[last].class.index)
+  require due & unexposed == 0 or later.exposed.has(locks[last].class.index)
+
+  claim later.has_judged(locks, filter)
+
+  prove due & repeats_class != 0 or marks & repeats_class == 0 by bits
+  prove due & new_to_handlers != 0
+    or marks & new_to_handlers == 0
+    or filter & new_to_handlers == 0 by bits
+  prove due & unexposed != 0 or marks & unexposed == 0 or filter & unexposed == 0 by bits
+  unfold known.has_checked(chain_of(locks), marks)
+  unfold later.has_judged(locks, filter)
+  prove every earlier in 0..last {
+    chain_of(locks)[..last][earlier] == locks[earlier].class.index
+  }
+}
+
+// The checks on a core's other locks were made as those were taken.
+proof fn held_locks_are_covered<Site: Owned + Copy>(
+  known: Known<Site>,
+  history: [Report<Site>],
+  core: Size,
+  events: Size,
+) {
+  spec state = state_of(history, core)
+
+  require known.covers(history), events == history.size
+
+  claim every at, taken in state.running {
+    known.misnested.has(taken.lock.class) or every earlier in 0..at {
+      not Step { held: state.running[earlier], taken }.is_misnested()
+    }
+  }
+
+  claim every held in state.running {
+    not state.is_enabled or known.exposed.has(held.lock.class.index)
+  }
+
+  claim if state.waiting.last() is some(locks) {
+    every held in locks { known.exposed.has(held.lock.class.index) }
+  }
+
+  held_locks_are_seen(history, core, events)
+  unfold known.covers(history)
+  unfold has_seen(history, state.running, state.waiting.size > 0, state.is_enabled)
+  if state.waiting.last() is some(locks) {
+    unfold has_seen(history, locks, state.waiting.size > 1, true)
+  }
+}
+
+// The running code's locks, just after it has taken one.
+proof fn locks_after_taking<Site: Owned + Copy>(
+  history: [Report<Site>],
+  core: Size,
+  taken: Acquisition<Site>,
+  state: Core<Site>,
+) {
+  spec before = state_of(history, core)
+  spec locks = state.held[state.base..]
+
+  require state.follows(core, history + [Report { core, event: :acquire(taken) }])
+
+  claim locks.size == before.running.size + 1 and locks[locks.size - 1].lock() == taken.lock
+  claim every at, held in before.running { locks[at].lock() == held.lock }
+  claim (state.filter & new_to_handlers != 0) == (before.waiting.size > 0)
+  claim (state.filter & unexposed != 0) == before.is_enabled
+
+  last = Report<Site> { core, event: :acquire(taken) }
+  one_more_event(history, last)
+  unfold state.follows(core, history + [last])
+  prove identical(acquisitions(locks, core), before.running + [taken])
+  prove identical(acquisitions(locks, core)[locks.size - 1], taken)
+  prove every at, held in before.running { identical(acquisitions(locks, core)[at], held) }
+}
+
+proof fn earlier_ranks_are_checked<Site: Owned + Copy>(
+  known: Known<Site>,
+  history: [Report<Site>],
+  core: Size,
+  taken: Acquisition<Site>,
+  state: Core<Site>,
+) {
+  require known.covers(history), taken.event == history.size + 1
+  require state.follows(core, history + [Report { core, event: :acquire(taken) }])
+  claim are_earlier_ranks_checked(known.misnested, state.held[state.base..])
+
+  held_locks_are_covered(known, history, core, taken.event - 1)
+  locks_after_taking(history, core, taken, state)
+}
+
+proof fn acquisition_is_covered<Site: Owned + Copy>(
+  known: Known<Site>,
+  later: Known<Site>,
+  history: [Report<Site>],
+  core: Size,
+  taken: Acquisition<Site>,
+  state: Core<Site>,
+) {
+  spec last = Report<Site> { core, event: :acquire(taken) }
+
+  require known.covers(history), known.is_within(later), taken.event == history.size + 1
+  require state.follows(core, history + [last]),
+    later.has_judged(state.held[state.base..], state.filter)
+
+  claim later.covers(history + [last])
+
+  held_locks_are_covered(known, history, core, taken.event - 1)
+  locks_after_taking(history, core, taken, state)
+  unfold later.has_judged(state.held[state.base..], state.filter)
+  event_is_covered(known, later, history, last)
+}
+
+// All that an event adds to the history is about the locks of the code that it leaves running.
+proof fn event_is_covered<Site: Owned + Copy>(
+  known: Known<Site>,
+  later: Known<Site>,
+  history: [Report<Site>],
+  last: Report<Site>,
+) {
+  spec before = state_of(history, last.core)
+  spec after = before.after(last.event)
+
+  require known.covers(history), known.is_within(later)
+  require every held in after.running {
+    not after.is_enabled or later.exposed.has(held.lock.class.index)
+  }
+
+  require if last.event is :acquire(taken) {
+    (before.waiting.is_empty() or later.in_handlers.has(taken.lock.class.index))
+      and every held in before.running {
+        not Step { held, taken }.is_misnested() or later.misnested.has(taken.lock.class)
+      }
+  }
+
+  claim later.covers(history + [last])
+
+  one_more_event(history, last)
+  unfold known.covers(history)
+  unfold later.covers(history + [last])
+}
+
+// Only taking a lock and enabling interrupts can add to the findings.
+proof fn nothing_is_new<Site: Owned + Copy>(
+  known: Known<Site>,
+  history: [Report<Site>],
+  core: Size,
+  event: Event<Site>,
+  events: Size,
+) {
+  require known.covers(history),
+    events == history.size,
+    event is :release(_) | :disable | :enter | :exit
+  claim known.covers(history + [Report { core, event }])
+
+  held_locks_are_covered(known, history, core, events)
+  event_is_covered(known, known, history, Report { core, event })
+}
+
+proof fn enabling_is_covered<Site: Owned + Copy>(
+  known: Known<Site>,
+  later: Known<Site>,
+  history: [Report<Site>],
+  core: Size,
+  state: Core<Site>,
+) {
+  spec last = Report<Site> { core, event: :enable }
+
+  require known.covers(history), known.is_within(later), state.follows(core, history + [last])
+  require every held in state.held[state.base..] { later.exposed.has(held.class.index) }
+
+  claim later.covers(history + [last])
+
+  one_more_event(history, last)
+  unfold state.follows(core, history + [last])
+  event_is_covered(known, later, history, last)
+}
+
+// A chain that passes a core's filter has nothing left to check.
+proof fn skipping_is_safe<Site: Owned + Copy>(
+  known: Known<Site>,
+  history: [Report<Site>],
+  core: Size,
+  taken: Acquisition<Site>,
+  state: Core<Site>,
+  marks: chains.Marks,
+) {
+  spec last = Report<Site> { core, event: :acquire(taken) }
+  spec earlier = classes_of(state_of(history, core).running)
+
+  require known.covers(history), known.links == links_of(history), taken.event == history.size + 1
+  require state.follows(core, history + [last]), marks & state.filter == 0
+  require known.has_checked(earlier + [taken.lock.class.index], marks)
+
+  claim known.covers(history + [last]) and known.links == links_of(history + [last])
+
+  locks = state.held[state.base..]
+  locks_after_taking(history, core, taken, state)
+  prove chain_of(locks) == earlier + [taken.lock.class.index]
+  due_checks_are_enough(known, known, locks, marks, state.filter)
+  acquisition_is_covered(known, known, history, core, taken, state)
+  checked_chain_adds_no_edge(known, earlier, taken.lock.class.index, marks)
+  one_more_event(history, last)
+}
+
+proof fn findings_show_the_hazards<Site: Owned + Copy>(findings: Findings<Site>, hazard: Hazard) {
+  require findings.known().covers(findings.history),
+    findings.order.links == links_of(findings.history)
+  claim findings.known().shows(hazard) == has_hazard(findings.history, hazard)
+
+  unfold findings.known().covers(findings.history)
+  cases hazard
+}
