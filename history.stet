@@ -184,6 +184,23 @@ internal proof fn links_are_steps<Site: Owned + Copy>(history: [Report<Site>], l
   }
 }
 
+// Whether a core's latest acquisition is of one lock, and it holds another, perhaps in code that
+// it has interrupted. If that acquisition is still waiting, the other lock can't be released.
+spec fn CoreState.waits_for(self, wanted: Lock, held: Lock) -> Bool {
+  @running.last()?.lock == wanted
+    and ((any other in @running[..@running.size - 1] { other.lock == held })
+      or any locks in @waiting {
+        any other in locks { other.lock == held }
+      })
+}
+
+// Whether each lock is held by a core that waits for the next, and the last is the first again.
+spec fn is_deadlock<Site: Owned + Copy>(history: [Report<Site>], ring: [Lock]) -> Bool {
+  ring.size > 1 and ring[0] == ring[ring.size - 1] and every at in 1..ring.size {
+    any core: Size { state_of(history, core).waits_for(ring[at], ring[at - 1]) }
+  }
+}
+
 spec fn times_warned(warnings: [Warning], hazard: Hazard) -> Int {
   opaque
 

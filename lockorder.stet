@@ -3,7 +3,7 @@
 pub module
 
 part cores, evidence, findings, history, report, steps
-part proofs/cores, proofs/coverage, proofs/findings, proofs/history
+part proofs/cores, proofs/coverage, proofs/deadlock, proofs/findings, proofs/history
 part proofs/ids, proofs/marks, proofs/steps
 
 import bitset { BitSet }
@@ -100,6 +100,22 @@ internal proof fn warnings_are_exact<Site: Owned + Copy>(
   findings_show_the_hazards(validator.findings, hazard)
   unfold validator.findings.known().is_warned_of(validator.warnings)
   unfold times_warned(validator.warnings, hazard)
+}
+
+// Cores never deadlock unwarned. This doesn't rest on the slow search being the right rule.
+internal proof fn deadlock_is_warned_of<Site: Owned + Copy>(
+  validator: Validator<Site>,
+  ring: [Lock],
+) {
+  claim if is_deadlock(validator.history(), ring) { not validator.warnings.is_empty() }
+
+  if is_deadlock(validator.history(), ring) and validator.warnings.is_empty() {
+    prove every hazard: Hazard { not has_hazard(validator.history(), hazard) } by {
+      warnings_are_exact(validator, hazard)
+    }
+
+    waits_move_on(validator.history(), validator.events, ring, ring.size - 1)
+  }
 }
 
 // All the events that have been accepted, in order.

@@ -104,7 +104,7 @@ proof fn walks_remain(links: [Link], link: Link, from: Int, to: Int) {
   }
 }
 
-proof fn extends(links: [Link], from: Int, link: Link) {
+pub proof fn extends(links: [Link], from: Int, link: Link) {
   claim if has_walk(links, from, link.from) and links.has(link) { has_walk(links, from, link.to) }
 
   unfold has_walk(links, from, link.from)

@@ -1,0 +1,196 @@
+// Why cores can't deadlock in a history that has no hazard. Each wait then leads to a lock that
+// comes later in one order, so no ring of waits can get back to where it began.
+
+part of lockorder
+
+spec fn has_no_hazard<Site: Owned + Copy>(history: [Report<Site>]) -> Bool {
+  opaque
+
+  every hazard: Hazard { not has_hazard(history, hazard) }
+}
+
+// Whether a handler's lock leads to this class.
+spec fn is_behind_handler<Site: Owned + Copy>(history: [Report<Site>], class: Class) -> Bool {
+  opaque
+
+  any taken: Acquisition<Site> {
+    is_handler_use(history, taken)
+      and has_walk(links_of(history), taken.lock.class.index, class.index)
+  }
+}
+
+// Whether a lock is the same as an earlier one, or comes after it in the order.
+spec fn is_no_earlier<Site: Owned + Copy>(
+  history: [Report<Site>],
+  first: Lock,
+  lock: Lock,
+) -> Bool {
+  (is_behind_handler(history, lock.class) and not is_behind_handler(history, first.class))
+    or (has_walk(links_of(history), first.class.index, lock.class.index)
+      and (lock.class != first.class or lock.rank >= first.rank))
+}
+
+proof fn stays_behind_handler<Site: Owned + Copy>(history: [Report<Site>], from: Class, to: Class) {
+  claim if is_behind_handler(history, from) and has_walk(links_of(history), from.index, to.index) {
+    is_behind_handler(history, to)
+  }
+
+  unfold is_behind_handler(history, from)
+  unfold is_behind_handler(history, to)
+  prove every taken: Acquisition<Site> {
+    if has_walk(links_of(history), taken.lock.class.index, from.index)
+        and has_walk(links_of(history), from.index, to.index) {
+      has_walk(links_of(history), taken.lock.class.index, to.index)
+    }
+  } by {
+    walks.joins(links_of(history), taken.lock.class.index, from.index, to.index)
+  }
+}
+
+// Every cycle has an edge that closed one.
+proof fn has_no_cycle(links: [Link], link: Link) {
+  require links.has(link), every other in links { not closes_cycle(links, other) }
+  decreases links.size
+  claim not has_walk(links, link.to, link.from)
+
+  before = links[..links.size - 1]
+  last = links[links.size - 1]
+  prove links == before + [last]
+  closes_cycle_once(before, last)
+  walks.one_more_link(before, last)
+  prove not has_walk(before, last.to, last.from)
+  prove has_walk(before + [last], link.to, link.from)
+    == walks.has_walk_with(before, last, link.to, link.from)
+  prove has_walk(links, link.to, link.from) == has_walk(before + [last], link.to, link.from)
+  if link != last {
+    has_no_cycle(before, link)
+    walks.extends(before, last.to, link)
+    walks.joins(before, last.to, link.to, last.from)
+  }
+}
+
+proof fn no_edge_closes_a_cycle<Site: Owned + Copy>(history: [Report<Site>], link: Link) {
+  require has_no_hazard(history)
+  claim not closes_cycle(links_of(history), link)
+
+  links_are_steps(history, link)
+  unfold has_no_hazard(history)
+  prove every step: Step<Site> {
+    if step.link() == link { not closes_cycle(links_of(history), link) }
+  } by {
+    prove not has_hazard(history, :cycle(step.held.lock.class, step.taken.lock.class))
+  }
+}
+
+proof fn step_moves_on<Site: Owned + Copy>(history: [Report<Site>], first: Lock, step: Step<Site>) {
+  require has_no_hazard(history),
+    is_step(history, step),
+    is_no_earlier(history, first, step.held.lock)
+  claim is_no_earlier(history, first, step.taken.lock) and step.taken.lock != first
+
+  links = links_of(history)
+  if step.held.lock.class == step.taken.lock.class {
+    unfold has_no_hazard(history)
+    prove not has_hazard(history, :nesting(step.taken.lock.class))
+    prove not step.is_misnested()
+  } else {
+    links_are_steps(history, step.link())
+    prove every link in links { not closes_cycle(links, link) } by {
+      no_edge_closes_a_cycle(history, link)
+    }
+
+    has_no_cycle(links, step.link())
+    walks.leads_to_itself(links, step.link().from)
+    walks.extends(links, step.link().from, step.link())
+    walks.extends(links, first.class.index, step.link())
+    stays_behind_handler(history, step.held.lock.class, step.taken.lock.class)
+  }
+}
+
+proof fn interrupt_moves_on<Site: Owned + Copy>(
+  history: [Report<Site>],
+  first: Lock,
+  held: Acquisition<Site>,
+  taken: Acquisition<Site>,
+) {
+  require has_no_hazard(history), was_exposed(history, held), is_handler_use(history, taken)
+  require is_no_earlier(history, first, held.lock)
+  claim is_no_earlier(history, first, taken.lock) and taken.lock != first
+
+  walks.leads_to_itself(links_of(history), taken.lock.class.index)
+  prove is_behind_handler(history, taken.lock.class) by {
+    unfold is_behind_handler(history, taken.lock.class)
+  }
+
+  prove not is_behind_handler(history, held.lock.class) by {
+    unfold has_no_hazard(history)
+    unfold is_behind_handler(history, held.lock.class)
+    prove every source: Acquisition<Site> {
+      if is_handler_use(history, source) {
+        not has_walk(links_of(history), source.lock.class.index, held.lock.class.index)
+      }
+    } by {
+      prove not has_hazard(history, :interrupt(source.lock.class, held.lock.class))
+    }
+  }
+
+  stays_behind_handler(history, first.class, held.lock.class)
+}
+
+proof fn wait_moves_on<Site: Owned + Copy>(
+  history: [Report<Site>],
+  events: Size,
+  core: Size,
+  first: Lock,
+  held: Lock,
+  wanted: Lock,
+) {
+  require has_no_hazard(history), events == history.size, is_no_earlier(history, first, held)
+  require state_of(history, core).waits_for(wanted, held)
+  claim is_no_earlier(history, first, wanted) and wanted != first
+
+  state = state_of(history, core)
+  earlier = state.running[..state.running.size - 1]
+  taken = state.running[state.running.size - 1]
+  held_locks_are_seen(history, core, events)
+  unfold has_seen(history, state.running, state.waiting.size > 0, state.is_enabled)
+  if earlier.find_where(other => other.lock == held) is some(at) {
+    step_moves_on(history, first, Step { held: state.running[at], taken })
+  } else {
+    prove every depth, locks in state.waiting {
+      every other in locks {
+        if other.lock == held { is_no_earlier(history, first, wanted) and wanted != first }
+      }
+    } by {
+      unfold has_seen(history, locks, depth > 0, true)
+      interrupt_moves_on(history, first, other, taken)
+    }
+  }
+}
+
+proof fn waits_move_on<Site: Owned + Copy>(
+  history: [Report<Site>],
+  events: Size,
+  ring: [Lock],
+  at: Int,
+) {
+  require has_no_hazard(history),
+    events == history.size,
+    is_deadlock(history, ring),
+    0 <= at < ring.size
+  decreases at
+  claim is_no_earlier(history, ring[0], ring[at]) and (at == 0 or ring[at] != ring[0])
+
+  if at == 0 {
+    walks.leads_to_itself(links_of(history), ring[0].class.index)
+  } else {
+    waits_move_on(history, events, ring, at - 1)
+    prove every core: Size {
+      if state_of(history, core).waits_for(ring[at], ring[at - 1]) {
+        is_no_earlier(history, ring[0], ring[at]) and ring[at] != ring[0]
+      }
+    } by {
+      wait_moves_on(history, events, core, ring[0], ring[at - 1], ring[at])
+    }
+  }
+}
