@@ -64,6 +64,7 @@ pub type Chains {
   // There's one for each slot, though a vacant slot's is stale.
   meanings: ProofOnly<List<Meaning>>,
 } where slots.size.is_power_of_two(), slots.size <= 1 << 32
+  // The two fixed ids are in use, and each remembered chain is where its parent and class lead.
   claim @slots.size >= first_size and @meanings.size == @slots.size and @stride % 2 == 1
   claim is_nameless(@slots[empty]) and is_nameless(@slots[unknown])
   claim @meanings[empty].chain.is_empty()
@@ -73,9 +74,11 @@ pub type Chains {
       or (@limit > 0 and is_linked(@slots, @stride, @meanings, id))
   }
 
+  // Until the list of the oldest is full, it has every remembered chain.
   claim every id in @oldest {
     id < @slots.size and @slots[id] != vacant and id != empty and id != unknown
   }
+
   claim @oldest.size <= max_oldest
   claim if @oldest.size < max_oldest {
     every id, entry in @slots {
@@ -123,10 +126,18 @@ pub spec fn Chains.renames(self, earlier: Chains, from: Id, to: Id) -> Bool {
   @is_in_use(to) and (to == unknown) == (from == unknown) and @chain(to) == earlier.chain(from)
 }
 
+pub spec fn Chains.renames_all(self, earlier: Chains, new_ids: [Id]) -> Bool {
+  every id: Id {
+    if earlier.is_in_use(id) { id < new_ids.size and @renames(earlier, id, new_ids[id]) }
+  }
+}
+
+// An id that wasn't in use had no meaning to keep.
 pub spec fn Chains.carries_over(self, earlier: Chains, from: Id, to: Id) -> Bool {
   if earlier.is_in_use(from) { @renames(earlier, from, to) }
 }
 
+// Whether each id that an earlier table had in use still is, for the same chain.
 pub spec fn Chains.keeps_ids_of(self, earlier: Chains) -> Bool {
   @limit == earlier.limit and every id: Id { @carries_over(earlier, id, id) }
 }
@@ -142,6 +153,7 @@ pub spec fn Chains.differs_only_at(self, earlier: Chains, id: Id) -> Bool {
   }
 }
 
+// Whether all that it remembers, marks included, was remembered by an earlier table.
 pub spec fn Chains.is_drawn_from(self, earlier: Chains) -> Bool {
   @limit == earlier.limit and every id: Id {
     if @remembers(id) { earlier.has(@chain(id), @marks_at(id)) }
@@ -404,10 +416,7 @@ type OldTable {
 // the busy ones get the first slots that they try.
 pub fn Chains.grow(edit self) -> List<Id> {
   // Each id that was in use has a new one for the same chain, and nothing is made up.
-  claim every id: Id {
-    if (old self).is_in_use(id) { id < result.size and @renames(old self, id, result[id]) }
-  }
-
+  claim @renames_all(old self, result)
   claim @is_drawn_from(old self) and @is_at_limit() == (old self).is_at_limit()
 
   size = @slots.size

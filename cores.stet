@@ -247,17 +247,19 @@ fn grow_chains<Site: Owned + Copy>(edit checked: Chains, edit cores: [Core<Site>
 
   new_ids = checked.grow()
   for edit state in cores { state.renumber(new_ids) }
+  prove every core, state in cores {
+    state.is_renamed((old cores)[core], old checked, checked)
+  } by {
+    renumbering_renames((old cores)[core], state, new_ids, old checked, checked)
+  }
+
   prove every core, state in cores { state.has_right_ids(checked) } by {
     ids_carry_over((old cores)[core], state, old checked, checked)
   }
 }
 
 fn Core.renumber(edit self, new_ids: [chains.Id]) {
-  claim @has_same_locks(old self) and new_ids.get(old @chain) == @chain
-  claim every at, held in old @held { new_ids.get(held.parent) == @held[at].parent }
-  claim every at, waiting in old @interrupted {
-    new_ids.get(waiting.chain) == @interrupted[at].chain
-  }
+  claim @has_same_locks(old self) and @is_renumbered(old self, new_ids)
 
   @chain = new_ids[@chain]
   for edit held in @held { held.parent = new_ids[held.parent] }

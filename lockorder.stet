@@ -88,6 +88,12 @@ pub type Validator<Site: Owned + Copy> {
   claim @findings.known().is_warned_of(@warnings)
   claim every method { are_added_by(@warnings, old @warnings, @events) }
 
+  // No event changes the cores, the classes or the limit on chains.
+  claim every method {
+    @cores.size == old @cores.size and @checked.limit == old @checked.limit
+  }
+  claim every method except [add_class] { @class_names == old @class_names }
+
 // No hazard is missed or made up: there's one warning for each that a slow search of the whole
 // history finds, and none for anything else. That doesn't depend on how many chains are remembered.
 internal proof fn warnings_are_exact<Site: Owned + Copy>(
@@ -138,7 +144,8 @@ spec fn Validator.has_recorded(
 // The cores are numbered from 0, and start with interrupts enabled. Once `max_chains` chains are
 // remembered, it forgets them and starts again, which changes only its speed.
 pub fn Validator.new(cores: Size, max_chains: u32 = default_max_chains) -> Validator<Site> {
-  claim result.history().is_empty() and result.cores.size == cores
+  claim result.history().is_empty() and result.class_names.is_empty()
+  claim result.cores.size == cores and result.checked.limit == max_chains
 
   Validator { cores: List.filled(cores, Core<Site> {}), checked: Chains(max_chains) }
 }
@@ -148,6 +155,7 @@ pub fn Validator.chains_checked(self) -> Size { @checked.added }
 
 // Each call makes a new class. The name is only for reports.
 pub fn Validator.add_class(edit self, name: Str) -> Class {
+  claim result.index == old @class_names.size and @class_names == old @class_names + [name]
   claim identical(@history(), (old self).history())
 
   class = Class { index: u32(@class_names.size) }

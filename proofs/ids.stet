@@ -224,6 +224,30 @@ spec fn Core.is_renamed(self, earlier: Core<Site>, old_table: Chains, table: Cha
     and waiting_are_renamed(earlier.interrupted, @interrupted, old_table, table)
 }
 
+spec fn Core.is_renumbered(self, earlier: Core<Site>, new_ids: [chains.Id]) -> Bool {
+  opaque
+
+  @has_same_locks(earlier)
+    and new_ids.get(earlier.chain) == @chain
+    and (every at, held in @held { new_ids.get(earlier.held[at].parent) == held.parent })
+    and every at, waiting in @interrupted {
+      new_ids.get(earlier.interrupted[at].chain) == waiting.chain
+    }
+}
+
+proof fn renumbering_renames<Site: Owned + Copy>(
+  before: Core<Site>,
+  after: Core<Site>,
+  new_ids: [chains.Id],
+  old_table: Chains,
+  table: Chains,
+) {
+  require after.is_renumbered(before, new_ids), table.renames_all(old_table, new_ids)
+  claim after.is_renamed(before, old_table, table)
+
+  unfold after.is_renumbered(before, new_ids)
+}
+
 proof fn code_ids_carry_over<Site: Owned + Copy>(
   before: [Held<Site>],
   after: [Held<Site>],
