@@ -46,6 +46,7 @@ type Findings<Site: Owned + Copy> {
       and @exposed.has(class.index) == @first_exposure.has(class)
   }
 
+// Adds an event to the history that the claims are about. It compiles to nothing.
 inline fn Findings.record(edit self, core: Int, event: ProofOnly<Event<Site>>) {
   claim identical(@history, old @history + [Report { core, event }])
   claim if event is not :acquire(_) { links_of(@history) == links_of(old @history) }
@@ -205,10 +206,8 @@ fn Findings.check_chain(
     if held.class == taken.class {
       is_repeated = true
     } else if not @order.has_edge(held.class.index, taken.class.index) {
-      @add_edge(
-        Step { held: held.acquisition(core), taken: taken.acquisition(core) },
-        edit warnings,
-      )
+      step = Step { held: held.acquisition(core), taken: taken.acquisition(core) }
+      @add_edge(step, edit warnings)
     }
   }
 
@@ -219,9 +218,9 @@ fn Findings.check_chain(
 // highest.
 fn Findings.check_rank(edit self, core: Size, locks: [Held<Site>], edit warnings: List<Warning>) {
   proved require has_just_taken(@history, core, locks)
-  claim @has_warned(old self, warnings, old warnings, locks[locks.size - 1].event)
   proved require are_earlier_ranks_checked(@misnested, locks)
   claim is_rank_checked(@misnested, locks, locks.size - 1) and @adds_no_edge(old self)
+  claim @has_warned(old self, warnings, old warnings, locks[locks.size - 1].event)
 
   taken = locks[locks.size - 1]
   latest = locks[..locks.size - 1].find_last_where(held => held.class == taken.class)
@@ -251,16 +250,7 @@ fn Findings.add_edge(edit self, take step: Step<Site>, edit warnings: List<Warni
 
   proof closes_cycle_once(@order.links, step.link())
   proof walks.one_more_link(@order.links, step.link())
-  prove every from: Int {
-    every to: Int {
-      if has_walk(@order.links, held.index, taken.index) {
-        not is_new_walk(@order.links, step.link(), from, to)
-      }
-    }
-  } by {
-    shortcut_adds_no_walk(@order.links, step.link(), from, to)
-  }
-
+  proof shortcuts_add_no_walks(@order.links, step.link())
   @order.add_edge(held.index, taken.index)
   @steps.add(step)
 }
@@ -277,38 +267,21 @@ fn Findings.check_new_paths(
 ) {
   spec link = Link { from: held.index, to: taken.index }
 
-  claim are_added_by(warnings, old warnings, event)
-  claim every hazard: Hazard {
-    times_warned(warnings, hazard)
-      == times_warned(old warnings, hazard) + Int(
-        hazard is :interrupt(from, to)
-          and @in_handlers.has(from.index)
-          and @exposed.has(to.index)
-          and is_new_walk(@order.links, link, from.index, to.index)
-      )
-  }
+  claim adds_interrupts(warnings, old warnings, event, (from, to) => {
+    @in_handlers.has(from.index)
+      and @exposed.has(to.index)
+      and is_new_walk(@order.links, link, from.index, to.index)
+  })
 
   sources = @in_handlers.list()
   proof rises_throughout(sources)
+  proof shortcuts_add_no_walks(@order.links, link)
   for at, source in sources {
-    invariant are_added_by(warnings, old warnings, event)
-    invariant every hazard: Hazard {
-      times_warned(warnings, hazard)
-        == times_warned(old warnings, hazard) + Int(
-          hazard is :interrupt(from, to)
-            and sources[..at].has(from.index)
-            and @exposed.has(to.index)
-            and is_new_walk(@order.links, link, from.index, to.index)
-        )
-    }
-
-    prove every to: Int {
-      if has_walk(@order.links, source, taken.index) {
-        not is_new_walk(@order.links, link, source, to)
-      }
-    } by {
-      walks.joins(@order.links, source, taken.index, to)
-    }
+    invariant adds_interrupts(warnings, old warnings, event, (from, to) => {
+      sources[..at].has(from.index)
+        and @exposed.has(to.index)
+        and is_new_walk(@order.links, link, from.index, to.index)
+    })
 
     if not @order.leads_to(source, held.index) or @order.leads_to(source, taken.index) { continue }
     var gained = copy @order.reachable_from(taken.index)
@@ -351,16 +324,9 @@ fn Findings.note_exposed(
   sources = @in_handlers.list()
   proof rises_throughout(sources)
   for at, source in sources {
-    invariant are_added_by(warnings, old warnings, event)
-    invariant every hazard: Hazard {
-      times_warned(warnings, hazard)
-        == times_warned(old warnings, hazard) + Int(
-          hazard is :interrupt(from, to)
-            and sources[..at].has(from.index)
-            and to == class
-            and has_walk(@order.links, from.index, to.index)
-        )
-    }
+    invariant adds_interrupts(warnings, old warnings, event, (from, to) => {
+      sources[..at].has(from.index) and to == class and has_walk(@order.links, from.index, to.index)
+    })
 
     if @order.leads_to(source, class.index) {
       warn(edit warnings, :interrupt(Class { index: u32(source) }, class), event)
@@ -403,28 +369,17 @@ fn Findings.warn_of_exposed(
   event: Size,
   edit warnings: List<Warning>,
 ) {
-  claim are_added_by(warnings, old warnings, event)
-  claim every hazard: Hazard {
-    times_warned(warnings, hazard)
-      == times_warned(old warnings, hazard) + Int(
-        hazard is :interrupt(from, to)
-          and from == in_handler
-          and reached.has(to.index)
-          and @exposed.has(to.index)
-      )
-  }
+  claim adds_interrupts(warnings, old warnings, event, (from, to) => {
+    from == in_handler and reached.has(to.index) and @exposed.has(to.index)
+  })
 
   reached.retain_all(@exposed)
   indexes = reached.list()
   proof rises_throughout(indexes)
   for at, index in indexes {
-    invariant are_added_by(warnings, old warnings, event)
-    invariant every hazard: Hazard {
-      times_warned(warnings, hazard)
-        == times_warned(old warnings, hazard) + Int(
-          hazard is :interrupt(from, to) and from == in_handler and indexes[..at].has(to.index)
-        )
-    }
+    invariant adds_interrupts(warnings, old warnings, event, (from, to) => {
+      from == in_handler and indexes[..at].has(to.index)
+    })
 
     warn(edit warnings, :interrupt(in_handler, Class { index: u32(index) }), event)
   }

@@ -350,7 +350,6 @@ fn Validator.update_chains(edit self, core: Size) {
     proof id_is_right(@cores[core], at, @checked)
     held = @cores[core].held[at]
     chain = @checked.find(held.parent, held.class.index) else @restore_chain(core, at)
-
     @cores[core].set_chain_after(at, chain)
   }
 }

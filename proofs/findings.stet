@@ -109,6 +109,19 @@ spec fn Findings.has_warned(
     and if earlier.known().is_warned_of(before) { @known().is_warned_of(warnings) }
 }
 
+// Whether there's one new warning for each interrupt hazard that passes a test, and no others.
+spec fn adds_interrupts(
+  warnings: [Warning],
+  before: [Warning],
+  event: Size,
+  is_new: fn(Class, Class) -> Bool,
+) -> Bool {
+  are_added_by(warnings, before, event) and every hazard: Hazard {
+    added = Int(hazard is :interrupt(from, to) and is_new(from, to))
+    times_warned(warnings, hazard) == times_warned(before, hazard) + added
+  }
+}
+
 proof fn closes_cycle_once(links: [Link], last: Link) {
   claim every link: Link {
     closes_cycle(links + [last], link)
@@ -129,10 +142,17 @@ spec fn is_new_walk(links: [Link], link: Link, from: Int, to: Int) -> Bool {
   walks.has_walk_with(links, link, from, to) and not has_walk(links, from, to)
 }
 
-proof fn shortcut_adds_no_walk(links: [Link], link: Link, from: Int, to: Int) {
-  require has_walk(links, link.from, link.to)
-  claim not is_new_walk(links, link, from, to)
-
-  walks.joins(links, from, link.from, link.to)
-  walks.joins(links, from, link.to, to)
+// A new edge takes a node nowhere new if the node already led to its end, and so takes no node
+// anywhere new if it's only a shortcut.
+proof fn shortcuts_add_no_walks(links: [Link], link: Link) {
+  claim every from: Int {
+    every to: Int {
+      if has_walk(links, from, link.to) or has_walk(links, link.from, link.to) {
+        not is_new_walk(links, link, from, to)
+      }
+    }
+  } by {
+    walks.joins(links, from, link.from, link.to)
+    walks.joins(links, from, link.to, to)
+  }
 }
