@@ -45,6 +45,35 @@ test "it's a Map that's emptied at its limit, and never reuses an id that's in u
   expect chains.slots.size <= max(64, 8 * limit)
 }
 
+// The proofs are about calls that return, and `place` only returns once it finds a vacant slot.
+test "a chain can try every slot" {
+  var chains = Chains(1)
+  for _ in 0..8 {
+    size = chains.slots.size
+    tried = Set.of(List.filled_by(size, passed => chains.slot_for(empty, 5, u64(passed))))
+    expect tried.size == size
+    _ = chains.grow()
+  }
+}
+
+test "slots stay vacant, however many ids are kept in use" {
+  var chains = Chains(each(1, 7)), in_use: List<Id> = [empty]
+  for class in 0..300 {
+    if chains.is_at_limit() and not chains.forget_without_freeing() { chains.forget(in_use) }
+    if chains.is_crowded() {
+      new_ids = chains.grow()
+      for edit id in in_use { id = new_ids[id] }
+    }
+
+    id = chains.add(in_use[in_use.size - 1], u32(class), 0)
+    if class % 3 != 0 { in_use.push(id) }
+
+    // The two fixed ids aren't counted as filled.
+    expect chains.slots.count(entry => entry != vacant) == chains.filled + 2
+    expect chains.filled * 8 <= chains.slots.size * 5
+  }
+}
+
 test "a limit of 0 remembers nothing" {
   var chains = Chains(0)
   id = chains.add(empty, 0, 1 << 31)

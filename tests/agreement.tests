@@ -109,3 +109,36 @@ test "long runs of likely events are judged as the slow search judges them" (see
 
   trial.finish()
 }
+
+// Searching after every event would be too slow here, so only the end is searched. By then the
+// table has grown and been forgotten several times, with ids in use.
+test "thousands of events end with the hazards that the slow search finds" (seed: u32) {
+  set_time_limit(120s)
+  var rng = random.new(seed), trial = Trial(24, each(3, 150))
+  for _ in 0..3000 {
+    core = rng.below(cores)
+    event = trial.likely_event(edit rng, core)
+    site = trial.past.size
+    driver.tell(edit trial.validator, core, event, site) catch refusal {
+      expect refusal == history.refusal(trial.past, core, event)
+      continue
+    }
+
+    history.record(edit trial.past, core, event, site)
+  }
+
+  // The search lists every edge on a cycle, and only those that closed one are warned of.
+  warnings = trial.validator.warnings
+  warned = Set.of(warnings.map(warning => warning.hazard))
+  found = history.hazards(trial.past)
+  expect warned.size == warnings.size and found.has_all(warned)
+  expect found.difference(warned).all(hazard => hazard is :cycle(_, _))
+  for at in 0..warnings.size by 1 + warnings.size / 10 {
+    warning = warnings[at]
+    past = trial.past[..warning.event]
+    expect history.new_hazards(past).has(warning.hazard)
+    expect history.backs(past, trial.validator.evidence(warning), warning.hazard)
+  }
+
+  expect trial.validator.chains_checked() > 150
+}
