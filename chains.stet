@@ -325,7 +325,6 @@ fn Chains.place(edit self, parent: Id, entry: u32, chain: ProofOnly<List<u32>>) 
   claim @differs_only_at(old self, result)
 
   class = entry & class_mask
-  prove class == class_of(entry)
 
   var passed: u64 = 0
   while @slots[@slot_for(parent, class, passed)] != vacant { passed += 1 }
@@ -433,13 +432,7 @@ pub fn Chains.grow(edit self) -> List<Id> {
   @stride = stride_for(size * 2)
   @meanings = proof_only(no_meanings(size * 2).with_item_at(unknown, @meanings[unknown]))
   @filled = 0
-  for id in @oldest.take() {
-    invariant identical(table.original, old self)
-      and table.is_moving_to(self)
-      and table.is_at_rest()
-
-    @move_from(edit table, id)
-  }
+  for id in @oldest.take() { @move_from(edit table, id) }
 
   for id in 0..size {
     invariant identical(table.original, old self)

@@ -120,7 +120,6 @@ fn Core.release_early(edit self, lock: Lock) fails Refusal {
 
   var parent = @held[at].parent
   for later in at + 1..@held.size {
-    invariant @held.size == old @held.size and identical(@held[..at], (old @held)[..at])
     invariant every moved in at..later - 1 {
       @held[moved].is_same_lock((old @held)[moved + 1])
         and @held[moved].parent == if moved == at { (old @held)[at].parent } else { chains.unknown }
@@ -199,9 +198,6 @@ fn add_chain<Site: Owned + Copy>(
   if checked.is_crowded() { grow_chains(edit checked, edit cores) }
 
   spec table = checked
-  prove table.is_drawn_from(old checked)
-  proof same_chains(cores[core], (old cores)[core])
-  proof chain_ends_at(cores[core], at)
   proof id_is_right(cores[core], at, checked)
   id = checked.add(cores[core].held[at].parent, cores[core].held[at].class.index, marks)
   proof ids_stay_right(cores, table, checked)

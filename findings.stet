@@ -92,9 +92,7 @@ inline fn Findings.find_chain(
   at = cores[core].held.size - 1
   class = cores[core].held[at].class
   proof id_is_right(state, at, checked)
-  proof chain_ends_at(state, at)
   if checked.find(cores[core].held[at].parent, class.index) is some(id) {
-    proof found_is_checked(@known(), checked, id)
     proof checked_chain_adds_no_edge(
       @known(),
       state.chain_before(at),
@@ -113,7 +111,6 @@ inline fn Findings.find_chain(
   prove @known().has_checked(chain, marks)
   proof marks_stay_right((old self).known(), @known(), checked)
   id = add_chain(edit checked, edit cores, core, at, marks)
-  proof told_marks_are_right(@known(), old checked, checked, chain, marks)
   proof marks_are_kept(@known(), chain, marks)
   id
 }
@@ -195,14 +192,12 @@ fn Findings.check_chain(
 
   taken = locks[locks.size - 1]
   var is_repeated = false
-  proof unfold with_links(@order.links, earlier[..0], class)
   for at, held in locks[..locks.size - 1] {
     invariant is_repeated == earlier[..at].has(class)
-    invariant @order.links == with_links(old @order.links, earlier[..at], class)
-    invariant @has_warned(old self, warnings, old warnings, taken.event)
 
-    proof unfold with_links(old @order.links, earlier[..at + 1], class)
-    prove earlier[..at + 1][..at] == earlier[..at]
+    // The edges go in just as the slow search lists them.
+    invariant @order.links == with_links(old @order.links, earlier[..at], class)
+
     if held.class == taken.class {
       is_repeated = true
     } else if not @order.has_edge(held.class.index, taken.class.index) {
@@ -352,13 +347,7 @@ inline fn Findings.expose_all(
   claim @adds_no_edge(old self) and every held in locks { @exposed.has(held.class.index) }
   claim @has_warned(old self, warnings, old warnings, event)
 
-  for at, held in locks {
-    invariant @adds_no_edge(old self)
-      and every done in 0..at { @exposed.has(locks[done].class.index) }
-    invariant @has_warned(old self, warnings, old warnings, event)
-
-    @note_exposed(core, held, event, edit warnings)
-  }
+  for held in locks { @note_exposed(core, held, event, edit warnings) }
 }
 
 // Warns of each exposed class among some that a handler's class leads to.

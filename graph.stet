@@ -82,11 +82,6 @@ pub fn Graph.add_node(edit self) {
   }
 
   proof walks.leads_to_itself(@links, added)
-  prove every to: Int {
-    if has_walk(@links, added, to) { to == added }
-  } by {
-    walks.needs_an_edge(@links, added, to)
-  }
 
   @reachable.push(BitSet.of([@edges.size]))
   @neighbors.push(BitSet.new())
@@ -203,9 +198,6 @@ pub fn Graph.path(self, from: Size, to: Size, usable: Size) -> List<Edge>? {
     // In a dense graph, most nodes have nothing new, and their sets tell that 64 nodes at a time.
     if @edges[node].size * 64 > @edges.size and not @neighbors[node].has_any(unseen) { continue }
     for edge in @edges[node] {
-      invariant are_real(@links, arrivals, from, usable)
-      invariant next <= arrivals.size and arrivals[next - 1].edge.to == node
-
       if edge.number >= usable { break }
       if not unseen.has(edge.to) { continue }
       unseen.remove(edge.to)
@@ -238,7 +230,6 @@ fn Graph.retrace(self, arrivals: [Arrival], last: Edge, usable: ProofOnly<Size>)
 
   var path: List<Edge> = [last], at = arrivals.size - 1
   while at > 0 {
-    invariant 0 <= at < arrivals.size and path.size > 0 and path[0] == last
     invariant every place, edge in path {
       edge.number < usable
         and goes_from(@links, (path.get(place + 1) else arrivals[at].edge).to, edge)

@@ -174,8 +174,6 @@ internal proof fn links_are_steps<Site: Owned + Copy>(history: [Report<Site>], l
   if history.last() is some(last) {
     before = history[..history.size - 1]
     links_are_steps(before, link)
-    prove identical(history, before + [last])
-    one_more_event(before, last)
     if last.event is :acquire(taken) {
       running = state_of(before, last.core).running
       links_are_added(links_of(before), classes_of(running), taken.lock.class.index)

@@ -104,8 +104,6 @@ internal proof fn warnings_are_exact<Site: Owned + Copy>(
     == Int(has_hazard(validator.history(), hazard))
 
   findings_show_the_hazards(validator.findings, hazard)
-  unfold validator.findings.known().is_warned_of(validator.warnings)
-  unfold times_warned(validator.warnings, hazard)
 }
 
 // Cores never deadlock unwarned. This doesn't rest on the slow search being the right rule.
@@ -182,7 +180,6 @@ pub inline fn Validator.acquire(edit self, core: Int, lock: Lock, take site: Sit
   chain = @checked.find_quickly(state.chain, lock.class.index, state.filter)
     else return @acquire_slowly(core, lock, site)
 
-  proof found_is_checked(@findings.known(), @checked, chain)
   proof running_chain(state, core, @findings.history)
 
   @events += 1
@@ -367,7 +364,6 @@ fn Validator.restore_chain(edit self, core: Size, at: Size) -> chains.Id {
   spec chain = @cores[core].chain_before(at + 1)
   proof held_locks_have_links(@cores[core], core, at, @findings.history, @events)
   proof chain_ends_at(@cores[core], at)
-  prove @findings.known().has_checked(chain, marks)
   id = add_chain(edit @checked, edit @cores, core, at, marks)
   proof told_marks_are_right(@findings.known(), old @checked, @checked, chain, marks)
   id

@@ -53,15 +53,6 @@ fn StepLog.add(edit self, take step: Step<Site>) {
   pack(edit @bytes, step, @last_event)
   prove every number, earlier in @added {
     is_packed(@bytes, @starts[number], @starts[number + 1], earlier, event_before(@added, number))
-  } by {
-    stays_packed(
-      old @bytes,
-      @bytes,
-      @starts[number],
-      @starts[number + 1],
-      earlier,
-      event_before(@added, number),
-    )
   }
 
   @added = proof_only(@added + [whole])
@@ -80,7 +71,6 @@ inline fn pack<Site: Owned + Copy>(edit bytes: List<u8>, step: Step<Site>, last_
   leb128.put(edit bytes, u64(step.taken.event - step.held.event))
   leb128.put_zigzag(edit bytes, step.held.lock.rank)
   leb128.put_zigzag(edit bytes, step.taken.lock.rank)
-  prove bytes == old bytes + varint(step.taken.event - last_event) + rest_of(step)
 }
 
 fn StepLog.get(self, number: Size, held: Class, taken: Class) -> Step<Site> {
@@ -155,16 +145,6 @@ inline fn StepLog.skip_step(self, edit at: Int, number: ProofOnly<Int>) -> Int {
 inline fn StepLog.read(self, edit at: Int) -> u64 {
   claim every n: u64 {
     if has_varint(@bytes, old at, n) { result == n and at == old at + varint(n).size }
-  }
-
-  prove every n: u64 {
-    if has_varint(@bytes, at, n) {
-      0 <= at <= @bytes.size
-        and leb128.end(@bytes[at..], 0) == varint(n).size
-        and leb128.first(@bytes[at..]) == n
-    }
-  } by {
-    leb128.reads_back(@bytes[at..], n)
   }
 
   leb128.read(@bytes, edit at) else panic("the log has only whole steps")

@@ -24,7 +24,6 @@ proof fn parent_is_recovered(
   claim parent_for(size, undo, slot_at(size, stride, parent, class, passed), class, passed)
     == parent
 
-  unfold slot_at(size, stride, parent, class, passed)
   wrapping.hash_is_undone(u64(parent), stride, undo, u64(class) +% detour(passed), size)
 }
 

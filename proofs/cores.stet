@@ -68,12 +68,6 @@ proof fn one_core_moves<Site: Owned + Copy>(
   require after[core].is_after(before[core], core, event)
 
   claim follow(after, longer)
-
-  prove every other, state in after { state.follows(other, longer) } by {
-    prove before[other].follows(other, history)
-    unfold state_of(longer, other)
-    prove identical(longer[..history.size], history)
-  }
 }
 
 spec fn Held.is_same_lock(self, other: Held<Site>) -> Bool {
@@ -103,8 +97,6 @@ proof fn waiting_locks_ignore_ids<Site: Owned + Copy>(
   decreases a.size
   claim identical(waiting_locks(locks, a), waiting_locks(locks, b))
 
-  unfold waiting_locks(locks, a)
-  unfold waiting_locks(locks, b)
   if a.last() is some(last) {
     waiting_locks_ignore_ids(locks[..min(last.base, locks.size)], a[..a.size - 1], b[..b.size - 1])
   }
@@ -120,8 +112,6 @@ proof fn state_ignores_ids<Site: Owned + Copy>(
   claim if a.has_same_locks(b) and b.follows(core, history) { a.follows(core, history) }
 
   if a.has_same_locks(b) {
-    prove identical(acquisitions(a.held[a.base..], core), acquisitions(b.held[b.base..], core))
-    prove identical(acquisitions(a.held[..a.base], core), acquisitions(b.held[..b.base], core))
     waiting_locks_ignore_ids(acquisitions(a.held[..a.base], core), a.interrupted, b.interrupted)
   }
 }
@@ -144,35 +134,11 @@ proof fn lock_is_released<Site: Owned + Copy>(before: Core<Site>, after: Core<Si
   require after.is_without(before, at)
   claim after.goes_through(before, :release(before.held[at].lock()))
 
-  prove every core: Size {
-    after.is_after(before, core, :release(before.held[at].lock()))
-  } by {
-    state_loses_lock(before, after, at, core)
-  }
-
   prove every table: Chains {
     if before.has_right_ids(table) { after.has_right_ids(table) }
   } by {
     ids_lose_lock(before, after, at, table)
   }
-}
-
-proof fn state_loses_lock<Site: Owned + Copy>(
-  before: Core<Site>,
-  after: Core<Site>,
-  at: Size,
-  core: Size,
-) {
-  require after.is_without(before, at)
-  claim after.is_after(before, core, :release(before.held[at].lock()))
-
-  lock = before.held[at].lock()
-  running = before.state(core).running
-  prove running[at - before.base].lock == lock
-  prove every later in at - before.base + 1..running.size { running[later].lock != lock }
-  prove running.find_last_where(held => held.lock == lock) == at - before.base
-  prove identical(after.state(core).running, running.without(at - before.base))
-  prove identical(after.held[..after.base], before.held[..before.base])
 }
 
 // Whether a core has just begun a handler, or is about to leave one, with other code waiting.
@@ -193,35 +159,10 @@ proof fn code_waits<Site: Owned + Copy>(outside: Core<Site>, inside: Core<Site>)
     inside.goes_through(outside, :enter)
   }
 
-  prove every core: Size {
-    outside.is_after(inside, core, :exit)
-      and (inside.interrupts_enabled() or inside.is_after(outside, core, :enter))
-  } by {
-    state_waits(outside, inside, core)
-  }
-
   prove every table: Chains {
     (if inside.has_right_ids(table) { outside.has_right_ids(table) })
       and (if outside.has_right_ids(table) and inside.chain == chains.empty {
         inside.has_right_ids(table)
       })
-  } by {
-    ids_wait(outside, inside, table)
   }
-}
-
-proof fn state_waits<Site: Owned + Copy>(outside: Core<Site>, inside: Core<Site>, core: Size) {
-  require inside.has_interrupted(outside)
-  claim if not inside.interrupts_enabled() { inside.is_after(outside, core, :enter) }
-  claim outside.is_after(inside, core, :exit)
-
-  all = acquisitions(inside.held[..inside.base], core)
-  unfold waiting_locks(all, inside.interrupted)
-  prove inside.interrupted[..outside.interrupted.size] == outside.interrupted
-  prove identical(all[..outside.base], acquisitions(outside.held[..outside.base], core))
-  prove identical(all[outside.base..], outside.state(core).running)
-  prove identical(
-    inside.state(core).waiting,
-    outside.state(core).waiting + [outside.state(core).running],
-  )
 }

@@ -65,15 +65,6 @@ proof fn due_checks_are_enough<Site: Owned + Copy>(
   claim later.has_judged(locks, filter)
 
   prove due & repeats_class != 0 or marks & repeats_class == 0 by bits
-  prove due & new_to_handlers != 0
-    or marks & new_to_handlers == 0
-    or filter & new_to_handlers == 0 by bits
-  prove due & unexposed != 0 or marks & unexposed == 0 or filter & unexposed == 0 by bits
-  unfold known.has_checked(chain_of(locks), marks)
-  unfold later.has_judged(locks, filter)
-  prove every earlier in 0..last {
-    chain_of(locks)[..last][earlier] == locks[earlier].class.index
-  }
 }
 
 // The checks on a core's other locks were made as those were taken.
@@ -102,11 +93,6 @@ proof fn held_locks_are_covered<Site: Owned + Copy>(
   }
 
   held_locks_are_seen(history, core, events)
-  unfold known.covers(history)
-  unfold has_seen(history, state.running, state.waiting.size > 0, state.is_enabled)
-  if state.waiting.last() is some(locks) {
-    unfold has_seen(history, locks, state.waiting.size > 1, true)
-  }
 }
 
 // The running code's locks, just after it has taken one.
@@ -128,10 +114,6 @@ proof fn locks_after_taking<Site: Owned + Copy>(
 
   last = Report<Site> { core, event: :acquire(taken) }
   one_more_event(history, last)
-  unfold state.follows(core, history + [last])
-  prove identical(acquisitions(locks, core), before.running + [taken])
-  prove identical(acquisitions(locks, core)[locks.size - 1], taken)
-  prove every at, held in before.running { identical(acquisitions(locks, core)[at], held) }
 }
 
 proof fn earlier_ranks_are_checked<Site: Owned + Copy>(
@@ -146,7 +128,6 @@ proof fn earlier_ranks_are_checked<Site: Owned + Copy>(
   claim are_earlier_ranks_checked(known.misnested, state.held[state.base..])
 
   held_locks_are_covered(known, history, core, taken.event - 1)
-  locks_after_taking(history, core, taken, state)
 }
 
 proof fn acquisition_is_covered<Site: Owned + Copy>(
@@ -167,37 +148,6 @@ proof fn acquisition_is_covered<Site: Owned + Copy>(
 
   held_locks_are_covered(known, history, core, taken.event - 1)
   locks_after_taking(history, core, taken, state)
-  unfold later.has_judged(state.held[state.base..], state.filter)
-  event_is_covered(known, later, history, last)
-}
-
-// All that an event adds to the history is about the locks of the code that it leaves running.
-proof fn event_is_covered<Site: Owned + Copy>(
-  known: Known<Site>,
-  later: Known<Site>,
-  history: [Report<Site>],
-  last: Report<Site>,
-) {
-  spec before = state_of(history, last.core)
-  spec after = before.after(last.event)
-
-  require known.covers(history), known.is_within(later)
-  require every held in after.running {
-    not after.is_enabled or later.exposed.has(held.lock.class.index)
-  }
-
-  require if last.event is :acquire(taken) {
-    (before.waiting.is_empty() or later.in_handlers.has(taken.lock.class.index))
-      and every held in before.running {
-        not Step { held, taken }.is_misnested() or later.misnested.has(taken.lock.class)
-      }
-  }
-
-  claim later.covers(history + [last])
-
-  one_more_event(history, last)
-  unfold known.covers(history)
-  unfold later.covers(history + [last])
 }
 
 // Only taking a lock and enabling interrupts can add to the findings.
@@ -214,7 +164,6 @@ proof fn nothing_is_new<Site: Owned + Copy>(
   claim known.covers(history + [Report { core, event }])
 
   held_locks_are_covered(known, history, core, events)
-  event_is_covered(known, known, history, Report { core, event })
 }
 
 proof fn enabling_is_covered<Site: Owned + Copy>(
@@ -230,10 +179,6 @@ proof fn enabling_is_covered<Site: Owned + Copy>(
   require every held in state.held[state.base..] { later.exposed.has(held.class.index) }
 
   claim later.covers(history + [last])
-
-  one_more_event(history, last)
-  unfold state.follows(core, history + [last])
-  event_is_covered(known, later, history, last)
 }
 
 // A chain that passes a core's filter has nothing left to check.
@@ -255,19 +200,13 @@ proof fn skipping_is_safe<Site: Owned + Copy>(
   claim known.covers(history + [last]) and known.links == links_of(history + [last])
 
   locks = state.held[state.base..]
-  locks_after_taking(history, core, taken, state)
-  prove chain_of(locks) == earlier + [taken.lock.class.index]
   due_checks_are_enough(known, known, locks, marks, state.filter)
   acquisition_is_covered(known, known, history, core, taken, state)
   checked_chain_adds_no_edge(known, earlier, taken.lock.class.index, marks)
-  one_more_event(history, last)
 }
 
 proof fn findings_show_the_hazards<Site: Owned + Copy>(findings: Findings<Site>, hazard: Hazard) {
   require findings.known().covers(findings.history),
     findings.order.links == links_of(findings.history)
   claim findings.known().shows(hazard) == has_hazard(findings.history, hazard)
-
-  unfold findings.known().covers(findings.history)
-  cases hazard
 }

@@ -35,8 +35,6 @@ proof fn stays_behind_handler<Site: Owned + Copy>(history: [Report<Site>], from:
     is_behind_handler(history, to)
   }
 
-  unfold is_behind_handler(history, from)
-  unfold is_behind_handler(history, to)
   prove every taken: Acquisition<Site> {
     if has_walk(links_of(history), taken.lock.class.index, from.index)
         and has_walk(links_of(history), from.index, to.index) {
@@ -55,13 +53,9 @@ proof fn has_no_cycle(links: [Link], link: Link) {
 
   before = links[..links.size - 1]
   last = links[links.size - 1]
-  prove links == before + [last]
-  closes_cycle_once(before, last)
   walks.one_more_link(before, last)
-  prove not has_walk(before, last.to, last.from)
   prove has_walk(before + [last], link.to, link.from)
     == walks.has_walk_with(before, last, link.to, link.from)
-  prove has_walk(links, link.to, link.from) == has_walk(before + [last], link.to, link.from)
   if link != last {
     has_no_cycle(before, link)
     walks.extends(before, last.to, link)
@@ -74,7 +68,6 @@ proof fn no_edge_closes_a_cycle<Site: Owned + Copy>(history: [Report<Site>], lin
   claim not closes_cycle(links_of(history), link)
 
   links_are_steps(history, link)
-  unfold has_no_hazard(history)
   prove every step: Step<Site> {
     if step.link() == link { not closes_cycle(links_of(history), link) }
   } by {
@@ -90,9 +83,7 @@ proof fn step_moves_on<Site: Owned + Copy>(history: [Report<Site>], first: Lock,
 
   links = links_of(history)
   if step.held.lock.class == step.taken.lock.class {
-    unfold has_no_hazard(history)
     prove not has_hazard(history, :nesting(step.taken.lock.class))
-    prove not step.is_misnested()
   } else {
     links_are_steps(history, step.link())
     prove every link in links { not closes_cycle(links, link) } by {
@@ -102,7 +93,6 @@ proof fn step_moves_on<Site: Owned + Copy>(history: [Report<Site>], first: Lock,
     has_no_cycle(links, step.link())
     walks.leads_to_itself(links, step.link().from)
     walks.extends(links, step.link().from, step.link())
-    walks.extends(links, first.class.index, step.link())
     stays_behind_handler(history, step.held.lock.class, step.taken.lock.class)
   }
 }
@@ -118,13 +108,8 @@ proof fn interrupt_moves_on<Site: Owned + Copy>(
   claim is_no_earlier(history, first, taken.lock) and taken.lock != first
 
   walks.leads_to_itself(links_of(history), taken.lock.class.index)
-  prove is_behind_handler(history, taken.lock.class) by {
-    unfold is_behind_handler(history, taken.lock.class)
-  }
 
   prove not is_behind_handler(history, held.lock.class) by {
-    unfold has_no_hazard(history)
-    unfold is_behind_handler(history, held.lock.class)
     prove every source: Acquisition<Site> {
       if is_handler_use(history, source) {
         not has_walk(links_of(history), source.lock.class.index, held.lock.class.index)
@@ -153,7 +138,6 @@ proof fn wait_moves_on<Site: Owned + Copy>(
   earlier = state.running[..state.running.size - 1]
   taken = state.running[state.running.size - 1]
   held_locks_are_seen(history, core, events)
-  unfold has_seen(history, state.running, state.waiting.size > 0, state.is_enabled)
   if earlier.find_where(other => other.lock == held) is some(at) {
     step_moves_on(history, first, Step { held: state.running[at], taken })
   } else {
@@ -162,7 +146,6 @@ proof fn wait_moves_on<Site: Owned + Copy>(
         if other.lock == held { is_no_earlier(history, first, wanted) and wanted != first }
       }
     } by {
-      unfold has_seen(history, locks, depth > 0, true)
       interrupt_moves_on(history, first, other, taken)
     }
   }

@@ -39,14 +39,7 @@ proof fn acquisition_is_seen<Site: Owned + Copy>(
 
   claim has_just_taken(longer, core, locks) and last_is_seen(longer, core, locks, state.filter)
 
-  one_more_event(history, Report { core, event })
   unfold state.follows(core, longer)
-  if event is :acquire(taken) {
-    running = state_of(history, core).running
-    prove identical(acquisitions(locks, core), running + [taken])
-    prove identical(acquisitions(locks, core)[locks.size - 1], taken)
-    prove every at in 0..locks.size - 1 { identical(locks[at].acquisition(core), running[at]) }
-  }
 }
 
 proof fn enabling_is_seen<Site: Owned + Copy>(
@@ -62,10 +55,6 @@ proof fn enabling_is_seen<Site: Owned + Copy>(
   claim every held in state.held[state.base..] {
     is_exposure(longer, Exposure { held: held.acquisition(core), event })
   }
-
-  one_more_event(history, Report<Site> { core, event: :enable })
-  running_are_exposed(history, Report<Site> { core, event: :enable }, event)
-  unfold state.follows(core, longer)
 }
 
 // The part of the findings that decides which hazards there are.
@@ -126,9 +115,6 @@ proof fn closes_cycle_once(links: [Link], last: Link) {
   claim every link: Link {
     closes_cycle(links + [last], link)
       == (closes_cycle(links, link) or (link == last and has_walk(links, link.to, link.from)))
-  } by {
-    unfold closes_cycle(links + [last], link)
-    prove (links + [last])[..links.size] == links
   }
 }
 
@@ -153,6 +139,5 @@ proof fn shortcuts_add_no_walks(links: [Link], link: Link) {
     }
   } by {
     walks.joins(links, from, link.from, link.to)
-    walks.joins(links, from, link.to, to)
   }
 }

@@ -13,16 +13,12 @@ proof fn one_more_event<Site: Owned + Copy>(history: [Report<Site>], last: Repor
     is_step(longer, step)
       == (is_step(history, step)
         or (identical(last.event, :acquire(step.taken)) and is_among(step.held, before.running)))
-  } by {
-    unfold is_step(longer, step)
   }
 
   claim every taken: Acquisition<Site> {
     is_handler_use(longer, taken)
       == (is_handler_use(history, taken)
         or (identical(last.event, :acquire(taken)) and before.waiting.size > 0))
-  } by {
-    unfold is_handler_use(longer, taken)
   }
 
   claim every exposure: Exposure<Site> {
@@ -31,8 +27,6 @@ proof fn one_more_event<Site: Owned + Copy>(history: [Report<Site>], last: Repor
         or (exposure.event == longer.size
           and after.is_enabled
           and is_among(exposure.held, after.running)))
-  } by {
-    unfold is_exposure(longer, exposure)
   }
 
   claim links_of(longer)
@@ -41,10 +35,6 @@ proof fn one_more_event<Site: Owned + Copy>(history: [Report<Site>], last: Repor
     } else {
       links_of(history)
     }
-
-  prove identical(longer[..history.size], history)
-  unfold state_of(longer, last.core)
-  unfold links_of(longer)
 }
 
 proof fn links_are_added(links: [Link], held: [u32], taken: u32) {
@@ -57,7 +47,6 @@ proof fn links_are_added(links: [Link], held: [u32], taken: u32) {
 
   claim if has_links(links, held, taken) { with_links(links, held, taken) == links }
 
-  unfold with_links(links, held, taken)
   if held.size > 0 { links_are_added(links, held[..held.size - 1], taken) }
 }
 
@@ -93,20 +82,6 @@ spec fn CoreState.is_seen_in(self, history: [Report<Site>]) -> Bool {
     and every depth, locks in @waiting { has_seen(history, locks, depth > 0, true) }
 }
 
-proof fn stays_seen<Site: Owned + Copy>(
-  history: [Report<Site>],
-  last: Report<Site>,
-  locks: [Acquisition<Site>],
-  is_in_handler: Bool,
-  is_enabled: Bool,
-) {
-  require has_seen(history, locks, is_in_handler, is_enabled)
-  claim has_seen(history + [last], locks, is_in_handler, is_enabled)
-
-  one_more_event(history, last)
-  unfold has_seen(history, locks, is_in_handler, is_enabled)
-}
-
 // The locks of running code are exposed by any event that leaves its interrupts enabled.
 proof fn running_are_exposed<Site: Owned + Copy>(
   history: [Report<Site>],
@@ -120,8 +95,6 @@ proof fn running_are_exposed<Site: Owned + Copy>(
   claim every held in after.running {
     if after.is_enabled { is_exposure(history + [last], Exposure { held, event }) }
   }
-
-  one_more_event(history, last)
 }
 
 proof fn running_are_seen<Site: Owned + Copy>(
@@ -138,18 +111,6 @@ proof fn running_are_seen<Site: Owned + Copy>(
   claim has_seen(longer, after.running, after.waiting.size > 0, after.is_enabled)
 
   running_are_exposed(history, last, event)
-  unfold has_seen(longer, before.running, before.waiting.size > 0, before.is_enabled)
-  unfold has_seen(longer, after.running, after.waiting.size > 0, after.is_enabled)
-  if last.event is :acquire(taken) {
-    one_more_event(history, last)
-    prove every held in before.running { is_step(longer, Step { held, taken }) }
-  }
-
-  if last.event is :exit and before.allows(:exit) {
-    unfold has_seen(longer, after.running, after.waiting.size > 0, true)
-  }
-
-  cases last.event
 }
 
 // Whatever a core holds, the history already shows its steps, uses in handlers and exposures.
@@ -158,16 +119,9 @@ proof fn held_locks_are_seen<Site: Owned + Copy>(history: [Report<Site>], core: 
   decreases events
   claim state_of(history, core).is_seen_in(history)
 
-  unfold state_of(history, core)
   if history.last() is some(last) {
     earlier = history[..events - 1]
-    before = state_of(earlier, core)
-    prove identical(history, earlier + [last])
     held_locks_are_seen(earlier, core, events - 1)
-    stays_seen(earlier, last, before.running, before.waiting.size > 0, before.is_enabled)
-    prove every depth, locks in before.waiting { has_seen(history, locks, depth > 0, true) } by {
-      stays_seen(earlier, last, locks, depth > 0, true)
-    }
 
     if last.core == core { running_are_seen(earlier, last, events) }
   }

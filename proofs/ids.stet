@@ -74,9 +74,6 @@ proof fn id_is_right<Site: Owned + Copy>(state: Core<Site>, at: Int, table: Chai
   } else {
     table.stands_for(id, state.chain_before(at))
   }
-
-  unfold state.has_right_ids(table)
-  unfold code_has_right_ids(state.held, state.base, state.chain, table)
 }
 
 // The running code may change its locks, as long as each id is unknown, right or as it was.
@@ -100,10 +97,6 @@ proof fn running_ids_change<Site: Owned + Copy>(
   }
 
   claim after.has_right_ids(table)
-
-  unfold before.has_right_ids(table)
-  unfold code_has_right_ids(before.held, before.base, before.chain, table)
-  prove code_has_right_ids(after.held, after.base, after.chain, table)
 }
 
 proof fn lock_is_pushed<Site: Owned + Copy>(before: Core<Site>, after: Core<Site>, table: Chains) {
@@ -129,7 +122,6 @@ proof fn lock_is_pushed<Site: Owned + Copy>(before: Core<Site>, after: Core<Site
           after.chain,
           before.chain_before(size) + [after.held[size].class.index],
         )) {
-    id_is_right(before, before.base, table)
     prove chain_of(after.held) == chain_of(before.held) + [after.held[size].class.index]
     running_ids_change(before, after, table)
   }
@@ -155,8 +147,6 @@ proof fn id_is_set<Site: Owned + Copy>(
 
   if before.has_right_ids(table)
       and table.stands_for(after.id_before(at), before.chain_before(at)) {
-    id_is_right(before, before.base, table)
-    prove chain_of(after.held) == chain_of(before.held)
     running_ids_change(before, after, table)
   }
 }
@@ -171,26 +161,7 @@ proof fn ids_lose_lock<Site: Owned + Copy>(
   claim after.has_right_ids(table)
 
   id_is_right(before, before.base, table)
-  prove chain_of(after.held)[..at] == chain_of(before.held)[..at]
-  prove every kept in before.base..at + 1 { after.chain_before(kept) == before.chain_before(kept) }
   running_ids_change(before, after, table)
-}
-
-proof fn ids_wait<Site: Owned + Copy>(outside: Core<Site>, inside: Core<Site>, table: Chains) {
-  require inside.has_interrupted(outside)
-  claim if inside.has_right_ids(table) { outside.has_right_ids(table) }
-  claim if outside.has_right_ids(table) and inside.chain == chains.empty {
-    inside.has_right_ids(table)
-  }
-
-  unfold inside.has_right_ids(table)
-  unfold outside.has_right_ids(table)
-  prove identical(inside.held[..inside.base], outside.held)
-  unfold waiting_have_right_ids(outside.held, inside.interrupted, table)
-  prove inside.interrupted[..outside.interrupted.size] == outside.interrupted
-  prove if inside.chain == chains.empty {
-    code_has_right_ids(inside.held, inside.base, inside.chain, table)
-  }
 }
 
 spec fn locks_are_renamed<Site: Owned + Copy>(
@@ -244,8 +215,6 @@ proof fn renumbering_renames<Site: Owned + Copy>(
 ) {
   require after.is_renumbered(before, new_ids), table.renames_all(old_table, new_ids)
   claim after.is_renamed(before, old_table, table)
-
-  unfold after.is_renumbered(before, new_ids)
 }
 
 proof fn code_ids_carry_over<Site: Owned + Copy>(
@@ -262,11 +231,7 @@ proof fn code_ids_carry_over<Site: Owned + Copy>(
     table.carries_over(old_table, old_chain, chain)
   claim code_has_right_ids(after, base, chain, table)
 
-  unfold code_has_right_ids(before, base, old_chain, old_table)
   prove chain_of(after) == chain_of(before)
-  prove every at in base..after.size + 1 {
-    table.carries_over(old_table, id_before(before, old_chain, at), id_before(after, chain, at))
-  }
 }
 
 proof fn waiting_ids_carry_over<Site: Owned + Copy>(
@@ -283,8 +248,6 @@ proof fn waiting_ids_carry_over<Site: Owned + Copy>(
   decreases waiting.size
   claim waiting_have_right_ids(after, waiting, table)
 
-  unfold waiting_have_right_ids(before, old_waiting, old_table)
-  unfold waiting_have_right_ids(after, waiting, table)
   if waiting.last() is some(last) {
     depth = waiting.size - 1
     code_ids_carry_over(
@@ -317,7 +280,6 @@ proof fn ids_carry_over<Site: Owned + Copy>(
   require after.is_renamed(before, old_table, table)
   claim after.has_right_ids(table)
 
-  unfold before.has_right_ids(old_table)
   base = before.base
   code_ids_carry_over(before.held, after.held, base, before.chain, after.chain, old_table, table)
   waiting_ids_carry_over(

@@ -49,11 +49,8 @@ proof fn marks_stay_right<Site: Owned + Copy>(
   require known.has_checked_all(table), known.is_within(later)
   claim later.has_checked_all(table)
 
-  unfold known.has_checked_all(table)
   prove every id: chains.Id {
     if table.remembers(id) { later.has_checked(table.chain(id), table.marks_at(id)) }
-  } by {
-    unfold known.has_checked(table.chain(id), table.marks_at(id))
   }
 }
 
@@ -72,22 +69,11 @@ proof fn marks_left_are_right<Site: Owned + Copy>(
   require due & unexposed == 0 or later.exposed.has(chain[chain.size - 1])
 
   claim if known.has_checked(chain, marks) { later.has_checked(chain, left) }
-
-  prove left & repeats_class == marks & repeats_class by bits
-  prove left & new_to_handlers != 0
-    or marks & new_to_handlers == 0
-    or due & new_to_handlers != 0 by bits
-  prove left & unexposed != 0 or marks & unexposed == 0 or due & unexposed != 0 by bits
-  unfold known.has_checked(chain, marks)
-  unfold later.has_checked(chain, left)
 }
 
 // The table keeps only the bits that can be marks.
 proof fn marks_are_kept<Site: Owned + Copy>(known: Known<Site>, chain: [u32], marks: chains.Marks) {
   claim known.has_checked(chain, chains.kept(marks)) == known.has_checked(chain, marks)
-
-  unfold known.has_checked(chain, marks)
-  unfold known.has_checked(chain, chains.kept(marks))
 }
 
 // Whether a table differs from an earlier one just by what it has been told of one chain.
@@ -110,15 +96,6 @@ proof fn told_marks_are_right<Site: Owned + Copy>(
   require known.has_checked_all(old_table), known.has_checked(chain, marks)
   require has_been_told(table, old_table, chain, marks)
   claim known.has_checked_all(table)
-
-  marks_are_kept(known, chain, marks)
-  unfold known.has_checked_all(old_table)
-}
-
-// A chain that's found has been checked, for the locks that it was looked up by.
-proof fn found_is_checked<Site: Owned + Copy>(known: Known<Site>, table: Chains, id: chains.Id) {
-  require known.has_checked_all(table)
-  claim if table.remembers(id) { known.has_checked(table.chain(id), table.marks_at(id)) }
 }
 
 proof fn checked_chain_adds_no_edge<Site: Owned + Copy>(
@@ -130,16 +107,12 @@ proof fn checked_chain_adds_no_edge<Site: Owned + Copy>(
   require known.has_checked(earlier + [class], marks)
   claim with_links(known.links, earlier, class) == known.links
 
-  unfold known.has_checked(earlier + [class], marks)
-  prove (earlier + [class])[..earlier.size] == earlier
   links_are_added(known.links, earlier, class)
 }
 
 proof fn running_chain<Site: Owned + Copy>(state: Core<Site>, core: Size, history: [Report<Site>]) {
   require state.follows(core, history)
   claim classes_of(state_of(history, core).running) == state.chain_before(state.held.size)
-
-  unfold state.follows(core, history)
 }
 
 // The edges among a core's held locks were all learned as those were taken.
@@ -155,16 +128,12 @@ proof fn held_locks_have_links<Site: Owned + Copy>(
 
   model = state_of(history, core)
   held_locks_are_seen(history, core, events)
-  unfold has_seen(history, model.running, model.waiting.size > 0, model.is_enabled)
-  unfold state.follows(core, history)
   taken = model.running[at - state.base]
-  prove taken.lock.class == state.held[at].class
   prove every earlier, class in state.chain_before(at) {
     class == taken.lock.class.index
       or links_of(history).has(Link { from: class, to: taken.lock.class.index })
   } by {
     step = Step { held: model.running[earlier], taken }
-    prove is_step(history, step) and step.held.lock.class.index == class
     links_are_steps(history, step.link())
   }
 }

@@ -56,18 +56,6 @@ spec fn is_packed<Site: Owned + Copy>(
     and bytes[start..end] == varint(step.taken.event - last_event) + rest_of(step)
 }
 
-proof fn stays_packed<Site: Owned + Copy>(
-  bytes: [u8],
-  longer: [u8],
-  start: Int,
-  end: Int,
-  step: Step<Site>,
-  last_event: Int,
-) {
-  require bytes.is_prefix_of(longer), is_packed(bytes, start, end, step, last_event)
-  claim is_packed(longer, start, end, step, last_event)
-}
-
 proof fn varints_are_in_place<Site: Owned + Copy>(
   bytes: [u8],
   start: Int,
@@ -91,6 +79,5 @@ proof fn varints_are_in_place<Site: Owned + Copy>(
   claim core_at < end <= bytes.size and bytes[end - 1] < 128
   claim last_bytes_in(bytes[core_at..end]) == varints_per_step - 1
 
-  unfold is_packed(bytes, start, end, step, last_event)
   prove bytes[core_at..end] == rest_of(step)
 }

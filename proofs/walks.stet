@@ -34,13 +34,6 @@ pub proof fn needs_an_edge(links: [Link], from: Int, to: Int) {
   claim if has_walk(links, from, to) {
     from == to or any link in links { link.from == from }
   }
-
-  unfold has_walk(links, from, to)
-  prove every walk: Walk {
-    if is_walk(links, walk.nodes, from, to) and from != to {
-      links.has(Link { from, to: walk.nodes[1] })
-    }
-  }
 }
 
 // A new edge adds just the walks that go by it.
@@ -64,16 +57,12 @@ proof fn one_more_link_between(links: [Link], link: Link, from: Int, to: Int) {
   claim has_walk(more, from, to) == has_walk_with(links, link, from, to)
 
   if has_walk(more, from, to) {
-    unfold has_walk(more, from, to)
     prove every walk: Walk {
       if is_walk(more, walk.nodes, from, to) { has_walk_with(links, link, from, to) }
     } by {
       splits(links, link, walk.nodes, from, to)
     }
   } else {
-    walks_remain(links, link, from, to)
-    walks_remain(links, link, from, link.from)
-    walks_remain(links, link, link.to, to)
     extends(more, from, link)
     joins(more, from, link.to, to)
   }
@@ -90,17 +79,6 @@ proof fn splits(links: [Link], link: Link, nodes: [Int], from: Int, to: Int) {
     splits(links, link, nodes[..nodes.size - 1], from, last.from)
     extends(links, from, last)
     extends(links, link.to, last)
-  }
-}
-
-proof fn walks_remain(links: [Link], link: Link, from: Int, to: Int) {
-  claim if has_walk(links, from, to) { has_walk(links + [link], from, to) }
-
-  unfold has_walk(links, from, to)
-  prove every walk: Walk {
-    if is_walk(links, walk.nodes, from, to) { has_walk(links + [link], from, to) }
-  } by {
-    walk_counts(links + [link], walk, from, to)
   }
 }
 
@@ -122,7 +100,6 @@ pub proof fn joins(links: [Link], from: Int, by_way_of: Int, to: Int) {
     has_walk(links, from, to)
   }
 
-  unfold has_walk(links, by_way_of, to)
   prove every walk: Walk {
     if has_walk(links, from, by_way_of) and is_walk(links, walk.nodes, by_way_of, to) {
       has_walk(links, from, to)

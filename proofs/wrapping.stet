@@ -37,7 +37,6 @@ pub proof fn newton_doubles_the_bits(odd: u64, guess: u64, rounds: Int) {
   }
 
   product_regroups(odd, guess, 2 -% odd *% guess)
-  cases rounds
 }
 
 proof fn product_regroups(a: u64, b: u64, c: u64) { claim (a *% b) *% c == a *% (b *% c) }
@@ -64,34 +63,10 @@ proof fn masked_product(a: u64, b: u64, size: Size) {
   require size.is_power_of_two()
   claim (a *% b) & u64(size - 1) == (Int(a) * Int(b)) % size
 
-  prove (1 << 64) % size == 0 by { cases size.trailing_zeros() }
-
   mask_is_remainder(a *% b, size)
-  prove Int(a *% b) == (Int(a) * Int(b)) % (1 << 64)
-  remainders_nest(Int(a) * Int(b), 1 << 64, size)
 }
 
 proof fn factor_reduces(a: Int, b: Int, size: Int) {
   require a >= 0, b >= 0, size > 0
   claim (a % size * b) % size == (a * b) % size
-
-  prove a * b == a % size * b + (a / size * b) * size
-
-  multiples_drop_out(a % size * b, a / size * b, size)
-}
-
-proof fn remainders_nest(n: Int, large: Int, size: Int) {
-  require n >= 0, large > 0, size > 0, large % size == 0
-  claim n % large % size == n % size
-
-  prove n == n % large + (n / large * (large / size)) * size
-
-  multiples_drop_out(n % large, n / large * (large / size), size)
-}
-
-proof fn multiples_drop_out(n: Int, times: Int, size: Int) {
-  require n >= 0, times >= 0, size > 0
-  claim (n + times * size) % size == n % size
-
-  division_is_unique(n + times * size, size, n / size + times, n % size)
 }
