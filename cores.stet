@@ -180,7 +180,7 @@ inline fn Core.set_chain_after(edit self, at: Size, chain: chains.Id) {
 }
 
 // Remembers the chain that ends with one of a core's locks.
-fn add_chain<Site: Owned + Copy>(
+inline fn add_chain<Site: Owned + Copy>(
   edit checked: Chains,
   edit cores: [Core<Site>],
   core: Size,

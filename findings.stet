@@ -137,6 +137,11 @@ inline fn Findings.check_marks(
 
   prove chain_of(state.held[state.base..]) == chain
   marks = checked.marks(state.chain)
+  if marks & state.filter == 0 {
+    proof due_checks_are_enough(@known(), @known(), state.held[state.base..], marks, state.filter)
+    return
+  }
+
   left = @make_checks(core, state.held[state.base..], marks, state.filter, edit warnings)
   proof marks_stay_right((old self).known(), @known(), checked)
   checked.set_marks(state.chain, left)
