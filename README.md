@@ -89,21 +89,42 @@ few thousand classes. Their memory grows with the square of their number, and a 
 20,000, each taken inside the last, took 42 s to learn.
 
 ## What's proved, and what's tested
-Proved, for calls that return:
-- An event is refused exactly when it's impossible in the state that the validator has for its core,
-  and a refusal changes nothing. Keeping that state right is only tested.
-- The graph knows exactly which classes lead to which, by the edges that it has been given.
+The claims are about the history of accepted events, and the slow search of it in history.stet.
+They're in lockorder.stet, evidence.stet and chains.stet, and their lemmas are in proofs/.
+
+Proved, for histories of any length and any limit on chains:
+- **No hazard is missed or made up.** There's exactly one warning for each hazard that the slow
+  search finds, and none for anything else. It's added by the event that completes the hazard, and
+  never changes. So remembering chains hides nothing.
+- **Cores never deadlock unwarned.** If the history leaves a ring of cores that each hold a lock and
+  have last asked for the next one's, there's at least one warning. That includes a handler that
+  asks for a lock which interrupted code holds.
+- **An event is refused exactly when it's impossible** after the ones before it, or names an unknown
+  core or class, and a refusal changes nothing. Each core's held locks, handlers and interrupt
+  switch are those that its events add up to.
+- **Evidence is real.** Each acquisition that `evidence` returns was reported with that event, core,
+  lock and site, and together they add up to the warning's hazard.
+- **The table of chains** never takes one chain for another, and remembers no more than its limit.
+  Adding a chain keeps what it's told under an id that wasn't in use, and changes no other chain.
+  (With a limit of 0, all get one id, by which nothing can be found.) Each core's ids mean the same
+  chains after the table forgets or grows, and a chain's marks leave out no check that's still due.
+
+Those proofs are about calls that return, and were run for the types of site that this project uses:
+Int, u32 and Text.
 
 Only tested:
-- After every event of generated histories, the warnings are exactly those of a slow search of the
-  whole history (tests/history.tests), whether it remembers no chains, five or all of them.
-- Each warning's evidence is in that history, and adds up to its hazard.
-- On longer runs, the order of the warnings, their evidence and the count of chains checked are
-  those of a plain validator (tests/plain.tests).
-- The table of chains never answers for one chain with another's entry, and never gives a new chain
-  an id that's in use.
-- Of a thousand random firmwares on the simulated cores, none deadlocks without a warning.
-- The speed, and the demo's warnings and deadlocks.
+- That calls return, and don't panic or hang. That includes `evidence` finding a path for every
+  warning, and the table always having a vacant slot.
+- Which `Refusal` is given, and the words of `explain`.
+- That all of a warning's evidence had happened by its event, is the first of its kind, and takes
+  the shortest path, and the order of one event's warnings. These are compared with a plain
+  validator (tests/plain.tests).
+- That a chain which was added is found again. The speed rests on that, and no warning does.
+- The speed, the memory, and the demo's warnings and deadlocks.
+
+The tests also compare the warnings with a second slow search, which shares no code with the claims
+(tests/history.tests), and run a thousand random firmwares on simulated cores whose locks really
+block. None of those deadlocks without a warning.
 
 Indexes and counts are checked at run time. Use a class or a warning only with the validator that it
 came from, since another may refuse it, panic, or take it for one of its own.
