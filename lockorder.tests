@@ -280,6 +280,37 @@ test "a chain that finds no slot to be remembered in hides no hazard" {
   expect validator.hazards() == [:interrupt(last, last)]
 }
 
+// It's the time limit that fails this test, if each repeat costs more than the one before.
+test "a busy chain that finds no slot to be remembered in doesn't stall the run" {
+  set_time_limit(30s)
+  var validator = Validator<Text>.new(1)
+  locks = List.filled_by(900, _ => Lock { class: validator.add_class("lock") })
+
+  // These pairs bring the table to its full size.
+  slots = 1 << 19
+  pairs = List.filled_by(580, b => List.filled_by(b, a => (locks[a], locks[b]))).join([])
+  for (a, b) in pairs { nest(edit validator, 0, [a, b]) }
+
+  // Some can be given a third lock that makes their chains all try the same slots.
+  stride = validator.checked.find(chains.empty, 0) else panic("not remembered")
+  var rivals = List<[Lock; 3]>()
+  for (a, b) in pairs {
+    first = validator.checked.find(chains.empty, a.class.index) else panic("not remembered")
+    second = validator.checked.find(first, b.class.index) else panic("not remembered")
+    c = locks.get((-Int(second) * Int(stride)).floor_mod(slots)) else continue
+    rivals.push([a, b, c])
+  }
+
+  for rival in rivals { nest(edit validator, 0, rival) }
+  checked = validator.chains_checked()
+  warned = validator.warnings.size
+  for _ in 0..90_000 { nest(edit validator, 0, rivals[rivals.size - 1]) }
+  expect validator.warnings.size == warned
+
+  // The test would show nothing if the last rival had been remembered.
+  expect validator.chains_checked() == checked + 90_000
+}
+
 test "with many cores and a low limit, a chain is checked once each time that it's forgotten" {
   var validator = Validator<Text>.new(500, max_chains: 2)
   locks = List.filled_by(3, _ => Lock { class: validator.add_class("lock") })
