@@ -94,6 +94,32 @@ test "a chain that passes over too many slots is forgotten, and not confused" {
   }
 }
 
+// It's the time limit that fails this test, if adding a chain costs more for each rival before it.
+test "chains that all try the same slots are added, forgotten and moved quickly" {
+  set_time_limit(30s)
+  var rng = random.new(1), chains = Chains(each(1000, 100_000, 1 << 20))
+  while chains.slots.size < 1 << 18 { _ = chains.grow() }
+
+  // They may be a few that keep coming back, or nearly all different.
+  var parents = List.filled_by(each(10, 900), class => chains.add(empty, u32(class), 0))
+  for _ in 0..220_000 {
+    if chains.is_at_limit() and not chains.forget_without_freeing() { chains.forget(parents) }
+    if chains.is_crowded() {
+      new_ids = chains.grow()
+      for edit id in parents { id = new_ids[id] }
+    }
+
+    size = chains.slots.size
+    parent = parents[rng.below(parents.size)]
+    class = u32(size * rng.between(1, class_mask / size) - chains.slot_for(parent, 0, 0))
+    expect chains.slot_for(parent, class, 0) == 0
+    if chains.find(parent, class) is none { _ = chains.add(parent, class, 0) }
+  }
+
+  expect chains.added > 100_000
+  expect chains.slots.count(entry => entry != vacant) == chains.filled + 2
+}
+
 test "growing keeps every chain, however new or deep it is" {
   set_time_limit(120s)
   var rng = random.new(1), chains = Chains(1 << 20), ids: List<Id> = [empty]
