@@ -9,6 +9,7 @@
 part proofs/chains
 
 import bitset { BitSet }
+import cost
 import ./proofs/wrapping
 
 pub type Id = u32
@@ -55,6 +56,9 @@ pub type Chains {
   remembered: Size = 0,
   pub readonly limit: u32,
 
+  // The search for a spare slot has got this far.
+  swept: Size = 0,
+
   // Ids aren't freed again until this many chains have been added.
   next_freeing: Size = 0,
 
@@ -85,6 +89,9 @@ pub type Chains {
       if is_named(entry) { @oldest.has(u32(id)) }
     }
   }
+
+  // The search for a spare slot leaves none behind, so it never has to go back.
+  claim @swept < @slots.size and every id in 0..@swept { @slots[id] != vacant }
 
   // It keeps to its limit.
   claim named_count(@slots) <= @remembered <= @limit
@@ -324,17 +331,30 @@ fn Chains.place(edit self, parent: Id, entry: u32, chain: ProofOnly<List<u32>>) 
   claim if entry == nameless { not @remembers(result) }
   claim @differs_only_at(old self, result)
 
-  class = entry & class_mask
-
-  var passed: u64 = 0
-  while @slots[@slot_for(parent, class, passed)] != vacant { passed += 1 }
-
-  slot = @slot_for(parent, class, passed)
+  (slot, passed) = @find_vacancy(parent, entry & class_mask)
   @slots[slot] = after_passing(entry, passed)
   @meanings = proof_only(@meanings.with_item_at(slot, Meaning { chain, parent }))
   @filled += 1
   if @oldest.size < max_oldest { @oldest.push(u32(slot)) }
   u32(slot)
+}
+
+// Returns a vacant slot for a chain, and how many it passed over. One that no lookup would reach
+// takes any spare slot, so that it needn't pass over its earlier copies each time it comes back.
+inline fn Chains.find_vacancy(edit self, parent: Id, class: u32) -> (Size, u64) {
+  claim @slots.get(result.0) == vacant
+  claim result.1 > max_passed or result.0 == slot_at(@slots.size, @stride, parent, class, result.1)
+
+  // However chains collide, the work is bounded, apart from one sweep that all of them share.
+  claim @swept >= old @swept and cost.steps() <= max_passed + 2 + @swept - old @swept
+
+  for passed in 0..=max_passed {
+    slot = @slot_for(parent, class, u64(passed))
+    if @slots[slot] == vacant { return (slot, u64(passed)) }
+  }
+
+  while @slots[@swept] != vacant { @swept += 1 }
+  (@swept, max_passed + 1)
 }
 
 pub fn Chains.is_at_limit(self) -> Bool { @remembered == @limit and @limit > 0 }
@@ -381,6 +401,7 @@ pub fn Chains.forget(edit self, in_use: [Id]) {
   @slots[empty] = nameless
   @slots[unknown] = nameless
   @filled = 0
+  @swept = 0
   @oldest.clear()
   @remembered = 0
   @stride = stride_for(@slots.size)
@@ -432,6 +453,7 @@ pub fn Chains.grow(edit self) -> List<Id> {
   @stride = stride_for(size * 2)
   @meanings = proof_only(no_meanings(size * 2).with_item_at(unknown, @meanings[unknown]))
   @filled = 0
+  @swept = 0
   for id in @oldest.take() { @move_from(edit table, id) }
 
   for id in 0..size {

@@ -45,7 +45,7 @@ test "it's a Map that's emptied at its limit, and never reuses an id that's in u
   expect chains.slots.size <= max(64, 8 * limit)
 }
 
-// The proofs are about calls that return, and `place` only returns once it finds a vacant slot.
+// So none of a chain's tries is wasted on a slot that it has passed over.
 test "a chain can try every slot" {
   var chains = Chains(1)
   for _ in 0..8 {
@@ -56,6 +56,7 @@ test "a chain can try every slot" {
   }
 }
 
+// The proofs are about calls that return, and `find_vacancy` panics if no slot is vacant.
 test "slots stay vacant, however many ids are kept in use" {
   var chains = Chains(each(1, 7)), in_use: List<Id> = [empty]
   for class in 0..300 {
