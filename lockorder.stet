@@ -125,8 +125,10 @@ internal proof fn deadlock_is_warned_of<Site: Owned + Copy>(
 // All the events that have been accepted, in order.
 spec fn Validator.history(self) -> [Report<Site>] { @findings.history }
 
+spec fn Validator.has_core(self, core: Int) -> Bool { 0 <= core < @cores.size }
+
 spec fn Validator.is_possible(self, core: Int, event: Event<Site>) -> Bool {
-  0 <= core < @cores.size and state_of(@history(), core).allows(event)
+  @has_core(core) and state_of(@history(), core).allows(event)
 }
 
 // Whether the history is an earlier validator's, and then this event.
@@ -165,12 +167,15 @@ pub fn Validator.add_class(edit self, name: Str) -> Class {
 // Call this before the core waits for the lock, so that a warning comes even if the wait never
 // ends.
 pub inline fn Validator.acquire(edit self, core: Int, lock: Lock, take site: Site) fails Refusal {
-  claim succeeds == (0 <= core < old @cores.size and lock.class.index < old @class_names.size)
+  claim succeeds == (@has_core(core) and lock.class.index < old @class_names.size)
   claim if succeeds {
     @has_recorded(old self, core, :acquire(Acquisition { event: @events, core, lock, site }))
   }
 
   claim if fails { identical(self, old self) }
+  claim if fails {
+    if @has_core(core) { fails :unknown_class } else { fails :unknown_core }
+  }
 
   @check_core(core)
   if lock.class.index >= @class_names.size { fail :unknown_class }
@@ -240,6 +245,9 @@ pub inline fn Validator.release(edit self, core: Int, lock: Lock) fails Refusal 
   claim succeeds == (old self).is_possible(core, :release(lock))
   claim if succeeds { @has_recorded(old self, core, :release(lock)) }
   claim if fails { identical(self, old self) }
+  claim if fails {
+    if @has_core(core) { fails :not_held } else { fails :unknown_core }
+  }
 
   @check_core(core)
   @cores[core].release(lock)
@@ -251,9 +259,10 @@ pub inline fn Validator.release(edit self, core: Int, lock: Lock) fails Refusal 
 
 // Calls don't nest, so report the state that a core is left in, even if it was in it already.
 pub inline fn Validator.disable_interrupts(edit self, core: Int) fails Refusal {
-  claim succeeds == (0 <= core < old @cores.size)
+  claim succeeds == @has_core(core)
   claim if succeeds { @has_recorded(old self, core, :disable) }
   claim if fails { identical(self, old self) }
+  claim if fails { fails :unknown_core }
 
   @check_core(core)
 
@@ -265,9 +274,10 @@ pub inline fn Validator.disable_interrupts(edit self, core: Int) fails Refusal {
 }
 
 pub inline fn Validator.enable_interrupts(edit self, core: Int) fails Refusal {
-  claim succeeds == (0 <= core < old @cores.size)
+  claim succeeds == @has_core(core)
   claim if succeeds { @has_recorded(old self, core, :enable) }
   claim if fails { identical(self, old self) }
+  claim if fails { fails :unknown_core }
 
   @check_core(core)
 
@@ -294,6 +304,9 @@ pub inline fn Validator.enter_interrupt(edit self, core: Int) fails Refusal {
   claim succeeds == (old self).is_possible(core, :enter)
   claim if succeeds { @has_recorded(old self, core, :enter) }
   claim if fails { identical(self, old self) }
+  claim if fails {
+    if @has_core(core) { fails :interrupts_disabled } else { fails :unknown_core }
+  }
 
   @check_core(core)
   if not @cores[core].interrupts_enabled() { fail :interrupts_disabled }
@@ -312,6 +325,13 @@ pub inline fn Validator.exit_interrupt(edit self, core: Int) fails Refusal {
   claim succeeds == (old self).is_possible(core, :exit)
   claim if succeeds { @has_recorded(old self, core, :exit) }
   claim if fails { identical(self, old self) }
+  claim if not @has_core(core) {
+    fails :unknown_core
+  } else if state_of((old self).history(), core).waiting.is_empty() {
+    fails :not_in_handler
+  } else {
+    succeeds or fails :still_holding
+  }
 
   @check_core(core)
   @cores[core].exit_handler()
