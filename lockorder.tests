@@ -230,6 +230,21 @@ test "each kind of warning is explained" {
     """
 }
 
+test "an explanation keeps each part's own core, event and rank" {
+  var (validator, a, b, _) = setup()
+  nest_masked(edit validator, 1, [ranked(a, 3), b])
+  validator.disable_interrupts(1)
+  validator.acquire(1, ranked(b, -2), "early")
+  validator.enable_interrupts(1)
+  nest_in_handler(edit validator, 0, [ranked(a, -1)])
+  expect validator.warnings.map(warning => validator.explain(warning)).join("\n") == """
+    Possible deadlock at event 11: a is taken in a handler, and leads to b, which is held with interrupts enabled
+      core 0 took a[-1] (nest, event 11) in a handler
+      core 1 held a[3] (nest, event 2) and took b (nest, event 3)
+      core 1 held b[-2] (early, event 8) with interrupts enabled at event 9
+    """
+}
+
 // Each is how long after the last step it came, how long its first lock had been held, its core and
 // its ranks.
 type DrawnSteps = List<(u32, u32, u32, Int, Int)> where it.size <= 50
