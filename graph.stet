@@ -218,7 +218,8 @@ inline fn Graph.usable_edge(self, from: Size, to: Size, usable: Size) -> Edge? {
   }
 
   if not @has_edge(from, to) { return none }
-  edge = try @edges[from].first_where(edge => edge.to == to or edge.number >= usable)
+  edge = @edges[from].first_where(edge => edge.to == to or edge.number >= usable)
+    else panic("each neighbor has an edge")
   if edge.number < usable { edge } else { none }
 }
 
