@@ -457,6 +457,7 @@ pub fn Chains.grow(edit self) -> List<Id> {
   for id in @oldest.take() { @move_from(edit table, id) }
 
   for id in 0..size {
+    // Between moves, no chain is left waiting for its parent.
     invariant identical(table.original, old self)
       and table.is_moving_to(self)
       and table.is_at_rest()

@@ -111,9 +111,6 @@ proof fn locks_after_taking<Site: Owned + Copy>(
   claim every at, held in before.running { locks[at].lock() == held.lock }
   claim (state.filter & new_to_handlers != 0) == (before.waiting.size > 0)
   claim (state.filter & unexposed != 0) == before.is_enabled
-
-  last = Report<Site> { core, event: :acquire(taken) }
-  one_more_event(history, last)
 }
 
 proof fn earlier_ranks_are_checked<Site: Owned + Copy>(

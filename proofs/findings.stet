@@ -38,8 +38,6 @@ proof fn acquisition_is_seen<Site: Owned + Copy>(
   require state.follows(core, longer), event is :acquire(taken) and taken.event == longer.size
 
   claim has_just_taken(longer, core, locks) and last_is_seen(longer, core, locks, state.filter)
-
-  unfold state.follows(core, longer)
 }
 
 proof fn enabling_is_seen<Site: Owned + Copy>(

@@ -230,8 +230,6 @@ proof fn code_ids_carry_over<Site: Owned + Copy>(
   require locks_are_renamed(before, after, old_table, table),
     table.carries_over(old_table, old_chain, chain)
   claim code_has_right_ids(after, base, chain, table)
-
-  prove chain_of(after) == chain_of(before)
 }
 
 proof fn waiting_ids_carry_over<Site: Owned + Copy>(
