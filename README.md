@@ -57,8 +57,9 @@ Give the locks of one class different ranks, as in `Lock { class: barrier, rank:
     stet build demo/main.stet -o tmp/bridge && tmp/bridge
 
 This runs a bridge's firmware on four simulated cores, first as it should be and then with each of
-five planted mistakes. The validator warns of each within three swings. The simulated locks really
-block, and the deadlocks come 77 to 4,816 swings in, as here. `--seed N` changes the timing.
+five planted mistakes. The simulated locks really block. With the default seed, the validator warns
+of each mistake within three swings, and the deadlocks come 77 to 4,816 swings in, as here.
+`--seed N` changes the timing, and so those numbers.
 
 ```text
 Swing 77: DEADLOCK, with the span 45 degrees open, the barriers down and the lights red
@@ -88,6 +89,9 @@ the last two rows, `Validator<u32>.new(cores, max_chains: 0)` is faster. It's ma
 few thousand classes. Their memory grows with the square of their number, and a single line of
 20,000, each taken inside the last, took 42 s to learn.
 
+A release costs a step for each later lock that's still held. With locks released oldest first,
+2 million events took 0.15 s when 64 were held at once, and 9 s when 4,096 were.
+
 ## What's proved, and what's tested
 The claims are about the history of accepted events, and the slow search of it in history.stet.
 They're in lockorder.stet, evidence.stet and chains.stet, and their lemmas are in proofs/.
@@ -99,15 +103,18 @@ Proved, for histories of any length and any limit on chains:
 - **Cores never deadlock unwarned.** If the history leaves a ring of cores that each hold a lock and
   have last asked for the next one's, there's at least one warning. That includes a handler that
   asks for a lock which interrupted code holds.
-- **An event is refused exactly when it's impossible** after the ones before it, or names an unknown
-  core or class, and a refusal changes nothing. Each core's held locks, handlers and interrupt
-  switch are those that its events add up to.
+- **An event is refused exactly when it's impossible for its core,** after that core's own events,
+  or names a core or a class beyond those that the validator has. The `Refusal` gives the right
+  reason, and changes nothing. Each core's held locks, handlers and interrupt switch are those that
+  its events add up to. Nothing checks that two cores don't hold one lock at once.
 - **Evidence is real.** Each acquisition that `evidence` returns was reported with that event, core,
   lock and site, and together they add up to the warning's hazard.
 - **The table of chains** never takes one chain for another, and remembers no more than its limit.
   Adding a chain keeps what it's told under an id that wasn't in use, and changes no other chain.
   (With a limit of 0, all get one id, by which nothing can be found.) Each core's ids mean the same
   chains after the table forgets or grows, and a chain's marks leave out no check that's still due.
+  However chains collide, finding a slot for one takes at most 64 steps, plus its share of a sweep
+  of the table.
 
 Those proofs are about calls that return, and were run for the types of site that this project uses:
 Int, u32 and Text.
@@ -115,11 +122,12 @@ Int, u32 and Text.
 Only tested:
 - That calls return, and don't panic or hang. That includes `evidence` finding a path for every
   warning, and the table always having a vacant slot.
-- Which `Refusal` is given, and the words of `explain`.
+- The words of `explain`.
 - That all of a warning's evidence had happened by its event, is the first of its kind, and takes
   the shortest path, and the order of one event's warnings. These are compared with a plain
   validator (tests/plain.tests).
-- That a chain which was added is found again. The speed rests on that, and no warning does.
+- That a chain which was added is found again. The speed rests on that, and no warning does. (One
+  that finds all 63 of its slots taken isn't remembered, and is checked each time.)
 - The speed, the memory, and the demo's warnings and deadlocks.
 
 The tests also compare the warnings with a second slow search, which shares no code with the claims
