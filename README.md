@@ -113,8 +113,7 @@ Proved, for histories of any length and any limit on chains:
   Adding a chain keeps what it's told under an id that wasn't in use, and changes no other chain.
   (With a limit of 0, all get one id, by which nothing can be found.) Each core's ids mean the same
   chains after the table forgets or grows, and a chain's marks leave out no check that's still due.
-  However chains collide, finding a slot for one takes at most 64 steps, plus its share of a sweep
-  of the table.
+  The search for a new chain's slot can't hang.
 
 Those proofs are about calls that return, and were run for the types of site that this project uses:
 Int, u32 and Text.
@@ -128,7 +127,7 @@ Only tested:
   validator (tests/plain.tests).
 - That a chain which was added is found again. The speed rests on that, and no warning does. (One
   that finds all 63 of its slots taken isn't remembered, and is checked each time.)
-- The speed, the memory, and the demo's warnings and deadlocks.
+- The speed, even when chains collide, the memory, and the demo's warnings and deadlocks.
 
 The tests also compare the warnings with a second slow search, which shares no code with the claims
 (tests/history.tests), and run a thousand random firmwares on simulated cores whose locks really

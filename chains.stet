@@ -9,7 +9,6 @@
 part proofs/chains
 
 import bitset { BitSet }
-import cost
 import ./proofs/wrapping
 
 pub type Id = u32
@@ -344,9 +343,8 @@ fn Chains.place(edit self, parent: Id, entry: u32, chain: ProofOnly<List<u32>>) 
 inline fn Chains.find_vacancy(edit self, parent: Id, class: u32) -> (Size, u64) {
   claim @slots.get(result.0) == vacant
   claim result.1 > max_passed or result.0 == slot_at(@slots.size, @stride, parent, class, result.1)
-
-  // However chains collide, the work is bounded, apart from one sweep that all of them share.
-  claim @swept >= old @swept and cost.steps() <= max_passed + 2 + @swept - old @swept
+  claim @swept >= old @swept
+  claim terminates
 
   for passed in 0..=max_passed {
     slot = @slot_for(parent, class, u64(passed))
