@@ -92,6 +92,15 @@ few thousand classes. Their memory grows with the square of their number, and a 
 A release costs a step for each later lock that's still held. With locks released oldest first,
 2 million events took 0.15 s when 64 were held at once, and 9 s when 4,096 were.
 
+## Limits
+- Locks belong to cores. If a task is switched out while it holds one, the next task's locks count
+  as taken inside it, and a release on another core is refused.
+- Every acquisition is taken to be exclusive, and able to wait. There are no shared locks or
+  try-locks.
+- Two cores holding one lock at once goes unnoticed.
+- Use a class or a warning only with the validator that it came from, since another may refuse it,
+  panic, or take it for one of its own.
+
 ## What's proved, and what's tested
 The claims are about the history of accepted events, and the slow search of it in history.stet.
 They're in lockorder.stet, evidence.stet and chains.stet, and their lemmas are in proofs/.
@@ -133,5 +142,4 @@ The tests also compare the warnings with a second slow search, which shares no c
 (tests/history.tests), and run a thousand random firmwares on simulated cores whose locks really
 block. None of those deadlocks without a warning.
 
-Indexes and counts are checked at run time. Use a class or a warning only with the validator that it
-came from, since another may refuse it, panic, or take it for one of its own.
+Indexes and counts are checked at run time.
