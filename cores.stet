@@ -1,4 +1,4 @@
-// Keeps each core's held locks, handlers and interrupt switch, and the ids of its chains.
+// Keeps each core's held locks, handlers, level and interrupt switch, and the ids of its chains.
 
 part of lockorder
 
@@ -23,8 +23,23 @@ const repeats_class: chains.Marks = 1 << 29
 const new_to_handlers: chains.Marks = 1 << 30
 const unexposed: chains.Marks = 1 << 31
 
+// One scale for handlers. It's a handler's priority, or the top if it has none, and 0 for other
+// code.
+type Urgency = u16 where it <= top_urgency
+
+const top_urgency = 256
+
+// Returns none if the priority is out of range.
+inline fn urgency_of(priority: Int?) -> Urgency? {
+  number = priority else return top_urgency
+  u16(try Priority.of(number))
+}
+
+// How urgent a piece of code is, the level that it started with, and the one that it has now.
+type Levels { urgency: Urgency = 0, start: u8 = 0, current: u8 = 0 }
+
 // Code that's waiting for a handler to return.
-type Interrupted { base: Size, chain: chains.Id, filter: chains.Filter }
+type Interrupted { base: Size, chain: chains.Id, filter: chains.Filter, levels: Levels }
 
 type Core<Site: Owned + Copy> {
   // These are in the order that they were taken. Those before `base` belong to interrupted code.
@@ -37,6 +52,7 @@ type Core<Site: Owned + Copy> {
 
   // Has the marks that matter here, and so says whether interrupts are enabled.
   filter: chains.Filter = chains.filter(repeats_class | unexposed),
+  levels: Levels = Levels {},
   interrupted: List<Interrupted> = [],
 }
   claim @base <= @held.size
@@ -82,6 +98,12 @@ inline fn Core.switch_interrupts(edit self, is_enabled: Bool) {
   claim @goes_through(old self, if is_enabled { :enable } else { :disable })
 
   if is_enabled { @filter |= unexposed } else { @filter &= ~unexposed }
+}
+
+inline fn Core.set_level(edit self, level: Level) {
+  claim @goes_through(old self, :set_level(level))
+
+  @levels.current = max(u8(level), @levels.start)
 }
 
 inline fn Core.release(edit self, lock: Lock) fails Refusal {
@@ -137,14 +159,21 @@ fn Core.release_early(edit self, lock: Lock) fails Refusal {
   proof lock_is_released(old self, self, at)
 }
 
-inline fn Core.enter_handler(edit self) {
-  proved require @interrupts_enabled()
-  claim @goes_through(old self, :enter)
+inline fn Core.enter_handler(edit self, urgency: Urgency) {
+  proved require @interrupts_enabled(), urgency > @levels.current
+  claim @goes_through(old self, :enter(Priority.of(urgency)))
 
-  @interrupted.push(Interrupted { base: @base, chain: @chain, filter: @filter })
+  @interrupted.push(Interrupted { base: @base, chain: @chain, filter: @filter, levels: @levels })
   @base = @held.size
   @chain = chains.empty
-  @filter = chains.filter(repeats_class | new_to_handlers)
+  if urgency == top_urgency {
+    @filter = chains.filter(repeats_class | new_to_handlers)
+    @levels = Levels { urgency, start: @levels.current, current: @levels.current }
+  } else {
+    @filter = chains.filter(repeats_class | new_to_handlers | unexposed)
+    @levels = Levels { urgency, start: u8(urgency), current: u8(urgency) }
+  }
+
   proof code_waits(old self, self)
 }
 
@@ -160,6 +189,7 @@ inline fn Core.exit_handler(edit self) fails Refusal {
   @base = resumed.base
   @chain = resumed.chain
   @filter = resumed.filter
+  @levels = resumed.levels
   proof code_waits(self, old self)
 }
 

@@ -7,16 +7,25 @@ spec type Event<Site: Owned + Copy> =
   | release(Lock)
   | disable
   | enable
-  | enter
+  | set_level(Int)
+  | enter(priority: Int?)
   | exit
 
 spec data Report<Site: Owned + Copy> { core: Int, event: Event<Site> }
 
-// The locks of the code that's running on a core, and of each piece of code that's waiting for a
-// handler to return. They're in the order that they were taken.
+// What a piece of code is, and the level that it has. Code that isn't a handler has an urgency of
+// 0, and a handler has its priority, or else 256.
+spec data Context { urgency: Int = 0, first_level: Int = 0, level: Int = 0 }
+
+// Code that's waiting for a handler to return.
+spec data Waiting<Site: Owned + Copy> { locks: List<Acquisition<Site>>, context: Context }
+
+// The locks and context of the code that's running on a core, and the code that it has interrupted.
+// Locks are in the order that they were taken.
 spec data CoreState<Site: Owned + Copy> {
   running: List<Acquisition<Site>> = [],
-  waiting: List<List<Acquisition<Site>>> = [],
+  context: Context = Context {},
+  waiting: List<Waiting<Site>> = [],
   is_enabled: Bool = true,
 }
 
@@ -24,7 +33,9 @@ spec fn CoreState.allows(self, event: Event<Site>) -> Bool {
   match event {
     :acquire(_) | :disable | :enable => true
     :release(lock) => any held in @running { held.lock == lock }
-    :enter => @is_enabled
+    :set_level(level) => 0 <= level <= 255
+    :enter(none) => @is_enabled
+    :enter(some(priority)) => @is_enabled and 1 <= priority <= 255 and priority > @context.level
     :exit => @waiting.size > 0 and @running.is_empty()
   }
 }
@@ -39,9 +50,22 @@ spec fn CoreState.after(self, event: Event<Site>) -> CoreState<Site> {
     }
     :disable => CoreState { ..self, is_enabled: false }
     :enable => CoreState { ..self, is_enabled: true }
-    :enter => CoreState { running: [], waiting: @waiting + [@running], is_enabled: false }
+    :set_level(level) => CoreState {
+      ..self,
+      context: Context { ..@context, level: max(level, @context.first_level) },
+    }
+    :enter(priority) => {
+      level = priority else @context.level
+      CoreState {
+        running: [],
+        context: Context { urgency: priority else 256, first_level: level, level },
+        waiting: @waiting + [Waiting { locks: @running, context: @context }],
+        is_enabled: priority is not none,
+      }
+    }
     :exit => CoreState {
-      running: @waiting[@waiting.size - 1],
+      running: @waiting[@waiting.size - 1].locks,
+      context: @waiting[@waiting.size - 1].context,
       waiting: @waiting[..@waiting.size - 1],
       is_enabled: true,
     }
@@ -187,8 +211,8 @@ internal proof fn links_are_steps<Site: Owned + Copy>(history: [Report<Site>], l
 spec fn CoreState.waits_for(self, wanted: Lock, held: Lock) -> Bool {
   @running.last()?.lock == wanted
     and ((any other in @running[..@running.size - 1] { other.lock == held })
-      or any locks in @waiting {
-        any other in locks { other.lock == held }
+      or any code in @waiting {
+        any other in code.locks { other.lock == held }
       })
 }
 

@@ -23,6 +23,10 @@ Class is Equal
 // One lock. Its rank tells it from the others of its class, which may only nest by rising rank.
 pub data Lock { class: Class, rank: Int = 0 }
 
+// An interrupt can arrive only if its priority is above its core's level.
+pub type Priority = Int where 1 <= it <= 255
+pub type Level = Int where 0 <= it <= 255
+
 // A lock being taken. The event is its position among all that the validator has accepted, from 1.
 pub data Acquisition<Site: Owned + Copy> { event: Size, core: Size, lock: Lock, site: Site }
 
@@ -54,6 +58,8 @@ pub table Refusal     | reason: Str {
   interrupts_disabled | "an interrupt arrived while interrupts were disabled"
   not_in_handler      | "the core isn't in an interrupt handler"
   still_holding       | "an interrupt handler returned while it held a lock"
+  out_of_range        | "a priority has to be from 1 to 255, and a level from 0 to 255"
+  masked              | "an interrupt arrived whose priority wasn't above the core's level"
 }
 
 Refusal is Shown {
@@ -69,7 +75,8 @@ pub type Validator<Site: Owned + Copy> {
   checked: Chains,
   findings: Findings<Site> = Findings {},
 }
-  // Each core's held locks, handlers and interrupt switch are those that its events add up to.
+  // Each core's held locks, handlers, level and interrupt switch are those that its events add up
+  // to.
   claim @events == @findings.history.size and follow(@cores, @findings.history)
 
   // Each id that a core has stands for the locks that it took before.
@@ -141,8 +148,8 @@ spec fn Validator.has_recorded(
   identical(@history(), earlier.history() + [Report { core, event }])
 }
 
-// The cores are numbered from 0, and start with interrupts enabled. Once `max_chains` chains are
-// remembered, it forgets them and starts again, which changes only its speed.
+// The cores are numbered from 0, and start at level 0 with interrupts enabled. Once `max_chains`
+// chains are remembered, it forgets them and starts again, which changes only its speed.
 pub fn Validator.new(cores: Size, max_chains: u32 = default_max_chains) -> Validator<Site> {
   claim result.history().is_empty() and result.class_names.is_empty()
   claim result.cores.size == cores and result.checked.limit == max_chains
@@ -299,28 +306,56 @@ pub inline fn Validator.enable_interrupts(edit self, core: Int) fails Refusal {
   )
 }
 
-// A handler starts with interrupts disabled. If it enables them, it can be interrupted in turn.
-pub inline fn Validator.enter_interrupt(edit self, core: Int) fails Refusal {
-  claim succeeds == (old self).is_possible(core, :enter)
-  claim if succeeds { @has_recorded(old self, core, :enter) }
+// Masks the interrupts whose priority is no higher than this. In a handler, a level below the one
+// that it started with gives that starting level.
+pub inline fn Validator.set_level(edit self, core: Int, level: Int) fails Refusal {
+  claim succeeds == (@has_core(core) and 0 <= level <= 255)
+  claim if succeeds { @has_recorded(old self, core, :set_level(level)) }
   claim if fails { identical(self, old self) }
   claim if fails {
-    if @has_core(core) { fails :interrupts_disabled } else { fails :unknown_core }
+    if @has_core(core) { fails :out_of_range } else { fails :unknown_core }
   }
 
   @check_core(core)
+  wanted = Level.of(level) else fail :out_of_range
+
+  @events += 1
+  @cores[core].set_level(wanted)
+  proof one_core_moves(old @cores, @cores, @findings.history, core, :set_level(level))
+  @findings.record(core, proof_only(:set_level(level)))
+}
+
+// A handler starts at its priority as its level, with interrupts enabled. One with no priority is
+// more urgent than any other, and starts at the level that it found, with interrupts disabled.
+pub inline fn Validator.enter_interrupt(edit self, core: Int, priority: Int? = none) fails Refusal {
+  claim succeeds == (old self).is_possible(core, :enter(priority))
+  claim if succeeds { @has_recorded(old self, core, :enter(priority)) }
+  claim if fails { identical(self, old self) }
+  claim if not @has_core(core) {
+    fails :unknown_core
+  } else if priority is some(number) and not 1 <= number <= 255 {
+    fails :out_of_range
+  } else if not state_of((old self).history(), core).is_enabled {
+    fails :interrupts_disabled
+  } else {
+    succeeds or fails :masked
+  }
+
+  @check_core(core)
+  urgency = urgency_of(priority) else fail :out_of_range
   if not @cores[core].interrupts_enabled() { fail :interrupts_disabled }
+  if urgency <= @cores[core].levels.current { fail :masked }
 
   if @cores[core].chain == chains.unknown { @update_chains(core) }
   @events += 1
   spec before = @cores
-  @cores[core].enter_handler()
-  proof one_core_moves(before, @cores, @findings.history, core, :enter)
-  proof nothing_is_new(@findings.known(), @findings.history, core, :enter, old @events)
-  @findings.record(core, proof_only(:enter))
+  @cores[core].enter_handler(urgency)
+  proof one_core_moves(before, @cores, @findings.history, core, :enter(priority))
+  proof nothing_is_new(@findings.known(), @findings.history, core, :enter(priority), old @events)
+  @findings.record(core, proof_only(:enter(priority)))
 }
 
-// The interrupted code resumes with interrupts enabled, as it had them.
+// The interrupted code resumes at its own level and with interrupts enabled, as it had them.
 pub inline fn Validator.exit_interrupt(edit self, core: Int) fails Refusal {
   claim succeeds == (old self).is_possible(core, :exit)
   claim if succeeds { @has_recorded(old self, core, :exit) }

@@ -46,6 +46,7 @@ test "an unknown core or class is refused" {
   expect validator.release(core, a) fails :unknown_core
   expect validator.disable_interrupts(core) fails :unknown_core
   expect validator.enable_interrupts(core) fails :unknown_core
+  expect validator.set_level(core, 256) fails :unknown_core
   expect validator.enter_interrupt(core) fails :unknown_core
   expect validator.exit_interrupt(core) fails :unknown_core
 

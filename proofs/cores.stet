@@ -1,4 +1,5 @@
-// Why each core's held locks, handlers and interrupt switch are those that its events add up to.
+// Why each core's held locks, handlers, level and interrupt switch are those that its events add up
+// to.
 
 part of lockorder
 
@@ -9,23 +10,29 @@ spec fn acquisitions<Site: Owned + Copy>(locks: [Held<Site>], core: Size) -> [Ac
   locks.map(held => held.acquisition(core))
 }
 
+spec fn Levels.context(self) -> Context {
+  Context { urgency: @urgency, first_level: @start, level: @current }
+}
+
 // Splits the locks of a core's interrupted code among the pieces that hold them.
 spec fn waiting_locks<Site: Owned + Copy>(
   locks: [Acquisition<Site>],
   interrupted: [Interrupted],
-) -> [List<Acquisition<Site>>] {
+) -> [Waiting<Site>] {
   opaque
 
   claim result.size == interrupted.size
 
   last = interrupted.last() else return []
   base = min(last.base, locks.size)
-  waiting_locks(locks[..base], interrupted[..interrupted.size - 1]) + [locks[base..]]
+  waiting_locks(locks[..base], interrupted[..interrupted.size - 1])
+    + [Waiting { locks: locks[base..], context: last.levels.context() }]
 }
 
 spec fn Core.state(self, core: Size) -> CoreState<Site> {
   CoreState {
     running: acquisitions(@held[@base..], core),
+    context: @levels.context(),
     waiting: waiting_locks(acquisitions(@held[..@base], core), @interrupted),
     is_enabled: @interrupts_enabled(),
   }
@@ -74,14 +81,19 @@ spec fn Held.is_same_lock(self, other: Held<Site>) -> Bool {
   identical(self, Held { ..other, parent: @parent })
 }
 
+spec fn Interrupted.is_same_code(self, other: Interrupted) -> Bool {
+  @base == other.base and @levels == other.levels
+}
+
 // Whether two cores differ only in their ids.
 spec fn Core.has_same_locks(self, other: Core<Site>) -> Bool {
   @base == other.base
     and @filter == other.filter
+    and @levels == other.levels
     and @held.size == other.held.size
     and @interrupted.size == other.interrupted.size
     and (every at, held in @held { held.is_same_lock(other.held[at]) })
-    and (every depth, waiting in @interrupted { waiting.base == other.interrupted[depth].base })
+    and (every depth, waiting in @interrupted { waiting.is_same_code(other.interrupted[depth]) })
 }
 
 spec fn have_same_locks<Site: Owned + Copy>(cores: [Core<Site>], others: [Core<Site>]) -> Bool {
@@ -93,7 +105,7 @@ proof fn waiting_locks_ignore_ids<Site: Owned + Copy>(
   a: [Interrupted],
   b: [Interrupted],
 ) {
-  require a.size == b.size, every depth, waiting in a { waiting.base == b[depth].base }
+  require a.size == b.size, every depth, waiting in a { waiting.is_same_code(b[depth]) }
   decreases a.size
   claim identical(waiting_locks(locks, a), waiting_locks(locks, b))
 
@@ -120,7 +132,8 @@ proof fn state_ignores_ids<Site: Owned + Copy>(
 spec fn Core.is_without(self, before: Core<Site>, at: Size) -> Bool {
   before.base <= at < before.held.size
     and @held.size == before.held.size - 1
-    and (@base, @filter, @interrupted) == (before.base, before.filter, before.interrupted)
+    and (@base, @filter, @levels, @interrupted)
+      == (before.base, before.filter, before.levels, before.interrupted)
     and identical(@held[..at], before.held[..at])
     and @id_before(at) == before.id_before(at)
     and every later in at..@held.size {
@@ -147,16 +160,30 @@ spec fn Core.has_interrupted(self, outside: Core<Site>) -> Bool {
     and @base == @held.size
     and outside.interrupts_enabled()
     and @interrupted
-      == outside.interrupted
-        + [Interrupted { base: outside.base, chain: outside.chain, filter: outside.filter }]
+      == outside.interrupted + [
+        Interrupted {
+          base: outside.base,
+          chain: outside.chain,
+          filter: outside.filter,
+          levels: outside.levels,
+        },
+      ]
 }
 
 // Entering a handler and leaving it undo each other.
 proof fn code_waits<Site: Owned + Copy>(outside: Core<Site>, inside: Core<Site>) {
+  spec priority = Priority.of(inside.levels.urgency)
+  spec level = priority else outside.levels.current
+
   require inside.has_interrupted(outside)
+
   claim outside.goes_through(inside, :exit)
-  claim if inside.chain == chains.empty and not inside.interrupts_enabled() {
-    inside.goes_through(outside, :enter)
+  claim if inside.chain == chains.empty
+      and inside.levels.urgency > outside.levels.current
+      and inside.levels.start == level
+      and inside.levels.current == level
+      and inside.interrupts_enabled() == (priority is not none) {
+    inside.goes_through(outside, :enter(priority))
   }
 
   prove every table: Chains {

@@ -88,8 +88,8 @@ proof fn held_locks_are_covered<Site: Owned + Copy>(
     not state.is_enabled or known.exposed.has(held.lock.class.index)
   }
 
-  claim if state.waiting.last() is some(locks) {
-    every held in locks { known.exposed.has(held.lock.class.index) }
+  claim if state.waiting.last() is some(code) {
+    every held in code.locks { known.exposed.has(held.lock.class.index) }
   }
 
   held_locks_are_seen(history, core, events)
@@ -157,7 +157,7 @@ proof fn nothing_is_new<Site: Owned + Copy>(
 ) {
   require known.covers(history),
     events == history.size,
-    event is :release(_) | :disable | :enter | :exit
+    event is :release(_) | :disable | :enter(_) | :exit
   claim known.covers(history + [Report { core, event }])
 
   held_locks_are_covered(known, history, core, events)

@@ -141,8 +141,8 @@ proof fn wait_moves_on<Site: Owned + Copy>(
   if earlier.find_where(other => other.lock == held) is some(at) {
     step_moves_on(history, first, Step { held: state.running[at], taken })
   } else {
-    prove every depth, locks in state.waiting {
-      every other in locks {
+    prove every depth, code in state.waiting {
+      every other in code.locks {
         if other.lock == held { is_no_earlier(history, first, wanted) and wanted != first }
       }
     } by {

@@ -79,7 +79,7 @@ spec fn was_exposed<Site: Owned + Copy>(history: [Report<Site>], held: Acquisiti
 
 spec fn CoreState.is_seen_in(self, history: [Report<Site>]) -> Bool {
   has_seen(history, @running, @waiting.size > 0, @is_enabled)
-    and every depth, locks in @waiting { has_seen(history, locks, depth > 0, true) }
+    and every depth, code in @waiting { has_seen(history, code.locks, depth > 0, true) }
 }
 
 // The locks of running code are exposed by any event that leaves its interrupts enabled.

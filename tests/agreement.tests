@@ -142,3 +142,23 @@ test "thousands of events end with the hazards that the slow search finds" (seed
 
   expect trial.validator.chains_checked() > 150
 }
+
+// The ends of both ranges, and the numbers just outside them.
+const numbers: [Int; 8] = [-1, 0, 1, 2, 3, 254, 255, 256]
+
+fn interrupt_event(edit rng: random.Rng) -> Event {
+  number = numbers[rng.below(numbers.size)]
+  match rng.below(10) {
+    0 => :disable
+    1 | 2 => :enable
+    3 | 4 => :set_level(number)
+    5 => :enter
+    6 | 7 => :enter_at(number)
+    else => :exit
+  }
+}
+
+test "interrupts and levels are refused as the slow search refuses them" (seed: u32) {
+  var rng = random.new(seed), trial = Trial(1, 0)
+  for _ in 0..100 { trial.play(rng.below(cores), interrupt_event(edit rng)) }
+}

@@ -8,7 +8,9 @@ pub fn tell(edit validator: Validator<Int>, core: Int, event: Event, site: Int) 
     :release(lock) => validator.release(core, lock)
     :disable => validator.disable_interrupts(core)
     :enable => validator.enable_interrupts(core)
+    :set_level(level) => validator.set_level(core, level)
     :enter => validator.enter_interrupt(core)
+    :enter_at(priority) => validator.enter_interrupt(core, priority)
     :exit => validator.exit_interrupt(core)
   }
 }

@@ -2,13 +2,26 @@
 // package's data types, and none of its code.
 import lockorder { Acquisition, Class, Evidence, Hazard, Lock, Refusal, Step }
 
-pub type Event = acquire(Lock) | release(Lock) | disable | enable | enter | exit
+pub type Event =
+  | acquire(Lock)
+  | release(Lock)
+  | disable
+  | enable
+  | set_level(Int)
+  | enter
+  | enter_at(priority: Int)
+  | exit
+
+// The priority is the one that it arrived with. The level found is that of the code it interrupted.
+pub data Handler { priority: Int?, level_found: Int }
 
 // A core's state just after one of its events. There's a list of locks for its main code, and one
 // for each handler that it's in.
 pub data Snapshot {
   core: Int,
   frames: List<List<Acquisition<Int>>> = [[]],
+  handlers: List<Handler> = [],
+  level: Int = 0,
   is_enabled: Bool = true,
   taken: Acquisition<Int>? = none,
 }
@@ -23,7 +36,10 @@ pub fn refusal(history: [Snapshot], core: Int, event: Event) -> Refusal? {
   state = latest(history, core)
   match event {
     :release(lock) if not state.running().any(held => held.lock == lock) => :not_held
-    :enter if not state.is_enabled => :interrupts_disabled
+    :set_level(level) if level < 0 or level > 255 => :out_of_range
+    :enter_at(priority) if priority < 1 or priority > 255 => :out_of_range
+    :enter | :enter_at(_) if not state.is_enabled => :interrupts_disabled
+    :enter_at(priority) if priority <= state.level => :masked
     :exit if state.frames.size == 1 => :not_in_handler
     :exit if not state.running().is_empty() => :still_holding
     else => none
@@ -44,8 +60,26 @@ pub fn record(edit history: List<Snapshot>, core: Size, event: Event, site: Int)
       _ = state.frames[top].remove(at)
     }
     :disable | :enable => {}
-    :enter => state.frames.push([])
-    :exit => _ = state.frames.pop()
+    :set_level(level) => {
+      state.level = level
+      if state.handlers.last() is some(handler) {
+        state.level = max(level, handler.priority else handler.level_found)
+      }
+    }
+    :enter => {
+      state.frames.push([])
+      state.handlers.push(Handler { priority: none, level_found: state.level })
+    }
+    :enter_at(priority) => {
+      state.frames.push([])
+      state.handlers.push(Handler { priority, level_found: state.level })
+      state.level = priority
+    }
+    :exit => {
+      _ = state.frames.pop()
+      handler = state.handlers.pop() else panic("not in a handler")
+      state.level = handler.level_found
+    }
   }
 
   if event is :disable | :enter { state.is_enabled = false }

@@ -60,6 +60,7 @@ pub fn Plain.tell(edit self, core: Size, event: Event, site: Int) {
       state.base = state.held.size
       state.is_enabled = false
     }
+    :set_level(_) | :enter_at(_) => panic("it has no priorities")
     :exit => {
       edit state = @cores[core]
       state.base = state.interrupted.pop() else panic("not in a handler")

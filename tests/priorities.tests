@@ -1,0 +1,56 @@
+// Examples of priorities and levels, as a user of the package sees them.
+import lockorder { Lock, Validator }
+
+// A validator for two cores, and a brake, a valve and a log.
+fn setup() -> (Validator<Text>, Lock, Lock, Lock) {
+  var validator = Validator<Text>.new(2)
+  brake = Lock { class: validator.add_class("brake") }
+  valve = Lock { class: validator.add_class("valve") }
+  log = Lock { class: validator.add_class("log") }
+  (validator, brake, valve, log)
+}
+
+test "the first reason that applies is given for a refusal" {
+  var (validator, _, _, _) = setup()
+  for priority in [0, 256, Int.min_value(), Int.max_value()] {
+    expect validator.enter_interrupt(0, priority) fails :out_of_range
+  }
+
+  for level in [-1, 256, Int.min_value(), Int.max_value()] {
+    expect validator.set_level(0, level) fails :out_of_range
+  }
+
+  expect validator.enter_interrupt(2, priority: 0) fails :unknown_core
+  validator.set_level(0, 4)
+  expect validator.enter_interrupt(0, priority: 4) fails :masked
+  validator.disable_interrupts(0)
+  expect validator.enter_interrupt(0, priority: 4) fails :interrupts_disabled
+  expect validator.enter_interrupt(0, priority: 0) fails :out_of_range
+  validator.enable_interrupts(0)
+  validator.enter_interrupt(0, priority: 5)
+  expect validator.events == 4
+}
+
+test "a handler with no priority keeps the level that it found, and no level masks it" {
+  var (validator, _, _, _) = setup()
+  validator.set_level(0, 7)
+  validator.enter_interrupt(0)
+  validator.set_level(0, 0)
+  expect validator.enter_interrupt(0, priority: 8) fails :interrupts_disabled
+  validator.enable_interrupts(0)
+  expect validator.enter_interrupt(0, priority: 7) fails :masked
+  validator.enter_interrupt(0, priority: 8)
+  validator.set_level(0, 255)
+  expect validator.enter_interrupt(0, priority: 255) fails :masked
+  validator.enter_interrupt(0)
+}
+
+test "interrupted code gets its own level back, with interrupts enabled" {
+  var (validator, _, _, _) = setup()
+  validator.set_level(0, 3)
+  validator.enter_interrupt(0, priority: 9)
+  validator.disable_interrupts(0)
+  validator.exit_interrupt(0)
+  expect validator.enter_interrupt(0, priority: 3) fails :masked
+  validator.enter_interrupt(0, priority: 4)
+}
