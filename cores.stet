@@ -18,7 +18,9 @@ fn Held.acquisition(self, core: Size) -> Acquisition<Site> {
 }
 
 // A chain's marks say what may be left to check when it's taken again, since it has only classes.
-// Its last class also comes earlier in it, or hadn't yet been in a handler, or been exposed.
+// Its last class also comes earlier in it, or hadn't yet been in a handler of the top urgency, or
+// been exposed at level 0. So a class that only meets priorities or raised levels is checked each
+// time.
 const repeats_class: chains.Marks = 1 << 29
 const new_to_handlers: chains.Marks = 1 << 30
 const unexposed: chains.Marks = 1 << 31

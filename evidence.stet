@@ -29,9 +29,9 @@ spec fn backs<Site: Owned + Copy>(
       steps.last()?.held.lock.class == held and is_route(history, steps, taken, taken)
     (:nesting(step), :nesting(class)) =>
       is_route(history, [step], class, class) and step.is_misnested()
-    (:interrupt(taken, steps, exposure), :interrupt(in_handler, exposed)) => is_handler_use(
-      history, taken,
-    )
+    (:interrupt(taken, steps, exposure), :interrupt(in_handler, exposed)) => (any urgency: Urgency {
+      is_handler_use(history, HandlerUse { taken, urgency })
+    })
       and taken.lock.class == in_handler
       and is_route(history, steps, in_handler, exposed)
       and is_exposure(history, exposure)
@@ -68,9 +68,12 @@ fn Findings.evidence(self, warning: Warning) -> Evidence<Site> {
     }
     :nesting(class) => :nesting(@misnested.get(class) else panic(foreign_warning))
     :interrupt(in_handler, exposed) => {
-      acquisition = @first_in_handler.get(in_handler) else panic(foreign_warning)
-      exposure = @first_exposure.get(exposed) else panic(foreign_warning)
-      :interrupt(acquisition, @steps_between(in_handler, exposed, warning.event), exposure)
+      uses = @handler_uses.get(in_handler) else panic(foreign_warning)
+      use = uses.last_where(use => use.taken.event <= warning.event) else panic(foreign_warning)
+      exposures = @exposures.get(exposed) else panic(foreign_warning)
+      exposure = exposures.last_where(exposure => exposure.event <= warning.event)
+        else panic(foreign_warning)
+      :interrupt(use.taken, @steps_between(in_handler, exposed, warning.event), exposure)
     }
   }
 }

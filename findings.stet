@@ -3,6 +3,9 @@
 
 part of lockorder
 
+// A lock being taken by a handler.
+type HandlerUse<Site: Owned + Copy> { taken: Acquisition<Site>, urgency: Urgency }
+
 type Findings<Site: Owned + Copy> {
   // Has an edge from each class to those that were taken while it was held. An edge that closes a
   // cycle is kept too, since it may be part of more. The step with an edge's number is the first
@@ -14,11 +17,17 @@ type Findings<Site: Owned + Copy> {
   misnested: Map<Class, Step<Site>> = Map(),
 
   // The classes that handlers have taken, and those that have been held with interrupts enabled.
-  // The sets are for speed, and the Maps have each class's first time, for evidence.
   in_handlers: BitSet = BitSet.new(),
   exposed: BitSet = BitSet.new(),
-  first_in_handler: Map<Class, Acquisition<Site>> = Map(),
-  first_exposure: Map<Class, Exposure<Site>> = Map(),
+
+  // Each class's highest urgency in a handler, and its lowest level with interrupts enabled. Like
+  // the sets, these only reach as far as the last class that's in them.
+  highest_urgencies: List<Urgency> = [],
+  lowest_levels: List<Urgency> = [],
+
+  // For evidence, each time that a class's highest urgency rose, or its lowest level fell.
+  handler_uses: Map<Class, List<HandlerUse<Site>>> = Map(),
+  exposures: Map<Class, List<Exposure<Site>>> = Map(),
 
   // The events that it has been told of. This takes no time or memory.
   history: ProofOnly<List<Report<Site>>> = proof_only([]),
@@ -33,18 +42,42 @@ type Findings<Site: Owned + Copy> {
     is_step(@history, step) and step.is_misnested() and step.taken.lock.class == class
   }
 
-  claim every class, taken in @first_in_handler {
-    is_handler_use(@history, taken) and taken.lock.class == class
+  claim every class, uses in @handler_uses {
+    every use in uses {
+      is_handler_use(@history, use) and use.taken.lock.class == class
+    }
   }
 
-  claim every class, exposure in @first_exposure {
-    is_exposure(@history, exposure) and exposure.held.lock.class == class
+  claim every class, exposures in @exposures {
+    every exposure in exposures {
+      is_exposure(@history, exposure) and exposure.held.lock.class == class
+    }
+  }
+
+  // The sets and the lists of numbers are for speed, and only say what the latest of those do.
+  claim every class: Class {
+    highest = @known().highest_urgency(class.index)
+    @in_handlers.has(class.index) == (highest > 0)
+      and (highest == 0
+        or (@handler_uses.get(class) is some(uses) and uses.last()?.urgency == highest))
   }
 
   claim every class: Class {
-    @in_handlers.has(class.index) == @first_in_handler.has(class)
-      and @exposed.has(class.index) == @first_exposure.has(class)
+    lowest = @known().lowest_level(class.index)
+    @exposed.has(class.index) == (lowest < top_urgency)
+      and (lowest == top_urgency
+        or (@exposures.get(class) is some(exposures) and exposures.last()?.level == lowest))
   }
+
+// This is 0 if no handler has taken the class.
+inline fn Findings.highest_urgency(self, index: Size) -> Urgency {
+  @highest_urgencies.get(index) else 0
+}
+
+// A class that has only been held with interrupts disabled is safe from even the top urgency.
+inline fn Findings.lowest_level(self, index: Size) -> Urgency {
+  @lowest_levels.get(index) else top_urgency
+}
 
 // Adds an event to the history that the claims are about. It compiles to nothing.
 inline fn Findings.record(edit self, core: Int, event: ProofOnly<Event<Site>>) {
@@ -58,12 +91,12 @@ inline fn Findings.record(edit self, core: Int, event: ProofOnly<Event<Site>>) {
 // The marks for a new chain that ends with this class.
 fn Findings.marks_for(self, class: Class, is_repeated: Bool) -> chains.Marks {
   claim (result & repeats_class != 0) == is_repeated
-  claim (result & new_to_handlers == 0) == @in_handlers.has(class.index)
-  claim (result & unexposed == 0) == @exposed.has(class.index)
+  claim (result & new_to_handlers == 0) == (@highest_urgency(class.index) == top_urgency)
+  claim (result & unexposed == 0) == (@lowest_level(class.index) == 0)
 
   var marks = if is_repeated { repeats_class } else { 0 }
-  if not @in_handlers.has(class.index) { marks |= new_to_handlers }
-  if not @exposed.has(class.index) { marks |= unexposed }
+  if @highest_urgency(class.index) < top_urgency { marks |= new_to_handlers }
+  if @lowest_level(class.index) > 0 { marks |= unexposed }
   marks
 }
 
@@ -126,11 +159,11 @@ inline fn Findings.check_marks(
   spec chain = state.chain_before(state.held.size)
 
   proved require has_just_taken(@history, core, state.held[state.base..])
-  proved require last_is_seen(@history, core, state.held[state.base..], state.filter)
+  proved require last_is_seen(@history, core, state.held[state.base..], state.filter, state.levels)
   proved require checked.stands_for(state.chain, chain), @known().has_checked_all(checked)
   proved require @known().has_checked(chain, checked.marks_at(state.chain))
   proved require are_earlier_ranks_checked(@misnested, state.held[state.base..])
-  claim @known().has_judged(state.held[state.base..], state.filter)
+  claim @known().has_judged(state.held[state.base..], state.filter, state.levels)
   claim checked.keeps_ids_of(old checked) and @known().has_checked_all(checked)
   claim @adds_no_edge(old self)
   claim @has_warned(old self, warnings, old warnings, state.held[state.held.size - 1].event)
@@ -138,11 +171,19 @@ inline fn Findings.check_marks(
   prove chain_of(state.held[state.base..]) == chain
   marks = checked.marks(state.chain)
   if marks & state.filter == 0 {
-    proof due_checks_are_enough(@known(), @known(), state.held[state.base..], marks, state.filter)
+    proof due_checks_are_enough(
+      @known(),
+      @known(),
+      state.held[state.base..],
+      marks,
+      state.filter,
+      state.levels,
+    )
     return
   }
 
-  left = @make_checks(core, state.held[state.base..], marks, state.filter, edit warnings)
+  left =
+    @make_checks(core, state.held[state.base..], marks, state.filter, state.levels, edit warnings)
   proof marks_stay_right((old self).known(), @known(), checked)
   checked.set_marks(state.chain, left)
   proof told_marks_are_right(@known(), old checked, checked, chain, left)
@@ -155,26 +196,30 @@ inline fn Findings.make_checks(
   locks: [Held<Site>],
   marks: chains.Marks,
   filter: chains.Filter,
+  levels: Levels,
   edit warnings: List<Warning>,
 ) -> chains.Marks {
-  proved require has_just_taken(@history, core, locks), last_is_seen(@history, core, locks, filter)
+  proved require has_just_taken(@history, core, locks),
+    last_is_seen(@history, core, locks, filter, levels)
   proved require @known().has_checked(chain_of(locks), marks), filter & repeats_class != 0
   proved require are_earlier_ranks_checked(@misnested, locks)
-  claim @known().has_judged(locks, filter) and @known().has_checked(chain_of(locks), result)
+  claim @known().has_judged(locks, filter, levels) and @known().has_checked(chain_of(locks), result)
   claim @adds_no_edge(old self)
   claim @has_warned(old self, warnings, old warnings, locks[locks.size - 1].event)
 
   taken = locks[locks.size - 1]
   due = marks & filter
   if due & repeats_class != 0 { @check_rank(core, locks, edit warnings) }
-  if due & new_to_handlers != 0 { @note_in_handler(core, taken, edit warnings) }
-  if due & unexposed != 0 { @note_exposed(core, taken, taken.event, edit warnings) }
+  if due & new_to_handlers != 0 { @note_in_handler(core, taken, levels.urgency, edit warnings) }
+  if due & unexposed != 0 {
+    @note_exposed(core, taken, taken.event, levels.current, edit warnings)
+  }
 
-  proof due_checks_are_enough((old self).known(), @known(), locks, marks, filter)
+  proof due_checks_are_enough((old self).known(), @known(), locks, marks, filter, levels)
 
-  // A class is only noted once, but ranks differ from one time to the next.
-  left = (marks & ~due) | (marks & repeats_class)
-  proof marks_left_are_right((old self).known(), @known(), chain_of(locks), marks, due)
+  // Ranks differ from one time to the next, so a repeated class stays marked.
+  left = @marks_for(taken.class, marks & repeats_class != 0)
+  proof marks_left_are_right((old self).known(), @known(), chain_of(locks), marks, left)
   left
 }
 
@@ -255,9 +300,10 @@ fn Findings.add_edge(edit self, take step: Step<Site>, edit warnings: List<Warni
   @steps.add(step)
 }
 
-// An interrupt hazard has three parts: a use in a handler, an exposure, and a path between them.
-// Each of the next three functions warns of the hazards whose last part it sees, so none is warned
-// of twice. This one is called just before an edge is added.
+// An interrupt hazard has three parts: a use in a handler, an exposure at a level below that
+// handler's urgency, and a path between them. Each of the next three functions warns of the hazards
+// whose last part it sees, so none is warned of twice. This one is called just before an edge is
+// added.
 fn Findings.check_new_paths(
   self,
   held: Class,
@@ -268,8 +314,7 @@ fn Findings.check_new_paths(
   spec link = Link { from: held.index, to: taken.index }
 
   claim adds_interrupts(warnings, old warnings, event, (from, to) => {
-    @in_handlers.has(from.index)
-      and @exposed.has(to.index)
+    @highest_urgency(from.index) > @lowest_level(to.index)
       and is_new_walk(@order.links, link, from.index, to.index)
   })
 
@@ -279,14 +324,21 @@ fn Findings.check_new_paths(
   for at, source in sources {
     invariant adds_interrupts(warnings, old warnings, event, (from, to) => {
       sources[..at].has(from.index)
-        and @exposed.has(to.index)
+        and @highest_urgency(from.index) > @lowest_level(to.index)
         and is_new_walk(@order.links, link, from.index, to.index)
     })
 
     if not @order.leads_to(source, held.index) or @order.leads_to(source, taken.index) { continue }
     var gained = copy @order.reachable_from(taken.index)
     gained.remove_all(@order.reachable_from(source))
-    @warn_of_exposed(Class { index: u32(source) }, gained, event, edit warnings)
+    @warn_of_exposed(
+      Class { index: u32(source) },
+      gained,
+      0,
+      @highest_urgency(source),
+      event,
+      edit warnings,
+    )
   }
 }
 
@@ -294,17 +346,23 @@ fn Findings.note_in_handler(
   edit self,
   core: Size,
   taken: Held<Site>,
+  urgency: Urgency,
   edit warnings: List<Warning>,
 ) {
-  proved require is_handler_use(@history, taken.acquisition(core))
-  claim @in_handlers.has(taken.class.index) and @adds_no_edge(old self)
+  proved require is_handler_use(@history, HandlerUse { taken: taken.acquisition(core), urgency })
+  claim @highest_urgency(taken.class.index) >= urgency and @adds_no_edge(old self)
   claim @has_warned(old self, warnings, old warnings, taken.event)
 
   class = taken.class
-  if @in_handlers.has(class.index) { return }
-  @warn_of_exposed(class, @order.reachable_from(class.index), taken.event, edit warnings)
+  highest = @highest_urgency(class.index)
+  if urgency <= highest { return }
+
+  reached = @order.reachable_from(class.index)
+  @warn_of_exposed(class, reached, highest, urgency, taken.event, edit warnings)
   @in_handlers.add(class.index)
-  @first_in_handler[class] = taken.acquisition(core)
+  set_for_class(edit @highest_urgencies, class, urgency, others: 0)
+  @handler_uses.get_or_insert(class, [])
+    .push(HandlerUse { taken: taken.acquisition(core), urgency })
 }
 
 fn Findings.note_exposed(
@@ -312,59 +370,108 @@ fn Findings.note_exposed(
   core: Size,
   held: Held<Site>,
   event: Size,
+  level: u8,
   edit warnings: List<Warning>,
 ) {
-  proved require is_exposure(@history, Exposure { held: held.acquisition(core), event })
-  claim @exposed.has(held.class.index) and @adds_no_edge(old self)
+  proved require is_exposure(@history, Exposure { held: held.acquisition(core), event, level })
+  claim @lowest_level(held.class.index) <= level and @adds_no_edge(old self)
   claim @has_warned(old self, warnings, old warnings, event)
 
   class = held.class
-  if @exposed.has(class.index) { return }
+  lowest = @lowest_level(class.index)
+  if level >= lowest { return }
 
   sources = @in_handlers.list()
   proof rises_throughout(sources)
   for at, source in sources {
     invariant adds_interrupts(warnings, old warnings, event, (from, to) => {
-      sources[..at].has(from.index) and to == class and has_walk(@order.links, from.index, to.index)
+      sources[..at].has(from.index)
+        and to == class
+        and level < @highest_urgency(from.index) <= lowest
+        and has_walk(@order.links, from.index, to.index)
     })
 
-    if @order.leads_to(source, class.index) {
+    if level < @highest_urgency(source) <= lowest and @order.leads_to(source, class.index) {
       warn(edit warnings, :interrupt(Class { index: u32(source) }, class), event)
     }
   }
 
   @exposed.add(class.index)
-  @first_exposure[class] = Exposure { held: held.acquisition(core), event }
+  set_for_class(edit @lowest_levels, class, level, others: top_urgency)
+  @exposures.get_or_insert(class, []).push(Exposure { held: held.acquisition(core), event, level })
 }
 
-// Notes all of the running code's locks, once it has enabled interrupts.
+// Sets a class's number in a list that may not reach that far yet.
+fn set_for_class(edit numbers: List<Urgency>, class: Class, number: Urgency, others: Urgency) {
+  claim every index: Int {
+    (numbers.get(index) else others)
+      == if index == class.index { number } else { (old numbers).get(index) else others }
+  }
+
+  numbers.grow_to(class.index + 1, others)
+  numbers[class.index] = number
+}
+
+// Records that a core has enabled interrupts or set its level, and notes the locks that it exposes.
+// Any interrupted code had interrupts enabled at no higher a level, so its locks are noted already.
+inline fn Findings.record_unmasking(
+  edit self,
+  core: Size,
+  state: Core<Site>,
+  unmasking: ProofOnly<Event<Site>>,
+  event: Size,
+  edit warnings: List<Warning>,
+) {
+  spec longer = old @history + [Report { core, event: unmasking }]
+
+  proved require unmasking is :enable | :set_level(_), event == @history.size + 1
+  proved require state.follows(core, longer), @known().covers(@history)
+  claim identical(@history, longer) and links_of(longer) == links_of(old @history)
+  claim @known().covers(longer) and @adds_no_edge(old self)
+  claim @has_warned(old self, warnings, old warnings, event)
+
+  proof unmasking_is_seen(@history, core, unmasking, state, event)
+  @record(core, unmasking)
+  if state.interrupts_enabled() {
+    @expose_all(core, state.held[state.base..], event, state.levels.current, edit warnings)
+  }
+
+  proof unmasking_is_covered((old self).known(), @known(), old @history, core, unmasking, state)
+}
+
 inline fn Findings.expose_all(
   edit self,
   core: Size,
   locks: [Held<Site>],
   event: Size,
+  level: u8,
   edit warnings: List<Warning>,
 ) {
   proved require every held in locks {
-    is_exposure(@history, Exposure { held: held.acquisition(core), event })
+    is_exposure(@history, Exposure { held: held.acquisition(core), event, level })
   }
 
-  claim @adds_no_edge(old self) and every held in locks { @exposed.has(held.class.index) }
+  claim @adds_no_edge(old self) and every held in locks { @lowest_level(held.class.index) <= level }
   claim @has_warned(old self, warnings, old warnings, event)
 
-  for held in locks { @note_exposed(core, held, event, edit warnings) }
+  for held in locks { @note_exposed(core, held, event, level, edit warnings) }
 }
 
-// Warns of each exposed class among some that a handler's class leads to.
+// Warns of each class, among some that a handler's class leads to, whose lowest level is below the
+// handler's urgency. Those below `warned_below` have been warned of already.
 fn Findings.warn_of_exposed(
   self,
   in_handler: Class,
   take reached: BitSet,
+  warned_below: Urgency,
+  urgency: Urgency,
   event: Size,
   edit warnings: List<Warning>,
 ) {
   claim adds_interrupts(warnings, old warnings, event, (from, to) => {
-    from == in_handler and reached.has(to.index) and @exposed.has(to.index)
+    from == in_handler
+      and reached.has(to.index)
+      and warned_below <= @lowest_level(to.index) < urgency
   })
 
   reached.retain_all(@exposed)
@@ -372,10 +479,14 @@ fn Findings.warn_of_exposed(
   proof rises_throughout(indexes)
   for at, index in indexes {
     invariant adds_interrupts(warnings, old warnings, event, (from, to) => {
-      from == in_handler and indexes[..at].has(to.index)
+      from == in_handler
+        and indexes[..at].has(to.index)
+        and warned_below <= @lowest_level(to.index) < urgency
     })
 
-    warn(edit warnings, :interrupt(in_handler, Class { index: u32(index) }), event)
+    if warned_below <= @lowest_level(index) < urgency {
+      warn(edit warnings, :interrupt(in_handler, Class { index: u32(index) }), event)
+    }
   }
 }
 

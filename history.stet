@@ -95,20 +95,20 @@ spec fn is_step<Site: Owned + Copy>(history: [Report<Site>], step: Step<Site>) -
       and is_among(step.held, state_of(before, last.core).running))
 }
 
-// Whether a handler really took this lock.
-spec fn is_handler_use<Site: Owned + Copy>(
-  history: [Report<Site>],
-  taken: Acquisition<Site>,
-) -> Bool {
+// Whether a handler of this urgency really took this lock.
+spec fn is_handler_use<Site: Owned + Copy>(history: [Report<Site>], use: HandlerUse<Site>) -> Bool {
   opaque
 
   last = history.last() else return false
   before = history[..history.size - 1]
-  is_handler_use(before, taken)
-    or (identical(last.event, :acquire(taken)) and state_of(before, last.core).waiting.size > 0)
+  state = state_of(before, last.core)
+  is_handler_use(before, use)
+    or (identical(last.event, :acquire(use.taken))
+      and state.waiting.size > 0
+      and state.context.urgency == use.urgency)
 }
 
-// Whether the event really left its core holding this lock with interrupts enabled.
+// Whether the event really left its core holding this lock with interrupts enabled at this level.
 spec fn is_exposure<Site: Owned + Copy>(history: [Report<Site>], exposure: Exposure<Site>) -> Bool {
   opaque
 
@@ -117,6 +117,7 @@ spec fn is_exposure<Site: Owned + Copy>(history: [Report<Site>], exposure: Expos
   is_exposure(history[..history.size - 1], exposure)
     or (exposure.event == history.size
       and state.is_enabled
+      and state.context.level == exposure.level
       and is_among(exposure.held, state.running))
 }
 
@@ -178,13 +179,23 @@ spec fn has_hazard<Site: Owned + Copy>(history: [Report<Site>], hazard: Hazard) 
     :nesting(class) => any step: Step<Site> {
       is_step(history, step) and step.is_misnested() and step.taken.lock.class == class
     }
-    :interrupt(in_handler, exposed) => (any taken: Acquisition<Site> {
-      is_handler_use(history, taken) and taken.lock.class == in_handler
-    })
-      and has_walk(links_of(history), in_handler.index, exposed.index)
-      and any exposure: Exposure<Site> {
-        is_exposure(history, exposure) and exposure.held.lock.class == exposed
+    :interrupt(in_handler, exposed) => has_walk(links_of(history), in_handler.index, exposed.index)
+      and any use: HandlerUse<Site> {
+        is_handler_use(history, use)
+          and use.taken.lock.class == in_handler
+          and is_held_below(history, exposed, use.urgency)
       }
+  }
+}
+
+// Whether a class was ever held with interrupts enabled at a level below this one.
+spec fn is_held_below<Site: Owned + Copy>(
+  history: [Report<Site>],
+  class: Class,
+  level: Int,
+) -> Bool {
+  any exposure: Exposure<Site> {
+    is_exposure(history, exposure) and exposure.held.lock.class == class and exposure.level < level
   }
 }
 

@@ -33,16 +33,17 @@ pub data Acquisition<Site: Owned + Copy> { event: Size, core: Size, lock: Lock, 
 // One lock being taken while the same core held another.
 pub data Step<Site: Owned + Copy> { held: Acquisition<Site>, taken: Acquisition<Site> }
 
-// A lock being held with interrupts enabled, from this event on. That's either its acquisition or a
-// later enabling of interrupts.
-pub data Exposure<Site: Owned + Copy> { held: Acquisition<Site>, event: Size }
+// A lock being held with interrupts enabled at a level, from this event on. That's its acquisition,
+// a later enabling of interrupts or a change of level.
+pub data Exposure<Site: Owned + Copy> { held: Acquisition<Site>, event: Size, level: Level = 0 }
 
 pub type Hazard =
   // One class was taken while another was held, though it already led to that one.
   | cycle(held: Class, taken: Class)
   // A lock was taken while one of its class was held whose rank was no lower, such as itself.
   | nesting(Class)
-  // A class that's used in a handler is, or leads to, one that's held with interrupts enabled.
+  // A class that's used in a handler is, or leads to, one that's held with interrupts enabled at a
+  // level below that handler's priority.
   | interrupt(in_handler: Class, exposed: Class)
 
 // A hazard, and the event that completed it.
@@ -291,19 +292,8 @@ pub inline fn Validator.enable_interrupts(edit self, core: Int) fails Refusal {
   @events += 1
   @cores[core].switch_interrupts(true)
   proof one_core_moves(old @cores, @cores, @findings.history, core, :enable)
-  proof enabling_is_seen(@findings.history, core, @cores[core], @events)
-  @findings.record(core, proof_only(:enable))
-
-  // Any interrupted code had interrupts enabled, so its locks are exposed already.
-  @findings.expose_all(core, @cores[core].held[@cores[core].base..], @events, edit @warnings)
+  @findings.record_unmasking(core, @cores[core], proof_only(:enable), @events, edit @warnings)
   proof marks_stay_right((old @findings).known(), @findings.known(), @checked)
-  proof enabling_is_covered(
-    (old @findings).known(),
-    @findings.known(),
-    old @findings.history,
-    core,
-    @cores[core],
-  )
 }
 
 // Masks the interrupts whose priority is no higher than this. In a handler, a level below the one
@@ -322,7 +312,14 @@ pub inline fn Validator.set_level(edit self, core: Int, level: Int) fails Refusa
   @events += 1
   @cores[core].set_level(wanted)
   proof one_core_moves(old @cores, @cores, @findings.history, core, :set_level(level))
-  @findings.record(core, proof_only(:set_level(level)))
+  @findings.record_unmasking(
+    core,
+    @cores[core],
+    proof_only(:set_level(level)),
+    @events,
+    edit @warnings,
+  )
+  proof marks_stay_right((old @findings).known(), @findings.known(), @checked)
 }
 
 // A handler starts at its priority as its level, with interrupts enabled. One with no priority is

@@ -8,11 +8,15 @@ spec fn Known.covers(self, history: [Report<Site>]) -> Bool {
   (every step: Step<Site> {
     if is_step(history, step) and step.is_misnested() { @misnested.has(step.taken.lock.class) }
   })
-    and (every taken: Acquisition<Site> {
-      if is_handler_use(history, taken) { @in_handlers.has(taken.lock.class.index) }
+    and (every use: HandlerUse<Site> {
+      if is_handler_use(history, use) {
+        @highest_urgency(use.taken.lock.class.index) >= use.urgency
+      }
     })
     and (every exposure: Exposure<Site> {
-      if is_exposure(history, exposure) { @exposed.has(exposure.held.lock.class.index) }
+      if is_exposure(history, exposure) {
+        @lowest_level(exposure.held.lock.class.index) <= exposure.level
+      }
     })
 }
 
@@ -36,13 +40,13 @@ spec fn are_earlier_ranks_checked<Site: Owned + Copy>(
 }
 
 // Whether the last of the locks has had every check that applies under a filter.
-spec fn Known.has_judged(self, locks: [Held<Site>], filter: chains.Filter) -> Bool {
+spec fn Known.has_judged(self, locks: [Held<Site>], filter: chains.Filter, levels: Levels) -> Bool {
   opaque
 
   taken = locks.last() else return false
   is_rank_checked(@misnested, locks, locks.size - 1)
-    and (filter & new_to_handlers == 0 or @in_handlers.has(taken.class.index))
-    and (filter & unexposed == 0 or @exposed.has(taken.class.index))
+    and (filter & new_to_handlers == 0 or @highest_urgency(taken.class.index) >= levels.urgency)
+    and (filter & unexposed == 0 or @lowest_level(taken.class.index) <= levels.current)
 }
 
 // It's enough to make the checks that are both marked and in the filter.
@@ -52,6 +56,7 @@ proof fn due_checks_are_enough<Site: Owned + Copy>(
   locks: [Held<Site>],
   marks: chains.Marks,
   filter: chains.Filter,
+  levels: Levels,
 ) {
   spec due = marks & filter
   spec last = locks.size - 1
@@ -59,10 +64,11 @@ proof fn due_checks_are_enough<Site: Owned + Copy>(
   require known.has_checked(chain_of(locks), marks), known.is_within(later), locks.size > 0
   require filter & repeats_class != 0
   require due & repeats_class == 0 or is_rank_checked(later.misnested, locks, last)
-  require due & new_to_handlers == 0 or later.in_handlers.has(locks[last].class.index)
-  require due & unexposed == 0 or later.exposed.has(locks[last].class.index)
+  require due & new_to_handlers == 0
+    or later.highest_urgency(locks[last].class.index) >= levels.urgency
+  require due & unexposed == 0 or later.lowest_level(locks[last].class.index) <= levels.current
 
-  claim later.has_judged(locks, filter)
+  claim later.has_judged(locks, filter, levels)
 
   prove due & repeats_class != 0 or marks & repeats_class == 0 by bits
 }
@@ -85,11 +91,13 @@ proof fn held_locks_are_covered<Site: Owned + Copy>(
   }
 
   claim every held in state.running {
-    not state.is_enabled or known.exposed.has(held.lock.class.index)
+    not state.is_enabled or known.lowest_level(held.lock.class.index) <= state.context.level
   }
 
   claim if state.waiting.last() is some(code) {
-    every held in code.locks { known.exposed.has(held.lock.class.index) }
+    every held in code.locks {
+      known.lowest_level(held.lock.class.index) <= code.context.level
+    }
   }
 
   held_locks_are_seen(history, core, events)
@@ -111,6 +119,7 @@ proof fn locks_after_taking<Site: Owned + Copy>(
   claim every at, held in before.running { locks[at].lock() == held.lock }
   claim (state.filter & new_to_handlers != 0) == (before.waiting.size > 0)
   claim (state.filter & unexposed != 0) == before.is_enabled
+  claim state.levels.context() == before.context
 }
 
 proof fn earlier_ranks_are_checked<Site: Owned + Copy>(
@@ -139,7 +148,7 @@ proof fn acquisition_is_covered<Site: Owned + Copy>(
 
   require known.covers(history), known.is_within(later), taken.event == history.size + 1
   require state.follows(core, history + [last]),
-    later.has_judged(state.held[state.base..], state.filter)
+    later.has_judged(state.held[state.base..], state.filter, state.levels)
 
   claim later.covers(history + [last])
 
@@ -147,7 +156,7 @@ proof fn acquisition_is_covered<Site: Owned + Copy>(
   locks_after_taking(history, core, taken, state)
 }
 
-// Only taking a lock and enabling interrupts can add to the findings.
+// Only taking a lock, enabling interrupts and setting a level can add to the findings.
 proof fn nothing_is_new<Site: Owned + Copy>(
   known: Known<Site>,
   history: [Report<Site>],
@@ -163,17 +172,23 @@ proof fn nothing_is_new<Site: Owned + Copy>(
   held_locks_are_covered(known, history, core, events)
 }
 
-proof fn enabling_is_covered<Site: Owned + Copy>(
+proof fn unmasking_is_covered<Site: Owned + Copy>(
   known: Known<Site>,
   later: Known<Site>,
   history: [Report<Site>],
   core: Size,
+  unmasking: Event<Site>,
   state: Core<Site>,
 ) {
-  spec last = Report<Site> { core, event: :enable }
+  spec last = Report { core, event: unmasking }
 
   require known.covers(history), known.is_within(later), state.follows(core, history + [last])
-  require every held in state.held[state.base..] { later.exposed.has(held.class.index) }
+  require unmasking is :enable | :set_level(_)
+  require if state.interrupts_enabled() {
+    every held in state.held[state.base..] {
+      later.lowest_level(held.class.index) <= state.levels.current
+    }
+  }
 
   claim later.covers(history + [last])
 }
@@ -197,7 +212,7 @@ proof fn skipping_is_safe<Site: Owned + Copy>(
   claim known.covers(history + [last]) and known.links == links_of(history + [last])
 
   locks = state.held[state.base..]
-  due_checks_are_enough(known, known, locks, marks, state.filter)
+  due_checks_are_enough(known, known, locks, marks, state.filter, state.levels)
   acquisition_is_covered(known, known, history, core, taken, state)
   checked_chain_adds_no_edge(known, earlier, taken.lock.class.index, marks)
 }

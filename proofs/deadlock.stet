@@ -13,9 +13,9 @@ spec fn has_no_hazard<Site: Owned + Copy>(history: [Report<Site>]) -> Bool {
 spec fn is_behind_handler<Site: Owned + Copy>(history: [Report<Site>], class: Class) -> Bool {
   opaque
 
-  any taken: Acquisition<Site> {
-    is_handler_use(history, taken)
-      and has_walk(links_of(history), taken.lock.class.index, class.index)
+  any use: HandlerUse<Site> {
+    is_handler_use(history, use)
+      and has_walk(links_of(history), use.taken.lock.class.index, class.index)
   }
 }
 
@@ -103,19 +103,21 @@ proof fn interrupt_moves_on<Site: Owned + Copy>(
   held: Acquisition<Site>,
   taken: Acquisition<Site>,
 ) {
-  require has_no_hazard(history), was_exposed(history, held), is_handler_use(history, taken)
+  require has_no_hazard(history),
+    was_exposed(history, held, 0),
+    was_in_handler(history, taken, top_urgency)
   require is_no_earlier(history, first, held.lock)
   claim is_no_earlier(history, first, taken.lock) and taken.lock != first
 
   walks.leads_to_itself(links_of(history), taken.lock.class.index)
 
   prove not is_behind_handler(history, held.lock.class) by {
-    prove every source: Acquisition<Site> {
+    prove every source: HandlerUse<Site> {
       if is_handler_use(history, source) {
-        not has_walk(links_of(history), source.lock.class.index, held.lock.class.index)
+        not has_walk(links_of(history), source.taken.lock.class.index, held.lock.class.index)
       }
     } by {
-      prove not has_hazard(history, :interrupt(source.lock.class, held.lock.class))
+      prove not has_hazard(history, :interrupt(source.taken.lock.class, held.lock.class))
     }
   }
 

@@ -19,11 +19,18 @@ spec fn last_is_seen<Site: Owned + Copy>(
   core: Size,
   locks: [Held<Site>],
   filter: chains.Filter,
+  levels: Levels,
 ) -> Bool {
   locks.last() is some(taken)
-    and (filter & new_to_handlers == 0 or is_handler_use(history, taken.acquisition(core)))
-    and (filter & unexposed == 0
-      or is_exposure(history, Exposure { held: taken.acquisition(core), event: taken.event }))
+    and (filter & new_to_handlers == 0 or is_handler_use(history, HandlerUse {
+      taken: taken.acquisition(core),
+      urgency: levels.urgency,
+    }))
+    and (filter & unexposed == 0 or is_exposure(history, Exposure {
+      held: taken.acquisition(core),
+      event: taken.event,
+      level: levels.current,
+    }))
 }
 
 proof fn acquisition_is_seen<Site: Owned + Copy>(
@@ -37,21 +44,26 @@ proof fn acquisition_is_seen<Site: Owned + Copy>(
 
   require state.follows(core, longer), event is :acquire(taken) and taken.event == longer.size
 
-  claim has_just_taken(longer, core, locks) and last_is_seen(longer, core, locks, state.filter)
+  claim has_just_taken(longer, core, locks)
+    and last_is_seen(longer, core, locks, state.filter, state.levels)
 }
 
-proof fn enabling_is_seen<Site: Owned + Copy>(
+proof fn unmasking_is_seen<Site: Owned + Copy>(
   history: [Report<Site>],
   core: Size,
+  unmasking: Event<Site>,
   state: Core<Site>,
   event: Size,
 ) {
-  spec longer = history + [Report<Site> { core, event: :enable }]
+  spec longer = history + [Report { core, event: unmasking }]
+  spec level = state.levels.current
 
   require state.follows(core, longer), event == longer.size
 
-  claim every held in state.held[state.base..] {
-    is_exposure(longer, Exposure { held: held.acquisition(core), event })
+  claim if state.interrupts_enabled() {
+    every held in state.held[state.base..] {
+      is_exposure(longer, Exposure { held: held.acquisition(core), event, level })
+    }
   }
 }
 
@@ -59,20 +71,29 @@ proof fn enabling_is_seen<Site: Owned + Copy>(
 spec data Known<Site: Owned + Copy> {
   links: List<Link>,
   misnested: Map<Class, Step<Site>>,
-  in_handlers: BitSet,
-  exposed: BitSet,
+  highest_urgencies: List<Urgency>,
+  lowest_levels: List<Urgency>,
 }
 
+spec fn Known.highest_urgency(self, index: Int) -> Int { @highest_urgencies.get(index) else 0 }
+
+spec fn Known.lowest_level(self, index: Int) -> Int { @lowest_levels.get(index) else top_urgency }
+
 spec fn Findings.known(self) -> Known<Site> {
-  Known { links: @order.links, misnested: @misnested, in_handlers: @in_handlers, exposed: @exposed }
+  Known {
+    links: @order.links,
+    misnested: @misnested,
+    highest_urgencies: @highest_urgencies,
+    lowest_levels: @lowest_levels,
+  }
 }
 
 spec fn Known.shows(self, hazard: Hazard) -> Bool {
   match hazard {
     :cycle(held, taken) => closes_cycle(@links, Link { from: held.index, to: taken.index })
     :nesting(class) => @misnested.has(class)
-    :interrupt(in_handler, exposed) => @in_handlers.has(in_handler.index)
-      and @exposed.has(exposed.index)
+    :interrupt(in_handler, exposed) => @highest_urgency(in_handler.index)
+        > @lowest_level(exposed.index)
       and has_walk(@links, in_handler.index, exposed.index)
   }
 }

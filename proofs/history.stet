@@ -15,10 +15,12 @@ proof fn one_more_event<Site: Owned + Copy>(history: [Report<Site>], last: Repor
         or (identical(last.event, :acquire(step.taken)) and is_among(step.held, before.running)))
   }
 
-  claim every taken: Acquisition<Site> {
-    is_handler_use(longer, taken)
-      == (is_handler_use(history, taken)
-        or (identical(last.event, :acquire(taken)) and before.waiting.size > 0))
+  claim every use: HandlerUse<Site> {
+    is_handler_use(longer, use)
+      == (is_handler_use(history, use)
+        or (identical(last.event, :acquire(use.taken))
+          and before.waiting.size > 0
+          and before.context.urgency == use.urgency))
   }
 
   claim every exposure: Exposure<Site> {
@@ -26,6 +28,7 @@ proof fn one_more_event<Site: Owned + Copy>(history: [Report<Site>], last: Repor
       == (is_exposure(history, exposure)
         or (exposure.event == longer.size
           and after.is_enabled
+          and after.context.level == exposure.level
           and is_among(exposure.held, after.running)))
   }
 
@@ -59,6 +62,7 @@ spec fn has_links(links: [Link], held: [u32], taken: u32) -> Bool {
 spec fn has_seen<Site: Owned + Copy>(
   history: [Report<Site>],
   locks: [Acquisition<Site>],
+  context: Context,
   is_in_handler: Bool,
   is_enabled: Bool,
 ) -> Bool {
@@ -66,20 +70,35 @@ spec fn has_seen<Site: Owned + Copy>(
 
   every at, taken in locks {
     (every earlier in 0..at { is_step(history, Step { held: locks[earlier], taken }) })
-      and (not is_in_handler or is_handler_use(history, taken))
-      and (not is_enabled or was_exposed(history, taken))
+      and (not is_in_handler or was_in_handler(history, taken, context.urgency))
+      and (not is_enabled or was_exposed(history, taken, context.level))
   }
 }
 
-spec fn was_exposed<Site: Owned + Copy>(history: [Report<Site>], held: Acquisition<Site>) -> Bool {
+spec fn was_in_handler<Site: Owned + Copy>(
+  history: [Report<Site>],
+  taken: Acquisition<Site>,
+  urgency: Int,
+) -> Bool {
+  Urgency.of(urgency) is some(number)
+    and is_handler_use(history, HandlerUse { taken, urgency: number })
+}
+
+spec fn was_exposed<Site: Owned + Copy>(
+  history: [Report<Site>],
+  held: Acquisition<Site>,
+  level: Int,
+) -> Bool {
   any exposure: Exposure<Site> {
-    is_exposure(history, exposure) and identical(exposure.held, held)
+    is_exposure(history, exposure) and identical(exposure.held, held) and exposure.level == level
   }
 }
 
 spec fn CoreState.is_seen_in(self, history: [Report<Site>]) -> Bool {
-  has_seen(history, @running, @waiting.size > 0, @is_enabled)
-    and every depth, code in @waiting { has_seen(history, code.locks, depth > 0, true) }
+  has_seen(history, @running, @context, @waiting.size > 0, @is_enabled)
+    and every depth, code in @waiting {
+      has_seen(history, code.locks, code.context, depth > 0, true)
+    }
 }
 
 // The locks of running code are exposed by any event that leaves its interrupts enabled.
@@ -93,7 +112,9 @@ proof fn running_are_exposed<Site: Owned + Copy>(
   require event == history.size + 1
 
   claim every held in after.running {
-    if after.is_enabled { is_exposure(history + [last], Exposure { held, event }) }
+    if after.is_enabled {
+      is_exposure(history + [last], Exposure { held, event, level: after.context.level })
+    }
   }
 }
 
@@ -108,7 +129,7 @@ proof fn running_are_seen<Site: Owned + Copy>(
 
   require before.is_seen_in(longer), event == history.size + 1
 
-  claim has_seen(longer, after.running, after.waiting.size > 0, after.is_enabled)
+  claim has_seen(longer, after.running, after.context, after.waiting.size > 0, after.is_enabled)
 
   running_are_exposed(history, last, event)
 }

@@ -10,8 +10,8 @@ spec fn Known.has_checked(self, chain: [u32], marks: chains.Marks) -> Bool {
   earlier = chain[..chain.size - 1]
   has_links(@links, earlier, class)
     and (marks & repeats_class != 0) == earlier.has(class)
-    and (marks & new_to_handlers != 0 or @in_handlers.has(class))
-    and (marks & unexposed != 0 or @exposed.has(class))
+    and (marks & new_to_handlers != 0 or @highest_urgency(class) == top_urgency)
+    and (marks & unexposed != 0 or @lowest_level(class) == 0)
 }
 
 spec fn Known.has_checked_all(self, table: Chains) -> Bool {
@@ -28,12 +28,8 @@ spec fn Known.is_within(self, later: Known<Site>) -> Bool {
     and (every class: Class {
       if @misnested.has(class) { later.misnested.has(class) }
     })
-    and (every index: Int {
-      if @in_handlers.has(index) { later.in_handlers.has(index) }
-    })
-    and (every index: Int {
-      if @exposed.has(index) { later.exposed.has(index) }
-    })
+    and (every index: Int { later.highest_urgency(index) >= @highest_urgency(index) })
+    and (every index: Int { later.lowest_level(index) <= @lowest_level(index) })
 }
 
 // Whether no edge has been added since earlier findings, and nothing has been unlearned.
@@ -54,19 +50,18 @@ proof fn marks_stay_right<Site: Owned + Copy>(
   }
 }
 
-// A mark may be cleared once its class has been noted.
+// A mark may be cleared once its class has been noted at the top urgency, or at level 0.
 proof fn marks_left_are_right<Site: Owned + Copy>(
   known: Known<Site>,
   later: Known<Site>,
   chain: [u32],
   marks: chains.Marks,
-  due: chains.Marks,
+  left: chains.Marks,
 ) {
-  spec left = (marks & ~due) | (marks & repeats_class)
-
   require known.is_within(later), chain.size > 0
-  require due & new_to_handlers == 0 or later.in_handlers.has(chain[chain.size - 1])
-  require due & unexposed == 0 or later.exposed.has(chain[chain.size - 1])
+  require (left & repeats_class != 0) == (marks & repeats_class != 0)
+  require left & new_to_handlers != 0 or later.highest_urgency(chain[chain.size - 1]) == top_urgency
+  require left & unexposed != 0 or later.lowest_level(chain[chain.size - 1]) == 0
 
   claim if known.has_checked(chain, marks) { later.has_checked(chain, left) }
 }

@@ -48,7 +48,17 @@ fn Trial.finish(self) {
 }
 
 type Few = Int where 0 <= it < 3
-type Move = acquire(Few, Few) | release(Few, Few) | disable | enable | enter | exit
+
+type Move =
+  | acquire(Few, Few)
+  | release(Few, Few)
+  | disable
+  | enable
+  | set_level(Few)
+  | enter
+  | enter_at(Few)
+  | exit
+
 type Moves = List<(Few, Move)> where it.size <= 60
 
 test "any events at all are judged as the slow search judges them" (moves: Moves) {
@@ -59,7 +69,9 @@ test "any events at all are judged as the slow search judges them" (moves: Moves
       :release(class, rank) => :release(Lock { class: trial.classes[class], rank })
       :disable => :disable
       :enable => :enable
+      :set_level(level) => :set_level(level)
       :enter => :enter
+      :enter_at(priority) => :enter_at(priority + 1)
       :exit => :exit
     }
 
@@ -161,4 +173,45 @@ fn interrupt_event(edit rng: random.Rng) -> Event {
 test "interrupts and levels are refused as the slow search refuses them" (seed: u32) {
   var rng = random.new(seed), trial = Trial(1, 0)
   for _ in 0..100 { trial.play(rng.below(cores), interrupt_event(edit rng)) }
+}
+
+// Each class has a level that it's usually held at, so that hazards come late and on familiar
+// chains.
+fn Trial.event_with_priorities(self, edit rng: random.Rng, core: Size) -> Event {
+  state = history.latest(@past, core)
+  held = state.running()
+  if rng.chance(0.3 * F64(held.size)) and rng.choice(held) is some(one) {
+    return :release(one.lock)
+  }
+
+  if rng.chance(0.02) { return interrupt_event(edit rng) }
+  if rng.chance(0.15) {
+    return if rng.chance(0.8) { :enable } else { :disable }
+  }
+
+  if rng.chance(0.1) { return :enter_at(state.level + rng.between(1, 2)) }
+  if held.is_empty() and state.frames.size > 1 and rng.chance(0.5) { return :exit }
+  if rng.chance(if held.is_empty() { 0.4 } else { 0.05 }) {
+    return :set_level(rng.below(@classes.size))
+  }
+
+  usual = state.level - Int(rng.chance(0.05))
+  index = if state.is_enabled and 0 <= usual < @classes.size {
+    usual
+  } else {
+    rng.below(@classes.size)
+  }
+
+  :acquire(Lock { class: @classes[index], rank: held.size })
+}
+
+test "runs with priorities are judged as the slow search judges them" (seed: u32) {
+  set_time_limit(120s)
+  var rng = random.new(seed), trial = Trial(rng.between(2, 8), chain_limits[each(0..3)])
+  for _ in 0..150 {
+    core = rng.below(cores)
+    trial.play(core, trial.event_with_priorities(edit rng, core))
+  }
+
+  trial.finish()
 }

@@ -118,7 +118,7 @@ fn led_to(all_edges: Set<(Class, Class)>, start: Class) -> Set<Class> {
 
 // Returns all the hazards in a history. That includes every edge that's on a cycle.
 pub fn hazards(history: [Snapshot]) -> Set<Hazard> {
-  var found = Set<Hazard>(), in_handlers = Set<Class>(), exposed = Set<Class>()
+  var found = Set<Hazard>()
   all_edges = edges(history)
   for (from, to) in all_edges {
     if from != to and led_to(all_edges, to).has(from) { found.add(:cycle(from, to)) }
@@ -128,22 +128,45 @@ pub fn hazards(history: [Snapshot]) -> Set<Hazard> {
     if is_misnested(step) { found.add(:nesting(step.held.lock.class)) }
   }
 
-  for state in history {
-    for depth, frame in state.frames {
-      for held in frame {
-        if depth > 0 { in_handlers.add(held.lock.class) }
-        if state.is_enabled { exposed.add(held.lock.class) }
-      }
-    }
-  }
-
-  for source in in_handlers {
-    for class in led_to(all_edges, source) {
-      if exposed.has(class) { found.add(:interrupt(source, class)) }
+  exposed = exposures(history)
+  for (source, priority) in handler_uses(history) {
+    reached = led_to(all_edges, source)
+    for (class, level) in exposed {
+      if reached.has(class) and is_above(priority, level) { found.add(:interrupt(source, class)) }
     }
   }
 
   found
+}
+
+// Each class that a handler has taken, with each priority that such a handler had.
+fn handler_uses(history: [Snapshot]) -> Set<(Class, Int?)> {
+  var found = Set<(Class, Int?)>()
+  for state in history {
+    if state.taken is some(taken) and state.handlers.last() is some(handler) {
+      found.add((taken.lock.class, handler.priority))
+    }
+  }
+
+  found
+}
+
+// Each class that a core has held with interrupts enabled, even in interrupted code, with each
+// level that the core then had.
+pub fn exposures(history: [Snapshot]) -> Set<(Class, Int)> {
+  var found = Set<(Class, Int)>()
+  for state in history {
+    if not state.is_enabled { continue }
+    for frame in state.frames {
+      for held in frame { found.add((held.lock.class, state.level)) }
+    }
+  }
+
+  found
+}
+
+fn is_above(priority: Int?, level: Int) -> Bool {
+  if priority is some(number) { number > level } else { true }
 }
 
 fn is_misnested(step: Step<Int>) -> Bool {
@@ -173,6 +196,7 @@ pub fn backs(history: [Snapshot], evidence: Evidence<Int>, hazard: Hazard) -> Bo
         and acquisition.lock.class == source
         and is_path(history, path, source, exposed)
         and open.is_enabled
+        and open.level == exposure.level
         and open.running().has(exposure.held)
         and exposure.held.lock.class == exposed
     }

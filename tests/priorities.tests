@@ -10,6 +10,24 @@ fn setup() -> (Validator<Text>, Lock, Lock, Lock) {
   (validator, brake, valve, log)
 }
 
+fn use(edit validator: Validator<Text>, core: Int, lock: Lock, site: Str) {
+  validator.acquire(core, lock, site)
+  validator.release(core, lock)
+}
+
+fn handle(edit validator: Validator<Text>, priority: Int?, lock: Lock, site: Str) {
+  validator.enter_interrupt(0, priority)
+  use(edit validator, 0, lock, site)
+  validator.exit_interrupt(0)
+}
+
+// Core 1 is left holding the brake, at the priority of the handler that took it.
+fn share(edit validator: Validator<Text>, brake: Lock) {
+  handle(edit validator, 2, brake, "gust")
+  validator.set_level(1, 2)
+  validator.acquire(1, brake, "swing")
+}
+
 test "the first reason that applies is given for a refusal" {
   var (validator, _, _, _) = setup()
   for priority in [0, 256, Int.min_value(), Int.max_value()] {
@@ -53,4 +71,25 @@ test "interrupted code gets its own level back, with interrupts enabled" {
   validator.exit_interrupt(0)
   expect validator.enter_interrupt(0, priority: 3) fails :masked
   validator.enter_interrupt(0, priority: 4)
+}
+
+test "a lock is safe at its handler's priority" {
+  var (validator, brake, _, _) = setup()
+  share(edit validator, brake)
+  expect validator.events == 6 and validator.warnings.is_empty()
+}
+
+test "a handler keeps its priority, and never falls below it, whatever level it sets" {
+  var (validator, brake, valve, _) = setup()
+  validator.enter_interrupt(0, priority: 2)
+  validator.set_level(0, 6)
+  use(edit validator, 0, brake, "gust")
+  validator.set_level(0, 0)
+  validator.acquire(0, brake, "gust")
+  expect validator.enter_interrupt(0, priority: 2) fails :masked
+  handle(edit validator, 3, valve, "bleed")
+  validator.release(0, brake)
+  validator.exit_interrupt(0)
+  validator.enter_interrupt(0, priority: 1)
+  expect validator.events == 13 and validator.warnings.is_empty()
 }
