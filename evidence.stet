@@ -29,9 +29,11 @@ spec fn backs<Site: Owned + Copy>(
       steps.last()?.held.lock.class == held and is_route(history, steps, taken, taken)
     (:nesting(step), :nesting(class)) =>
       is_route(history, [step], class, class) and step.is_misnested()
-    (:interrupt(taken, steps, exposure), :interrupt(in_handler, exposed)) => (any urgency: Urgency {
-      is_handler_use(history, HandlerUse { taken, urgency })
-    })
+    (:interrupt(taken, steps, exposure), :interrupt(in_handler, exposed)) => is_handler_use(
+      history,
+      HandlerUse { taken, urgency: u16(exposure.handler_priority else 256) },
+    )
+      and exposure.level < (exposure.handler_priority else 256)
       and taken.lock.class == in_handler
       and is_route(history, steps, in_handler, exposed)
       and is_exposure(history, exposure)
@@ -68,17 +70,32 @@ fn Findings.evidence(self, warning: Warning) -> Evidence<Site> {
     }
     :nesting(class) => :nesting(@misnested.get(class) else panic(foreign_warning))
     :interrupt(in_handler, exposed) => {
-      uses = @handler_uses.get(in_handler) else panic(foreign_warning)
-      use = uses.last_where(use => use.taken.event <= warning.event) else panic(foreign_warning)
-      exposures = @exposures.get(exposed) else panic(foreign_warning)
-      exposure = exposures.last_where(exposure => exposure.event <= warning.event)
-        else panic(foreign_warning)
-      :interrupt(use.taken, @steps_between(in_handler, exposed, warning.event), exposure)
+      use = @most_urgent_use(in_handler, warning.event) else panic(foreign_warning)
+      exposure = @lowest_exposure(exposed, warning.event) else panic(foreign_warning)
+      if exposure.level >= use.urgency { panic(foreign_warning) }
+
+      steps = @steps_between(in_handler, exposed, warning.event)
+      :interrupt(use.taken, steps, Exposure {
+        ..exposure,
+        handler_priority: Priority.of(use.urgency),
+      })
     }
   }
 }
 
 const foreign_warning = "the warning isn't from this validator"
+
+// Returns a class's first use at its highest urgency, as of an event.
+fn Findings.most_urgent_use(self, class: Class, event: Size) -> HandlerUse<Site>? {
+  uses = try @handler_uses.get(class)
+  uses.last_where(use => use.taken.event <= event)
+}
+
+// Returns a class's first exposure at its lowest level, as of an event.
+fn Findings.lowest_exposure(self, class: Class, event: Size) -> Exposure<Site>? {
+  exposures = try @exposures.get(class)
+  exposures.last_where(exposure => exposure.event <= event)
+}
 
 // Returns the fewest steps that led from one class to another, as of an event.
 fn Findings.steps_between(self, from: Class, to: Class, event: Size) -> List<Step<Site>> {

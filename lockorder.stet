@@ -35,7 +35,14 @@ pub data Step<Site: Owned + Copy> { held: Acquisition<Site>, taken: Acquisition<
 
 // A lock being held with interrupts enabled at a level, from this event on. That's its acquisition,
 // a later enabling of interrupts or a change of level.
-pub data Exposure<Site: Owned + Copy> { held: Acquisition<Site>, event: Size, level: Level = 0 }
+pub data Exposure<Site: Owned + Copy> {
+  held: Acquisition<Site>,
+  event: Size,
+  level: Level = 0,
+
+  // In evidence, the priority of the handler that it's exposed to, or none if that had none.
+  handler_priority: Priority? = none,
+}
 
 pub type Hazard =
   // One class was taken while another was held, though it already led to that one.

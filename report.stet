@@ -13,10 +13,13 @@ pub fn Validator.explain<Site: Owned + Copy + Shown>(self, warning: Warning) -> 
       text.add("\n  core {in_handler.core} took ")
       @write_acquisition(edit text, in_handler)
       text.add(" in a handler")
+      if exposure.handler_priority is some(priority) { text.add(" of priority {priority}") }
       for step in steps { @write_step(edit text, step) }
       text.add("\n  core {exposure.held.core} held ")
       @write_acquisition(edit text, exposure.held)
-      text.add(" with interrupts enabled at event {exposure.event}")
+      text.add(" with interrupts enabled")
+      if exposure.level > 0 { text.add(" at level {exposure.level}") }
+      text.add(" at event {exposure.event}")
     }
   }
 

@@ -192,7 +192,9 @@ pub fn backs(history: [Snapshot], evidence: Evidence<Int>, hazard: Hazard) -> Bo
       in_handler = history[acquisition.event - 1]
       open = history[exposure.event - 1]
       in_handler.taken == acquisition
-        and in_handler.frames.size > 1
+        and in_handler.handlers.last() is some(handler)
+        and handler.priority == exposure.handler_priority
+        and is_above(handler.priority, exposure.level)
         and acquisition.lock.class == source
         and is_path(history, path, source, exposed)
         and open.is_enabled

@@ -1,16 +1,24 @@
 // The validator as it was before it was tuned, in plain Maps and Lists. The slow search in
 // history.tests says which warnings are right. This also fixes their order, which evidence each is
 // given, and how many chains are checked. It takes only events that are possible.
-import lockorder { Acquisition, Class, Evidence, Exposure, Hazard, Lock, Step }
+import lockorder { Acquisition, Class, Evidence, Exposure, Hazard, Lock, Priority, Step }
 import ./history { Event }
 
 type Core {
   held: List<Acquisition<Int>> = [],
   base: Int = 0,
   chain_ids: List<Int> = [],
-  interrupted: List<Int> = [],
+  interrupted: List<Interrupted> = [],
+  level: Int = 0,
   is_enabled: Bool = true,
 }
+
+// The interrupted code's base and level, and the priority of the handler that interrupted it.
+type Interrupted { base: Int, level: Int, priority: Int }
+
+const no_priority = 256
+
+type HandlerUse { taken: Acquisition<Int>, priority: Int }
 
 pub type Plain {
   pub readonly warnings: List<(Hazard, Int)> = [],
@@ -23,8 +31,15 @@ pub type Plain {
   edges: Map<Class, Map<Class, Step<Int>>>,
   reachable: Map<Class, Set<Class>>,
   misnested: Map<Class, Step<Int>> = Map(),
-  in_handlers: Map<Class, Acquisition<Int>> = Map(),
+
+  // Each class's first use at its highest priority, and its first exposure at its lowest level.
+  in_handlers: Map<Class, HandlerUse> = Map(),
   exposed: Map<Class, Exposure<Int>> = Map(),
+
+  // The pairs of classes that have been warned of, and what those two were as each such event
+  // ended.
+  warned_pairs: Set<(Class, Class)> = Set(),
+  clashes: Map<(Class, Class), (HandlerUse, Exposure<Int>)> = Map(),
 }
 
 // The classes are in the order that they were made.
@@ -40,6 +55,7 @@ pub fn Plain.new(cores: Size, classes: [Class], max_chains: Int) -> Plain {
 
 pub fn Plain.tell(edit self, core: Size, event: Event, site: Int) {
   @events += 1
+  warned = @warnings.size
   match event {
     :acquire(lock) => @acquire(Acquisition { event: @events, core, lock, site })
     :release(lock) => {
@@ -49,24 +65,47 @@ pub fn Plain.tell(edit self, core: Size, event: Event, site: Int) {
       state.held.remove(at)
     }
     :disable => @cores[core].is_enabled = false
-    :enable => {
-      @cores[core].is_enabled = true
-      for held in copy @cores[core].held[@cores[core].base..] { @note_exposed(held) }
+    :enable => @cores[core].is_enabled = true
+    :set_level(level) => {
+      edit state = @cores[core]
+      state.level = level
+      if state.interrupted.last() is some(code) {
+        state.level =
+          max(level, if code.priority == no_priority { code.level } else { code.priority })
+      }
     }
     :enter => {
-      @update_chains(core)
-      edit state = @cores[core]
-      state.interrupted.push(state.base)
-      state.base = state.held.size
-      state.is_enabled = false
+      @enter(core, no_priority)
+      @cores[core].is_enabled = false
     }
-    :set_level(_) | :enter_at(_) => panic("it has no priorities")
+    :enter_at(priority) => {
+      @enter(core, priority)
+      @cores[core].level = priority
+    }
     :exit => {
       edit state = @cores[core]
-      state.base = state.interrupted.pop() else panic("not in a handler")
+      code = state.interrupted.pop() else panic("not in a handler")
+      state.base = code.base
+      state.level = code.level
       state.is_enabled = true
     }
   }
+
+  if @cores[core].is_enabled {
+    for held in copy @cores[core].held { @note_exposed(held, @cores[core].level) }
+  }
+
+  for (hazard, _) in @warnings[warned..] {
+    :interrupt(source, exposed) = hazard else continue
+    @clashes[(source, exposed)] = (@in_handlers[source], @exposed[exposed])
+  }
+}
+
+fn Plain.enter(edit self, core: Size, priority: Int) {
+  @update_chains(core)
+  edit state = @cores[core]
+  state.interrupted.push(Interrupted { base: state.base, level: state.level, priority })
+  state.base = state.held.size
 }
 
 fn Plain.acquire(edit self, taken: Acquisition<Int>) {
@@ -85,14 +124,12 @@ fn Plain.acquire(edit self, taken: Acquisition<Int>) {
     }
   }
 
-  if not @cores[taken.core].interrupted.is_empty() and not @in_handlers.has(class) {
-    @in_handlers[class] = taken
-    for exposed in @among(@exposed) {
-      if @leads_to(class, exposed) { @warn(:interrupt(class, exposed)) }
-    }
+  priority = @cores[taken.core].interrupted.last()?.priority else return
+  if @in_handlers.get(class) is some(use) and use.priority >= priority { return }
+  @in_handlers[class] = HandlerUse { taken, priority }
+  for exposed in @among(@exposed) {
+    if @leads_to(class, exposed) { @judge(class, exposed) }
   }
-
-  if @cores[taken.core].is_enabled { @note_exposed(taken) }
 }
 
 // The chains are only counted, and every acquisition is checked anyway.
@@ -122,9 +159,7 @@ fn Plain.add_edge(edit self, step: Step<Int>) {
   for source in @among(@in_handlers) {
     if not @leads_to(source, held) { continue }
     for exposed in @among(@exposed) {
-      if @leads_to(taken, exposed) and not @leads_to(source, exposed) {
-        @warn(:interrupt(source, exposed))
-      }
+      if @leads_to(taken, exposed) and not @leads_to(source, exposed) { @judge(source, exposed) }
     }
   }
 
@@ -134,12 +169,20 @@ fn Plain.add_edge(edit self, step: Step<Int>) {
   }
 }
 
-fn Plain.note_exposed(edit self, held: Acquisition<Int>) {
+fn Plain.note_exposed(edit self, held: Acquisition<Int>, level: Int) {
   class = held.lock.class
-  if @exposed.has(class) { return }
-  @exposed[class] = Exposure { held, event: @events }
+  if @exposed.get(class) is some(exposure) and exposure.level <= level { return }
+  @exposed[class] = Exposure { held, event: @events, level }
   for source in @among(@in_handlers) {
-    if @leads_to(source, class) { @warn(:interrupt(source, class)) }
+    if @leads_to(source, class) { @judge(source, class) }
+  }
+}
+
+// Takes a handler's class and an exposed one that it leads to.
+fn Plain.judge(edit self, source: Class, exposed: Class) {
+  if @exposed[exposed].level < @in_handlers[source].priority
+      and @warned_pairs.add((source, exposed)) {
+    @warn(:interrupt(source, exposed))
   }
 }
 
@@ -155,8 +198,14 @@ pub fn Plain.evidence(self, hazard: Hazard, event: Int) -> Evidence<Int> {
   match hazard {
     :cycle(held, taken) => :cycle(@path(taken, held, event) + [@edges[held][taken]])
     :nesting(class) => :nesting(@misnested[class])
-    :interrupt(source, exposed) =>
-      :interrupt(@in_handlers[source], @path(source, exposed, event), @exposed[exposed])
+    :interrupt(source, exposed) => {
+      (use, exposure) = @clashes[(source, exposed)]
+      handler_priority: Priority? = if use.priority == no_priority { none } else { use.priority }
+      :interrupt(use.taken, @path(source, exposed, event), Exposure {
+        ..exposure,
+        handler_priority,
+      })
+    }
   }
 }
 

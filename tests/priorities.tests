@@ -1,5 +1,5 @@
 // Examples of priorities and levels, as a user of the package sees them.
-import lockorder { Lock, Validator }
+import lockorder { Acquisition, Exposure, Lock, Validator }
 
 // A validator for two cores, and a brake, a valve and a log.
 fn setup() -> (Validator<Text>, Lock, Lock, Lock) {
@@ -26,6 +26,10 @@ fn share(edit validator: Validator<Text>, brake: Lock) {
   handle(edit validator, 2, brake, "gust")
   validator.set_level(1, 2)
   validator.acquire(1, brake, "swing")
+}
+
+fn explained(validator: Validator<Text>) -> Text {
+  validator.warnings.map(warning => validator.explain(warning)).join("\n")
 }
 
 test "the first reason that applies is given for a refusal" {
@@ -92,4 +96,91 @@ test "a handler keeps its priority, and never falls below it, whatever level it 
   validator.exit_interrupt(0)
   validator.enter_interrupt(0, priority: 1)
   expect validator.events == 13 and validator.warnings.is_empty()
+}
+
+test "lowering the level exposes a held lock, once" {
+  var (validator, brake, _, _) = setup()
+  share(edit validator, brake)
+  validator.set_level(1, 1)
+  validator.set_level(1, 0)
+  expect explained(validator) == """
+    Possible deadlock at event 7: brake is taken in a handler, and is held with interrupts enabled
+      core 0 took brake (gust, event 2) in a handler of priority 2
+      core 1 held brake (swing, event 6) with interrupts enabled at level 1 at event 7
+    """
+
+  taken = Acquisition<Text> { event: 2, core: 0, lock: brake, site: "gust" }
+  held = Acquisition<Text> { event: 6, core: 1, lock: brake, site: "swing" }
+  expect validator.evidence(validator.warnings[0])
+    == :interrupt(taken, [], Exposure { held, event: 7, level: 1, handler_priority: 2 })
+}
+
+test "a more urgent handler that takes a familiar lock is warned of, once" {
+  var (validator, brake, _, _) = setup()
+  share(edit validator, brake)
+  validator.release(1, brake)
+  handle(edit validator, 5, brake, "stop")
+  validator.enter_interrupt(0, priority: 7)
+  validator.acquire(0, brake, "fault")
+  expect explained(validator) == """
+    Possible deadlock at event 9: brake is taken in a handler, and is held with interrupts enabled
+      core 0 took brake (stop, event 9) in a handler of priority 5
+      core 0 held brake (gust, event 2) with interrupts enabled at level 2 at event 2
+    """
+}
+
+test "a new edge can lead a handler to a lock that was held too low" {
+  var (validator, brake, valve, _) = setup()
+  handle(edit validator, 3, brake, "gust")
+  validator.set_level(1, 2)
+  use(edit validator, 1, valve, "bleed")
+  validator.disable_interrupts(1)
+  validator.acquire(1, brake, "swing")
+  validator.acquire(1, valve, "swing")
+  expect explained(validator) == """
+    Possible deadlock at event 10: brake is taken in a handler, and leads to valve, which is held with interrupts enabled
+      core 0 took brake (gust, event 2) in a handler of priority 3
+      core 1 held brake (swing, event 9) and took valve (swing, event 10)
+      core 1 held valve (bleed, event 6) with interrupts enabled at level 2 at event 6
+    """
+}
+
+test "no level is safe from a handler with no priority" {
+  var (validator, brake, _, _) = setup()
+  validator.set_level(0, 255)
+  use(edit validator, 0, brake, "swing")
+  validator.enter_interrupt(0)
+  validator.acquire(0, brake, "fault")
+  expect explained(validator) == """
+    Possible deadlock at event 5: brake is taken in a handler, and is held with interrupts enabled
+      core 0 took brake (fault, event 5) in a handler
+      core 0 held brake (swing, event 2) with interrupts enabled at level 255 at event 2
+    """
+}
+
+test "a low level exposes nothing until interrupts are enabled" {
+  var (validator, brake, _, _) = setup()
+  handle(edit validator, 4, brake, "gust")
+  validator.set_level(1, 4)
+  validator.disable_interrupts(1)
+  validator.acquire(1, brake, "swing")
+  validator.set_level(1, 3)
+  expect validator.warnings.is_empty()
+  validator.enable_interrupts(1)
+  expect explained(validator) == """
+    Possible deadlock at event 9: brake is taken in a handler, and is held with interrupts enabled
+      core 0 took brake (gust, event 2) in a handler of priority 4
+      core 1 held brake (swing, event 7) with interrupts enabled at level 3 at event 9
+    """
+}
+
+test "a line with a priority needs no level, if that's 0" {
+  var (validator, brake, _, _) = setup()
+  handle(edit validator, 1, brake, "gust")
+  use(edit validator, 1, brake, "swing")
+  expect explained(validator) == """
+    Possible deadlock at event 5: brake is taken in a handler, and is held with interrupts enabled
+      core 0 took brake (gust, event 2) in a handler of priority 1
+      core 1 held brake (swing, event 5) with interrupts enabled at event 5
+    """
 }

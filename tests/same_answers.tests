@@ -63,9 +63,19 @@ const ranks: [Int; 6] = [0, 0, 1, 2, Int.min_value(), Int.max_value()]
 const chain_limits: [u32; 6] = [0, 1, 5, 40, 200, lockorder.default_max_chains]
 const interrupt_events: [Event; 5] = [:disable, :enable, :enter, :exit, :exit]
 
-// A short reach makes long paths, and a long one makes many paths of the same length.
+fn priority_event(edit rng: random.Rng, top_level: Int) -> Event {
+  if rng.chance(0.3) {
+    :enter_at(rng.between(1, top_level))
+  } else {
+    :set_level(rng.between(0, top_level))
+  }
+}
+
+// A short reach makes long paths, and a long one makes many paths of the same length. With a top
+// level of 0, no priority or level is reported.
 test "unruly firmware gets the plain validator's answers" (seed: u32) {
   set_time_limit(120s)
+  top_level = each(0, 4, 255)
   var rng = random.new(seed)
   var pair = Pair(rng.between(1, 80), chain_limits[rng.below(chain_limits.size)])
   var held = List.filled(cores, List<Lock>())
@@ -74,7 +84,9 @@ test "unruly firmware gets the plain validator's answers" (seed: u32) {
   for _ in 0..600 {
     core = rng.below(cores)
     edit locks = held[core]
-    if rng.chance(0.15) {
+    if top_level > 0 and rng.chance(0.15) {
+      _ = pair.play(core, priority_event(edit rng, top_level))
+    } else if rng.chance(0.15) {
       _ = pair.play(core, interrupt_events[rng.below(interrupt_events.size)])
     } else if rng.below(depth) < locks.size {
       at = if rng.chance(0.7) { locks.size - 1 } else { rng.below(locks.size) }
