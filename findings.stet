@@ -79,6 +79,16 @@ inline fn Findings.lowest_level(self, index: Size) -> Urgency {
   @lowest_levels.get(index) else top_urgency
 }
 
+// The highest urgency of the classes that lead to this one, which include itself.
+fn Findings.urgency_reaching(self, class: Class) -> Urgency {
+  var highest: Urgency = 0
+  for source in @in_handlers.list() {
+    if @order.leads_to(source, class.index) { highest = max(highest, @highest_urgency(source)) }
+  }
+
+  highest
+}
+
 // Adds an event to the history that the claims are about. It compiles to nothing.
 inline fn Findings.record(edit self, core: Int, event: ProofOnly<Event<Site>>) {
   claim identical(@history, old @history + [Report { core, event }])

@@ -58,6 +58,9 @@ pub type Warning { pub readonly hazard: Hazard, pub readonly event: Size }
 
 Warning is Equal
 
+// The lowest level at which a class is safe from handlers, unless no level is.
+pub type SafeLevel = level(Level) | interrupts_disabled
+
 // An event that can't have happened, given the ones before it.
 pub table Refusal     | reason: Str {
   unknown_core        | "the validator has no such core"
@@ -167,6 +170,13 @@ pub fn Validator.new(cores: Size, max_chains: u32 = default_max_chains) -> Valid
 
 // How many times a chain has had to be checked, because it wasn't remembered.
 pub fn Validator.chains_checked(self) -> Size { @checked.added }
+
+// The highest priority of any handler that has taken a class, or one that leads to it, or else 0.
+// If one of those had no priority, interrupts have to be disabled. Asking isn't an event.
+pub fn Validator.safe_level(self, class: Class) -> SafeLevel {
+  urgency = @findings.urgency_reaching(class)
+  if urgency == top_urgency { :interrupts_disabled } else { :level(urgency) }
+}
 
 // Each call makes a new class. The name is only for reports.
 pub fn Validator.add_class(edit self, name: Str) -> Class {

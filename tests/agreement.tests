@@ -45,6 +45,20 @@ fn Trial.finish(self) {
   for warning in @validator.warnings {
     expect history.backs(@past[..warning.event], @validator.evidence(warning), warning.hazard)
   }
+
+  expect @classes.map(class => @validator.safe_level(class)) == history.safe_levels(@past, @classes)
+
+  // A class is named as the held one exactly when it has been held below its safe level.
+  var named = Set<Class>(), too_low = Set<Class>()
+  for warning in @validator.warnings {
+    if warning.hazard is :interrupt(_, class) { named.add(class) }
+  }
+
+  for (class, level) in history.exposures(@past) {
+    if not (@validator.safe_level(class) is :level(safe) and level >= safe) { too_low.add(class) }
+  }
+
+  expect named == too_low
 }
 
 type Few = Int where 0 <= it < 3

@@ -1,6 +1,6 @@
 // The plain version: it keeps every event, and searches them all whenever it's asked. It uses the
 // package's data types, and none of its code.
-import lockorder { Acquisition, Class, Evidence, Hazard, Lock, Refusal, Step }
+import lockorder { Acquisition, Class, Evidence, Hazard, Lock, Refusal, SafeLevel, Step }
 
 pub type Event =
   | acquire(Lock)
@@ -163,6 +163,21 @@ pub fn exposures(history: [Snapshot]) -> Set<(Class, Int)> {
   }
 
   found
+}
+
+pub fn safe_levels(history: [Snapshot], classes: [Class]) -> List<SafeLevel> {
+  all_edges = edges(history)
+  reaches = handler_uses(history).map(((source, priority)) => (led_to(all_edges, source), priority))
+  classes.map(class => {
+    var level = 0
+    for (reached, priority) in reaches {
+      if reached.has(class) {
+        level = max(level, priority else return SafeLevel.interrupts_disabled)
+      }
+    }
+
+    SafeLevel.level(level)
+  })
 }
 
 fn is_above(priority: Int?, level: Int) -> Bool {

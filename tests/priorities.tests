@@ -78,8 +78,11 @@ test "interrupted code gets its own level back, with interrupts enabled" {
 }
 
 test "a lock is safe at its handler's priority" {
-  var (validator, brake, _, _) = setup()
+  var (validator, brake, valve, log) = setup()
   share(edit validator, brake)
+  expect validator.safe_level(brake.class) == :level(2)
+  expect validator.safe_level(valve.class) == :level(0)
+  expect validator.safe_level(log.class) == :level(0)
   expect validator.events == 6 and validator.warnings.is_empty()
 }
 
@@ -95,6 +98,8 @@ test "a handler keeps its priority, and never falls below it, whatever level it 
   validator.release(0, brake)
   validator.exit_interrupt(0)
   validator.enter_interrupt(0, priority: 1)
+  expect validator.safe_level(brake.class) == :level(2)
+  expect validator.safe_level(valve.class) == :level(3)
   expect validator.events == 13 and validator.warnings.is_empty()
 }
 
@@ -122,6 +127,7 @@ test "a more urgent handler that takes a familiar lock is warned of, once" {
   handle(edit validator, 5, brake, "stop")
   validator.enter_interrupt(0, priority: 7)
   validator.acquire(0, brake, "fault")
+  expect validator.safe_level(brake.class) == :level(7)
   expect explained(validator) == """
     Possible deadlock at event 9: brake is taken in a handler, and is held with interrupts enabled
       core 0 took brake (stop, event 9) in a handler of priority 5
@@ -136,7 +142,9 @@ test "a new edge can lead a handler to a lock that was held too low" {
   use(edit validator, 1, valve, "bleed")
   validator.disable_interrupts(1)
   validator.acquire(1, brake, "swing")
+  expect validator.safe_level(valve.class) == :level(0)
   validator.acquire(1, valve, "swing")
+  expect validator.safe_level(valve.class) == :level(3)
   expect explained(validator) == """
     Possible deadlock at event 10: brake is taken in a handler, and leads to valve, which is held with interrupts enabled
       core 0 took brake (gust, event 2) in a handler of priority 3
@@ -151,6 +159,7 @@ test "no level is safe from a handler with no priority" {
   use(edit validator, 0, brake, "swing")
   validator.enter_interrupt(0)
   validator.acquire(0, brake, "fault")
+  expect validator.safe_level(brake.class) == :interrupts_disabled
   expect explained(validator) == """
     Possible deadlock at event 5: brake is taken in a handler, and is held with interrupts enabled
       core 0 took brake (fault, event 5) in a handler
@@ -183,4 +192,12 @@ test "a line with a priority needs no level, if that's 0" {
       core 0 took brake (gust, event 2) in a handler of priority 1
       core 1 held brake (swing, event 5) with interrupts enabled at event 5
     """
+}
+
+test "level 255 is safe from the highest priority" {
+  var (validator, brake, _, _) = setup()
+  handle(edit validator, 255, brake, "gust")
+  validator.set_level(1, 255)
+  use(edit validator, 1, brake, "swing")
+  expect validator.safe_level(brake.class) == :level(255) and validator.warnings.is_empty()
 }
