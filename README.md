@@ -57,14 +57,14 @@ Give the locks of one class different ranks, as in `Lock { class: barrier, rank:
     stet build demo/main.stet -o tmp/bridge && tmp/bridge
 
 This runs a bridge's firmware on four simulated cores, first as it should be and then with each of
-five planted mistakes. The simulated locks really block. With the default seed, the validator warns
-of each mistake within three swings, and the deadlocks come 77 to 4,816 swings in, as here.
+six planted mistakes. Its handlers have different priorities, and the simulated locks really block. With the default seed, the validator warns
+of each mistake within three swings, and the deadlocks come 106 to 3,098 swings in, as here.
 `--seed N` changes the timing, and so those numbers.
 
 ```text
-Swing 77: DEADLOCK, with the span 45 degrees open, the barriers down and the lights red
-  core 0 (swing) waits for the pump that core 1 holds
-  core 1 (check_pressure) waits for the motor that core 0 holds
+Swing 205: DEADLOCK, with the span 90 degrees open, the barriers down and the lights red
+  core 0 (swing) waits for the valve that core 1 holds
+  core 1 (wind_gust) waits for the brake that core 0 holds
 ```
 
 ## Speed

@@ -1,9 +1,13 @@
 // The bridge's firmware. Its rules are that locks are taken in the order of the fields of Locks,
-// and that the brake and the position, which handlers use, are held only with interrupts masked. So
-// is the valve, since the brake leads to it.
-import lockorder { Lock, Validator }
+// and that the brake and the position, which handlers use, are held only at those handlers'
+// priorities. The valve is held at the brake's, since the brake leads to it.
+import lockorder { Lock, Priority, Validator }
 import ./bridge { Action, open_angle }
-import ./machine { Kind, Machine, Op, Routine, holding, masked }
+import ./machine { Machine, Op, Routine, at_level, holding }
+
+// A gust can't wait for the encoder.
+const encoder_priority = 2
+const gust_priority = 5
 
 type Locks {
   west_barrier: Lock,
@@ -38,6 +42,7 @@ pub table Mistake   | story: Str {
   barriers_backward | "test_lamps takes the east barrier before the west"
   unmasked_position | "show_angle reads the position without masking the encoder's interrupt"
   unmasked_valve    | "bleed_valve doesn't mask interrupts, since no handler takes the valve"
+  level_too_low     | "test_brake masks the encoder's interrupt, but not the more urgent gust's"
 }
 
 // Returns a machine that's about to run the firmware, with some mistakes planted in it.
@@ -47,8 +52,9 @@ pub fn boot(mistakes: [Mistake], seed: Int) -> Machine {
   var check_pressure = both(locks.motor, locks.pump)
   var answer_boat = holding(locks.motor, []) + holding(locks.radio, [])
   var test_lamps = both(locks.west_barrier, locks.east_barrier)
-  var show_angle = masked(holding(locks.position, []))
-  var bleed_valve = masked(holding(locks.valve, [:work(4)]))
+  var show_angle = at_level(encoder_priority, holding(locks.position, []))
+  var bleed_valve = at_level(gust_priority, holding(locks.valve, [:work(4)]))
+  var test_brake = at_level(gust_priority, holding(locks.brake, []))
   for mistake in mistakes {
     match mistake {
       :opposite_orders => check_pressure = both(locks.pump, locks.motor)
@@ -56,6 +62,7 @@ pub fn boot(mistakes: [Mistake], seed: Int) -> Machine {
       :barriers_backward => test_lamps = both(locks.east_barrier, locks.west_barrier)
       :unmasked_position => show_angle = holding(locks.position, [])
       :unmasked_valve => bleed_valve = holding(locks.valve, [:work(4)])
+      :level_too_low => test_brake = at_level(encoder_priority, holding(locks.brake, []))
     }
   }
 
@@ -64,10 +71,11 @@ pub fn boot(mistakes: [Mistake], seed: Int) -> Machine {
     task("check_pressure", 1, 9000, check_pressure),
     task("test_lamps", 1, 9000, test_lamps),
     task("bleed_valve", 1, 2000, bleed_valve),
-    handler("wind_gust", 1, 500, holding(locks.brake, [:work(1)])),
+    task("test_brake", 1, 9000, test_brake),
+    handler("wind_gust", 1, gust_priority, 500, holding(locks.brake, [:work(1)])),
     task("upload_log", 2, 300, both(locks.log, locks.radio)),
     task("show_angle", 2, 9000, show_angle),
-    handler("encoder_pulse", 2, 900, holding(locks.position, [])),
+    handler("encoder_pulse", 2, encoder_priority, 900, holding(locks.position, [])),
     task("answer_boat", 3, 2000, answer_boat),
   ]
 
@@ -78,8 +86,8 @@ fn task(name: Str, core: Size, period: Int, take ops: List<Op>) -> Routine {
   Routine { name, core, kind: :task, period, ops }
 }
 
-fn handler(name: Str, core: Size, period: Int, take ops: List<Op>) -> Routine {
-  Routine { name, core, kind: :handler, period, ops }
+fn handler(name: Str, core: Size, priority: Priority, period: Int, take ops: List<Op>) -> Routine {
+  Routine { name, core, kind: :handler(priority), period, ops }
 }
 
 fn both(first: Lock, second: Lock) -> List<Op> { holding(first, holding(second, [])) }
@@ -103,7 +111,9 @@ fn Locks.move_wedges(self, action: Action) -> List<Op> { holding(@pump, [:work(1
 // Turns the span all the way, a few degrees at a time, and checks it with the brake after each.
 fn Locks.turn_span(self, degrees: Int) -> List<Op> {
   drive = holding(@pump, [:work(3), :act(:turn(degrees))]) + holding(@log, [])
-  step = holding(@motor, drive) + masked(both(@brake, @valve) + holding(@position, []))
+  step = holding(@motor, drive)
+    + at_level(gust_priority, both(@brake, @valve))
+    + at_level(encoder_priority, holding(@position, []))
   var ops = List<Op>()
   for _ in 0..open_angle / degrees.abs() { ops.extend(step) }
   ops

@@ -11,6 +11,7 @@ table expected_warning(mistake: Mistake) -> List<Text> {
   :barriers_backward => ["nesting", "barrier"]
   :unmasked_position => ["interrupt", "position", "position"]
   :unmasked_valve    => ["interrupt", "brake", "valve"]
+  :level_too_low     => ["interrupt", "brake", "brake"]
 }
 
 // A warning's kind and its classes. A cycle's are sorted, since any of its edges may close it.

@@ -1,19 +1,35 @@
 // A controller with several cores, spinlocks and interrupts, which tells a validator all that it
 // does. Its locks really do block, so it can really deadlock. A seed decides all of its timing.
-import lockorder { Lock, Validator }
+import lockorder { Level, Lock, Priority, Validator }
 import random
 import ./bridge { Action, Bridge }
 
-pub type Op = lock(Lock) | unlock(Lock) | mask | unmask | work(ticks: Int) | act(Action)
+pub type Op =
+  | lock(Lock)
+  | unlock(Lock)
+  | mask
+  | unmask
+  | set_level(Level)
+  | work(ticks: Int)
+  | act(Action)
 
-// A task starts when its core is idle, and a handler whenever its core has interrupts enabled.
-pub type Kind = task | handler
+// A task starts when its core is idle, and a handler whenever its core has interrupts enabled at a
+// level below its priority. No level holds back one that has no priority.
+pub type Kind = task | handler(Priority?)
 
 // A routine is due about once in each period, which is counted in ticks from its last start.
 pub data Routine { name: Text, core: Size, kind: Kind, period: Int, ops: List<Op> }
 
 // A routine that has started. It wants a lock from when it first tries it until it has it.
-type Frame { routine: Size, next_op: Size = 0, work_done: Int = 0, wanted: Lock? = none }
+// Its level starts at its floor, and never falls below that.
+type Frame {
+  routine: Size,
+  floor: Level,
+  level: Level,
+  next_op: Size = 0,
+  work_done: Int = 0,
+  wanted: Lock? = none,
+}
 
 // Each frame after the first has interrupted the one before it.
 type Core { frames: List<Frame> = [], is_masked: Bool = false }
@@ -59,16 +75,22 @@ pub fn Machine.tick(edit self) {
 fn Machine.try_to_start(edit self, index: Size) {
   routine = @routines[index]
   edit core = @cores[routine.core]
+  var level: Level = core.frames.last()?.level else 0
   match routine.kind {
     :task => if not core.frames.is_empty() { return }
-    :handler => {
+    :handler(none) => {
       if core.is_masked { return }
       core.is_masked = true
       @validator.enter_interrupt(routine.core)
     }
+    :handler(some(priority)) => {
+      if core.is_masked or priority <= level { return }
+      level = priority
+      @validator.enter_interrupt(routine.core, priority)
+    }
   }
 
-  core.frames.push(Frame { routine: index })
+  core.frames.push(Frame { routine: index, floor: level, level })
   @due_at[index] = @now + 1 + @rng.below(2 * routine.period)
 }
 
@@ -78,7 +100,7 @@ fn Machine.step(edit self, core: Size) {
   routine = @routines[frame.routine]
   op = routine.ops.get(frame.next_op) else {
     _ = state.frames.pop()
-    if routine.kind == :handler {
+    if routine.kind is :handler(_) {
       state.is_masked = false
       @validator.exit_interrupt(core)
     }
@@ -105,6 +127,10 @@ fn Machine.step(edit self, core: Size) {
     :unmask => {
       state.is_masked = false
       @validator.enable_interrupts(core)
+    }
+    :set_level(level) => {
+      frame.level = max(level, frame.floor)
+      @validator.set_level(core, level)
     }
     :work(ticks) => {
       frame.work_done += 1
@@ -142,6 +168,11 @@ fn Machine.wait_of(self, core: Size) -> Wait? {
 pub fn holding(lock: Lock, ops: [Op]) -> List<Op> { between(:lock(lock), ops, :unlock(lock)) }
 
 pub fn masked(ops: [Op]) -> List<Op> { between(:mask, ops, :unmask) }
+
+// Raises the level around some operations, and then drops it as far as it goes.
+pub fn at_level(level: Level, ops: [Op]) -> List<Op> {
+  between(:set_level(level), ops, :set_level(0))
+}
 
 fn between(first: Op, ops: [Op], last: Op) -> List<Op> {
   var all: List<Op> = [first]

@@ -11,7 +11,7 @@ fn random_machine(seed: Int) -> Machine {
       ops = holding(Lock { class: classes[rng.below(5)], rank: rng.below(2) }, ops)
     }
 
-    kind: Kind = if rng.chance(0.3) { :handler } else { :task }
+    kind: Kind = if rng.chance(0.3) { :handler(none) } else { :task }
     if kind == :task and rng.chance(0.5) { ops = masked(ops) }
     Routine { name: "routine {index}", core: rng.below(3), kind, period: 15, ops }
   })
@@ -19,11 +19,36 @@ fn random_machine(seed: Int) -> Machine {
   Machine(validator, routines, seed)
 }
 
+// The same, but most routines are handlers that can preempt each other, and most raise their level.
+fn random_machine_with_priorities(seed: Int) -> Machine {
+  var rng = random.new(seed), validator = Validator<Text>.new(core_count)
+  classes = List.filled_by(5, index => validator.add_class("class {index}"))
+  routines = List.filled_by(4, index => {
+    var ops: List<Op> = [:work(2)]
+    for _ in 0..=rng.below(2) {
+      ops = holding(Lock { class: classes[rng.below(5)], rank: rng.below(2) }, ops)
+    }
+
+    if rng.chance(0.9) { ops = at_level(rng.between(2, 5), ops) }
+    kind: Kind = if rng.chance(0.3) { :task } else { :handler(Priority.of(rng.below(5))) }
+    if kind == :handler(none) and rng.chance(0.2) { ops.insert(0, :unmask) }
+    Routine { name: "routine {index}", core: rng.below(2), kind, period: 30, ops }
+  })
+
+  Machine(validator, routines, seed)
+}
+
 test "random firmware never deadlocks without a warning" {
   set_time_limit(120s)
+  has_priorities = each(false, true)
   var deadlocks = 0, unwarned = 0
   for seed in 0..1000 {
-    var machine = random_machine(seed)
+    var machine = if has_priorities {
+      random_machine_with_priorities(seed)
+    } else {
+      random_machine(seed)
+    }
+
     for _ in 0..500 {
       machine.tick()
       if machine.deadlock() is not none {
