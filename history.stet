@@ -199,6 +199,21 @@ spec fn is_held_below<Site: Owned + Copy>(
   }
 }
 
+// Whether a handler that this level doesn't mask has taken the class, or one that leads to it.
+spec fn is_unsafe_at<Site: Owned + Copy>(
+  history: [Report<Site>],
+  class: Class,
+  level: Int,
+) -> Bool {
+  opaque
+
+  any use: HandlerUse<Site> {
+    is_handler_use(history, use)
+      and use.urgency > level
+      and has_walk(links_of(history), use.taken.lock.class.index, class.index)
+  }
+}
+
 // The search's edges are exactly those of the history's steps between different classes.
 internal proof fn links_are_steps<Site: Owned + Copy>(history: [Report<Site>], link: Link) {
   decreases history.size

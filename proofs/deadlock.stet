@@ -9,39 +9,35 @@ spec fn has_no_hazard<Site: Owned + Copy>(history: [Report<Site>]) -> Bool {
   every hazard: Hazard { not has_hazard(history, hazard) }
 }
 
-// Whether a handler's lock leads to this class.
-spec fn is_behind_handler<Site: Owned + Copy>(history: [Report<Site>], class: Class) -> Bool {
-  opaque
-
-  any use: HandlerUse<Site> {
-    is_handler_use(history, use)
-      and has_walk(links_of(history), use.taken.lock.class.index, class.index)
-  }
-}
-
-// Whether a lock is the same as an earlier one, or comes after it in the order.
+// Whether a lock is the same as an earlier one, or comes after it in the order. That goes first by
+// the level that a class needs, then by the edges, and then by rank.
 spec fn is_no_earlier<Site: Owned + Copy>(
   history: [Report<Site>],
   first: Lock,
   lock: Lock,
 ) -> Bool {
-  (is_behind_handler(history, lock.class) and not is_behind_handler(history, first.class))
+  (any level: Level {
+    is_unsafe_at(history, lock.class, level) and not is_unsafe_at(history, first.class, level)
+  })
     or (has_walk(links_of(history), first.class.index, lock.class.index)
       and (lock.class != first.class or lock.rank >= first.rank))
 }
 
-proof fn stays_behind_handler<Site: Owned + Copy>(history: [Report<Site>], from: Class, to: Class) {
-  claim if is_behind_handler(history, from) and has_walk(links_of(history), from.index, to.index) {
-    is_behind_handler(history, to)
+// Whatever a class leads to needs as high a level as it does.
+proof fn stays_unsafe<Site: Owned + Copy>(history: [Report<Site>], from: Class, to: Class) {
+  claim every level: Level {
+    if is_unsafe_at(history, from, level) and has_walk(links_of(history), from.index, to.index) {
+      is_unsafe_at(history, to, level)
+    }
   }
 
-  prove every taken: Acquisition<Site> {
-    if has_walk(links_of(history), taken.lock.class.index, from.index)
+  prove every source: Class {
+    if has_walk(links_of(history), source.index, from.index)
         and has_walk(links_of(history), from.index, to.index) {
-      has_walk(links_of(history), taken.lock.class.index, to.index)
+      has_walk(links_of(history), source.index, to.index)
     }
   } by {
-    walks.joins(links_of(history), taken.lock.class.index, from.index, to.index)
+    walks.joins(links_of(history), source.index, from.index, to.index)
   }
 }
 
@@ -93,35 +89,40 @@ proof fn step_moves_on<Site: Owned + Copy>(history: [Report<Site>], first: Lock,
     has_no_cycle(links, step.link())
     walks.leads_to_itself(links, step.link().from)
     walks.extends(links, step.link().from, step.link())
-    stays_behind_handler(history, step.held.lock.class, step.taken.lock.class)
+    stays_unsafe(history, step.held.lock.class, step.taken.lock.class)
   }
 }
 
+// The interrupted code's lock is safe at its level, and the handler's lock isn't.
 proof fn interrupt_moves_on<Site: Owned + Copy>(
   history: [Report<Site>],
   first: Lock,
   held: Acquisition<Site>,
+  level: Level,
   taken: Acquisition<Site>,
+  urgency: Int,
 ) {
   require has_no_hazard(history),
-    was_exposed(history, held, 0),
-    was_in_handler(history, taken, top_urgency)
-  require is_no_earlier(history, first, held.lock)
+    was_exposed(history, held, level),
+    was_in_handler(history, taken, urgency)
+  require level < urgency, is_no_earlier(history, first, held.lock)
   claim is_no_earlier(history, first, taken.lock) and taken.lock != first
 
   walks.leads_to_itself(links_of(history), taken.lock.class.index)
+  prove is_unsafe_at(history, taken.lock.class, level)
 
-  prove not is_behind_handler(history, held.lock.class) by {
-    prove every source: HandlerUse<Site> {
-      if is_handler_use(history, source) {
-        not has_walk(links_of(history), source.taken.lock.class.index, held.lock.class.index)
+  prove not is_unsafe_at(history, held.lock.class, level) by {
+    prove every use: HandlerUse<Site> {
+      if is_handler_use(history, use) and use.urgency > level {
+        not has_walk(links_of(history), use.taken.lock.class.index, held.lock.class.index)
       }
     } by {
-      prove not has_hazard(history, :interrupt(source.taken.lock.class, held.lock.class))
+      prove not has_hazard(history, :interrupt(use.taken.lock.class, held.lock.class))
     }
   }
 
-  stays_behind_handler(history, first.class, held.lock.class)
+  stays_unsafe(history, first.class, held.lock.class)
+  prove not is_unsafe_at(history, first.class, level)
 }
 
 proof fn wait_moves_on<Site: Owned + Copy>(
@@ -140,6 +141,7 @@ proof fn wait_moves_on<Site: Owned + Copy>(
   earlier = state.running[..state.running.size - 1]
   taken = state.running[state.running.size - 1]
   held_locks_are_seen(history, core, events)
+  levels_rise(history, core)
   if earlier.find_where(other => other.lock == held) is some(at) {
     step_moves_on(history, first, Step { held: state.running[at], taken })
   } else {
@@ -148,7 +150,7 @@ proof fn wait_moves_on<Site: Owned + Copy>(
         if other.lock == held { is_no_earlier(history, first, wanted) and wanted != first }
       }
     } by {
-      interrupt_moves_on(history, first, other, taken)
+      interrupt_moves_on(history, first, other, code.context.level, taken, state.context.urgency)
     }
   }
 }

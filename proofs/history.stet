@@ -101,6 +101,31 @@ spec fn CoreState.is_seen_in(self, history: [Report<Site>]) -> Bool {
     }
 }
 
+spec fn Context.is_in_range(self) -> Bool {
+  0 <= @first_level <= @level <= 255 and 0 <= @urgency <= 256
+}
+
+// Whether this code is more urgent than some that's waiting, and can't fall below its level.
+spec fn Context.outranks(self, waiting: Context) -> Bool {
+  waiting.level < @urgency and waiting.level <= @first_level
+}
+
+spec fn CoreState.has_rising_levels(self) -> Bool {
+  @context.is_in_range() and every depth, code in @waiting {
+    code.context.is_in_range()
+      and @context.outranks(code.context)
+      and every outer in 0..depth { code.context.outranks(@waiting[outer].context) }
+  }
+}
+
+// A handler outranks all the code that's waiting for it, however they preempted each other.
+proof fn levels_rise<Site: Owned + Copy>(history: [Report<Site>], core: Int) {
+  decreases history.size
+  claim state_of(history, core).has_rising_levels()
+
+  if history.size > 0 { levels_rise(history[..history.size - 1], core) }
+}
+
 // The locks of running code are exposed by any event that leaves its interrupts enabled.
 proof fn running_are_exposed<Site: Owned + Copy>(
   history: [Report<Site>],
@@ -109,7 +134,7 @@ proof fn running_are_exposed<Site: Owned + Copy>(
 ) {
   spec after = state_of(history, last.core).after(last.event)
 
-  require event == history.size + 1
+  require event == history.size + 1, after.context.is_in_range()
 
   claim every held in after.running {
     if after.is_enabled {
@@ -131,6 +156,7 @@ proof fn running_are_seen<Site: Owned + Copy>(
 
   claim has_seen(longer, after.running, after.context, after.waiting.size > 0, after.is_enabled)
 
+  levels_rise(history, last.core)
   running_are_exposed(history, last, event)
 }
 
