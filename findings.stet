@@ -81,8 +81,22 @@ inline fn Findings.lowest_level(self, index: Size) -> Urgency {
 
 // The highest urgency of the classes that lead to this one, which include itself.
 fn Findings.urgency_reaching(self, class: Class) -> Urgency {
+  proved require @known().covers(@history), @order.links == links_of(@history)
+  claim every level: Level { (level < result) == is_unsafe_at(@history, class, level) } by {
+    findings_show_unsafe_levels(self, class, level)
+  }
+
   var highest: Urgency = 0
-  for source in @in_handlers.list() {
+  sources = @in_handlers.list()
+  for at, source in sources {
+    invariant every done in 0..at {
+      if has_walk(@order.links, sources[done], class.index) {
+        @highest_urgency(sources[done]) <= highest
+      }
+    }
+
+    invariant highest == 0 or @known().reaches(class, highest - 1)
+
     if @order.leads_to(source, class.index) { highest = max(highest, @highest_urgency(source)) }
   }
 

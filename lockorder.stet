@@ -140,6 +140,44 @@ internal proof fn deadlock_is_warned_of<Site: Owned + Copy>(
   }
 }
 
+// A class is named as the held one in an interrupt warning exactly when it has been held, with
+// interrupts enabled, below its safe level.
+internal proof fn safe_level_agrees_with_warnings<Site: Owned + Copy>(
+  validator: Validator<Site>,
+  class: Class,
+) {
+  claim if validator.safe_level(class) returns safe {
+    is_named_as_held(validator.warnings, class) == any exposure: Exposure<Site> {
+      is_exposure(validator.history(), exposure)
+        and exposure.held.lock.class == class
+        and safe.is_above(exposure.level)
+    }
+  }
+
+  prove every hazard: Hazard {
+    (any warning in validator.warnings { warning.hazard == hazard })
+      == has_hazard(validator.history(), hazard)
+  } by {
+    warnings_are_exact(validator, hazard)
+  }
+
+  prove is_named_as_held(validator.warnings, class)
+    == any source: Class { has_hazard(validator.history(), :interrupt(source, class)) }
+
+  hazards_are_unsafe_exposures(validator.history(), class)
+}
+
+spec fn is_named_as_held(warnings: [Warning], class: Class) -> Bool {
+  any warning in warnings { warning.hazard is :interrupt(_, held) and held == class }
+}
+
+spec fn SafeLevel.is_above(self, level: Int) -> Bool {
+  match self {
+    :level(safe) => level < safe
+    :interrupts_disabled => true
+  }
+}
+
 // All the events that have been accepted, in order.
 spec fn Validator.history(self) -> [Report<Site>] { @findings.history }
 
@@ -174,6 +212,11 @@ pub fn Validator.chains_checked(self) -> Size { @checked.added }
 // The highest priority of any handler that has taken a class, or one that leads to it, or else 0.
 // If one of those had no priority, interrupts have to be disabled. Asking isn't an event.
 pub fn Validator.safe_level(self, class: Class) -> SafeLevel {
+  // The levels below the answer are unsafe, and no others.
+  claim every level: Level {
+    result.is_above(level) == is_unsafe_at(@history(), class, level)
+  }
+
   urgency = @findings.urgency_reaching(class)
   if urgency == top_urgency { :interrupts_disabled } else { :level(urgency) }
 }

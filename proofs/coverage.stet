@@ -222,3 +222,20 @@ proof fn findings_show_the_hazards<Site: Owned + Copy>(findings: Findings<Site>,
     findings.order.links == links_of(findings.history)
   claim findings.known().shows(hazard) == has_hazard(findings.history, hazard)
 }
+
+// Whether a class whose highest urgency is above a level leads to this one.
+spec fn Known.reaches(self, class: Class, level: Int) -> Bool {
+  any source: Class {
+    @highest_urgency(source.index) > level and has_walk(@links, source.index, class.index)
+  }
+}
+
+proof fn findings_show_unsafe_levels<Site: Owned + Copy>(
+  findings: Findings<Site>,
+  class: Class,
+  level: Level,
+) {
+  require findings.known().covers(findings.history),
+    findings.order.links == links_of(findings.history)
+  claim findings.known().reaches(class, level) == is_unsafe_at(findings.history, class, level)
+}

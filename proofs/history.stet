@@ -173,3 +173,12 @@ proof fn held_locks_are_seen<Site: Owned + Copy>(history: [Report<Site>], core: 
     if last.core == core { running_are_seen(earlier, last, events) }
   }
 }
+
+proof fn hazards_are_unsafe_exposures<Site: Owned + Copy>(history: [Report<Site>], class: Class) {
+  claim (any source: Class { has_hazard(history, :interrupt(source, class)) })
+    == any exposure: Exposure<Site> {
+      is_exposure(history, exposure)
+        and exposure.held.lock.class == class
+        and is_unsafe_at(history, class, exposure.level)
+    }
+}
