@@ -82,9 +82,7 @@ inline fn Findings.lowest_level(self, index: Size) -> Urgency {
 // The highest urgency of the classes that lead to this one, which include itself.
 fn Findings.urgency_reaching(self, class: Class) -> Urgency {
   proved require @known().covers(@history), @order.links == links_of(@history)
-  claim every level: Level { (level < result) == is_unsafe_at(@history, class, level) } by {
-    findings_show_unsafe_levels(self, class, level)
-  }
+  claim every level: Level { (level < result) == is_unsafe_at(@history, class, level) }
 
   var highest: Urgency = 0
   sources = @in_handlers.list()
@@ -165,7 +163,6 @@ inline fn Findings.find_chain(
   spec chain = state.chain_before(at + 1)
   prove chain_of(state.held[state.base..])[..at - state.base] == state.chain_before(at)
   proof links_are_added(old @order.links, state.chain_before(at), class.index)
-  prove @known().has_checked(chain, marks)
   proof marks_stay_right((old self).known(), @known(), checked)
   id = add_chain(edit checked, edit cores, core, at, marks)
   proof marks_are_kept(@known(), chain, marks)
@@ -242,9 +239,7 @@ inline fn Findings.make_checks(
   proof due_checks_are_enough((old self).known(), @known(), locks, marks, filter, levels)
 
   // Ranks differ from one time to the next, so a repeated class stays marked.
-  left = @marks_for(taken.class, marks & repeats_class != 0)
-  proof marks_left_are_right((old self).known(), @known(), chain_of(locks), marks, left)
-  left
+  @marks_for(taken.class, marks & repeats_class != 0)
 }
 
 // Learns that the last lock comes after each of the others. Returns true if one of those has its
@@ -454,7 +449,6 @@ inline fn Findings.record_unmasking(
   claim @known().covers(longer) and @adds_no_edge(old self)
   claim @has_warned(old self, warnings, old warnings, event)
 
-  proof unmasking_is_seen(@history, core, unmasking, state, event)
   @record(core, unmasking)
   if state.interrupts_enabled() {
     @expose_all(core, state.held[state.base..], event, state.levels.current, edit warnings)

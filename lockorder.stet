@@ -132,6 +132,7 @@ internal proof fn deadlock_is_warned_of<Site: Owned + Copy>(
   claim if is_deadlock(validator.history(), ring) { not validator.warnings.is_empty() }
 
   if is_deadlock(validator.history(), ring) and validator.warnings.is_empty() {
+    // With no warnings, the history has no hazards.
     prove every hazard: Hazard { not has_hazard(validator.history(), hazard) } by {
       warnings_are_exact(validator, hazard)
     }
@@ -160,9 +161,6 @@ internal proof fn safe_level_agrees_with_warnings<Site: Owned + Copy>(
   } by {
     warnings_are_exact(validator, hazard)
   }
-
-  prove is_named_as_held(validator.warnings, class)
-    == any source: Class { has_hazard(validator.history(), :interrupt(source, class)) }
 
   hazards_are_unsafe_exposures(validator.history(), class)
 }
@@ -299,7 +297,6 @@ fn Validator.acquire_slowly(edit self, core: Size, lock: Lock, take site: Site) 
 
   edit state = @cores[core]
   state.set_chain_after(state.held.size - 1, chain)
-  proof acquisition_is_seen(history, core, event, state)
   proof same_chains(state, pushed[core])
   proof earlier_ranks_are_checked(known, history, core, taken, state)
   spec table = @checked

@@ -69,8 +69,6 @@ proof fn due_checks_are_enough<Site: Owned + Copy>(
   require due & unexposed == 0 or later.lowest_level(locks[last].class.index) <= levels.current
 
   claim later.has_judged(locks, filter, levels)
-
-  prove due & repeats_class != 0 or marks & repeats_class == 0 by bits
 }
 
 // The checks on a core's other locks were made as those were taken.
@@ -228,14 +226,4 @@ spec fn Known.reaches(self, class: Class, level: Int) -> Bool {
   any source: Class {
     @highest_urgency(source.index) > level and has_walk(@links, source.index, class.index)
   }
-}
-
-proof fn findings_show_unsafe_levels<Site: Owned + Copy>(
-  findings: Findings<Site>,
-  class: Class,
-  level: Level,
-) {
-  require findings.known().covers(findings.history),
-    findings.order.links == links_of(findings.history)
-  claim findings.known().reaches(class, level) == is_unsafe_at(findings.history, class, level)
 }

@@ -109,7 +109,6 @@ proof fn interrupt_moves_on<Site: Owned + Copy>(
   claim is_no_earlier(history, first, taken.lock) and taken.lock != first
 
   walks.leads_to_itself(links_of(history), taken.lock.class.index)
-  prove is_unsafe_at(history, taken.lock.class, level)
 
   prove not is_unsafe_at(history, held.lock.class, level) by {
     prove every use: HandlerUse<Site> {
@@ -122,7 +121,10 @@ proof fn interrupt_moves_on<Site: Owned + Copy>(
   }
 
   stays_unsafe(history, first.class, held.lock.class)
-  prove not is_unsafe_at(history, first.class, level)
+
+  // So the handler's lock needs a higher level than the first one does.
+  prove is_unsafe_at(history, taken.lock.class, level)
+    and not is_unsafe_at(history, first.class, level)
 }
 
 proof fn wait_moves_on<Site: Owned + Copy>(

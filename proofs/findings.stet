@@ -48,25 +48,6 @@ proof fn acquisition_is_seen<Site: Owned + Copy>(
     and last_is_seen(longer, core, locks, state.filter, state.levels)
 }
 
-proof fn unmasking_is_seen<Site: Owned + Copy>(
-  history: [Report<Site>],
-  core: Size,
-  unmasking: Event<Site>,
-  state: Core<Site>,
-  event: Size,
-) {
-  spec longer = history + [Report { core, event: unmasking }]
-  spec level = state.levels.current
-
-  require state.follows(core, longer), event == longer.size
-
-  claim if state.interrupts_enabled() {
-    every held in state.held[state.base..] {
-      is_exposure(longer, Exposure { held: held.acquisition(core), event, level })
-    }
-  }
-}
-
 // The part of the findings that decides which hazards there are.
 spec data Known<Site: Owned + Copy> {
   links: List<Link>,

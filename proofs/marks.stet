@@ -50,22 +50,6 @@ proof fn marks_stay_right<Site: Owned + Copy>(
   }
 }
 
-// A mark may be cleared once its class has been noted at the top urgency, or at level 0.
-proof fn marks_left_are_right<Site: Owned + Copy>(
-  known: Known<Site>,
-  later: Known<Site>,
-  chain: [u32],
-  marks: chains.Marks,
-  left: chains.Marks,
-) {
-  require known.is_within(later), chain.size > 0
-  require (left & repeats_class != 0) == (marks & repeats_class != 0)
-  require left & new_to_handlers != 0 or later.highest_urgency(chain[chain.size - 1]) == top_urgency
-  require left & unexposed != 0 or later.lowest_level(chain[chain.size - 1]) == 0
-
-  claim if known.has_checked(chain, marks) { later.has_checked(chain, left) }
-}
-
 // The table keeps only the bits that can be marks.
 proof fn marks_are_kept<Site: Owned + Copy>(known: Known<Site>, chain: [u32], marks: chains.Marks) {
   claim known.has_checked(chain, chains.kept(marks)) == known.has_checked(chain, marks)
