@@ -30,13 +30,13 @@ None.
   them shows as an interrupt hazard.
 - A handler can be interrupted whenever it has interrupts enabled, by any interrupt that its level
   doesn't mask. The locks that it then holds count as held with interrupts enabled, at its level.
-- A handler's priority is the one that it arrived with, whatever level it sets, and whichever handler
-  it interrupted. One with no priority counts as more urgent than 255.
+- A handler's priority is the one that it arrived with, whatever level it sets, and whichever
+  handler it interrupted. One with no priority counts as more urgent than 255.
 - The level and the interrupt switch never change each other. Setting the level is an event even if
   the level stays as it was.
-- An interrupt warning's evidence is as of its event: the first acquisition of the handler's class at
-  the highest priority seen for it, and the first time that the other class was held with interrupts
-  enabled at its lowest level.
+- An interrupt warning's evidence is as of its event: the first acquisition of the handler's class
+  at the highest priority seen for it, and the first time that the other class was held with
+  interrupts enabled at its lowest level.
 - A handler has to release all its own locks, and can release no others. An interrupt that arrives
   while interrupts are disabled is refused.
 - Disabling and enabling interrupts don't nest, and repeating either is allowed.

@@ -37,7 +37,10 @@ Possible deadlock at event 6: taking motor while holding pump closes a cycle
 | `acquire(core, lock, site)` | Just before a core tries a lock, so that you're warned even if it hangs |
 | `release(core, lock)` | When it lets one go, in any order |
 | `disable_interrupts(core)`, `enable_interrupts(core)` | When it does so. Cores start with them enabled |
-| `enter_interrupt(core)`, `exit_interrupt(core)` | Around a handler, which starts with interrupts disabled |
+| `set_level(core, level)` | When it sets its level, from 0 to 255. Cores start at 0 |
+| `enter_interrupt(core, priority)` | As a handler starts. Its priority is from 1 to 255, higher being more urgent |
+| `enter_interrupt(core)` | The same, for a handler with no priority |
+| `exit_interrupt(core)` | As a handler returns |
 
 An impossible event, such as releasing a lock that isn't held, fails with a `Refusal`. A validator is
 a plain value, so pass it one event at a time, with each core's in the order that they happened.
@@ -48,18 +51,38 @@ returns the acquisitions behind it as data. There are three kinds.
 | Hazard | What was seen |
 |-|-|
 | `cycle` | A class was taken while another was held, though it already led to that one |
-| `interrupt` | A class that a handler takes is, or leads to, one that's held with interrupts enabled |
+| `interrupt` | A class that a handler takes is, or leads to, one that's held with interrupts enabled at a level below that handler's priority, on any cores |
 | `nesting` | Locks of one class were nested other than by rising rank, or a lock was taken twice |
 
 Give the locks of one class different ranks, as in `Lock { class: barrier, rank: 2 }`.
+
+### Priorities
+An interrupt with a priority can arrive only if interrupts are enabled and its priority is above the
+core's level. Its handler starts at that priority as its level, with interrupts enabled. One with no
+priority counts as more urgent than 255, and its handler starts with interrupts disabled, at the
+level that it found. Setting a level below the one that a handler started with gives that starting
+level. On return, the interrupted code has its own level back, with interrupts enabled. Cycles and
+nesting ignore priorities and levels.
+
+```text
+Possible deadlock at event 7: brake is taken in a handler, and is held with interrupts enabled
+  core 0 took brake (gust, event 2) in a handler of priority 2
+  core 1 held brake (swing, event 6) with interrupts enabled at level 1 at event 7
+```
+
+In the evidence, those two numbers are the `Exposure`'s `handler_priority` and `level`.
+
+`safe_level(class)` says what level a class must be held at, going by the events so far. It's
+`:level(n)`, where n is the highest priority of any handler that has taken the class or one that
+leads to it, or else 0. If such a handler had no priority, it's `:interrupts_disabled`.
 
 ## The swing bridge
     stet build demo/main.stet -o tmp/bridge && tmp/bridge
 
 This runs a bridge's firmware on four simulated cores, first as it should be and then with each of
-six planted mistakes. Its handlers have different priorities, and the simulated locks really block. With the default seed, the validator warns
-of each mistake within three swings, and the deadlocks come 106 to 3,098 swings in, as here.
-`--seed N` changes the timing, and so those numbers.
+six planted mistakes. Its handlers have different priorities, and the simulated locks really block.
+With the default seed, the validator warns of each mistake within three swings, and the deadlocks
+come 106 to 3,098 swings in, as here. `--seed N` changes the timing, and so those numbers.
 
 ```text
 Swing 205: DEADLOCK, with the span 90 degrees open, the barriers down and the lights red
@@ -92,6 +115,13 @@ few thousand classes. Their memory grows with the square of their number, and a 
 A release costs a step for each later lock that's still held. With locks released oldest first,
 2 million events took 0.15 s when 64 were held at once, and 9 s when 4,096 were.
 
+    stet build bench/priorities.stet -o tmp/priorities && tmp/priorities
+
+This is correct firmware of 400 classes, whose handlers have 3 priorities and then 255. Each run of
+20 million events takes 0.5 s, and gets no warning. A class's highest priority can rise, and its
+lowest level fall, up to 256 times, and each time costs a pass over the classes. Making nearly all
+of those moves for 400 classes takes under a second.
+
 ## Limits
 - Locks belong to cores. If a task is switched out while it holds one, the next task's locks count
   as taken inside it, and a release on another core is refused.
@@ -107,17 +137,21 @@ They're in lockorder.stet, evidence.stet and chains.stet, and their lemmas are i
 
 Proved, for histories of any length and any limit on chains:
 - **No hazard is missed or made up.** There's exactly one warning for each hazard that the slow
-  search finds, and none for anything else. It's added by the event that completes the hazard, and
-  never changes. So remembering chains hides nothing.
+  search finds, priorities included, and none for anything else. It's added by the event that
+  completes the hazard, and never changes. So remembering chains hides nothing.
 - **Cores never deadlock unwarned.** If the history leaves a ring of cores that each hold a lock and
   have last asked for the next one's, there's at least one warning. That includes a handler that
-  asks for a lock which interrupted code holds.
+  asks for a lock which interrupted code holds, however handlers have preempted each other.
+- **Safe levels are exact.** A level is below a class's safe level exactly when a handler that it
+  doesn't mask has taken that class, or one that leads to it. A class is named as the held one in an
+  interrupt warning exactly when it has been held, with interrupts enabled, below its safe level.
 - **An event is refused exactly when it's impossible for its core,** after that core's own events,
-  or names a core or a class beyond those that the validator has. The `Refusal` gives the right
-  reason, and changes nothing. Each core's held locks, handlers and interrupt switch are those that
-  its events add up to. Nothing checks that two cores don't hold one lock at once.
+  or names a core or a class beyond those that the validator has, or a priority or level that's out
+  of range. The `Refusal` gives the right reason, and changes nothing. Each core's held locks,
+  handlers, level and interrupt switch are those that its events add up to.
 - **Evidence is real.** Each acquisition that `evidence` returns was reported with that event, core,
-  lock and site, and together they add up to the warning's hazard.
+  lock and site, and together they add up to the warning's hazard. The priority and the level are
+  the real ones. That the level is below the priority is checked on every call.
 - **The table of chains** never takes one chain for another, and remembers no more than its limit.
   Adding a chain keeps what it's told under an id that wasn't in use, and changes no other chain.
   (With a limit of 0, all get one id, by which nothing can be found.) Each core's ids mean the same
@@ -128,18 +162,18 @@ Those proofs are about calls that return, and were run for the types of site tha
 Int, u32 and Text.
 
 Only tested:
-- That calls return, and don't panic or hang. That includes `evidence` finding a path for every
-  warning, and the table always having a vacant slot.
+- That calls return, and don't panic or hang. That includes `evidence` finding a path, and a level
+  below the priority, for every warning, and the table always having a vacant slot.
 - The words of `explain`.
-- That all of a warning's evidence had happened by its event, is the first of its kind, and takes
-  the shortest path, and the order of one event's warnings. These are compared with a plain
-  validator (tests/plain.tests).
+- That all of a warning's evidence had happened by its event, is the first of its kind, has the
+  highest priority and lowest level seen by then, takes the shortest path and never changes, and the
+  order of one event's warnings. These are compared with a plain validator (tests/plain.tests).
 - That a chain which was added is found again. The speed rests on that, and no warning does. (One
   that finds all 63 of its slots taken isn't remembered, and is checked each time.)
 - The speed, even when chains collide, the memory, and the demo's warnings and deadlocks.
 
 The tests also compare the warnings with a second slow search, which shares no code with the claims
-(tests/history.tests), and run a thousand random firmwares on simulated cores whose locks really
-block. None of those deadlocks without a warning.
+(tests/history.tests), and run two thousand random firmwares, half of them with priorities, on
+simulated cores whose locks really block. None of those deadlocks without a warning.
 
 Indexes and counts are checked at run time.
