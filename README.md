@@ -130,6 +130,7 @@ of those moves for 400 classes takes under a second.
 - Two cores holding one lock at once goes unnoticed.
 - Use a class or a warning only with the validator that it came from, since another may refuse it,
   panic, or take it for one of its own.
+- It's made for up to a few thousand classes, and for few locks held at once, as Speed says.
 
 ## What's proved, and what's tested
 The claims are about the history of accepted events, and the slow search of it in history.stet.

@@ -25,7 +25,8 @@ type Findings<Site: Owned + Copy> {
   highest_urgencies: List<Urgency> = [],
   lowest_levels: List<Urgency> = [],
 
-  // For evidence, each time that a class's highest urgency rose, or its lowest level fell.
+  // For evidence, each time that a class's highest urgency rose, or its lowest level fell. An
+  // exposure may back several warnings, so `evidence` fills in its handler's priority.
   handler_uses: Map<Class, List<HandlerUse<Site>>> = Map(),
   exposures: Map<Class, List<Exposure<Site>>> = Map(),
 
