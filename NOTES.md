@@ -5,7 +5,7 @@ None.
 
 ## Rules that must always hold
 1. **No hazard is missed.** If a slow search of all that I've reported would find a hazard,
-   priorities included, I'm warned, by the very event that completes it.
+   priorities and tries included, I'm warned, by the very event that completes it.
 2. **No warning is made up.** I'm warned only of what that search would find, and only once.
 3. **Remembering chains changes only the speed.** I get the same warnings however many chains are
    remembered or forgotten.
@@ -16,9 +16,14 @@ None.
 6. **An event that's impossible for its core is refused, and spoils nothing.** The validator is left
    as it was.
 7. **It keeps up.** Millions of events over several hundred classes pass in seconds, with or
-   without priorities.
+   without priorities or tries.
 8. **Safe levels agree with the warnings.** A class is named as the held one in an interrupt warning
    exactly when it has been held, with interrupts enabled, below its safe level.
+9. **A try is never blamed for waiting.** Firmware that goes against its lock order only by tries
+   gets no cycle or nesting warning. A handler's try doesn't count as its taking that class, for
+   warnings or for safe levels.
+10. **A lock that I got by a try is held like any other.** It can be the held lock in any warning,
+    with the evidence and words of an ordinary acquisition.
 
 ## Other rules
 - A cycle is warned of once for each new edge that closes one, and is shown by its shortest path at
@@ -26,6 +31,10 @@ None.
   each class.
 - Hazards are judged by class alone. A cycle is warned of even if one core made all of it, or an
   outer lock keeps its parts from overlapping, or its two ends are different locks of one class.
+- A nesting's evidence gives the latest held lock of the class whose rank is no lower than the one
+  being taken. After a try, that needn't be the latest of its class, or the highest.
+- A try of a lock that the same code already holds is accepted with no warning. The lock is then
+  held twice, and each release lets go of the later one.
 - A handler's locks aren't ordered after those of the code that it interrupted. A clash between
   them shows as an interrupt hazard.
 - A handler can be interrupted whenever it has interrupts enabled, by any interrupt that its level
