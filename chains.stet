@@ -19,15 +19,15 @@ pub const empty: Id = 1
 pub const unknown: Id = 2
 
 // From its lowest bit, a slot has a class, a count of slots passed over, and its user's marks.
-const class_bits = 23
+const class_bits = 22
 const class_mask: u32 = (1 << class_bits) - 1
 const max_passed = 62
-const key_mask: u32 = (1 << 29) - 1
+const key_mask: u32 = (1 << 28) - 1
 
-// This many classes would need over 4 TB for their graph.
+// This many classes would need over 1 TB for their graph.
 pub type ClassIndex = u32 where it <= class_mask
 
-// Any of the three top bits.
+// Any of the four top bits.
 pub type Marks = u32
 
 // No lookup passes over enough slots to match either of these. A nameless slot keeps an id in use.

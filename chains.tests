@@ -34,7 +34,7 @@ test "it's a Map that's emptied at its limit, and never reuses an id that's in u
     }
 
     number = chains.added + 1
-    marks = u32(rng.below(8)) << 29
+    marks = u32(rng.below(16)) << 28
     id = chains.add(ids[parent], class, marks)
     expect chains.added == number and id != unknown and not ids.any((_, other) => other == id)
     model[(parent, class)] = (number, marks)
@@ -135,12 +135,12 @@ test "growing keeps every chain, however new or deep it is" {
     }
 
     keys[(parent, class)] = ids.size
-    ids.push(chains.add(ids[parent], class, u32(ids.size % 8) << 29))
+    ids.push(chains.add(ids[parent], class, u32(ids.size % 16) << 28))
   }
 
   expect chains.filled == keys.size and Set.of(ids).size == ids.size
   for (parent, class), number in keys {
     expect chains.find(ids[parent], class) == ids[number]
-    expect chains.marks(ids[number]) == u32(number % 8) << 29
+    expect chains.marks(ids[number]) == u32(number % 16) << 28
   }
 }
