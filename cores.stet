@@ -8,6 +8,7 @@ type Held<Site: Owned + Copy> {
   rank: Int,
   class: Class,
   parent: chains.Id,
+  is_try: Bool,
   site: Site,
 }
 
@@ -24,6 +25,12 @@ fn Held.acquisition(self, core: Size) -> Acquisition<Site> {
 const repeats_class: chains.Marks = 1 << 29
 const new_to_handlers: chains.Marks = 1 << 30
 const unexposed: chains.Marks = 1 << 31
+
+// Its last class has only been tried there, so it's yet to be put after the others.
+const unordered: chains.Marks = 1 << 28
+
+// These matter to any code that waits for a lock.
+const order_marks: chains.Marks = unordered | repeats_class
 
 // One scale for handlers. It's a handler's priority, or the top if it has none, and 0 for other
 // code.
@@ -49,11 +56,11 @@ type Core<Site: Owned + Copy> {
   base: Size = 0,
 
   // The chain of the running code's locks. Releasing a lock puts the later ones in different
-  // chains, and those are unknown until they're next needed.
+  // chains, and those are unknown until they're next needed. So is the chain that a try makes.
   chain: chains.Id = chains.empty,
 
   // Has the marks that matter here, and so says whether interrupts are enabled.
-  filter: chains.Filter = chains.filter(repeats_class | unexposed),
+  filter: chains.Filter = chains.filter(order_marks | unexposed),
   levels: Levels = Levels {},
   interrupted: List<Interrupted> = [],
 }
@@ -66,7 +73,7 @@ type Core<Site: Owned + Copy> {
   }
 
 spec fn filter_for(is_in_handler: Bool, is_enabled: Bool) -> chains.Filter {
-  chains.filter(repeats_class)
+  chains.filter(order_marks)
     | (if is_in_handler { new_to_handlers } else { 0 })
     | (if is_enabled { unexposed } else { 0 })
 }
@@ -74,7 +81,14 @@ spec fn filter_for(is_in_handler: Bool, is_enabled: Bool) -> chains.Filter {
 fn Core.interrupts_enabled(self) -> Bool { @filter & unexposed != 0 }
 
 // The chain is the one that ends with this lock.
-inline fn Core.push(edit self, event: Size, lock: Lock, take site: Site, chain: chains.Id) {
+inline fn Core.push(
+  edit self,
+  event: Size,
+  lock: Lock,
+  take site: Site,
+  chain: chains.Id,
+  is_try: Bool,
+) {
   claim every core: Size {
     @is_after(old self, core, :acquire(Acquisition { event, core, lock, site }))
   }
@@ -92,7 +106,7 @@ inline fn Core.push(edit self, event: Size, lock: Lock, take site: Site, chain: 
     lock_is_pushed(old self, self, table)
   }
 
-  @held.push(Held { event, rank: lock.rank, class: lock.class, parent: @chain, site })
+  @held.push(Held { event, rank: lock.rank, class: lock.class, parent: @chain, is_try, site })
   @chain = chain
 }
 
@@ -169,10 +183,10 @@ inline fn Core.enter_handler(edit self, urgency: Urgency) {
   @base = @held.size
   @chain = chains.empty
   if urgency == top_urgency {
-    @filter = chains.filter(repeats_class | new_to_handlers)
+    @filter = chains.filter(order_marks | new_to_handlers)
     @levels = Levels { urgency, start: @levels.current, current: @levels.current }
   } else {
-    @filter = chains.filter(repeats_class | new_to_handlers | unexposed)
+    @filter = chains.filter(order_marks | new_to_handlers | unexposed)
     @levels = Levels { urgency, start: u8(urgency), current: u8(urgency) }
   }
 

@@ -123,7 +123,8 @@ fn Findings.marks_for(self, class: Class, is_repeated: Bool) -> chains.Marks {
   marks
 }
 
-// Returns the id for the chain that a core's latest lock has made, and checks it if it's new.
+// Returns the id for the chain that a core's latest lock has made, and checks it if it's new or
+// has only been made by a try.
 inline fn Findings.find_chain(
   edit self,
   edit checked: Chains,
@@ -148,7 +149,8 @@ inline fn Findings.find_chain(
   at = cores[core].held.size - 1
   class = cores[core].held[at].class
   proof id_is_right(state, at, checked)
-  if checked.find(cores[core].held[at].parent, class.index) is some(id) {
+  found = checked.find(cores[core].held[at].parent, class.index)
+  if found is some(id) and checked.marks(id) & unordered == 0 {
     proof checked_chain_adds_no_edge(
       @known(),
       state.chain_before(at),
@@ -165,8 +167,9 @@ inline fn Findings.find_chain(
   prove chain_of(state.held[state.base..])[..at - state.base] == state.chain_before(at)
   proof links_are_added(old @order.links, state.chain_before(at), class.index)
   proof marks_stay_right((old self).known(), @known(), checked)
-  id = add_chain(edit checked, edit cores, core, at, marks)
   proof marks_are_kept(@known(), chain, marks)
+  id = found else return add_chain(edit checked, edit cores, core, at, marks)
+  checked.set_marks(id, marks)
   id
 }
 
@@ -279,8 +282,8 @@ fn Findings.check_chain(
   is_repeated
 }
 
-// Until a class is first misnested, its held locks are in rising order, so the latest is the
-// highest.
+// Until a class is first misnested, each of its held locks outranks those before it, unless it was
+// tried. So the search goes back only as far as the latest that wasn't.
 fn Findings.check_rank(edit self, core: Size, locks: [Held<Site>], edit warnings: List<Warning>) {
   proved require has_just_taken(@history, core, locks)
   proved require are_earlier_ranks_checked(@misnested, locks)
@@ -288,8 +291,10 @@ fn Findings.check_rank(edit self, core: Size, locks: [Held<Site>], edit warnings
   claim @has_warned(old self, warnings, old warnings, locks[locks.size - 1].event)
 
   taken = locks[locks.size - 1]
-  latest = locks[..locks.size - 1].find_last_where(held => held.class == taken.class)
-    else panic("the chain repeats this class")
+  latest = locks[..locks.size - 1].find_last_where(held => {
+    held.class == taken.class and (held.rank >= taken.rank or not held.is_try)
+  }) else return
+
   if locks[latest].rank < taken.rank or @misnested.has(taken.class) { return }
 
   @misnested[taken.class] = Step {

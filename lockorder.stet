@@ -208,7 +208,8 @@ pub fn Validator.new(cores: Size, max_chains: u32 = default_max_chains) -> Valid
 pub fn Validator.chains_checked(self) -> Size { @checked.added }
 
 // The highest priority of any handler that has taken a class, or one that leads to it, or else 0.
-// If one of those had no priority, interrupts have to be disabled. Asking isn't an event.
+// If one of those had no priority, interrupts have to be disabled. A handler's tries don't count.
+// Asking isn't an event.
 pub fn Validator.safe_level(self, class: Class) -> SafeLevel {
   // The levels below the answer are unsafe, and no others.
   claim every level: Level {
@@ -255,7 +256,7 @@ pub inline fn Validator.acquire(edit self, core: Int, lock: Lock, take site: Sit
 
   @events += 1
   spec taken = Acquisition<Site> { event: @events, core, lock, site }
-  state.push(@events, lock, site, chain)
+  state.push(@events, lock, site, chain, is_try: false)
   proof one_core_moves(old @cores, @cores, @findings.history, core, :acquire(taken))
   proof skipping_is_safe(
     @findings.known(),
@@ -281,7 +282,7 @@ fn Validator.acquire_slowly(edit self, core: Size, lock: Lock, take site: Site) 
   spec known = @findings.known()
   spec before = @cores
   spec history = @findings.history
-  @cores[core].push(@events, lock, site, chains.unknown)
+  @cores[core].push(@events, lock, site, chains.unknown, is_try: false)
   proof {
     one_core_moves(before, @cores, history, core, event)
     acquisition_is_seen(history, core, event, @cores[core])
@@ -303,6 +304,23 @@ fn Validator.acquire_slowly(edit self, core: Size, lock: Lock, take site: Site) 
   @findings.check_marks(core, state, edit @checked, edit @warnings)
   proof ids_stay_right(@cores, table, @checked)
   proof acquisition_is_covered(known, @findings.known(), history, core, taken, state)
+}
+
+// Call this once a try has succeeded, and never for one that failed. A try doesn't wait, so it
+// isn't ordered after the held locks, and doesn't count as a handler taking its class. The lock is
+// then held like any other.
+pub inline fn Validator.acquire_by_try(edit self, core: Int, lock: Lock, take site: Site)
+    fails Refusal {
+  @check_core(core)
+  if lock.class.index >= @class_names.size { fail :unknown_class }
+
+  @events += 1
+  edit state = @cores[core]
+  state.push(@events, lock, site, chains.unknown, is_try: true)
+  if state.interrupts_enabled() {
+    held = state.held[state.held.size - 1]
+    @findings.note_exposed(core, held, @events, state.levels.current, edit @warnings)
+  }
 }
 
 // Locks may be released in any order, but a handler can only release those that it took.
@@ -434,7 +452,8 @@ fn Validator.check_core(self, core: Int) fails Refusal {
   if not 0 <= core < @cores.size { fail :unknown_core }
 }
 
-// Finds the chains that an early release left unknown. Their locks were checked as they were taken.
+// Finds the chains that a try or an early release left unknown. Their locks were checked as they
+// were taken.
 fn Validator.update_chains(edit self, core: Size) {
   proved require core < @cores.size, @cores[core].chain == chains.unknown
   claim have_same_locks(@cores, old @cores) and @cores[core].chain != chains.unknown
@@ -460,7 +479,8 @@ fn Validator.update_chains(edit self, core: Size) {
   }
 }
 
-// Remembers a chain that an early release made. All of its edges are known already.
+// Remembers a chain that a try or an early release made. Unless it ends with a try, all of its
+// edges are known already.
 fn Validator.restore_chain(edit self, core: Size, at: Size) -> chains.Id {
   proved require core < @cores.size, @cores[core].can_extend(at)
   claim have_same_locks(@cores, old @cores)
@@ -468,7 +488,8 @@ fn Validator.restore_chain(edit self, core: Size, at: Size) -> chains.Id {
 
   class = @cores[core].held[at].class
   is_repeated = @cores[core].held[@cores[core].base..at].any(held => held.class == class)
-  marks = @findings.marks_for(class, is_repeated)
+  var marks = @findings.marks_for(class, is_repeated)
+  if @cores[core].held[at].is_try { marks |= unordered }
 
   spec chain = @cores[core].chain_before(at + 1)
   proof held_locks_have_links(@cores[core], core, at, @findings.history, @events)

@@ -43,6 +43,7 @@ test "an unknown core or class is refused" {
   var (validator, a, _, _) = setup()
   core = each(-1, 2)
   expect validator.acquire(core, a, "here") fails :unknown_core
+  expect validator.acquire_by_try(core, a, "here") fails :unknown_core
   expect validator.release(core, a) fails :unknown_core
   expect validator.disable_interrupts(core) fails :unknown_core
   expect validator.enable_interrupts(core) fails :unknown_core
@@ -52,6 +53,8 @@ test "an unknown core or class is refused" {
 
   var other = Validator<Text>.new(1)
   expect other.acquire(0, a, "here") fails :unknown_class
+  expect other.acquire_by_try(0, a, "here") fails :unknown_class
+  expect other.acquire_by_try(core, a, "here") fails :unknown_core
   expect "{Refusal.unknown_class}" == "the lock's class isn't from this validator"
   expect validator.events == 0 and other.events == 0
 }
