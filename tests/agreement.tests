@@ -65,6 +65,7 @@ type Few = Int where 0 <= it < 3
 
 type Move =
   | acquire(Few, Few)
+  | acquire_by_try(Few, Few)
   | release(Few, Few)
   | disable
   | enable
@@ -80,6 +81,7 @@ test "any events at all are judged as the slow search judges them" (moves: Moves
   for (core, move) in moves {
     event: Event = match move {
       :acquire(class, rank) => :acquire(Lock { class: trial.classes[class], rank })
+      :acquire_by_try(class, rank) => :acquire_by_try(Lock { class: trial.classes[class], rank })
       :release(class, rank) => :release(Lock { class: trial.classes[class], rank })
       :disable => :disable
       :enable => :enable
@@ -228,4 +230,44 @@ test "runs with priorities are judged as the slow search judges them" (seed: u32
   }
 
   trial.finish()
+}
+
+// Firmware whose order is by class and then by rank. It gets any lock at all, but waits for one
+// that's out of order only by a slip, which has this chance.
+fn Trial.event_with_tries(self, edit rng: random.Rng, core: Size, slips: F64) -> Event {
+  held = history.latest(@past, core).running()
+  if rng.chance(0.2 * F64(held.size)) and rng.choice(held) is some(one) {
+    return :release(one.lock)
+  }
+
+  if rng.chance(0.15) { return interrupt_event(edit rng) }
+
+  lock = Lock { class: @classes[rng.below(@classes.size)], rank: rng.below(4) }
+  is_in_order = held.all(one => @place_in_order(one.lock) < @place_in_order(lock))
+  if rng.chance(if is_in_order { 0.7 } else { slips }) {
+    :acquire(lock)
+  } else {
+    :acquire_by_try(lock)
+  }
+}
+
+fn Trial.place_in_order(self, lock: Lock) -> (Int, Int) {
+  (@classes.find(lock.class) else panic("a class of this trial"), lock.rank)
+}
+
+test "runs with tries are judged as the slow search judges them, and only slips break the order" (
+  seed: u32,
+) {
+  set_time_limit(120s)
+  slips = each(0.0, 0.1)
+  var rng = random.new(seed), trial = Trial(rng.between(1, 5), chain_limits[rng.below(3)])
+  for _ in 0..120 {
+    core = rng.below(cores)
+    trial.play(core, trial.event_with_tries(edit rng, core, slips))
+  }
+
+  trial.finish()
+  if slips == 0.0 {
+    expect trial.validator.warnings.all(warning => warning.hazard is :interrupt(_, _))
+  }
 }

@@ -5,6 +5,7 @@ import ./history { Event }
 pub fn tell(edit validator: Validator<Int>, core: Int, event: Event, site: Int) {
   match event {
     :acquire(lock) => validator.acquire(core, lock, site)
+    :acquire_by_try(lock) => validator.acquire_by_try(core, lock, site)
     :release(lock) => validator.release(core, lock)
     :disable => validator.disable_interrupts(core)
     :enable => validator.enable_interrupts(core)

@@ -4,6 +4,7 @@ import lockorder { Acquisition, Class, Evidence, Hazard, Lock, Refusal, SafeLeve
 
 pub type Event =
   | acquire(Lock)
+  | acquire_by_try(Lock)
   | release(Lock)
   | disable
   | enable
@@ -23,6 +24,8 @@ pub data Snapshot {
   handlers: List<Handler> = [],
   level: Int = 0,
   is_enabled: Bool = true,
+
+  // The lock that the event could have waited for. A try has none.
   taken: Acquisition<Int>? = none,
 }
 
@@ -50,10 +53,10 @@ pub fn record(edit history: List<Snapshot>, core: Size, event: Event, site: Int)
   var state = Snapshot { ..latest(history, core), taken: none }
   top = state.frames.size - 1
   match event {
-    :acquire(lock) => {
+    :acquire(lock) | :acquire_by_try(lock) => {
       taken = Acquisition<Int> { event: history.size + 1, core, lock, site }
       state.frames[top].push(taken)
-      state.taken = taken
+      if event is :acquire(_) { state.taken = taken }
     }
     :release(lock) => {
       at = state.frames[top].find_last_where(held => held.lock == lock) else panic("not held")

@@ -58,6 +58,8 @@ pub fn Plain.tell(edit self, core: Size, event: Event, site: Int) {
   warned = @warnings.size
   match event {
     :acquire(lock) => @acquire(Acquisition { event: @events, core, lock, site })
+    :acquire_by_try(lock) =>
+      @cores[core].held.push(Acquisition { event: @events, core, lock, site })
     :release(lock) => {
       edit state = @cores[core]
       at = state.held.find_last_where(held => held.lock == lock) else panic("not held")
@@ -117,11 +119,10 @@ fn Plain.acquire(edit self, taken: Acquisition<Int>) {
     if held.lock.class != class { @add_edge(Step { held, taken }) }
   }
 
-  if earlier.last_where(held => held.lock.class == class) is some(held) {
-    if held.lock.rank >= taken.lock.rank and not @misnested.has(class) {
-      @misnested[class] = Step { held, taken }
-      @warn(:nesting(class))
-    }
+  no_lower = earlier.filter(held => held.lock.class == class and held.lock.rank >= taken.lock.rank)
+  if no_lower.last() is some(held) and not @misnested.has(class) {
+    @misnested[class] = Step { held, taken }
+    @warn(:nesting(class))
   }
 
   priority = @cores[taken.core].interrupted.last()?.priority else return

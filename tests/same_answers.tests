@@ -76,6 +76,7 @@ fn priority_event(edit rng: random.Rng, top_level: Int) -> Event {
 test "unruly firmware gets the plain validator's answers" (seed: u32) {
   set_time_limit(120s)
   top_level = each(0, 4, 255)
+  has_tries = each(false, true)
   var rng = random.new(seed)
   var pair = Pair(rng.between(1, 80), chain_limits[rng.below(chain_limits.size)])
   var held = List.filled(cores, List<Lock>())
@@ -98,7 +99,8 @@ test "unruly firmware gets the plain validator's answers" (seed: u32) {
       }
 
       lock = Lock { class: pair.classes[index], rank: ranks[rng.below(ranks.size)] }
-      expect pair.play(core, :acquire(lock))
+      is_try = has_tries and rng.chance(0.4)
+      expect pair.play(core, if is_try { :acquire_by_try(lock) } else { :acquire(lock) })
       locks.push(lock)
     }
   }
