@@ -90,7 +90,8 @@ inline fn Core.push(
   is_try: Bool,
 ) {
   claim every core: Size {
-    @is_after(old self, core, :acquire(Acquisition { event, core, lock, site }))
+    taken = Acquisition<Site> { event, core, lock, site }
+    @is_after(old self, core, if is_try { :acquire_by_try(taken) } else { :acquire(taken) })
   }
 
   claim every table: Chains {

@@ -4,6 +4,7 @@ part of lockorder
 
 spec type Event<Site: Owned + Copy> =
   | acquire(Acquisition<Site>)
+  | acquire_by_try(Acquisition<Site>)
   | release(Lock)
   | disable
   | enable
@@ -17,13 +18,16 @@ spec data Report<Site: Owned + Copy> { core: Int, event: Event<Site> }
 // 0, and a handler has its priority, or else 256.
 spec data Context { urgency: Int = 0, first_level: Int = 0, level: Int = 0 }
 
+// A lock that some code holds, and whether it got it by a try.
+spec data Hold<Site: Owned + Copy> { taken: Acquisition<Site>, is_try: Bool }
+
 // Code that's waiting for a handler to return.
-spec data Waiting<Site: Owned + Copy> { locks: List<Acquisition<Site>>, context: Context }
+spec data Waiting<Site: Owned + Copy> { locks: List<Hold<Site>>, context: Context }
 
 // The locks and context of the code that's running on a core, and the code that it has interrupted.
 // Locks are in the order that they were taken.
 spec data CoreState<Site: Owned + Copy> {
-  running: List<Acquisition<Site>> = [],
+  running: List<Hold<Site>> = [],
   context: Context = Context {},
   waiting: List<Waiting<Site>> = [],
   is_enabled: Bool = true,
@@ -31,8 +35,8 @@ spec data CoreState<Site: Owned + Copy> {
 
 spec fn CoreState.allows(self, event: Event<Site>) -> Bool {
   match event {
-    :acquire(_) | :disable | :enable => true
-    :release(lock) => any held in @running { held.lock == lock }
+    :acquire(_) | :acquire_by_try(_) | :disable | :enable => true
+    :release(lock) => any held in @running { held.taken.lock == lock }
     :set_level(level) => 0 <= level <= 255
     :enter(none) => @is_enabled
     :enter(some(priority)) => @is_enabled and 1 <= priority <= 255 and priority > @context.level
@@ -43,9 +47,13 @@ spec fn CoreState.allows(self, event: Event<Site>) -> Bool {
 spec fn CoreState.after(self, event: Event<Site>) -> CoreState<Site> {
   if not @allows(event) { return self }
   match event {
-    :acquire(taken) => CoreState { ..self, running: @running + [taken] }
+    :acquire(taken) => CoreState { ..self, running: @running + [Hold { taken, is_try: false }] }
+    :acquire_by_try(taken) => CoreState {
+      ..self,
+      running: @running + [Hold { taken, is_try: true }],
+    }
     :release(lock) => {
-      at = @running.find_last_where(held => held.lock == lock) else return self
+      at = @running.find_last_where(held => held.taken.lock == lock) else return self
       CoreState { ..self, running: @running.without(at) }
     }
     :disable => CoreState { ..self, is_enabled: false }
@@ -80,11 +88,12 @@ spec fn state_of<Site: Owned + Copy>(history: [Report<Site>], core: Int) -> Core
   if last.core == core { before.after(last.event) } else { before }
 }
 
-spec fn is_among<Site: Owned + Copy>(held: Acquisition<Site>, locks: [Acquisition<Site>]) -> Bool {
-  any other in locks { identical(other, held) }
+spec fn is_among<Site: Owned + Copy>(held: Acquisition<Site>, locks: [Hold<Site>]) -> Bool {
+  any other in locks { identical(other.taken, held) }
 }
 
-// Whether some code really took the step's second lock while it held the first.
+// Whether some code really took the step's second lock while it held the first. Only the first may
+// have been tried.
 spec fn is_step<Site: Owned + Copy>(history: [Report<Site>], step: Step<Site>) -> Bool {
   opaque
 
@@ -95,7 +104,7 @@ spec fn is_step<Site: Owned + Copy>(history: [Report<Site>], step: Step<Site>) -
       and is_among(step.held, state_of(before, last.core).running))
 }
 
-// Whether a handler of this urgency really took this lock.
+// Whether a handler of this urgency really took this lock, and not by a try.
 spec fn is_handler_use<Site: Owned + Copy>(history: [Report<Site>], use: HandlerUse<Site>) -> Bool {
   opaque
 
@@ -143,11 +152,11 @@ spec fn links_of<Site: Owned + Copy>(history: [Report<Site>]) -> [Link] {
   )
 }
 
-spec fn classes_of<Site: Owned + Copy>(locks: [Acquisition<Site>]) -> [u32] {
+spec fn classes_of<Site: Owned + Copy>(locks: [Hold<Site>]) -> [u32] {
   claim result.size == locks.size
-  claim every at, held in locks { result[at] == held.lock.class.index }
+  claim every at, held in locks { result[at] == held.taken.lock.class.index }
 
-  locks.map(held => u32(held.lock.class.index))
+  locks.map(held => u32(held.taken.lock.class.index))
 }
 
 // Adds an edge to a class from each other one that's held, unless it's there already.
@@ -227,18 +236,21 @@ internal proof fn links_are_steps<Site: Owned + Copy>(history: [Report<Site>], l
     if last.event is :acquire(taken) {
       running = state_of(before, last.core).running
       links_are_added(links_of(before), classes_of(running), taken.lock.class.index)
-      prove every held in running { is_step(history, Step { held, taken }) }
+      prove every held in running { is_step(history, Step { held: held.taken, taken }) }
     }
   }
 }
 
 // Whether a core's latest acquisition is of one lock, and it holds another, perhaps in code that
-// it has interrupted. If that acquisition is still waiting, the other lock can't be released.
+// it has interrupted. If that acquisition is still waiting, the other lock can't be released. A
+// try never waits.
 spec fn CoreState.waits_for(self, wanted: Lock, held: Lock) -> Bool {
-  @running.last()?.lock == wanted
-    and ((any other in @running[..@running.size - 1] { other.lock == held })
+  @running.last() is some(last)
+    and last.taken.lock == wanted
+    and not last.is_try
+    and ((any other in @running[..@running.size - 1] { other.taken.lock == held })
       or any code in @waiting {
-        any other in code.locks { other.lock == held }
+        any other in code.locks { other.taken.lock == held }
       })
 }
 

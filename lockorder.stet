@@ -93,7 +93,7 @@ pub type Validator<Site: Owned + Copy> {
   // Each id that a core has stands for the locks that it took before.
   claim have_right_ids(@cores, @checked)
 
-  // Each remembered chain's edges are known, and its marks call for every check that's left.
+  // Each remembered chain's marks call for every check that's left.
   claim @findings.known().has_checked_all(@checked)
 
   // The graph has been given exactly the history's edges.
@@ -311,16 +311,40 @@ fn Validator.acquire_slowly(edit self, core: Size, lock: Lock, take site: Site) 
 // then held like any other.
 pub inline fn Validator.acquire_by_try(edit self, core: Int, lock: Lock, take site: Site)
     fails Refusal {
+  claim succeeds == (@has_core(core) and lock.class.index < old @class_names.size)
+  claim if succeeds {
+    @has_recorded(old self, core, :acquire_by_try(Acquisition { event: @events, core, lock, site }))
+  }
+
+  claim if fails { identical(self, old self) }
+  claim if fails {
+    if @has_core(core) { fails :unknown_class } else { fails :unknown_core }
+  }
+
   @check_core(core)
   if lock.class.index >= @class_names.size { fail :unknown_class }
 
   @events += 1
+  spec taken = Acquisition<Site> { event: @events, core, lock, site }
+  spec event: Event<Site> = :acquire_by_try(taken)
   edit state = @cores[core]
   state.push(@events, lock, site, chains.unknown, is_try: true)
+  proof one_core_moves(old @cores, @cores, @findings.history, core, event)
+  proof one_more_event(@findings.history, Report { core, event })
+  @findings.record(core, proof_only(event))
   if state.interrupts_enabled() {
     held = state.held[state.held.size - 1]
     @findings.note_exposed(core, held, @events, state.levels.current, edit @warnings)
   }
+
+  proof try_is_covered(
+    (old @findings).known(),
+    @findings.known(),
+    old @findings.history,
+    core,
+    taken,
+  )
+  proof marks_stay_right((old @findings).known(), @findings.known(), @checked)
 }
 
 // Locks may be released in any order, but a handler can only release those that it took.
@@ -492,7 +516,12 @@ fn Validator.restore_chain(edit self, core: Size, at: Size) -> chains.Id {
   if @cores[core].held[at].is_try { marks |= unordered }
 
   spec chain = @cores[core].chain_before(at + 1)
-  proof held_locks_have_links(@cores[core], core, at, @findings.history, @events)
+  proof {
+    if not @cores[core].held[at].is_try {
+      held_locks_have_links(@cores[core], core, at, @findings.history, @events)
+    }
+  }
+
   proof chain_ends_at(@cores[core], at)
   id = add_chain(edit @checked, edit @cores, core, at, marks)
   proof told_marks_are_right(@findings.known(), old @checked, @checked, chain, marks)

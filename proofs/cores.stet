@@ -3,11 +3,15 @@
 
 part of lockorder
 
-spec fn acquisitions<Site: Owned + Copy>(locks: [Held<Site>], core: Size) -> [Acquisition<Site>] {
-  claim result.size == locks.size
-  claim every at, held in locks { identical(result[at], held.acquisition(core)) }
+spec fn Held.hold(self, core: Size) -> Hold<Site> {
+  Hold { taken: @acquisition(core), is_try: @is_try }
+}
 
-  locks.map(held => held.acquisition(core))
+spec fn holds<Site: Owned + Copy>(locks: [Held<Site>], core: Size) -> [Hold<Site>] {
+  claim result.size == locks.size
+  claim every at, held in locks { identical(result[at], held.hold(core)) }
+
+  locks.map(held => held.hold(core))
 }
 
 spec fn Levels.context(self) -> Context {
@@ -16,7 +20,7 @@ spec fn Levels.context(self) -> Context {
 
 // Splits the locks of a core's interrupted code among the pieces that hold them.
 spec fn waiting_locks<Site: Owned + Copy>(
-  locks: [Acquisition<Site>],
+  locks: [Hold<Site>],
   interrupted: [Interrupted],
 ) -> [Waiting<Site>] {
   opaque
@@ -31,9 +35,9 @@ spec fn waiting_locks<Site: Owned + Copy>(
 
 spec fn Core.state(self, core: Size) -> CoreState<Site> {
   CoreState {
-    running: acquisitions(@held[@base..], core),
+    running: holds(@held[@base..], core),
     context: @levels.context(),
-    waiting: waiting_locks(acquisitions(@held[..@base], core), @interrupted),
+    waiting: waiting_locks(holds(@held[..@base], core), @interrupted),
     is_enabled: @interrupts_enabled(),
   }
 }
@@ -101,7 +105,7 @@ spec fn have_same_locks<Site: Owned + Copy>(cores: [Core<Site>], others: [Core<S
 }
 
 proof fn waiting_locks_ignore_ids<Site: Owned + Copy>(
-  locks: [Acquisition<Site>],
+  locks: [Hold<Site>],
   a: [Interrupted],
   b: [Interrupted],
 ) {
@@ -124,7 +128,7 @@ proof fn state_ignores_ids<Site: Owned + Copy>(
   claim if a.has_same_locks(b) and b.follows(core, history) { a.follows(core, history) }
 
   if a.has_same_locks(b) {
-    waiting_locks_ignore_ids(acquisitions(a.held[..a.base], core), a.interrupted, b.interrupted)
+    waiting_locks_ignore_ids(holds(a.held[..a.base], core), a.interrupted, b.interrupted)
   }
 }
 

@@ -36,7 +36,7 @@ spec fn are_earlier_ranks_checked<Site: Owned + Copy>(
   misnested: Map<Class, Step<Site>>,
   locks: [Held<Site>],
 ) -> Bool {
-  every at in 0..locks.size - 1 { is_rank_checked(misnested, locks, at) }
+  every at in 0..locks.size - 1 { locks[at].is_try or is_rank_checked(misnested, locks, at) }
 }
 
 // Whether the last of the locks has had every check that applies under a filter.
@@ -82,19 +82,19 @@ proof fn held_locks_are_covered<Site: Owned + Copy>(
 
   require known.covers(history), events == history.size
 
-  claim every at, taken in state.running {
-    known.misnested.has(taken.lock.class) or every earlier in 0..at {
-      not Step { held: state.running[earlier], taken }.is_misnested()
+  claim every at, hold in state.running {
+    hold.is_try or known.misnested.has(hold.taken.lock.class) or every earlier in 0..at {
+      not Step { held: state.running[earlier].taken, taken: hold.taken }.is_misnested()
     }
   }
 
   claim every held in state.running {
-    not state.is_enabled or known.lowest_level(held.lock.class.index) <= state.context.level
+    not state.is_enabled or known.lowest_level(held.taken.lock.class.index) <= state.context.level
   }
 
   claim if state.waiting.last() is some(code) {
     every held in code.locks {
-      known.lowest_level(held.lock.class.index) <= code.context.level
+      known.lowest_level(held.taken.lock.class.index) <= code.context.level
     }
   }
 
@@ -114,7 +114,7 @@ proof fn locks_after_taking<Site: Owned + Copy>(
   require state.follows(core, history + [Report { core, event: :acquire(taken) }])
 
   claim locks.size == before.running.size + 1 and locks[locks.size - 1].lock() == taken.lock
-  claim every at, held in before.running { locks[at].lock() == held.lock }
+  claim every at, held in before.running { locks[at].lock() == held.taken.lock }
   claim (state.filter & new_to_handlers != 0) == (before.waiting.size > 0)
   claim (state.filter & unexposed != 0) == before.is_enabled
   claim state.levels.context() == before.context
@@ -152,6 +152,26 @@ proof fn acquisition_is_covered<Site: Owned + Copy>(
 
   held_locks_are_covered(known, history, core, taken.event - 1)
   locks_after_taking(history, core, taken, state)
+}
+
+// A try adds no step and no use in a handler, and can expose only its own lock.
+proof fn try_is_covered<Site: Owned + Copy>(
+  known: Known<Site>,
+  later: Known<Site>,
+  history: [Report<Site>],
+  core: Size,
+  taken: Acquisition<Site>,
+) {
+  spec before = state_of(history, core)
+
+  require known.covers(history), known.is_within(later), taken.event == history.size + 1
+  require if before.is_enabled {
+    later.lowest_level(taken.lock.class.index) <= before.context.level
+  }
+
+  claim later.covers(history + [Report { core, event: :acquire_by_try(taken) }])
+
+  held_locks_are_covered(known, history, core, taken.event - 1)
 }
 
 // Only taking a lock, enabling interrupts and setting a level can add to the findings.

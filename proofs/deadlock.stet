@@ -141,18 +141,20 @@ proof fn wait_moves_on<Site: Owned + Copy>(
 
   state = state_of(history, core)
   earlier = state.running[..state.running.size - 1]
-  taken = state.running[state.running.size - 1]
+  taken = state.running[state.running.size - 1].taken
   held_locks_are_seen(history, core, events)
   levels_rise(history, core)
-  if earlier.find_where(other => other.lock == held) is some(at) {
-    step_moves_on(history, first, Step { held: state.running[at], taken })
+  if earlier.find_where(other => other.taken.lock == held) is some(at) {
+    step_moves_on(history, first, Step { held: state.running[at].taken, taken })
   } else {
     prove every depth, code in state.waiting {
       every other in code.locks {
-        if other.lock == held { is_no_earlier(history, first, wanted) and wanted != first }
+        if other.taken.lock == held { is_no_earlier(history, first, wanted) and wanted != first }
       }
     } by {
-      interrupt_moves_on(history, first, other, code.context.level, taken, state.context.urgency)
+      interrupt_moves_on(
+        history, first, other.taken, code.context.level, taken, state.context.urgency,
+      )
     }
   }
 }

@@ -58,19 +58,21 @@ spec fn has_links(links: [Link], held: [u32], taken: u32) -> Bool {
 }
 
 // Whether the history shows each lock being taken inside those before it, and in a handler or with
-// interrupts enabled if it's said to be.
+// interrupts enabled if it's said to be. Of a try it shows only the last.
 spec fn has_seen<Site: Owned + Copy>(
   history: [Report<Site>],
-  locks: [Acquisition<Site>],
+  locks: [Hold<Site>],
   context: Context,
   is_in_handler: Bool,
   is_enabled: Bool,
 ) -> Bool {
   opaque
 
-  every at, taken in locks {
-    (every earlier in 0..at { is_step(history, Step { held: locks[earlier], taken }) })
-      and (not is_in_handler or was_in_handler(history, taken, context.urgency))
+  every at, hold in locks {
+    taken = hold.taken
+    (hold.is_try
+        or every earlier in 0..at { is_step(history, Step { held: locks[earlier].taken, taken }) })
+      and (hold.is_try or not is_in_handler or was_in_handler(history, taken, context.urgency))
       and (not is_enabled or was_exposed(history, taken, context.level))
   }
 }
@@ -138,7 +140,11 @@ proof fn running_are_exposed<Site: Owned + Copy>(
 
   claim every held in after.running {
     if after.is_enabled {
-      is_exposure(history + [last], Exposure { held, event, level: after.context.level })
+      is_exposure(history + [last], Exposure {
+        held: held.taken,
+        event,
+        level: after.context.level,
+      })
     }
   }
 }
