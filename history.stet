@@ -261,6 +261,28 @@ spec fn is_deadlock<Site: Owned + Copy>(history: [Report<Site>], ring: [Lock]) -
   }
 }
 
+// Gives each class a place, by its index. The locks of one class go by rising rank.
+spec data LockOrder { places: List<Int> }
+
+spec fn LockOrder.place(self, index: Int) -> Int { @places.get(index) else 0 }
+
+spec fn LockOrder.puts_before(self, first: Lock, second: Lock) -> Bool {
+  @place(first.class.index) < @place(second.class.index)
+    or (first.class == second.class and first.rank < second.rank)
+}
+
+// Whether code only ever waited for a lock that comes after all that it held. It may try any.
+spec fn waits_in_order<Site: Owned + Copy>(history: [Report<Site>], order: LockOrder) -> Bool {
+  last = history.last() else return true
+  before = history[..history.size - 1]
+  waits_in_order(before, order)
+    and if last.event is :acquire(taken) {
+      every held in state_of(before, last.core).running {
+        order.puts_before(held.taken.lock, taken.lock)
+      }
+    }
+}
+
 spec fn times_warned(warnings: [Warning], hazard: Hazard) -> Int {
   opaque
 

@@ -4,7 +4,7 @@ pub module
 
 part cores, evidence, findings, history, report, steps
 part proofs/cores, proofs/coverage, proofs/deadlock, proofs/findings, proofs/history
-part proofs/ids, proofs/marks, proofs/steps
+part proofs/ids, proofs/marks, proofs/order, proofs/steps
 
 import bitset { BitSet }
 import leb128
@@ -138,6 +138,23 @@ internal proof fn deadlock_is_warned_of<Site: Owned + Copy>(
     }
 
     waits_move_on(validator.history(), validator.events, ring, ring.size - 1)
+  }
+}
+
+// Firmware that goes against its lock order only by tries gets no cycle or nesting warning.
+internal proof fn tries_may_break_the_order<Site: Owned + Copy>(
+  validator: Validator<Site>,
+  order: LockOrder,
+) {
+  claim if waits_in_order(validator.history(), order) {
+    every warning in validator.warnings { warning.hazard is :interrupt(_, _) }
+  }
+
+  if waits_in_order(validator.history(), order) {
+    prove every warning in validator.warnings { warning.hazard is :interrupt(_, _) } by {
+      warnings_are_exact(validator, warning.hazard)
+      order_leaves_only_interrupts(validator.history(), order, warning.hazard)
+    }
   }
 }
 
