@@ -134,6 +134,7 @@ internal proof fn deadlock_is_warned_of<Site: Owned + Copy>(
   if is_deadlock(validator.history(), ring) and validator.warnings.is_empty() {
     // With no warnings, the history has no hazards.
     prove every hazard: Hazard { not has_hazard(validator.history(), hazard) } by {
+      // Each would have had a warning.
       warnings_are_exact(validator, hazard)
     }
 

@@ -25,8 +25,6 @@ proof fn walks_never_fall(links: [Link], order: LockOrder, from: Int, to: Int) {
     walks_never_fall(before, order, from, to)
     walks_never_fall(before, order, from, last.from)
     walks_never_fall(before, order, last.to, to)
-  } else {
-    walks.needs_an_edge(links, from, to)
   }
 }
 
