@@ -34,7 +34,8 @@ Possible deadlock at event 6: taking motor while holding pump closes a cycle
 
 | Call | When to make it |
 |-|-|
-| `acquire(core, lock, site)` | Just before a core tries a lock, so that you're warned even if it hangs |
+| `acquire(core, lock, site)` | Just before a core asks for a lock that it would wait for, so that you're warned even if it hangs |
+| `acquire_by_try(core, lock, site)` | Just after a try has got a lock without waiting. Don't report a try that failed |
 | `release(core, lock)` | When it lets one go, in any order |
 | `disable_interrupts(core)`, `enable_interrupts(core)` | When it does so. Cores start with them enabled |
 | `set_level(core, level)` | When it sets its level, from 0 to 255. Cores start at 0 |
@@ -55,6 +56,17 @@ returns the acquisitions behind it as data. There are three kinds.
 | `nesting` | Locks of one class were nested other than by rising rank, or a lock was taken twice |
 
 Give the locks of one class different ranks, as in `Lock { class: barrier, rank: 2 }`.
+
+### Try-locks
+A try gets its lock at once or gives up. Report any acquisition that could wait with `acquire`, even
+if the lock happened to be free. That includes a loop that keeps trying without backing off.
+
+Since a try never waits, it isn't ordered after the locks that are held, closes no cycle, and isn't a
+nesting hazard, whatever its rank. In a handler, it doesn't count as the handler taking that class,
+for warnings or for safe levels.
+
+From then on the lock is held like any other, until you `release` it. It can be the held lock in any
+kind of warning, with the evidence and words of an ordinary acquisition.
 
 ### Priorities
 An interrupt with a priority can arrive only if interrupts are enabled and its priority is above the
@@ -122,11 +134,15 @@ This is correct firmware of 400 classes, whose handlers have 3 priorities and th
 lowest level fall, up to 256 times, and each time costs a pass over the classes. Making nearly all
 of those moves for 400 classes takes under a second.
 
+    stet build bench/tries.stet -o tmp/tries && tmp/tries
+
+This is correct firmware of 600 classes, which gets up to 8 or 48 locks in any order, and tries each
+that it mustn't wait for. Each run of 20 million events takes about 0.3 s, and gets no warning.
+
 ## Limits
 - Locks belong to cores. If a task is switched out while it holds one, the next task's locks count
   as taken inside it, and a release on another core is refused.
-- Every acquisition is taken to be exclusive, and able to wait. There are no shared locks or
-  try-locks.
+- Every acquisition is taken to be exclusive. There are no shared locks.
 - Two cores holding one lock at once goes unnoticed.
 - Use a class or a warning only with the validator that it came from, since another may refuse it,
   panic, or take it for one of its own.
@@ -138,14 +154,18 @@ They're in lockorder.stet, evidence.stet and chains.stet, and their lemmas are i
 
 Proved, for histories of any length and any limit on chains:
 - **No hazard is missed or made up.** There's exactly one warning for each hazard that the slow
-  search finds, priorities included, and none for anything else. It's added by the event that
-  completes the hazard, and never changes. So remembering chains hides nothing.
+  search finds, priorities and tries included, and none for anything else. It's added by the event
+  that completes the hazard, and never changes. So remembering chains hides nothing.
+- **Tries may go against the order.** If the classes have an order, and code only waits for a lock
+  that comes after all that it holds, by class and then by rank, there's no cycle or nesting warning.
 - **Cores never deadlock unwarned.** If the history leaves a ring of cores that each hold a lock and
-  have last asked for the next one's, there's at least one warning. That includes a handler that
-  asks for a lock which interrupted code holds, however handlers have preempted each other.
+  have last asked for the next one's, other than by a try, there's at least one warning. The held
+  locks may have been tried. That includes a handler that asks for a lock which interrupted code
+  holds, however handlers have preempted each other.
 - **Safe levels are exact.** A level is below a class's safe level exactly when a handler that it
-  doesn't mask has taken that class, or one that leads to it. A class is named as the held one in an
-  interrupt warning exactly when it has been held, with interrupts enabled, below its safe level.
+  doesn't mask has taken that class, or one that leads to it, other than by a try. A class is named
+  as the held one in an interrupt warning exactly when it has been held, with interrupts enabled,
+  below its safe level.
 - **An event is refused exactly when it's impossible for its core,** after that core's own events,
   or names a core or a class beyond those that the validator has, or a priority or level that's out
   of range. The `Refusal` gives the right reason, and changes nothing. Each core's held locks,
@@ -168,13 +188,15 @@ Only tested:
 - The words of `explain`.
 - That all of a warning's evidence had happened by its event, is the first of its kind, has the
   highest priority and lowest level seen by then, takes the shortest path and never changes, and the
-  order of one event's warnings. These are compared with a plain validator (tests/plain.tests).
+  order of one event's warnings. These are compared with a plain validator (tests/plain.tests), as
+  is which held lock a nesting names when several would do.
 - That a chain which was added is found again. The speed rests on that, and no warning does. (One
   that finds all 63 of its slots taken isn't remembered, and is checked each time.)
 - The speed, even when chains collide, the memory, and the demo's warnings and deadlocks.
 
 The tests also compare the warnings with a second slow search, which shares no code with the claims
 (tests/history.tests), and run two thousand random firmwares, half of them with priorities, on
-simulated cores whose locks really block. None of those deadlocks without a warning.
+simulated cores whose locks really block. None of those deadlocks without a warning. They make no
+tries.
 
 Indexes and counts are checked at run time.
