@@ -139,6 +139,9 @@ of those moves for 400 classes takes under a second.
 This is correct firmware of 600 classes, which gets up to 8 or 48 locks in any order, and tries each
 that it mustn't wait for. Each run of 20 million events takes about 0.3 s, and gets no warning.
 
+Waiting for a lock costs a step for each tried lock of its class that's still held. Taking and
+releasing one for 2 million events took 0.06 s under 64 of those, and 3 s under 4,096.
+
 ## Limits
 - Locks belong to cores. If a task is switched out while it holds one, the next task's locks count
   as taken inside it, and a release on another core is refused.
