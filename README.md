@@ -152,54 +152,59 @@ releasing one for 2 million events took 0.06 s under 64 of those, and 3 s under 
 - It's made for up to a few thousand classes, and for few locks held at once, as Speed says.
 
 ## What's proved, and what's tested
-The claims are about the history of accepted events, and the slow search of it in history.stet.
-They're in lockorder.stet, evidence.stet and chains.stet, and their lemmas are in proofs/.
+The proofs compare the validator with a slow search of all the events that it has accepted
+(history.stet). Both go by class, so a warning doesn't prove that a deadlock can happen: an outer
+lock may keep two opposite orders apart, for example. One class *leads to* another if the second
+was waited for while the first was held, directly or by way of other classes. A *chain* is the
+classes that some code holds, in the order that it took them.
 
-Proved, for histories of any length and any limit on chains:
+Proved, for any number of events and any `max_chains`:
 - **No hazard is missed or made up.** There's exactly one warning for each hazard that the slow
   search finds, priorities and tries included, and none for anything else. It's added by the event
-  that completes the hazard, and never changes. So remembering chains hides nothing.
+  that completes the hazard, and never changes. A cycle or an interrupt hazard counts once for each
+  ordered pair of classes, and a nesting once for each class, so the same mistake at a second site
+  gets no second warning.
+- **Remembering chains hides nothing.** The same hazards are warned of however many chains are
+  remembered, and no more than `max_chains` are.
 - **Tries may go against the order.** If the classes have an order, and code only waits for a lock
   that comes after all that it holds, by class and then by rank, there's no cycle or nesting warning.
-- **Cores never deadlock unwarned.** If the history leaves a ring of cores that each hold a lock and
-  have last asked for the next one's, other than by a try, there's at least one warning. The held
-  locks may have been tried. That includes a handler that asks for a lock which interrupted code
-  holds, however handlers have preempted each other.
-- **Safe levels are exact.** A level is below a class's safe level exactly when a handler that it
-  doesn't mask has taken that class, or one that leads to it, other than by a try. A class is named
-  as the held one in an interrupt warning exactly when it has been held, with interrupts enabled,
-  below its safe level.
-- **An event is refused exactly when it's impossible for its core,** after that core's own events,
-  or names a core or a class beyond those that the validator has, or a priority or level that's out
-  of range. The `Refusal` gives the right reason, and changes nothing. Each core's held locks,
-  handlers, level and interrupt switch are those that its events add up to.
+  What it holds includes the locks that it got by a try.
+- **Cores never deadlock unwarned.** If the events leave a ring of cores, each waiting for a lock
+  that the next one holds, there's at least one warning. That includes a handler waiting for a lock
+  that the code it interrupted holds, and held locks that were got by a try. The warning may have
+  come earlier, and needn't name that ring.
+- **Safe levels are exact.** A level is below a class's safe level exactly when it fails to mask
+  some handler that has waited for that class, or for one that leads to it. A class is named as the
+  held one in an interrupt warning exactly when it has been held, with interrupts enabled, below
+  its safe level.
+- **These events are refused, and no others.** The `Refusal` gives the right reason, and the
+  validator is left as it was.
+  - One that names a core or a class beyond those that the validator has, or a priority or level
+    that's out of range.
+  - A release of a lock that the running code doesn't hold.
+  - An interrupt while interrupts are disabled, or one that the core's level masks.
+  - A return when no handler is running, or from one that still holds a lock.
+
+  So a try of a lock that's already held is accepted, even on the same core.
 - **Evidence is real.** Each acquisition that `evidence` returns was reported with that event, core,
   lock and site, and together they add up to the warning's hazard. The priority and the level are
   the real ones. That the level is below the priority is checked on every call.
-- **The table of chains** never takes one chain for another, and remembers no more than its limit.
-  Adding a chain keeps what it's told under an id that wasn't in use, and changes no other chain.
-  (With a limit of 0, all get one id, by which nothing can be found.) Each core's ids mean the same
-  chains after the table forgets or grows, and a chain's marks leave out no check that's still due.
-  The search for a new chain's slot can't hang.
 
 Those proofs are about calls that return, and were run for the types of site that this project uses:
-Int, u32 and Text.
+Int, u32 and Text. The claims are in lockorder.stet, evidence.stet and chains.stet, and their lemmas
+are in proofs/.
 
 Only tested:
-- That calls return, and don't panic or hang. That includes `evidence` finding a path, and a level
-  below the priority, for every warning, and the table always having a vacant slot.
-- The words of `explain`.
-- That all of a warning's evidence had happened by its event, is the first of its kind, has the
-  highest priority and lowest level seen by then, takes the shortest path and never changes, and the
-  order of one event's warnings. These are compared with a plain validator (tests/plain.tests), as
-  is which held lock a nesting names when several would do.
-- That a chain which was added is found again. The speed rests on that, and no warning does. (One
-  that finds all 63 of its slots taken isn't remembered, and is checked each time.)
-- The speed, even when chains collide, the memory, and the demo's warnings and deadlocks.
+- That calls return, and don't panic or hang. Indexes and counts are checked at run time, and
+  `evidence` panics if it can't back a warning.
+- The words of `explain`, and the order of the warnings that one event adds.
+- Which evidence is given when several would do. It's the first of its kind, had all happened by
+  the warning's event, and never changes. It takes the shortest path, and has the highest priority
+  and lowest level seen by then. Which held lock a nesting names is only tested too.
+- The speed and the memory, and that a remembered chain is found again. No warning rests on that.
+- The demo's warnings and deadlocks.
 
-The tests also compare the warnings with a second slow search, which shares no code with the claims
-(tests/history.tests), and run two thousand random firmwares, half of them with priorities, on
-simulated cores whose locks really block. None of those deadlocks without a warning. They make no
-tries.
-
-Indexes and counts are checked at run time.
+The tests compare the answers with a plain validator (tests/plain.tests), and with a second slow
+search that shares no code with the claims (tests/history.tests). They also run two thousand random
+firmwares, half of them with priorities, on simulated cores whose locks really block. None of those
+deadlocks without a warning. Those firmwares make no tries.
