@@ -39,3 +39,53 @@ README.md or NOTES.md names each of these, so none counts as a bug. Each could h
 6. **Thousands of held locks are slow.** Taking 4,096 locks of one class by rising rank, with
    interrupts disabled and enabled around each, took 8 s for 5 million events. With 64 it took
    0.2 s. README gives this cost for releases and tries, but not for enabling interrupts.
+
+## 2027-01-07, a second look
+**No bug found.** I looked at what's only tested, and at what the review above left out.
+
+### What I tried
+- Every possible run of up to 7 events on one core, with three locks of two classes: 64 million
+  runs, each under three limits on chains. Also 1,000 random runs, of 24 million events, with up to
+  3,000 cores and 80 held locks, each under five limits. Nothing panicked. The warnings' words and
+  order were the same under every limit, and later events never changed them. This compares the
+  validator with itself, and not with a model.
+- The ticket's "today's answers, words and speed", against a build from before tries. The demo's
+  output and three benchmarks' answers are the same, and their times are within about a tenth.
+- A run of 8.6 billion events, whose evidence had the right numbers.
+- A separate program with seven other types of site, from an empty record to an array of 4 KB. It
+  and the demo print the same when they're built for JavaScript.
+- Five awkward shapes of order. With 600 classes, each was learned in about 0.1 s or less, and its
+  90,000 to 180,000 warnings were explained in 3 s or less. With 3,000 classes, the slowest took
+  18 s to learn. Evenly spaced classes didn't upset the table of chains.
+- The demo's options at their edges.
+
+### For the owner to decide
+These go on from the list above. README.md, NOTES.md or a function's comment names each rule, so
+none counts as a bug.
+
+7. **Adding a name twice hides a deadlock.** Two drivers each call `add_class("motor")` for the same
+   lock. One takes motor and then pump, and the other takes pump and then motor. There's no warning
+   and no refusal. Only the comment on `add_class` says that each call makes a new class. README
+   doesn't, and there's no way to look a class up by its name.
+8. **A harmless first warning hides a real one.** Boot code takes motor before any handler is set
+   up, with interrupts enabled. A handler of priority 3 later takes motor, and the warning blames
+   the boot code. A task then takes motor at level 0, which can really deadlock, and its site is
+   never shown. Likewise, of two routines that take pump and then motor against the order, only the
+   first is shown. An owner who dismisses a warning dismisses all the later ones like it.
+9. **An interrupt that can't be masked can't be reported.** A watchdog's handler takes motor, which
+   tasks hold only with interrupts disabled. That can really deadlock, but there's no warning, and
+   `safe_level` says that disabling interrupts is enough. The only sign is a refusal, if the
+   watchdog happens to fire while they're disabled.
+10. **A lock can't be handed from a handler to a task.** A handler of priority 3 takes motor and
+    returns, which is refused. If the caller carries on, that core stays in the handler. Its task
+    then takes pump, as core 1 does, which gets two false warnings and a safe level of 3 for pump.
+    Its next interrupt of priority 3 is refused as masked.
+11. **Nested critical sections get a false warning if each call is reported.** A task disables
+    interrupts and takes motor, which a handler also takes. A helper then saves, disables and
+    restores them. If the restore is reported as `enable_interrupts`, motor counts as held with
+    interrupts enabled. README's table doesn't say to report only the outermost one.
+12. **Releasing oldest first costs more than README says, if other locks are taken meanwhile.**
+    README gives 0.15 s for 2 million events with 64 held. Going hand over hand up 600 classes, and
+    skipping a tenth of them at random, those took 0.3 s with 16 held, 2.5 s with 64 and 12 s with
+    256. Holding about 540, and taking a log's lock before each release, took 15 s oldest first and
+    0.5 s newest first.
