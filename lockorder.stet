@@ -86,6 +86,13 @@ pub type Validator<Site: Owned + Copy> {
   checked: Chains,
   findings: Findings<Site> = Findings {},
 }
+  // A name means one class.
+  claim every a: Class {
+    every b: Class {
+      if @has_class(a) and @has_class(b) and @name(a) == @name(b) { a == b }
+    }
+  }
+
   // Each core's held locks, handlers, level and interrupt switch are those that its events add up
   // to.
   claim @events == @findings.history.size and follow(@cores, @findings.history)
@@ -199,6 +206,8 @@ spec fn Validator.history(self) -> [Report<Site>] { @findings.history }
 
 spec fn Validator.has_core(self, core: Int) -> Bool { 0 <= core < @cores.size }
 
+spec fn Validator.has_class(self, class: Class) -> Bool { class.index < @class_names.size }
+
 spec fn Validator.is_possible(self, core: Int, event: Event<Site>) -> Bool {
   @has_core(core) and state_of(@history(), core).allows(event)
 }
@@ -240,7 +249,17 @@ pub fn Validator.safe_level(self, class: Class) -> SafeLevel {
 
 // Each call makes a new class. The name is only for reports.
 pub fn Validator.add_class(edit self, name: Str) -> Class {
-  claim result.index == old @class_names.size and @class_names == old @class_names + [name]
+  // The result has this name, and is the only class that can be new. No class is lost or renamed.
+  claim @has_class(result) and @name(result) == name
+  claim every class: Class {
+    if (old self).has_class(class) {
+      @has_class(class) and @name(class) == (old self).name(class)
+    } else {
+      @has_class(class) == (class == result)
+    }
+  }
+
+  claim if (old self).has_class(result) { identical(self, old self) }
   claim identical(@history(), (old self).history())
 
   class = Class { index: u32(@class_names.size) }
