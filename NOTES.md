@@ -24,6 +24,7 @@ None.
    warnings or for safe levels.
 10. **A lock that I got by a try is held like any other.** It can be the held lock in any warning,
     with the evidence and words of an ordinary acquisition.
+11. **A name means one class,** however often and whenever I add it.
 
 ## Other rules
 - A cycle is warned of once for each new edge that closes one, and is shown by its shortest path at

@@ -55,7 +55,10 @@ returns the acquisitions behind it as data. There are three kinds.
 | `interrupt` | A class that a handler takes is, or leads to, one that's held with interrupts enabled at a level below that handler's priority, on any cores |
 | `nesting` | Locks of one class were nested other than by rising rank, or a lock was taken twice |
 
-Give the locks of one class different ranks, as in `Lock { class: barrier, rank: 2 }`.
+A name means one class. Adding one that the validator already has gives that same class, with all
+that's been learned of it, and adding a class isn't an event. Names have to match exactly, so
+"Motor" isn't "motor". Give the locks of one class different ranks, as in
+`Lock { class: barrier, rank: 2 }`.
 
 ### Try-locks
 A try gets its lock at once or gives up. Report any acquisition that could wait with `acquire`, even
@@ -173,6 +176,8 @@ Proved, for any number of events and any `max_chains`:
   that the next one holds, there's at least one warning. That includes a handler waiting for a lock
   that the code it interrupted holds, and held locks that were got by a try. The warning may have
   come earlier, and needn't name that ring.
+- **A name means one class.** No two classes have the same name. `add_class` returns the one with
+  the name that it's given, and changes nothing if that was there already.
 - **Safe levels are exact.** A level is below a class's safe level exactly when it fails to mask
   some handler that has waited for that class, or for one that leads to it. A class is named as the
   held one in an interrupt warning exactly when it has been held, with interrupts enabled, below

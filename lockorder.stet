@@ -81,7 +81,9 @@ Refusal is Shown {
 pub type Validator<Site: Owned + Copy> {
   pub readonly events: Size = 0,
   pub readonly warnings: List<Warning> = [],
-  class_names: List<Text> = [],
+
+  // A class's index is its name's position.
+  class_names: Set<Text> = Set(),
   cores: List<Core<Site>>,
   checked: Chains,
   findings: Findings<Site> = Findings {},
@@ -117,7 +119,7 @@ pub type Validator<Site: Owned + Copy> {
   claim every method {
     @cores.size == old @cores.size and @checked.limit == old @checked.limit
   }
-  claim every method except [add_class] { @class_names == old @class_names }
+  claim every method except [add_class] { identical(@class_names, old @class_names) }
 
 // No hazard is missed or made up: there's one warning for each that a slow search of the whole
 // history finds, and none for anything else. That doesn't depend on how many chains are remembered.
@@ -247,7 +249,7 @@ pub fn Validator.safe_level(self, class: Class) -> SafeLevel {
   if urgency == top_urgency { :interrupts_disabled } else { :level(urgency) }
 }
 
-// Each call makes a new class. The name is only for reports.
+// Returns the class that has exactly this name, and makes it if there's none. This isn't an event.
 pub fn Validator.add_class(edit self, name: Str) -> Class {
   // The result has this name, and is the only class that can be new. No class is lost or renamed.
   claim @has_class(result) and @name(result) == name
@@ -262,8 +264,10 @@ pub fn Validator.add_class(edit self, name: Str) -> Class {
   claim if (old self).has_class(result) { identical(self, old self) }
   claim identical(@history(), (old self).history())
 
+  if @class_names.position(name) is some(index) { return Class { index: u32(index) } }
+
   class = Class { index: u32(@class_names.size) }
-  @class_names.push(name)
+  @class_names.add(name)
   @findings.order.add_node()
   class
 }

@@ -288,7 +288,7 @@ test "a chain that finds no slot to be remembered in hides no hazard" {
 
   // In a table of 128 slots, these all try the same ones, and the last pass over too many.
   var validator = Validator<Text>.new(1)
-  classes = List.filled_by(70 * 128, _ => validator.add_class("lock"))
+  classes = List.filled_by(70 * 128, at => validator.add_class("lock {at}"))
   for at in 0..classes.size by 128 {
     nest_in_handler(edit validator, 0, [Lock { class: classes[at] }])
   }
@@ -303,7 +303,7 @@ test "a chain that finds no slot to be remembered in hides no hazard" {
 test "a busy chain that finds no slot to be remembered in doesn't stall the run" {
   set_time_limit(30s)
   var validator = Validator<Text>.new(1)
-  locks = List.filled_by(900, _ => Lock { class: validator.add_class("lock") })
+  locks = List.filled_by(900, at => Lock { class: validator.add_class("lock {at}") })
 
   // These pairs bring the table to its full size.
   slots = 1 << 19
@@ -332,7 +332,7 @@ test "a busy chain that finds no slot to be remembered in doesn't stall the run"
 
 test "with many cores and a low limit, a chain is checked once each time that it's forgotten" {
   var validator = Validator<Text>.new(500, max_chains: 2)
-  locks = List.filled_by(3, _ => Lock { class: validator.add_class("lock") })
+  locks = List.filled_by(3, at => Lock { class: validator.add_class("lock {at}") })
   for round in 0..600 {
     for core in 0..2 { nest(edit validator, core, [locks[round % 3]]) }
   }

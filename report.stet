@@ -43,7 +43,7 @@ pub fn Validator.summary(self, hazard: Hazard) -> Text {
   }
 }
 
-pub fn Validator.name(self, class: Class) -> Str { @class_names[class.index] }
+pub fn Validator.name(self, class: Class) -> Str { @class_names.key_at(class.index) }
 
 fn Validator.write_step<Site: Owned + Copy + Shown>(self, edit text: Text, step: Step<Site>) {
   text.add("\n  core {step.held.core} held ")
