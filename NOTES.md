@@ -5,14 +5,15 @@ None.
 
 ## Rules that must always hold
 1. **No hazard is missed.** If a slow search of all that I've reported would find a hazard,
-   priorities and tries included, I'm warned, by the very event that completes it.
+   priorities, tries and handlers that can't be masked included, I'm warned, by the very event that
+   completes it.
 2. **No warning is made up.** I'm warned only of what that search would find, and only once.
 3. **Remembering chains changes only the speed.** I get the same warnings however many chains are
    remembered or forgotten.
 4. **I can check every warning.** It's backed by acquisitions that I really reported, and they add
    up to the hazard that it names.
 5. **My cores never deadlock unwarned** on locks that I reported, however handlers preempt each
-   other.
+   other, and even in a handler that can't be masked.
 6. **An event that's impossible for its core is refused, and spoils nothing.** The validator is left
    as it was.
 7. **It keeps up.** Millions of events over several hundred classes pass in seconds, with or
@@ -25,6 +26,8 @@ None.
 10. **A lock that I got by a try is held like any other.** It can be the held lock in any warning,
     with the evidence and words of an ordinary acquisition.
 11. **A name means one class,** however often and whenever I add it.
+12. **A handler that can't be masked may only try locks.** Each class that it waits for gets one
+    warning, and nothing makes that class safe, or any that it leads to.
 
 ## Other rules
 - A cycle is warned of once for each new edge that closes one, and is shown by its shortest path at
@@ -38,6 +41,9 @@ None.
   held twice, and each release lets go of the later one.
 - A handler's locks aren't ordered after those of the code that it interrupted. A clash between
   them shows as an interrupt hazard.
+- If a wait in a handler that can't be masked also completes other hazards, their warnings come
+  first. An interrupt warning treats that handler just as one with no priority, so its evidence is
+  whichever of the two took the class first.
 - A handler can be interrupted whenever it has interrupts enabled, by any interrupt that its level
   doesn't mask. The locks that it then holds count as held with interrupts enabled, at its level.
 - A handler's priority is the one that it arrived with, whatever level it sets, and whichever
@@ -48,7 +54,7 @@ None.
   at the highest priority seen for it, and the first time that the other class was held with
   interrupts enabled at its lowest level.
 - A handler has to release all its own locks, and can release no others. An interrupt that arrives
-  while interrupts are disabled is refused.
+  while interrupts are disabled is refused, unless it can't be masked.
 - Disabling and enabling interrupts don't nest, and repeating either is allowed.
 - An unknown core is refused as that, whatever else is wrong. After that come a priority or level
   out of range, interrupts being disabled, and the level masking the interrupt, in that order.

@@ -44,8 +44,9 @@ inline fn urgency_of(priority: Int?) -> Urgency? {
   u16(try Priority.of(number))
 }
 
-// How urgent a piece of code is, the level that it started with, and the one that it has now.
-type Levels { urgency: Urgency = 0, start: u8 = 0, current: u8 = 0 }
+// How urgent a piece of code is, the level that it started with, and the one that it has now. A
+// handler that can't be masked has the top urgency.
+type Levels { urgency: Urgency = 0, start: u8 = 0, current: u8 = 0, is_unmaskable: Bool = false }
 
 // Code that's waiting for a handler to return.
 type Interrupted { base: Size, chain: chains.Id, filter: chains.Filter, levels: Levels }
@@ -68,7 +69,7 @@ type Core<Site: Owned + Copy> {
   claim @filter == filter_for(@interrupted.size > 0, @filter & unexposed != 0)
   claim every depth, waiting in @interrupted {
     waiting.base <= @base
-      and waiting.filter == filter_for(depth > 0, true)
+      and waiting.filter == filter_for(depth > 0, waiting.filter & unexposed != 0)
       and every outer in 0..depth { @interrupted[outer].base <= waiting.base }
   }
 
@@ -114,7 +115,11 @@ inline fn Core.push(
 inline fn Core.switch_interrupts(edit self, is_enabled: Bool) {
   claim @goes_through(old self, if is_enabled { :enable } else { :disable })
 
-  if is_enabled { @filter |= unexposed } else { @filter &= ~unexposed }
+  if not is_enabled {
+    @filter &= ~unexposed
+  } else if not @levels.is_unmaskable {
+    @filter |= unexposed
+  }
 }
 
 inline fn Core.set_level(edit self, level: Level) {
@@ -176,16 +181,20 @@ fn Core.release_early(edit self, lock: Lock) fails Refusal {
   proof lock_is_released(old self, self, at)
 }
 
-inline fn Core.enter_handler(edit self, urgency: Urgency) {
-  proved require @interrupts_enabled(), urgency > @levels.current
-  claim @goes_through(old self, :enter(Priority.of(urgency)))
+inline fn Core.enter_handler(edit self, urgency: Urgency, is_unmaskable: Bool) {
+  proved require if is_unmaskable { urgency == top_urgency } else { @interrupts_enabled() }
+  proved require urgency > @levels.current
+  claim @goes_through(
+    old self,
+    if is_unmaskable { :enter_unmaskable } else { :enter(Priority.of(urgency)) },
+  )
 
   @interrupted.push(Interrupted { base: @base, chain: @chain, filter: @filter, levels: @levels })
   @base = @held.size
   @chain = chains.empty
   if urgency == top_urgency {
     @filter = chains.filter(order_marks | new_to_handlers)
-    @levels = Levels { urgency, start: @levels.current, current: @levels.current }
+    @levels = Levels { urgency, start: @levels.current, current: @levels.current, is_unmaskable }
   } else {
     @filter = chains.filter(order_marks | new_to_handlers | unexposed)
     @levels = Levels { urgency, start: u8(urgency), current: u8(urgency) }

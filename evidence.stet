@@ -10,6 +10,7 @@ pub type Evidence<Site: Owned + Copy> =
   | nesting(Step<Site>)
   // The steps lead from the handler's class to the exposed one. There are none if it's the same.
   | interrupt(in_handler: Acquisition<Site>, steps: List<Step<Site>>, exposure: Exposure<Site>)
+  | unmaskable(Acquisition<Site>)
 
 // The warning has to be one of this validator's. Later events don't change its evidence.
 pub fn Validator.evidence(self, warning: Warning) -> Evidence<Site> {
@@ -38,6 +39,8 @@ spec fn backs<Site: Owned + Copy>(
       and is_route(history, steps, in_handler, exposed)
       and is_exposure(history, exposure)
       and exposure.held.lock.class == exposed
+    (:unmaskable(taken), :unmaskable(class)) =>
+      is_unmaskable_wait(history, taken) and taken.lock.class == class
     else => false
   }
 }
@@ -80,6 +83,7 @@ fn Findings.evidence(self, warning: Warning) -> Evidence<Site> {
         handler_priority: Priority.of(use.urgency),
       })
     }
+    :unmaskable(class) => :unmaskable(@unmaskable_waits.get(class) else panic(foreign_warning))
   }
 }
 

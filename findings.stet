@@ -16,6 +16,9 @@ type Findings<Site: Owned + Copy> {
   // For each class that has been nested out of order, the first time that it was.
   misnested: Map<Class, Step<Site>> = Map(),
 
+  // For each class that has been waited for in a handler that can't be masked, the first time.
+  unmaskable_waits: Map<Class, Acquisition<Site>> = Map(),
+
   // The classes that handlers have taken, and those that have been held with interrupts enabled.
   in_handlers: BitSet = BitSet.new(),
   exposed: BitSet = BitSet.new(),
@@ -100,6 +103,11 @@ fn Findings.urgency_reaching(self, class: Class) -> Urgency {
   }
 
   highest
+}
+
+// Whether a handler that can't be masked has waited for this class, or for one that leads to it.
+fn Findings.is_reached_by_unmaskable(self, class: Class) -> Bool {
+  @unmaskable_waits.any((source, _) => @order.leads_to(source.index, class.index))
 }
 
 // Adds an event to the history that the claims are about. It compiles to nothing.
@@ -309,6 +317,18 @@ fn Findings.check_rank(edit self, core: Size, locks: [Held<Site>], edit warnings
   warn(edit warnings, :nesting(taken.class), taken.event)
 }
 
+fn Findings.note_unmaskable(
+  edit self,
+  core: Size,
+  taken: Held<Site>,
+  edit warnings: List<Warning>,
+) {
+  if @unmaskable_waits.has(taken.class) { return }
+
+  @unmaskable_waits[taken.class] = taken.acquisition(core)
+  warn(edit warnings, :unmaskable(taken.class), taken.event)
+}
+
 fn Findings.add_edge(edit self, take step: Step<Site>, edit warnings: List<Warning>) {
   proved require is_step(@history, step), step.held.core == step.taken.core
   claim @order.links == old @order.links + [step.link()]
@@ -442,7 +462,8 @@ fn set_for_class(edit numbers: List<Urgency>, class: Class, number: Urgency, oth
 }
 
 // Records that a core has enabled interrupts or set its level, and notes the locks that it exposes.
-// Any interrupted code had interrupts enabled at no higher a level, so its locks are noted already.
+// If they're enabled, any interrupted code had them so at no higher a level, and its locks are
+// noted already.
 inline fn Findings.record_unmasking(
   edit self,
   core: Size,

@@ -10,19 +10,29 @@ spec type Event<Site: Owned + Copy> =
   | enable
   | set_level(Int)
   | enter(priority: Int?)
+  | enter_unmaskable
   | exit
 
 spec data Report<Site: Owned + Copy> { core: Int, event: Event<Site> }
 
 // What a piece of code is, and the level that it has. Code that isn't a handler has an urgency of
 // 0, and a handler has its priority, or else 256.
-spec data Context { urgency: Int = 0, first_level: Int = 0, level: Int = 0 }
+spec data Context {
+  urgency: Int = 0,
+  first_level: Int = 0,
+  level: Int = 0,
+  is_unmaskable: Bool = false,
+}
 
 // A lock that some code holds, and whether it got it by a try.
 spec data Hold<Site: Owned + Copy> { taken: Acquisition<Site>, is_try: Bool }
 
 // Code that's waiting for a handler to return.
-spec data Waiting<Site: Owned + Copy> { locks: List<Hold<Site>>, context: Context }
+spec data Waiting<Site: Owned + Copy> {
+  locks: List<Hold<Site>>,
+  context: Context,
+  is_enabled: Bool,
+}
 
 // The locks and context of the code that's running on a core, and the code that it has interrupted.
 // Locks are in the order that they were taken.
@@ -35,7 +45,7 @@ spec data CoreState<Site: Owned + Copy> {
 
 spec fn CoreState.allows(self, event: Event<Site>) -> Bool {
   match event {
-    :acquire(_) | :acquire_by_try(_) | :disable | :enable => true
+    :acquire(_) | :acquire_by_try(_) | :disable | :enable | :enter_unmaskable => true
     :release(lock) => any held in @running { held.taken.lock == lock }
     :set_level(level) => 0 <= level <= 255
     :enter(none) => @is_enabled
@@ -57,7 +67,7 @@ spec fn CoreState.after(self, event: Event<Site>) -> CoreState<Site> {
       CoreState { ..self, running: @running.without(at) }
     }
     :disable => CoreState { ..self, is_enabled: false }
-    :enable => CoreState { ..self, is_enabled: true }
+    :enable => if @context.is_unmaskable { self } else { CoreState { ..self, is_enabled: true } }
     :set_level(level) => CoreState {
       ..self,
       context: Context { ..@context, level: max(level, @context.first_level) },
@@ -67,15 +77,27 @@ spec fn CoreState.after(self, event: Event<Site>) -> CoreState<Site> {
       CoreState {
         running: [],
         context: Context { urgency: priority else 256, first_level: level, level },
-        waiting: @waiting + [Waiting { locks: @running, context: @context }],
+        waiting: @waiting
+          + [Waiting { locks: @running, context: @context, is_enabled: @is_enabled }],
         is_enabled: priority is not none,
       }
+    }
+    :enter_unmaskable => CoreState {
+      running: [],
+      context: Context {
+        urgency: 256,
+        first_level: @context.level,
+        level: @context.level,
+        is_unmaskable: true,
+      },
+      waiting: @waiting + [Waiting { locks: @running, context: @context, is_enabled: @is_enabled }],
+      is_enabled: false,
     }
     :exit => CoreState {
       running: @waiting[@waiting.size - 1].locks,
       context: @waiting[@waiting.size - 1].context,
       waiting: @waiting[..@waiting.size - 1],
-      is_enabled: true,
+      is_enabled: @waiting[@waiting.size - 1].is_enabled,
     }
   }
 }
@@ -115,6 +137,20 @@ spec fn is_handler_use<Site: Owned + Copy>(history: [Report<Site>], use: Handler
     or (identical(last.event, :acquire(use.taken))
       and state.waiting.size > 0
       and state.context.urgency == use.urgency)
+}
+
+// Whether a handler that can't be masked really took this lock, and not by a try.
+spec fn is_unmaskable_wait<Site: Owned + Copy>(
+  history: [Report<Site>],
+  taken: Acquisition<Site>,
+) -> Bool {
+  opaque
+
+  last = history.last() else return false
+  before = history[..history.size - 1]
+  is_unmaskable_wait(before, taken)
+    or (identical(last.event, :acquire(taken))
+      and state_of(before, last.core).context.is_unmaskable)
 }
 
 // Whether the event really left its core holding this lock with interrupts enabled at this level.
@@ -194,6 +230,9 @@ spec fn has_hazard<Site: Owned + Copy>(history: [Report<Site>], hazard: Hazard) 
           and use.taken.lock.class == in_handler
           and is_held_below(history, exposed, use.urgency)
       }
+    :unmaskable(class) => any taken: Acquisition<Site> {
+      is_unmaskable_wait(history, taken) and taken.lock.class == class
+    }
   }
 }
 

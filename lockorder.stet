@@ -52,14 +52,17 @@ pub type Hazard =
   // A class that's used in a handler is, or leads to, one that's held with interrupts enabled at a
   // level below that handler's priority.
   | interrupt(in_handler: Class, exposed: Class)
+  // A class was waited for in a handler that can't be masked.
+  | unmaskable(Class)
 
 // A hazard, and the event that completed it.
 pub type Warning { pub readonly hazard: Hazard, pub readonly event: Size }
 
 Warning is Equal
 
-// The lowest level at which a class is safe from handlers, unless no level is.
-pub type SafeLevel = level(Level) | interrupts_disabled
+// The lowest level at which a class is safe from handlers. If no level is, it's safe with
+// interrupts disabled, or else nothing makes it safe.
+pub type SafeLevel = level(Level) | interrupts_disabled | never_safe
 
 // An event that can't have happened, given the ones before it.
 pub table Refusal     | reason: Str {
@@ -199,7 +202,7 @@ spec fn is_named_as_held(warnings: [Warning], class: Class) -> Bool {
 spec fn SafeLevel.is_above(self, level: Int) -> Bool {
   match self {
     :level(safe) => level < safe
-    :interrupts_disabled => true
+    :interrupts_disabled | :never_safe => true
   }
 }
 
@@ -237,13 +240,15 @@ pub fn Validator.new(cores: Size, max_chains: u32 = default_max_chains) -> Valid
 pub fn Validator.chains_checked(self) -> Size { @checked.added }
 
 // The highest priority of any handler that has taken a class, or one that leads to it, or else 0.
-// If one of those had no priority, interrupts have to be disabled. A handler's tries don't count.
-// Asking isn't an event.
+// If one of those had no priority, interrupts have to be disabled, and if one can't be masked,
+// nothing is enough. A handler's tries don't count. Asking isn't an event.
 pub fn Validator.safe_level(self, class: Class) -> SafeLevel {
   // The levels below the answer are unsafe, and no others.
   claim every level: Level {
     result.is_above(level) == is_unsafe_at(@history(), class, level)
   }
+
+  if @findings.is_reached_by_unmaskable(class) { return :never_safe }
 
   urgency = @findings.urgency_reaching(class)
   if urgency == top_urgency { :interrupts_disabled } else { :level(urgency) }
@@ -289,6 +294,8 @@ pub inline fn Validator.acquire(edit self, core: Int, lock: Lock, take site: Sit
   if lock.class.index >= @class_names.size { fail :unknown_class }
 
   edit state = @cores[core]
+  if state.levels.is_unmaskable { return @acquire_slowly(core, lock, site) }
+
   proof id_is_right(state, state.held.size, @checked)
   chain = @checked.find_quickly(state.chain, lock.class.index, state.filter)
     else return @acquire_slowly(core, lock, site)
@@ -310,7 +317,8 @@ pub inline fn Validator.acquire(edit self, core: Int, lock: Lock, take site: Sit
   @findings.record(core, proof_only(:acquire(taken)))
 }
 
-// Takes a lock whose chain is new, isn't in its first slot, or has something left to check.
+// Takes a lock whose chain is new, isn't in its first slot, or has something left to check. No mark
+// stands for the check in a handler that can't be masked, so all of its waits come here too.
 fn Validator.acquire_slowly(edit self, core: Size, lock: Lock, take site: Site) {
   proved require core < @cores.size
   claim @has_recorded(old self, core, :acquire(Acquisition { event: @events, core, lock, site }))
@@ -343,6 +351,10 @@ fn Validator.acquire_slowly(edit self, core: Size, lock: Lock, take site: Site) 
   proof earlier_ranks_are_checked(known, history, core, taken, state)
   spec table = @checked
   @findings.check_marks(core, state, edit @checked, edit @warnings)
+  if state.levels.is_unmaskable {
+    @findings.note_unmaskable(core, state.held[state.held.size - 1], edit @warnings)
+  }
+
   proof ids_stay_right(@cores, table, @checked)
   proof acquisition_is_covered(known, @findings.known(), history, core, taken, state)
 }
@@ -421,6 +433,7 @@ pub inline fn Validator.disable_interrupts(edit self, core: Int) fails Refusal {
   @findings.record(core, proof_only(:disable))
 }
 
+// In a handler that can't be masked, this is an event that changes nothing.
 pub inline fn Validator.enable_interrupts(edit self, core: Int) fails Refusal {
   claim succeeds == @has_core(core)
   claim if succeeds { @has_recorded(old self, core, :enable) }
@@ -486,13 +499,33 @@ pub inline fn Validator.enter_interrupt(edit self, core: Int, priority: Int? = n
   if @cores[core].chain == chains.unknown { @update_chains(core) }
   @events += 1
   spec before = @cores
-  @cores[core].enter_handler(urgency)
+  @cores[core].enter_handler(urgency, is_unmaskable: false)
   proof one_core_moves(before, @cores, @findings.history, core, :enter(priority))
   proof nothing_is_new(@findings.known(), @findings.history, core, :enter(priority), old @events)
   @findings.record(core, proof_only(:enter(priority)))
 }
 
-// The interrupted code resumes at its own level and with interrupts enabled, as it had them.
+// A handler that can't be masked arrives at any time, even inside another. It counts as one with no
+// priority, but interrupts stay disabled until it returns, and it may only try locks.
+pub fn Validator.enter_unmaskable_interrupt(edit self, core: Int) fails Refusal {
+  claim succeeds == @has_core(core)
+  claim if succeeds { @has_recorded(old self, core, :enter_unmaskable) }
+  claim if fails { identical(self, old self) }
+  claim if fails { fails :unknown_core }
+
+  @check_core(core)
+
+  if @cores[core].chain == chains.unknown { @update_chains(core) }
+  @events += 1
+  spec before = @cores
+  @cores[core].enter_handler(top_urgency, is_unmaskable: true)
+  proof one_core_moves(before, @cores, @findings.history, core, :enter_unmaskable)
+  proof nothing_is_new(@findings.known(), @findings.history, core, :enter_unmaskable, old @events)
+  @findings.record(core, proof_only(:enter_unmaskable))
+}
+
+// The interrupted code resumes at its own level, with interrupts enabled or disabled as it had
+// them.
 pub inline fn Validator.exit_interrupt(edit self, core: Int) fails Refusal {
   claim succeeds == (old self).is_possible(core, :exit)
   claim if succeeds { @has_recorded(old self, core, :exit) }

@@ -21,6 +21,11 @@ pub fn Validator.explain<Site: Owned + Copy + Shown>(self, warning: Warning) -> 
       if exposure.level > 0 { text.add(" at level {exposure.level}") }
       text.add(" at event {exposure.event}")
     }
+    :unmaskable(taken) => {
+      text.add("\n  core {taken.core} took ")
+      @write_acquisition(edit text, taken)
+      text.add(" in a handler that can't be masked")
+    }
   }
 
   text
@@ -40,6 +45,7 @@ pub fn Validator.summary(self, hazard: Hazard) -> Text {
 
       "{@name(in_handler)} is taken in a handler, {link} held with interrupts enabled"
     }
+    :unmaskable(class) => "{@name(class)} is waited for in a handler that can't be masked"
   }
 }
 

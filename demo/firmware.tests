@@ -25,6 +25,7 @@ fn outline(validator: Validator<Text>, warning: lockorder.Warning) -> List<Text>
       validator.name(in_handler.lock.class),
       validator.name(exposure.held.lock.class),
     ]
+    :unmaskable(taken) => ["unmaskable", validator.name(taken.lock.class)]
   }
 }
 

@@ -15,7 +15,7 @@ spec fn holds<Site: Owned + Copy>(locks: [Held<Site>], core: Size) -> [Hold<Site
 }
 
 spec fn Levels.context(self) -> Context {
-  Context { urgency: @urgency, first_level: @start, level: @current }
+  Context { urgency: @urgency, first_level: @start, level: @current, is_unmaskable: @is_unmaskable }
 }
 
 // Splits the locks of a core's interrupted code among the pieces that hold them.
@@ -29,8 +29,13 @@ spec fn waiting_locks<Site: Owned + Copy>(
 
   last = interrupted.last() else return []
   base = min(last.base, locks.size)
-  waiting_locks(locks[..base], interrupted[..interrupted.size - 1])
-    + [Waiting { locks: locks[base..], context: last.levels.context() }]
+  waiting_locks(locks[..base], interrupted[..interrupted.size - 1]) + [
+    Waiting {
+      locks: locks[base..],
+      context: last.levels.context(),
+      is_enabled: last.filter & unexposed != 0,
+    },
+  ]
 }
 
 spec fn Core.state(self, core: Size) -> CoreState<Site> {

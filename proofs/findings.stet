@@ -52,6 +52,7 @@ proof fn acquisition_is_seen<Site: Owned + Copy>(
 spec data Known<Site: Owned + Copy> {
   links: List<Link>,
   misnested: Map<Class, Step<Site>>,
+  unmaskable_waits: Map<Class, Acquisition<Site>>,
   highest_urgencies: List<Urgency>,
   lowest_levels: List<Urgency>,
 }
@@ -64,6 +65,7 @@ spec fn Findings.known(self) -> Known<Site> {
   Known {
     links: @order.links,
     misnested: @misnested,
+    unmaskable_waits: @unmaskable_waits,
     highest_urgencies: @highest_urgencies,
     lowest_levels: @lowest_levels,
   }
@@ -76,6 +78,7 @@ spec fn Known.shows(self, hazard: Hazard) -> Bool {
     :interrupt(in_handler, exposed) => @highest_urgency(in_handler.index)
         > @lowest_level(exposed.index)
       and has_walk(@links, in_handler.index, exposed.index)
+    :unmaskable(class) => @unmaskable_waits.has(class)
   }
 }
 

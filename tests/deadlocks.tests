@@ -37,7 +37,7 @@ fn Board.running(self, core: Int) -> edit Frame { @cores[core][@cores[core].size
 fn Board.tick(edit self) {
   core = @rng.below(core_count)
   if @rng.chance(0.05) {
-    @validator.enter_interrupt(core)  // This is the nearest that there is to a watchdog.
+    @validator.enter_unmaskable_interrupt(core)
     @cores[core].push(Frame { is_watchdog: true, is_enabled: false })
   } else if @running(core).is_enabled and @rng.chance(0.3) {
     @validator.enter_interrupt(core)

@@ -207,6 +207,7 @@ pub fn Plain.evidence(self, hazard: Hazard, event: Int) -> Evidence<Int> {
         handler_priority,
       })
     }
+    :unmaskable(_) => panic("it's told of no such handler")
   }
 }
 

@@ -28,14 +28,14 @@ test "a watchdog's wait is warned of, though tasks disable interrupts and a hand
   validator.exit_interrupt(1)
   validator.disable_interrupts(0)
   validator.acquire(0, motor, "swing")
-  validator.enter_interrupt(0)  // This is the nearest that there is to a watchdog.
+  validator.enter_unmaskable_interrupt(0)
   validator.acquire(0, motor, "bark")
   expect explained(validator) == """
     Possible deadlock at event 8: motor is waited for in a handler that can't be masked
       core 0 took motor (bark, event 8) in a handler that can't be masked
     """
 
-  expect validator.safe_level(motor.class) != :interrupts_disabled
+  expect validator.safe_level(motor.class) == :never_safe
   expect validator.safe_level(pump.class) == :level(0)
 }
 
@@ -44,7 +44,7 @@ test "a watchdog's wait is warned of once, and also counts as that of a handler 
   validator.disable_interrupts(1)
   nest(edit validator, 1, [motor, pump], "swing")
   validator.enable_interrupts(1)
-  validator.enter_interrupt(0)  // This is the nearest that there is to a watchdog.
+  validator.enter_unmaskable_interrupt(0)
   for _ in 0..2 { nest(edit validator, 0, [motor], "bark") }
   validator.exit_interrupt(0)
   validator.acquire(1, pump, "poll")
@@ -57,7 +57,55 @@ test "a watchdog's wait is warned of once, and also counts as that of a handler 
       core 1 held pump (poll, event 13) with interrupts enabled at event 13
     """
 
-  expect validator.safe_level(motor.class) != :interrupts_disabled
-  expect validator.safe_level(pump.class) != :interrupts_disabled
+  expect validator.safe_level(motor.class) == :never_safe
+  expect validator.safe_level(pump.class) == :never_safe
   expect validator.safe_level(log.class) == :level(0)
+}
+
+test "a watchdog arrives at any time, keeps interrupts disabled, and may try locks" {
+  var (validator, motor, pump, log) = setup()
+  validator.set_level(0, 2)
+  validator.disable_interrupts(0)
+  validator.acquire(0, motor, "swing")
+  validator.enter_unmaskable_interrupt(0)
+  validator.enable_interrupts(0)
+  expect validator.enter_interrupt(0, priority: 9) fails :interrupts_disabled
+  validator.acquire_by_try(0, log, "bark")
+  validator.enter_unmaskable_interrupt(0)
+  validator.exit_interrupt(0)
+  validator.release(0, log)
+  validator.exit_interrupt(0)
+  expect validator.enter_interrupt(0, priority: 9) fails :interrupts_disabled
+  validator.enable_interrupts(0)
+  expect validator.enter_interrupt(0, priority: 2) fails :masked
+  expect validator.enter_unmaskable_interrupt(each(2, -1)) fails :unknown_core
+  expect validator.events == 11 and validator.warnings.is_empty()
+  for lock in [motor, pump, log] { expect validator.safe_level(lock.class) == :level(0) }
+}
+
+test "code that had interrupts enabled gets them back, and its own level" {
+  var (validator, _, _, _) = setup()
+  validator.set_level(0, 2)
+  validator.enter_unmaskable_interrupt(0)
+  validator.set_level(0, 200)
+  validator.exit_interrupt(0)
+  expect validator.enter_interrupt(0, priority: 2) fails :masked
+  validator.enter_interrupt(0, priority: 3)
+}
+
+test "a watchdog's wait is warned of though nothing else takes the class, and later edges count" {
+  var (validator, motor, pump, log) = setup()
+  validator.enter_unmaskable_interrupt(0)
+  validator.acquire_by_try(0, log, "bark")
+  validator.acquire(0, Lock { ..motor, rank: 2 }, "bark")
+  expect validator.safe_level(pump.class) == :level(0)
+
+  validator.disable_interrupts(1)
+  nest(edit validator, 1, [motor, pump], "swing")
+  expect validator.safe_level(pump.class) == :never_safe
+  expect validator.safe_level(log.class) == :level(0)
+  expect explained(validator) == """
+    Possible deadlock at event 3: motor is waited for in a handler that can't be masked
+      core 0 took motor[2] (bark, event 3) in a handler that can't be masked
+    """
 }
