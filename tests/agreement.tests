@@ -72,6 +72,7 @@ type Move =
   | set_level(Few)
   | enter
   | enter_at(Few)
+  | enter_unmaskable
   | exit
 
 type Moves = List<(Few, Move)> where it.size <= 60
@@ -88,6 +89,7 @@ test "any events at all are judged as the slow search judges them" (moves: Moves
       :set_level(level) => :set_level(level)
       :enter => :enter
       :enter_at(priority) => :enter_at(priority + 1)
+      :enter_unmaskable => :enter_unmaskable
       :exit => :exit
     }
 
@@ -270,4 +272,31 @@ test "runs with tries are judged as the slow search judges them, and only slips 
   if slips == 0.0 {
     expect trial.validator.warnings.all(warning => warning.hazard is :interrupt(_, _))
   }
+}
+
+// Watchdogs arrive at any time, and return soon, so that they meet chains that others have taken.
+fn Trial.event_with_watchdogs(self, edit rng: random.Rng, core: Size) -> Event {
+  if rng.chance(0.05) { return :enter_unmaskable }
+
+  state = history.latest(@past, core)
+  if state.is_in_unmaskable() and rng.chance(0.5) {
+    return if state.running().last() is some(one) { :release(one.lock) } else { :exit }
+  }
+
+  if rng.chance(0.5) {
+    @likely_event(edit rng, core)
+  } else {
+    @event_with_tries(edit rng, core, 0.1)
+  }
+}
+
+test "runs with watchdogs are judged as the slow search judges them" (seed: u32) {
+  set_time_limit(120s)
+  var rng = random.new(seed), trial = Trial(rng.between(1, 8), chain_limits[rng.below(3)])
+  for _ in 0..150 {
+    core = rng.below(cores)
+    trial.play(core, trial.event_with_watchdogs(edit rng, core))
+  }
+
+  trial.finish()
 }

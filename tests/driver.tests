@@ -12,6 +12,7 @@ pub fn tell(edit validator: Validator<Int>, core: Int, event: Event, site: Int) 
     :set_level(level) => validator.set_level(core, level)
     :enter => validator.enter_interrupt(core)
     :enter_at(priority) => validator.enter_interrupt(core, priority)
+    :enter_unmaskable => validator.enter_unmaskable_interrupt(core)
     :exit => validator.exit_interrupt(core)
   }
 }

@@ -11,10 +11,16 @@ pub type Event =
   | set_level(Int)
   | enter
   | enter_at(priority: Int)
+  | enter_unmaskable
   | exit
 
-// The priority is the one that it arrived with. The level found is that of the code it interrupted.
-pub data Handler { priority: Int?, level_found: Int }
+// The priority is the one that it arrived with. What it found is the interrupted code's.
+pub data Handler {
+  priority: Int?,
+  level_found: Int,
+  found_enabled: Bool = true,
+  can_be_masked: Bool = true,
+}
 
 // A core's state just after one of its events. There's a list of locks for its main code, and one
 // for each handler that it's in.
@@ -30,6 +36,10 @@ pub data Snapshot {
 }
 
 pub fn Snapshot.running(self) -> List<Acquisition<Int>> { @frames[@frames.size - 1] }
+
+pub fn Snapshot.is_in_unmaskable(self) -> Bool {
+  @handlers.any(handler => not handler.can_be_masked)
+}
 
 pub fn latest(history: [Snapshot], core: Int) -> Snapshot {
   history.last_where(each => each.core == core) else Snapshot { core }
@@ -78,15 +88,26 @@ pub fn record(edit history: List<Snapshot>, core: Size, event: Event, site: Int)
       state.handlers.push(Handler { priority, level_found: state.level })
       state.level = priority
     }
+    :enter_unmaskable => {
+      state.frames.push([])
+      state.handlers.push(Handler {
+        priority: none,
+        level_found: state.level,
+        found_enabled: state.is_enabled,
+        can_be_masked: false,
+      })
+    }
     :exit => {
       _ = state.frames.pop()
       handler = state.handlers.pop() else panic("not in a handler")
       state.level = handler.level_found
+      state.is_enabled = handler.found_enabled
     }
   }
 
   if event is :disable | :enter { state.is_enabled = false }
-  if event is :enable | :exit { state.is_enabled = true }
+  if event is :enable { state.is_enabled = true }
+  if state.is_in_unmaskable() { state.is_enabled = false }
   history.push(state)
 }
 
@@ -131,6 +152,8 @@ pub fn hazards(history: [Snapshot]) -> Set<Hazard> {
     if is_misnested(step) { found.add(:nesting(step.held.lock.class)) }
   }
 
+  for taken in unmaskable_waits(history) { found.add(:unmaskable(taken.lock.class)) }
+
   exposed = exposures(history)
   for (source, priority) in handler_uses(history) {
     reached = led_to(all_edges, source)
@@ -140,6 +163,10 @@ pub fn hazards(history: [Snapshot]) -> Set<Hazard> {
   }
 
   found
+}
+
+fn unmaskable_waits(history: [Snapshot]) -> List<Acquisition<Int>> {
+  history.filter_map(state => if state.is_in_unmaskable() { state.taken } else { none })
 }
 
 // Each class that a handler has taken, with each priority that such a handler had.
@@ -171,7 +198,10 @@ pub fn exposures(history: [Snapshot]) -> Set<(Class, Int)> {
 pub fn safe_levels(history: [Snapshot], classes: [Class]) -> List<SafeLevel> {
   all_edges = edges(history)
   reaches = handler_uses(history).map(((source, priority)) => (led_to(all_edges, source), priority))
+  never_safe = unmaskable_waits(history).map(taken => led_to(all_edges, taken.lock.class))
   classes.map(class => {
+    if never_safe.any(reached => reached.has(class)) { return SafeLevel.never_safe }
+
     var level = 0
     for (reached, priority) in reaches {
       if reached.has(class) {
@@ -220,6 +250,8 @@ pub fn backs(history: [Snapshot], evidence: Evidence<Int>, hazard: Hazard) -> Bo
         and open.running().has(exposure.held)
         and exposure.held.lock.class == exposed
     }
+    (:unmaskable(acquisition), :unmaskable(class)) =>
+      unmaskable_waits(history).first_where(taken => taken.lock.class == class) == acquisition
     else => false
   }
 }

@@ -13,8 +13,10 @@ type Core {
   is_enabled: Bool = true,
 }
 
-// The interrupted code's base and level, and the priority of the handler that interrupted it.
-type Interrupted { base: Int, level: Int, priority: Int }
+// The interrupted code's base, level and switch, and what kind of handler interrupted it.
+type Interrupted { base: Int, level: Int, is_enabled: Bool, priority: Int, is_unmaskable: Bool }
+
+fn Core.is_unmaskable(self) -> Bool { @interrupted.last()?.is_unmaskable else false }
 
 const no_priority = 256
 
@@ -31,6 +33,7 @@ pub type Plain {
   edges: Map<Class, Map<Class, Step<Int>>>,
   reachable: Map<Class, Set<Class>>,
   misnested: Map<Class, Step<Int>> = Map(),
+  unmaskable_waits: Map<Class, Acquisition<Int>> = Map(),
 
   // Each class's first use at its highest priority, and its first exposure at its lowest level.
   in_handlers: Map<Class, HandlerUse> = Map(),
@@ -67,7 +70,7 @@ pub fn Plain.tell(edit self, core: Size, event: Event, site: Int) {
       state.held.remove(at)
     }
     :disable => @cores[core].is_enabled = false
-    :enable => @cores[core].is_enabled = true
+    :enable => @cores[core].is_enabled = not @cores[core].is_unmaskable()
     :set_level(level) => {
       edit state = @cores[core]
       state.level = level
@@ -76,12 +79,12 @@ pub fn Plain.tell(edit self, core: Size, event: Event, site: Int) {
           max(level, if code.priority == no_priority { code.level } else { code.priority })
       }
     }
-    :enter => {
-      @enter(core, no_priority)
+    :enter | :enter_unmaskable => {
+      @enter(core, no_priority, is_unmaskable: event is :enter_unmaskable)
       @cores[core].is_enabled = false
     }
     :enter_at(priority) => {
-      @enter(core, priority)
+      @enter(core, priority, is_unmaskable: false)
       @cores[core].level = priority
     }
     :exit => {
@@ -89,12 +92,19 @@ pub fn Plain.tell(edit self, core: Size, event: Event, site: Int) {
       code = state.interrupted.pop() else panic("not in a handler")
       state.base = code.base
       state.level = code.level
-      state.is_enabled = true
+      state.is_enabled = code.is_enabled
     }
   }
 
   if @cores[core].is_enabled {
     for held in copy @cores[core].held { @note_exposed(held, @cores[core].level) }
+  }
+
+  if event is :acquire(lock)
+      and @cores[core].is_unmaskable()
+      and not @unmaskable_waits.has(lock.class) {
+    @unmaskable_waits[lock.class] = Acquisition { event: @events, core, lock, site }
+    @warn(:unmaskable(lock.class))
   }
 
   for (hazard, _) in @warnings[warned..] {
@@ -103,10 +113,17 @@ pub fn Plain.tell(edit self, core: Size, event: Event, site: Int) {
   }
 }
 
-fn Plain.enter(edit self, core: Size, priority: Int) {
+fn Plain.enter(edit self, core: Size, priority: Int, is_unmaskable: Bool) {
   @update_chains(core)
   edit state = @cores[core]
-  state.interrupted.push(Interrupted { base: state.base, level: state.level, priority })
+  state.interrupted.push(Interrupted {
+    base: state.base,
+    level: state.level,
+    is_enabled: state.is_enabled,
+    priority,
+    is_unmaskable,
+  })
+
   state.base = state.held.size
 }
 
@@ -207,7 +224,7 @@ pub fn Plain.evidence(self, hazard: Hazard, event: Int) -> Evidence<Int> {
         handler_priority,
       })
     }
-    :unmaskable(_) => panic("it's told of no such handler")
+    :unmaskable(class) => :unmaskable(@unmaskable_waits[class])
   }
 }
 

@@ -76,7 +76,7 @@ fn priority_event(edit rng: random.Rng, top_level: Int) -> Event {
 test "unruly firmware gets the plain validator's answers" (seed: u32) {
   set_time_limit(120s)
   top_level = each(0, 4, 255)
-  has_tries = each(false, true)
+  (has_tries, has_watchdogs) = each((false, false), (true, false), (true, true))
   var rng = random.new(seed)
   var pair = Pair(rng.between(1, 80), chain_limits[rng.below(chain_limits.size)])
   var held = List.filled(cores, List<Lock>())
@@ -85,7 +85,9 @@ test "unruly firmware gets the plain validator's answers" (seed: u32) {
   for _ in 0..600 {
     core = rng.below(cores)
     edit locks = held[core]
-    if top_level > 0 and rng.chance(0.15) {
+    if has_watchdogs and rng.chance(0.03) {
+      expect pair.play(core, :enter_unmaskable)
+    } else if top_level > 0 and rng.chance(0.15) {
       _ = pair.play(core, priority_event(edit rng, top_level))
     } else if rng.chance(0.15) {
       _ = pair.play(core, interrupt_events[rng.below(interrupt_events.size)])
