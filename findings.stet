@@ -46,6 +46,10 @@ type Findings<Site: Owned + Copy> {
     is_step(@history, step) and step.is_misnested() and step.taken.lock.class == class
   }
 
+  claim every class, taken in @unmaskable_waits {
+    is_unmaskable_wait(@history, taken) and taken.lock.class == class
+  }
+
   claim every class, uses in @handler_uses {
     every use in uses {
       is_handler_use(@history, use) and use.taken.lock.class == class
@@ -107,6 +111,9 @@ fn Findings.urgency_reaching(self, class: Class) -> Urgency {
 
 // Whether a handler that can't be masked has waited for this class, or for one that leads to it.
 fn Findings.is_reached_by_unmaskable(self, class: Class) -> Bool {
+  proved require @known().covers(@history), @order.links == links_of(@history)
+  claim result == is_never_safe(@history, class)
+
   @unmaskable_waits.any((source, _) => @order.leads_to(source.index, class.index))
 }
 
@@ -323,6 +330,10 @@ fn Findings.note_unmaskable(
   taken: Held<Site>,
   edit warnings: List<Warning>,
 ) {
+  proved require is_unmaskable_wait(@history, taken.acquisition(core))
+  claim @unmaskable_waits.has(taken.class) and @adds_no_edge(old self)
+  claim @has_warned(old self, warnings, old warnings, taken.event)
+
   if @unmaskable_waits.has(taken.class) { return }
 
   @unmaskable_waits[taken.class] = taken.acquisition(core)

@@ -262,6 +262,14 @@ spec fn is_unsafe_at<Site: Owned + Copy>(
   }
 }
 
+// Whether a handler that can't be masked has waited for the class, or for one that leads to it.
+spec fn is_never_safe<Site: Owned + Copy>(history: [Report<Site>], class: Class) -> Bool {
+  any taken: Acquisition<Site> {
+    is_unmaskable_wait(history, taken)
+      and has_walk(links_of(history), taken.lock.class.index, class.index)
+  }
+}
+
 // The search's edges are exactly those of the history's steps between different classes.
 internal proof fn links_are_steps<Site: Owned + Copy>(history: [Report<Site>], link: Link) {
   decreases history.size

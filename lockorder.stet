@@ -111,7 +111,8 @@ pub type Validator<Site: Owned + Copy> {
   // The graph has been given exactly the history's edges.
   claim @findings.order.links == links_of(@findings.history)
 
-  // No nesting, use in a handler or exposure in the history is missing from the findings.
+  // No nesting, use in a handler, unmaskable wait or exposure in the history is missing from the
+  // findings.
   claim @findings.known().covers(@findings.history)
 
   // Each hazard among the findings has been warned of once, by the event that completed it.
@@ -160,11 +161,13 @@ internal proof fn tries_may_break_the_order<Site: Owned + Copy>(
   order: LockOrder,
 ) {
   claim if waits_in_order(validator.history(), order) {
-    every warning in validator.warnings { warning.hazard is :interrupt(_, _) }
+    every warning in validator.warnings { warning.hazard is not :cycle(_, _) | :nesting(_) }
   }
 
   if waits_in_order(validator.history(), order) {
-    prove every warning in validator.warnings { warning.hazard is :interrupt(_, _) } by {
+    prove every warning in validator.warnings {
+      warning.hazard is not :cycle(_, _) | :nesting(_)
+    } by {
       warnings_are_exact(validator, warning.hazard)
       order_leaves_only_interrupts(validator.history(), order, warning.hazard)
     }
@@ -248,6 +251,9 @@ pub fn Validator.safe_level(self, class: Class) -> SafeLevel {
     result.is_above(level) == is_unsafe_at(@history(), class, level)
   }
 
+  claim (result == :never_safe) == is_never_safe(@history(), class)
+
+  proof never_safe_is_unsafe(@history(), class)
   if @findings.is_reached_by_unmaskable(class) { return :never_safe }
 
   urgency = @findings.urgency_reaching(class)
@@ -352,7 +358,16 @@ fn Validator.acquire_slowly(edit self, core: Size, lock: Lock, take site: Site) 
   spec table = @checked
   @findings.check_marks(core, state, edit @checked, edit @warnings)
   if state.levels.is_unmaskable {
+    spec judged = @findings.known()
     @findings.note_unmaskable(core, state.held[state.held.size - 1], edit @warnings)
+    proof marks_stay_right(judged, @findings.known(), @checked)
+    proof stays_judged(
+      judged,
+      @findings.known(),
+      state.held[state.base..],
+      state.filter,
+      state.levels,
+    )
   }
 
   proof ids_stay_right(@cores, table, @checked)

@@ -91,7 +91,7 @@ spec fn Held.is_same_lock(self, other: Held<Site>) -> Bool {
 }
 
 spec fn Interrupted.is_same_code(self, other: Interrupted) -> Bool {
-  @base == other.base and @levels == other.levels
+  @base == other.base and @filter == other.filter and @levels == other.levels
 }
 
 // Whether two cores differ only in their ids.
@@ -167,7 +167,6 @@ proof fn lock_is_released<Site: Owned + Copy>(before: Core<Site>, after: Core<Si
 spec fn Core.has_interrupted(self, outside: Core<Site>) -> Bool {
   identical(@held, outside.held)
     and @base == @held.size
-    and outside.interrupts_enabled()
     and @interrupted
       == outside.interrupted + [
         Interrupted {
@@ -192,7 +191,11 @@ proof fn code_waits<Site: Owned + Copy>(outside: Core<Site>, inside: Core<Site>)
       and inside.levels.start == level
       and inside.levels.current == level
       and inside.interrupts_enabled() == (priority is not none) {
-    inside.goes_through(outside, :enter(priority))
+    if inside.levels.is_unmaskable {
+      if priority is none { inside.goes_through(outside, :enter_unmaskable) }
+    } else {
+      if outside.interrupts_enabled() { inside.goes_through(outside, :enter(priority)) }
+    }
   }
 
   prove every table: Chains {

@@ -13,6 +13,9 @@ spec fn Known.covers(self, history: [Report<Site>]) -> Bool {
         @highest_urgency(use.taken.lock.class.index) >= use.urgency
       }
     })
+    and (every taken: Acquisition<Site> {
+      if is_unmaskable_wait(history, taken) { @unmaskable_waits.has(taken.lock.class) }
+    })
     and (every exposure: Exposure<Site> {
       if is_exposure(history, exposure) {
         @lowest_level(exposure.held.lock.class.index) <= exposure.level
@@ -71,6 +74,17 @@ proof fn due_checks_are_enough<Site: Owned + Copy>(
   claim later.has_judged(locks, filter, levels)
 }
 
+proof fn stays_judged<Site: Owned + Copy>(
+  known: Known<Site>,
+  later: Known<Site>,
+  locks: [Held<Site>],
+  filter: chains.Filter,
+  levels: Levels,
+) {
+  require known.has_judged(locks, filter, levels), known.is_within(later)
+  claim later.has_judged(locks, filter, levels)
+}
+
 // The checks on a core's other locks were made as those were taken.
 proof fn held_locks_are_covered<Site: Owned + Copy>(
   known: Known<Site>,
@@ -92,7 +106,7 @@ proof fn held_locks_are_covered<Site: Owned + Copy>(
     not state.is_enabled or known.lowest_level(held.taken.lock.class.index) <= state.context.level
   }
 
-  claim if state.waiting.last() is some(code) {
+  claim if state.waiting.last() is some(code) and code.is_enabled {
     every held in code.locks {
       known.lowest_level(held.taken.lock.class.index) <= code.context.level
     }
@@ -147,6 +161,7 @@ proof fn acquisition_is_covered<Site: Owned + Copy>(
   require known.covers(history), known.is_within(later), taken.event == history.size + 1
   require state.follows(core, history + [last]),
     later.has_judged(state.held[state.base..], state.filter, state.levels)
+  require if state.levels.is_unmaskable { later.unmaskable_waits.has(taken.lock.class) }
 
   claim later.covers(history + [last])
 
@@ -184,7 +199,7 @@ proof fn nothing_is_new<Site: Owned + Copy>(
 ) {
   require known.covers(history),
     events == history.size,
-    event is :release(_) | :disable | :enter(_) | :exit
+    event is :release(_) | :disable | :enter(_) | :enter_unmaskable | :exit
   claim known.covers(history + [Report { core, event }])
 
   held_locks_are_covered(known, history, core, events)
@@ -225,6 +240,7 @@ proof fn skipping_is_safe<Site: Owned + Copy>(
 
   require known.covers(history), known.links == links_of(history), taken.event == history.size + 1
   require state.follows(core, history + [last]), marks & state.filter == 0
+  require not state.levels.is_unmaskable
   require known.has_checked(earlier + [taken.lock.class.index], marks)
 
   claim known.covers(history + [last]) and known.links == links_of(history + [last])

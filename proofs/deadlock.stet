@@ -147,6 +147,9 @@ proof fn wait_moves_on<Site: Owned + Copy>(
   if earlier.find_where(other => other.taken.lock == held) is some(at) {
     step_moves_on(history, first, Step { held: state.running[at].taken, taken })
   } else {
+    // A handler that can't be masked hasn't waited, so the interrupted code had interrupts enabled.
+    prove not has_hazard(history, :unmaskable(wanted.class))
+    switches_are_kept(history, core)
     prove every depth, code in state.waiting {
       every other in code.locks {
         if other.taken.lock == held { is_no_earlier(history, first, wanted) and wanted != first }

@@ -46,6 +46,9 @@ proof fn acquisition_is_seen<Site: Owned + Copy>(
 
   claim has_just_taken(longer, core, locks)
     and last_is_seen(longer, core, locks, state.filter, state.levels)
+  claim if state.levels.is_unmaskable {
+    is_unmaskable_wait(longer, locks[locks.size - 1].acquisition(core))
+  }
 }
 
 // The part of the findings that decides which hazards there are.

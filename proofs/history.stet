@@ -23,6 +23,12 @@ proof fn one_more_event<Site: Owned + Copy>(history: [Report<Site>], last: Repor
           and before.context.urgency == use.urgency))
   }
 
+  claim every taken: Acquisition<Site> {
+    is_unmaskable_wait(longer, taken)
+      == (is_unmaskable_wait(history, taken)
+        or (identical(last.event, :acquire(taken)) and before.context.is_unmaskable))
+  }
+
   claim every exposure: Exposure<Site> {
     is_exposure(longer, exposure)
       == (is_exposure(history, exposure)
@@ -73,6 +79,7 @@ spec fn has_seen<Site: Owned + Copy>(
     (hold.is_try
         or every earlier in 0..at { is_step(history, Step { held: locks[earlier].taken, taken }) })
       and (hold.is_try or not is_in_handler or was_in_handler(history, taken, context.urgency))
+      and (hold.is_try or not context.is_unmaskable or is_unmaskable_wait(history, taken))
       and (not is_enabled or was_exposed(history, taken, context.level))
   }
 }
@@ -99,7 +106,7 @@ spec fn was_exposed<Site: Owned + Copy>(
 spec fn CoreState.is_seen_in(self, history: [Report<Site>]) -> Bool {
   has_seen(history, @running, @context, @waiting.size > 0, @is_enabled)
     and every depth, code in @waiting {
-      has_seen(history, code.locks, code.context, depth > 0, true)
+      has_seen(history, code.locks, code.context, depth > 0, code.is_enabled)
     }
 }
 
@@ -126,6 +133,47 @@ proof fn levels_rise<Site: Owned + Copy>(history: [Report<Site>], core: Int) {
   claim state_of(history, core).has_rising_levels()
 
   if history.size > 0 { levels_rise(history[..history.size - 1], core) }
+}
+
+// Whether code that can't be masked is a handler of the top urgency with interrupts disabled.
+spec fn Context.fits(self, is_in_handler: Bool, is_enabled: Bool) -> Bool {
+  if @is_unmaskable { is_in_handler and @urgency == 256 and not is_enabled }
+}
+
+spec fn CoreState.keeps_to_switches(self) -> Bool {
+  @context.fits(@waiting.size > 0, @is_enabled) and every depth, code in @waiting {
+    code.context.fits(depth > 0, code.is_enabled)
+      and (code.is_enabled or @context.is_unmaskable)
+      and every outer in 0..depth { @waiting[outer].is_enabled or code.context.is_unmaskable }
+  }
+}
+
+// Only handlers that can't be masked ever run above code that has interrupts disabled.
+proof fn switches_are_kept<Site: Owned + Copy>(history: [Report<Site>], core: Int) {
+  decreases history.size
+  claim state_of(history, core).keeps_to_switches()
+
+  if history.size > 0 { switches_are_kept(history[..history.size - 1], core) }
+}
+
+proof fn unmaskable_waits_are_uses<Site: Owned + Copy>(history: [Report<Site>]) {
+  decreases history.size
+  claim every taken: Acquisition<Site> {
+    if is_unmaskable_wait(history, taken) { was_in_handler(history, taken, 256) }
+  }
+
+  if history.last() is some(last) {
+    unmaskable_waits_are_uses(history[..history.size - 1])
+    switches_are_kept(history[..history.size - 1], last.core)
+  }
+}
+
+proof fn never_safe_is_unsafe<Site: Owned + Copy>(history: [Report<Site>], class: Class) {
+  claim every level: Level {
+    if is_never_safe(history, class) { is_unsafe_at(history, class, level) }
+  }
+
+  unmaskable_waits_are_uses(history)
 }
 
 // The locks of running code are exposed by any event that leaves its interrupts enabled.

@@ -28,6 +28,9 @@ spec fn Known.is_within(self, later: Known<Site>) -> Bool {
     and (every class: Class {
       if @misnested.has(class) { later.misnested.has(class) }
     })
+    and (every class: Class {
+      if @unmaskable_waits.has(class) { later.unmaskable_waits.has(class) }
+    })
     and (every index: Int { later.highest_urgency(index) >= @highest_urgency(index) })
     and (every index: Int { later.lowest_level(index) <= @lowest_level(index) })
 }

@@ -46,7 +46,7 @@ proof fn order_leaves_only_interrupts<Site: Owned + Copy>(
   hazard: Hazard,
 ) {
   require waits_in_order(history, order)
-  claim if has_hazard(history, hazard) { hazard is :interrupt(_, _) }
+  claim if has_hazard(history, hazard) { hazard is not :cycle(_, _) | :nesting(_) }
 
   steps_are_in_order(history, order)
   prove every link in links_of(history) { order.place(link.from) < order.place(link.to) } by {
