@@ -41,19 +41,21 @@ Possible deadlock at event 6: taking motor while holding pump closes a cycle
 | `set_level(core, level)` | When it sets its level, from 0 to 255. Cores start at 0 |
 | `enter_interrupt(core, priority)` | As a handler starts. Its priority is from 1 to 255, higher being more urgent |
 | `enter_interrupt(core)` | The same, for a handler with no priority |
+| `enter_unmaskable_interrupt(core)` | The same, for a handler that can't be masked, such as a watchdog's |
 | `exit_interrupt(core)` | As a handler returns |
 
 An impossible event, such as releasing a lock that isn't held, fails with a `Refusal`. A validator is
 a plain value, so pass it one event at a time, with each core's in the order that they happened.
 
 `warnings` lists each hazard once. `explain(warning)` puts one into words, and `evidence(warning)`
-returns the acquisitions behind it as data. There are three kinds.
+returns the acquisitions behind it as data. There are four kinds.
 
 | Hazard | What was seen |
 |-|-|
 | `cycle` | A class was taken while another was held, though it already led to that one |
 | `interrupt` | A class that a handler takes is, or leads to, one that's held with interrupts enabled at a level below that handler's priority, on any cores |
 | `nesting` | Locks of one class were nested other than by rising rank, or a lock was taken twice |
+| `unmaskable` | A class was waited for in a handler that can't be masked |
 
 A name means one class. Adding one that the validator already has gives that same class, with all
 that's been learned of it, and adding a class isn't an event. Names have to match exactly, so
@@ -90,6 +92,23 @@ In the evidence, those two numbers are the `Exposure`'s `handler_priority` and `
 `safe_level(class)` says what level a class must be held at, going by the events so far. It's
 `:level(n)`, where n is the highest priority of any handler that has taken the class or one that
 leads to it, or else 0. If such a handler had no priority, it's `:interrupts_disabled`.
+
+### Handlers that can't be masked
+Such a handler can arrive at any time, even inside another, so only an unknown core is refused.
+Interrupts stay disabled until it returns, and enabling them in it is an event that changes nothing.
+On return, the interrupted code has its own level back, with interrupts enabled or disabled as it
+had them.
+
+Since it can interrupt anything, itself included, it may only try locks. Each class that it waits
+for gets one `unmaskable` warning, whose evidence is the first such acquisition. The safe level of
+that class, and of each that it leads to, is `:never_safe`.
+
+```text
+Possible deadlock at event 8: motor is waited for in a handler that can't be masked
+  core 0 took motor (bark, event 8) in a handler that can't be masked
+```
+
+Otherwise it counts as a handler with no priority, and its tries count as any handler's do.
 
 ## The swing bridge
     stet build demo/main.stet -o tmp/bridge && tmp/bridge
@@ -149,6 +168,8 @@ releasing one for 2 million events took 0.06 s under 64 of those, and 3 s under 
 - Locks belong to cores. If a task is switched out while it holds one, the next task's locks count
   as taken inside it, and a release on another core is refused.
 - Every acquisition is taken to be exclusive. There are no shared locks.
+- A handler that can't be masked is warned of for each class that it waits for, even if no other
+  code takes that class, and even if your hardware never lets it interrupt itself.
 - Two cores holding one lock at once goes unnoticed.
 - Use a class or a warning only with the validator that it came from, since another may refuse it,
   panic, or take it for one of its own.
@@ -163,10 +184,10 @@ classes that some code holds, in the order that it took them.
 
 Proved, for any number of events and any `max_chains`:
 - **No hazard is missed or made up.** There's exactly one warning for each hazard that the slow
-  search finds, priorities and tries included, and none for anything else. It's added by the event
-  that completes the hazard, and never changes. A cycle or an interrupt hazard counts once for each
-  ordered pair of classes, and a nesting once for each class, so the same mistake at a second site
-  gets no second warning.
+  search finds, priorities, tries and handlers that can't be masked included, and none for anything
+  else. It's added by the event that completes the hazard, and never changes. A cycle or an
+  interrupt hazard counts once for each ordered pair of classes, and the other two kinds once for
+  each class, so the same mistake at a second site gets no second warning.
 - **Remembering chains hides nothing.** The same hazards are warned of however many chains are
   remembered, and no more than `max_chains` are.
 - **Tries may go against the order.** If the classes have an order, and code only waits for a lock
@@ -174,20 +195,21 @@ Proved, for any number of events and any `max_chains`:
   What it holds includes the locks that it got by a try.
 - **Cores never deadlock unwarned.** If the events leave a ring of cores, each waiting for a lock
   that the next one holds, there's at least one warning. That includes a handler waiting for a lock
-  that the code it interrupted holds, and held locks that were got by a try. The warning may have
-  come earlier, and needn't name that ring.
+  that the code it interrupted holds, whether or not it can be masked, and held locks that were got
+  by a try. The warning may have come earlier, and needn't name that ring.
 - **A name means one class.** No two classes have the same name. `add_class` returns the one with
   the name that it's given, and changes nothing if that was there already.
 - **Safe levels are exact.** A level is below a class's safe level exactly when it fails to mask
-  some handler that has waited for that class, or for one that leads to it. A class is named as the
-  held one in an interrupt warning exactly when it has been held, with interrupts enabled, below
-  its safe level.
+  some handler that has waited for that class, or for one that leads to it. It's `:never_safe`
+  exactly when one of those handlers can't be masked. A class is named as the held one in an
+  interrupt warning exactly when it has been held, with interrupts enabled, below its safe level.
 - **These events are refused, and no others.** The `Refusal` gives the right reason, and the
   validator is left as it was.
   - One that names a core or a class beyond those that the validator has, or a priority or level
     that's out of range.
   - A release of a lock that the running code doesn't hold.
-  - An interrupt while interrupts are disabled, or one that the core's level masks.
+  - An interrupt while interrupts are disabled, or one that the core's level masks, unless it's
+    reported as one that can't be masked.
   - A return when no handler is running, or from one that still holds a lock.
 
   So a try of a lock that's already held is accepted, even on the same core.
@@ -212,4 +234,5 @@ Only tested:
 The tests compare the answers with a plain validator (tests/plain.tests), and with a second slow
 search that shares no code with the claims (tests/history.tests). They also run two thousand random
 firmwares, half of them with priorities, on simulated cores whose locks really block. None of those
-deadlocks without a warning. Those firmwares make no tries.
+deadlocks without a warning. Those firmwares make no tries. A thousand more have tries and
+watchdogs (tests/deadlocks.tests), and none of those deadlocks without a warning either.
