@@ -44,8 +44,13 @@ Possible deadlock at event 6: taking motor while holding pump closes a cycle
 | `enter_unmaskable_interrupt(core)` | The same, for a handler that can't be masked, such as a watchdog's |
 | `exit_interrupt(core)` | As a handler returns |
 
-An impossible event, such as releasing a lock that isn't held, fails with a `Refusal`. A validator is
-a plain value, so pass it one event at a time, with each core's in the order that they happened.
+An impossible event, such as releasing a lock that isn't held, fails with a `Refusal`. **A run can't
+be trusted after an event that really happened has been refused.** The validator then has the wrong
+idea of that core, so it may give false warnings and safe levels, and miss real hazards. Mend the
+firmware or how it's reported, and run it again.
+
+A validator is a plain value, so pass it one event at a time, with each core's in the order that
+they happened.
 
 `warnings` lists each hazard once. `explain(warning)` puts one into words, and `evidence(warning)`
 returns the acquisitions behind it as data. There are four kinds.
@@ -72,6 +77,22 @@ for warnings or for safe levels.
 
 From then on the lock is held like any other, until you `release` it. It can be the held lock in any
 kind of warning, with the evidence and words of an ordinary acquisition.
+
+### Handing a lock over
+A release by another core is refused, and so is a handler's return while it holds a lock, since the
+events can't tell a hand-over from a slip. Report one as a release by the giver, and then a try by
+the receiver.
+
+```stet
+validator.acquire(0, motor, "swing")
+validator.release(0, motor)  // Core 0 hands it over, though the real lock stays locked.
+validator.acquire_by_try(1, motor, "finish_swing")
+validator.release(1, motor)
+```
+
+A handler that hands a lock to a task reports its release before it returns. If that task is on the
+same core, report its try after the return. Between the release and the try, the lock counts as
+free, and a wait for the hand-over itself isn't seen, so report the try as early as you can.
 
 ### Priorities
 An interrupt with a priority can arrive only if interrupts are enabled and its priority is above the
@@ -166,7 +187,7 @@ releasing one for 2 million events took 0.06 s under 64 of those, and 3 s under 
 
 ## Limits
 - Locks belong to cores. If a task is switched out while it holds one, the next task's locks count
-  as taken inside it, and a release on another core is refused.
+  as taken inside it, and a release on another core is refused (see Handing a lock over).
 - Every acquisition is taken to be exclusive. There are no shared locks.
 - A handler that can't be masked is warned of for each class that it waits for, even if no other
   code takes that class, and even if your hardware never lets it interrupt itself.
