@@ -290,6 +290,19 @@ pub fn Chains.add(edit self, parent: Id, class: ClassIndex, marks: Marks) -> Id 
   @place(parent, first_try(class, marks), proof_only(@chain(parent) + [class]))
 }
 
+// Gives an id to a chain whose parent has none. It can't be found, but its children can. It counts
+// toward the limit, so that its slot is freed in time. Any other id says where to look for a slot.
+pub fn Chains.add_nameless(edit self, near: Id, chain: ProofOnly<List<u32>>) -> Id {
+  proved require not @is_at_limit()
+  claim @stands_for(result, chain) and @keeps_ids_of(old self) and @is_drawn_from(old self)
+
+  @added += 1
+  if @limit == 0 { return empty }
+
+  @remembered += 1
+  @place(near, nameless, chain)
+}
+
 // What a slot holds for a chain that passed over no others.
 inline fn first_try(class: ClassIndex, marks: Marks) -> u32 {
   claim is_named(result) and class_of(result) == class and passed_of(result) == 0

@@ -26,11 +26,12 @@ const repeats_class: chains.Marks = 1 << 29
 const new_to_handlers: chains.Marks = 1 << 30
 const unexposed: chains.Marks = 1 << 31
 
-// Its last class has only been tried there, so it's yet to be put after the others.
-const unordered: chains.Marks = 1 << 28
+// Only a try or an early release has made it, so all of its checks are left, whatever its other
+// marks say.
+const unchecked: chains.Marks = 1 << 28
 
 // These matter to any code that waits for a lock.
-const order_marks: chains.Marks = unordered | repeats_class
+const order_marks: chains.Marks = unchecked | repeats_class
 
 // One scale for handlers. It's a handler's priority, or the top if it has none, and 0 for other
 // code.
@@ -250,14 +251,18 @@ inline fn add_chain<Site: Owned + Copy>(
   claim checked.stands_for(result, chain) and checked.marks_at(result) == chains.kept(marks)
   claim has_been_told(checked, old checked, chain, marks)
 
-  if checked.is_at_limit() { forget_chains(edit checked, cores) }
-  if checked.is_crowded() { grow_chains(edit checked, edit cores) }
+  make_room(edit checked, edit cores)
 
   spec table = checked
   proof id_is_right(cores[core], at, checked)
   id = checked.add(cores[core].held[at].parent, cores[core].held[at].class.index, marks)
   proof ids_stay_right(cores, table, checked)
   id
+}
+
+inline fn make_room<Site: Owned + Copy>(edit checked: Chains, edit cores: [Core<Site>]) {
+  if checked.is_at_limit() { forget_chains(edit checked, cores) }
+  if checked.is_crowded() { grow_chains(edit checked, edit cores) }
 }
 
 fn forget_chains<Site: Owned + Copy>(edit checked: Chains, cores: [Core<Site>]) {

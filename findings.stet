@@ -128,7 +128,7 @@ inline fn Findings.record(edit self, core: Int, event: ProofOnly<Event<Site>>) {
 
 // The marks for a new chain that ends with this class.
 fn Findings.marks_for(self, class: Class, is_repeated: Bool) -> chains.Marks {
-  claim (result & repeats_class != 0) == is_repeated and result & unordered == 0
+  claim (result & repeats_class != 0) == is_repeated and result & unchecked == 0
   claim (result & new_to_handlers == 0) == (@highest_urgency(class.index) == top_urgency)
   claim (result & unexposed == 0) == (@lowest_level(class.index) == 0)
 
@@ -139,7 +139,7 @@ fn Findings.marks_for(self, class: Class, is_repeated: Bool) -> chains.Marks {
 }
 
 // Returns the id for the chain that a core's latest lock has made, and checks it if it's new or
-// has only been made by a try.
+// has only been made by a try or an early release.
 inline fn Findings.find_chain(
   edit self,
   edit checked: Chains,
@@ -156,7 +156,7 @@ inline fn Findings.find_chain(
   claim have_same_locks(cores, old cores) and have_right_ids(cores, checked)
   claim checked.stands_for(result, state.chain_before(last + 1))
   claim @known().has_checked(state.chain_before(last + 1), checked.marks_at(result))
-  claim checked.marks_at(result) & unordered == 0
+  claim checked.marks_at(result) & unchecked == 0
   claim @known().has_checked_all(checked) and (old self).known().is_within(@known())
   claim @order.links
     == with_links(old @order.links, state.chain_before(last), state.held[last].class.index)
@@ -166,7 +166,7 @@ inline fn Findings.find_chain(
   class = cores[core].held[at].class
   proof id_is_right(state, at, checked)
   found = checked.find(cores[core].held[at].parent, class.index)
-  if found is some(id) and checked.marks(id) & unordered == 0 {
+  if found is some(id) and checked.marks(id) & unchecked == 0 {
     proof checked_chain_adds_no_edge(
       @known(),
       state.chain_before(at),
@@ -205,7 +205,7 @@ inline fn Findings.check_marks(
   proved require last_is_seen(@history, core, state.held[state.base..], state.filter, state.levels)
   proved require checked.stands_for(state.chain, chain), @known().has_checked_all(checked)
   proved require @known().has_checked(chain, checked.marks_at(state.chain))
-  proved require checked.marks_at(state.chain) & unordered == 0
+  proved require checked.marks_at(state.chain) & unchecked == 0
   proved require are_earlier_ranks_checked(@misnested, state.held[state.base..])
   claim @known().has_judged(state.held[state.base..], state.filter, state.levels)
   claim checked.keeps_ids_of(old checked) and @known().has_checked_all(checked)
@@ -246,7 +246,7 @@ inline fn Findings.make_checks(
   proved require has_just_taken(@history, core, locks),
     last_is_seen(@history, core, locks, filter, levels)
   proved require @known().has_checked(chain_of(locks), marks), filter & repeats_class != 0
-  proved require are_earlier_ranks_checked(@misnested, locks), marks & unordered == 0
+  proved require are_earlier_ranks_checked(@misnested, locks), marks & unchecked == 0
   claim @known().has_judged(locks, filter, levels) and @known().has_checked(chain_of(locks), result)
   claim @adds_no_edge(old self)
   claim @has_warned(old self, warnings, old warnings, locks[locks.size - 1].event)

@@ -565,6 +565,10 @@ fn Validator.check_core(self, core: Int) fails Refusal {
   if not 0 <= core < @cores.size { fail :unknown_core }
 }
 
+// One event remembers at most this many of the chains that tries and early releases have made. Code
+// that holds more locks seldom holds the same ones again, and if it does, this many more are added.
+const max_restored = 64
+
 // Finds the chains that a try or an early release left unknown. Their locks were checked as they
 // were taken.
 fn Validator.update_chains(edit self, core: Size) {
@@ -580,6 +584,7 @@ fn Validator.update_chains(edit self, core: Size) {
     first -= 1
   }
 
+  var restored = 0
   for at in first..size {
     invariant have_same_locks(@cores, old @cores) and have_right_ids(@cores, @checked)
     invariant @cores[core].id_before(at) != chains.unknown
@@ -587,32 +592,39 @@ fn Validator.update_chains(edit self, core: Size) {
 
     proof id_is_right(@cores[core], at, @checked)
     held = @cores[core].held[at]
-    chain = @checked.find(held.parent, held.class.index) else @restore_chain(core, at)
+    chain = @checked.find(held.parent, held.class.index) else {
+      if restored == max_restored { return @skip_to_last_chain(core, at) }
+      restored += 1
+      @restore_chain(core, at)
+    }
+
     @cores[core].set_chain_after(at, chain)
   }
 }
 
-// Remembers a chain that a try or an early release made. Unless it ends with a try, all of its
-// edges are known already.
+// Remembers a chain that a try or an early release made, to be checked if some code waits for it.
 fn Validator.restore_chain(edit self, core: Size, at: Size) -> chains.Id {
   proved require core < @cores.size, @cores[core].can_extend(at)
   claim have_same_locks(@cores, old @cores)
   claim @checked.stands_for(result, @cores[core].chain_before(at + 1))
 
-  class = @cores[core].held[at].class
-  is_repeated = @cores[core].held[@cores[core].base..at].any(held => held.class == class)
-  var marks = @findings.marks_for(class, is_repeated)
-  if @cores[core].held[at].is_try { marks |= unordered }
-
   spec chain = @cores[core].chain_before(at + 1)
-  proof {
-    if not @cores[core].held[at].is_try {
-      held_locks_have_links(@cores[core], core, at, @findings.history, @events)
-    }
-  }
-
-  proof chain_ends_at(@cores[core], at)
-  id = add_chain(edit @checked, edit @cores, core, at, marks)
-  proof told_marks_are_right(@findings.known(), old @checked, @checked, chain, marks)
+  id = add_chain(edit @checked, edit @cores, core, at, unchecked)
+  proof told_marks_are_right(@findings.known(), old @checked, @checked, chain, unchecked)
   id
+}
+
+// Gives the chain of all the running code's locks an id, without remembering those that lead to it.
+// Chains that go on from there are remembered as usual. The id at `at` is the last that's known.
+fn Validator.skip_to_last_chain(edit self, core: Size, at: Size) {
+  proved require core < @cores.size, @cores[core].can_extend(at)
+  claim have_same_locks(@cores, old @cores) and @cores[core].chain != chains.unknown
+
+  make_room(edit @checked, edit @cores)
+  edit state = @cores[core]
+  spec table = @checked
+  chain =
+    @checked.add_nameless(state.held[at].parent, proof_only(state.chain_before(state.held.size)))
+  proof ids_stay_right(@cores, table, @checked)
+  state.set_chain_after(state.held.size - 1, chain)
 }

@@ -65,7 +65,7 @@ proof fn due_checks_are_enough<Site: Owned + Copy>(
   spec last = locks.size - 1
 
   require known.has_checked(chain_of(locks), marks), known.is_within(later), locks.size > 0
-  require filter & repeats_class != 0
+  require filter & repeats_class != 0, marks & unchecked == 0
   require due & repeats_class == 0 or is_rank_checked(later.misnested, locks, last)
   require due & new_to_handlers == 0
     or later.highest_urgency(locks[last].class.index) >= levels.urgency

@@ -310,16 +310,6 @@ spec fn Core.can_extend(self, at: Int) -> Bool {
   @base <= at < @held.size and @id_before(at) != chains.unknown
 }
 
-proof fn chain_ends_at<Site: Owned + Copy>(state: Core<Site>, at: Size) {
-  spec class = state.held[at].class
-
-  require state.base <= at < state.held.size
-
-  claim state.chain_before(at + 1) == state.chain_before(at) + [class.index]
-  claim state.chain_before(at).has(class.index)
-    == state.held[state.base..at].any(held => held.class == class)
-}
-
 proof fn same_chains<Site: Owned + Copy>(a: Core<Site>, b: Core<Site>) {
   require a.has_same_locks(b)
   claim chain_of(a.held) == chain_of(b.held)

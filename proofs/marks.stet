@@ -8,10 +8,11 @@ spec fn Known.has_checked(self, chain: [u32], marks: chains.Marks) -> Bool {
 
   class = chain.last() else return false
   earlier = chain[..chain.size - 1]
-  (marks & unordered != 0 or has_links(@links, earlier, class))
-    and (marks & repeats_class != 0) == earlier.has(class)
-    and (marks & new_to_handlers != 0 or @highest_urgency(class) == top_urgency)
-    and (marks & unexposed != 0 or @lowest_level(class) == 0)
+  marks & unchecked != 0
+    or (has_links(@links, earlier, class)
+      and (marks & repeats_class != 0) == earlier.has(class)
+      and (marks & new_to_handlers != 0 or @highest_urgency(class) == top_urgency)
+      and (marks & unexposed != 0 or @lowest_level(class) == 0))
 }
 
 spec fn Known.has_checked_all(self, table: Chains) -> Bool {
@@ -86,7 +87,7 @@ proof fn checked_chain_adds_no_edge<Site: Owned + Copy>(
   class: u32,
   marks: chains.Marks,
 ) {
-  require known.has_checked(earlier + [class], marks), marks & unordered == 0
+  require known.has_checked(earlier + [class], marks), marks & unchecked == 0
   claim with_links(known.links, earlier, class) == known.links
 
   links_are_added(known.links, earlier, class)
@@ -95,28 +96,4 @@ proof fn checked_chain_adds_no_edge<Site: Owned + Copy>(
 proof fn running_chain<Site: Owned + Copy>(state: Core<Site>, core: Size, history: [Report<Site>]) {
   require state.follows(core, history)
   claim classes_of(state_of(history, core).running) == state.chain_before(state.held.size)
-}
-
-// The edges to a held lock were all learned as it was taken, unless that was by a try.
-proof fn held_locks_have_links<Site: Owned + Copy>(
-  state: Core<Site>,
-  core: Size,
-  at: Size,
-  history: [Report<Site>],
-  events: Size,
-) {
-  require state.follows(core, history), events == history.size, state.base <= at < state.held.size
-  require not state.held[at].is_try
-  claim has_links(links_of(history), state.chain_before(at), state.held[at].class.index)
-
-  model = state_of(history, core)
-  held_locks_are_seen(history, core, events)
-  taken = model.running[at - state.base].taken
-  prove every earlier, class in state.chain_before(at) {
-    class == taken.lock.class.index
-      or links_of(history).has(Link { from: class, to: taken.lock.class.index })
-  } by {
-    step = Step { held: model.running[earlier].taken, taken }
-    links_are_steps(history, step.link())
-  }
 }

@@ -9,7 +9,12 @@ import ./plain { Plain }
 
 const cores = workload.cores
 
-type Pair { validator: Validator<Int>, plain: Plain, classes: List<Class> }
+type Pair {
+  validator: Validator<Int>,
+  plain: Plain,
+  classes: List<Class>,
+  counts_chains: Bool = true,
+}
 
 fn Pair.new(class_count: Size, max_chains: u32) -> Pair {
   var validator = Validator<Int>.new(cores, max_chains)
@@ -22,7 +27,7 @@ fn Pair.play(edit self, core: Size, event: Event) -> Bool {
   site = -@validator.events
   driver.tell(edit @validator, core, event, site) catch _ { return false }
   @plain.tell(core, event, site)
-  expect @validator.chains_checked() == @plain.chains_checked
+  if @counts_chains { expect @validator.chains_checked() == @plain.chains_checked }
   expect @validator.warnings.size == @plain.warnings.size
   true
 }
@@ -108,4 +113,36 @@ test "unruly firmware gets the plain validator's answers" (seed: u32) {
   }
 
   pair.finish(50)
+}
+
+// Under this many locks, the validator skips chains that the plain one counts. The firmware mostly
+// goes up the classes, so that edges come late, and its cores take the same locks as each other.
+test "firmware that holds over a hundred locks gets the plain validator's warnings" (seed: u32) {
+  set_time_limit(120s)
+  var rng = random.new(seed), pair = Pair(150, chain_limits[rng.below(chain_limits.size)])
+  pair.counts_chains = false
+  depth = rng.between(101, 130)
+  for core in 0..2 {
+    var held = List<Lock>(), next = 0
+    for _ in 0..depth + 60 {
+      if held.size < depth or rng.chance(0.3) {
+        index = if held.size < depth or rng.chance(0.8) { next % 150 } else { rng.below(150) }
+        lock = Lock { class: pair.classes[index], rank: rng.below(2) }
+        is_try = rng.chance(if held.size < depth - 5 { 0.98 } else { 0.2 })
+        expect pair.play(core, if is_try { :acquire_by_try(lock) } else { :acquire(lock) })
+        held.push(lock)
+        next += 1
+      } else if rng.chance(0.2) {
+        lock = Lock { class: pair.classes[rng.below(150)] }
+        for event in [Event.enter, :acquire(lock), :release(lock), :exit] {
+          expect pair.play(core, event)
+        }
+      } else {
+        at = [0, held.size - 1, rng.below(held.size)][rng.below(3)]
+        expect pair.play(core, :release(held.remove(at)))
+      }
+    }
+  }
+
+  pair.finish(20)
 }
