@@ -412,7 +412,6 @@ pub inline fn Validator.acquire_by_try(edit self, core: Int, lock: Lock, take si
     core,
     taken,
   )
-  proof marks_stay_right((old @findings).known(), @findings.known(), @checked)
 }
 
 // Locks may be released in any order, but a handler can only release those that it took.
@@ -608,10 +607,7 @@ fn Validator.restore_chain(edit self, core: Size, at: Size) -> chains.Id {
   claim have_same_locks(@cores, old @cores)
   claim @checked.stands_for(result, @cores[core].chain_before(at + 1))
 
-  spec chain = @cores[core].chain_before(at + 1)
-  id = add_chain(edit @checked, edit @cores, core, at, unchecked)
-  proof told_marks_are_right(@findings.known(), old @checked, @checked, chain, unchecked)
-  id
+  add_chain(edit @checked, edit @cores, core, at, unchecked)
 }
 
 // Gives the chain of all the running code's locks an id, without remembering those that lead to it.

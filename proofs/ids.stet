@@ -122,7 +122,6 @@ proof fn lock_is_pushed<Site: Owned + Copy>(before: Core<Site>, after: Core<Site
           after.chain,
           before.chain_before(size) + [after.held[size].class.index],
         )) {
-    prove chain_of(after.held) == chain_of(before.held) + [after.held[size].class.index]
     running_ids_change(before, after, table)
   }
 }
