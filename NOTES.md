@@ -1,7 +1,10 @@
 # Notes
 
 ## Open questions
-None.
+- Does `chains_checked` have to stay the same from one version to the next? I took it as a measure
+  of work, and not as an answer. One event now remembers at most 64 of the chains that tries and
+  early releases have made, so the count can differ once some code holds over 64 locks. Remembering
+  them all would take 4 to 4.7 s for 2 million events with 256 held, too near the 5 s allowed.
 
 ## Rules that must always hold
 1. **No hazard is missed.** If a slow search of all that I've reported would find a hazard,
@@ -17,7 +20,8 @@ None.
 6. **An event that's impossible for its core is refused, and spoils nothing.** The validator is left
    as it was.
 7. **It keeps up.** Millions of events over several hundred classes pass in seconds, with or
-   without priorities or tries.
+   without priorities or tries. With hundreds of locks held and released oldest first, 2 million
+   take under 5 s.
 8. **Safe levels agree with the warnings.** A class is named as the held one in an interrupt warning
    exactly when it has been held, with interrupts enabled, below its safe level.
 9. **A try is never blamed for waiting.** Firmware that goes against its lock order only by tries

@@ -167,8 +167,21 @@ the last two rows, `Validator<u32>.new(cores, max_chains: 0)` is faster. It's ma
 few thousand classes. Their memory grows with the square of their number, and a single line of
 20,000, each taken inside the last, took 42 s to learn.
 
-A release costs a step for each later lock that's still held. With locks released oldest first,
-2 million events took 0.15 s when 64 were held at once, and 9 s when 4,096 were.
+    stet build bench/releases.stet -o tmp/releases && tmp/releases
+
+| 2 million events, going up 600 classes and skipping a tenth at random | Time |
+|-|-|
+| Hand over hand, with 64 held | 1.5 s |
+| Hand over hand, with 256 held | 1.8 s |
+| Holding about 540, and releasing oldest first, with a log's lock used before each | 1.7 s |
+| The same, newest first | 0.5 s |
+
+A release costs a step for each later lock that's still held. If there are any, the next wait costs
+a step for each held lock, and may remember up to 64 new chains, which takes about 1 µs more. So
+beyond a few hundred held locks, the cost grows with their number: going hand over hand, 2 million
+events took 14 s with 1,024 held of 3,000 classes, and 21 s with 4,096 held of one class. It's
+cheaper if nothing is taken between the releases. Letting all go at once, oldest first, took 0.15 s
+with 64 held, and 9 s with 4,096.
 
     stet build bench/priorities.stet -o tmp/priorities && tmp/priorities
 
