@@ -1,34 +1,7 @@
-// A validator for two cores, and a lock from each of its three classes.
-fn setup() -> (Validator<Text>, Lock, Lock, Lock) {
-  var validator = Validator<Text>.new(2)
-  a = Lock { class: validator.add_class("a") }
-  b = Lock { class: validator.add_class("b") }
-  c = Lock { class: validator.add_class("c") }
-  (validator, a, b, c)
-}
-
-// Takes the locks in order, and then releases them all.
-fn nest(edit validator: Validator<Text>, core: Int, locks: [Lock]) {
-  for lock in locks { validator.acquire(core, lock, "nest") }
-  for lock in reverse locks { validator.release(core, lock) }
-}
-
-fn nest_masked(edit validator: Validator<Text>, core: Int, locks: [Lock]) {
-  validator.disable_interrupts(core)
-  nest(edit validator, core, locks)
-  validator.enable_interrupts(core)
-}
-
-fn nest_in_handler(edit validator: Validator<Text>, core: Int, locks: [Lock]) {
-  validator.enter_interrupt(core)
-  nest(edit validator, core, locks)
-  validator.exit_interrupt(core)
-}
-
-fn Validator.hazards(self) -> List<Hazard> { @warnings.map(warning => warning.hazard) }
+import ./tests/helpers { explained, hazards, nest, nest_in_handler, nest_masked, ranked, setup }
 
 test "a lock is released once, by the core that holds it, in any order" {
-  var (validator, a, b, _) = setup()
+  var (validator, a, b, _) = setup("a", "b", "c")
   validator.acquire(0, a, "here")
   validator.acquire(0, b, "here")
   expect validator.release(1, a) fails :not_held
@@ -40,7 +13,7 @@ test "a lock is released once, by the core that holds it, in any order" {
 }
 
 test "an unknown core or class is refused" {
-  var (validator, a, _, _) = setup()
+  var (validator, a, _, _) = setup("a", "b", "c")
   core = each(-1, 2)
   expect validator.acquire(core, a, "here") fails :unknown_core
   expect validator.acquire_by_try(core, a, "here") fails :unknown_core
@@ -60,7 +33,7 @@ test "an unknown core or class is refused" {
 }
 
 test "opposite orders are warned of once, though they never overlapped" {
-  var (validator, a, b, _) = setup()
+  var (validator, a, b, _) = setup("a", "b", "c")
   nest(edit validator, 0, [a, b])
   nest(edit validator, 1, [a, b])
   expect validator.warnings.is_empty()
@@ -69,7 +42,7 @@ test "opposite orders are warned of once, though they never overlapped" {
 }
 
 test "locks that different cores hold are in no order" {
-  var (validator, a, b, _) = setup()
+  var (validator, a, b, _) = setup("a", "b", "c")
   nest(edit validator, 0, [a, b])
   validator.acquire(0, b, "here")
   validator.acquire(1, a, "here")
@@ -77,28 +50,26 @@ test "locks that different cores hold are in no order" {
 }
 
 test "a cycle's evidence is the acquisitions that made it, even after a shorter one appears" {
-  var (validator, a, b, c) = setup()
+  var (validator, a, b, c) = setup("a", "b", "c")
   nest(edit validator, 0, [a, b])
   nest(edit validator, 1, [b, c])
   nest(edit validator, 0, [c, a])
   nest(edit validator, 0, [a, c])
-  expect validator.hazards() == [:cycle(c.class, a.class), :cycle(a.class, c.class)]
+  expect hazards(validator) == [:cycle(c.class, a.class), :cycle(a.class, c.class)]
 
   :cycle(steps) = validator.evidence(validator.warnings[0]) else panic("not a cycle")
   expect steps.map(step => (step.held.event, step.taken.event)) == [(1, 2), (5, 6), (9, 10)]
   expect steps[1].taken == Acquisition<Text> { event: 6, core: 1, lock: c, site: "nest" }
 }
 
-fn ranked(lock: Lock, rank: Int) -> Lock { Lock { ..lock, rank } }
-
 test "locks of one class may nest by rising rank" {
-  var (validator, a, _, _) = setup()
+  var (validator, a, _, _) = setup("a", "b", "c")
   nest(edit validator, 0, [ranked(a, Int.min_value()), a, ranked(a, Int.max_value())])
   expect validator.warnings.is_empty()
 }
 
 test "a falling rank, or a lock that's taken twice, is warned of once" {
-  var (validator, a, _, _) = setup()
+  var (validator, a, _, _) = setup("a", "b", "c")
   rank = each(1, 2)
   for _ in 0..2 { nest(edit validator, 0, [a, ranked(a, 2), ranked(a, rank)]) }
   expect validator.warnings == [Warning { hazard: :nesting(a.class), event: 3 }]
@@ -107,13 +78,13 @@ test "a falling rank, or a lock that's taken twice, is warned of once" {
 }
 
 test "rising ranks don't excuse another class between them" {
-  var (validator, a, b, _) = setup()
+  var (validator, a, b, _) = setup("a", "b", "c")
   nest(edit validator, 0, [a, b, ranked(a, 1)])
-  expect validator.hazards() == [:cycle(b.class, a.class)]
+  expect hazards(validator) == [:cycle(b.class, a.class)]
 }
 
 test "an interrupt needs interrupts enabled, and leaves them so" {
-  var (validator, _, _, _) = setup()
+  var (validator, _, _, _) = setup("a", "b", "c")
   expect validator.exit_interrupt(0) fails :not_in_handler
   validator.disable_interrupts(0)
   expect validator.enter_interrupt(0) fails :interrupts_disabled
@@ -128,7 +99,7 @@ test "an interrupt needs interrupts enabled, and leaves them so" {
 }
 
 test "a handler releases its own locks, and no others" {
-  var (validator, a, b, _) = setup()
+  var (validator, a, b, _) = setup("a", "b", "c")
   validator.acquire(0, a, "task")
   validator.enter_interrupt(0)
   validator.acquire(0, b, "handler")
@@ -141,7 +112,7 @@ test "a handler releases its own locks, and no others" {
 }
 
 test "a handler's lock is safe until it's held with interrupts enabled" {
-  var (validator, a, b, _) = setup()
+  var (validator, a, b, _) = setup("a", "b", "c")
   nest_in_handler(edit validator, 0, [a])
 
   // An exposed lock may lead to a handler's.
@@ -154,11 +125,11 @@ test "a handler's lock is safe until it's held with interrupts enabled" {
 }
 
 test "enabling interrupts exposes the locks that are held, even in a handler" {
-  var (validator, a, _, _) = setup()
+  var (validator, a, _, _) = setup("a", "b", "c")
   validator.enter_interrupt(0)
   validator.acquire(0, a, "handler")
   validator.enable_interrupts(0)
-  expect validator.hazards() == [:interrupt(a.class, a.class)]
+  expect hazards(validator) == [:interrupt(a.class, a.class)]
 
   held = Acquisition<Text> { event: 2, core: 0, lock: a, site: "handler" }
   expect validator.evidence(validator.warnings[0])
@@ -166,7 +137,7 @@ test "enabling interrupts exposes the locks that are held, even in a handler" {
 }
 
 test "a handler's lock that leads to an exposed one is found, whichever part comes last" {
-  var (validator, a, b, c) = setup()
+  var (validator, a, b, c) = setup("a", "b", "c")
   last = each(0..4)
   for turn in 1..=4 {
     expect validator.warnings.is_empty()
@@ -178,27 +149,27 @@ test "a handler's lock that leads to an exposed one is found, whichever part com
     }
   }
 
-  expect validator.hazards() == [:interrupt(a.class, c.class)]
+  expect hazards(validator) == [:interrupt(a.class, c.class)]
 }
 
 test "a chain is checked once, whichever core takes it" {
-  var (validator, a, b, c) = setup()
+  var (validator, a, b, c) = setup("a", "b", "c", default_max_chains)
   for round in 0..100 { nest(edit validator, round % 2, [a, b, c]) }
   expect validator.chains_checked() == 3
 }
 
 test "a remembered chain doesn't hide a bad rank, an exposure or a use in a handler" {
-  var (validator, a, _, _) = setup()
+  var (validator, a, _, _) = setup("a", "b", "c", default_max_chains)
   nest_masked(edit validator, 0, [a, ranked(a, 1)])
   nest_masked(edit validator, 0, [ranked(a, 1), a])
   nest_in_handler(edit validator, 0, [a])
   nest(edit validator, 0, [a])
   expect validator.chains_checked() == 2
-  expect validator.hazards() == [:nesting(a.class), :interrupt(a.class, a.class)]
+  expect hazards(validator) == [:nesting(a.class), :interrupt(a.class, a.class)]
 }
 
 test "a lock that's released early leaves the chain" {
-  var (validator, a, b, c) = setup()
+  var (validator, a, b, c) = setup("a", "b", "c")
   validator.acquire(0, a, "here")
   validator.acquire(0, b, "here")
   validator.release(0, a)
@@ -211,14 +182,14 @@ test "a lock that's released early leaves the chain" {
 }
 
 test "each kind of warning is explained" {
-  var (validator, a, b, c) = setup()
+  var (validator, a, b, c) = setup("a", "b", "c")
   nest_in_handler(edit validator, 0, [a, b])
   nest_masked(edit validator, 1, [b, a])
   nest_masked(edit validator, 1, [ranked(c, 2), ranked(c, 1)])
   validator.disable_interrupts(0)
   validator.acquire(0, b, "late")
   validator.enable_interrupts(0)
-  expect validator.warnings.map(warning => validator.explain(warning)).join("\n") == """
+  expect explained(validator) == """
     Possible deadlock at event 9: taking a while holding b closes a cycle
       core 0 held a (nest, event 2) and took b (nest, event 3)
       core 1 held b (nest, event 8) and took a (nest, event 9)
@@ -235,13 +206,13 @@ test "each kind of warning is explained" {
 }
 
 test "an explanation keeps each part's own core, event and rank" {
-  var (validator, a, b, _) = setup()
+  var (validator, a, b, _) = setup("a", "b", "c")
   nest_masked(edit validator, 1, [ranked(a, 3), b])
   validator.disable_interrupts(1)
   validator.acquire(1, ranked(b, -2), "early")
   validator.enable_interrupts(1)
   nest_in_handler(edit validator, 0, [ranked(a, -1)])
-  expect validator.warnings.map(warning => validator.explain(warning)).join("\n") == """
+  expect explained(validator) == """
     Possible deadlock at event 11: a is taken in a handler, and leads to b, which is held with interrupts enabled
       core 0 took a[-1] (nest, event 11) in a handler
       core 1 held a[3] (nest, event 2) and took b (nest, event 3)
@@ -254,7 +225,7 @@ test "an explanation keeps each part's own core, event and rank" {
 type DrawnSteps = List<(u32, u32, u32, Int, Int)> where it.size <= 50
 
 test "the log gives back the steps that it packed, and counts them by event" (drawn: DrawnSteps) {
-  (_, a, b, _) = setup()
+  (_, a, b, _) = setup("a", "b", "c", default_max_chains)
   var log = StepLog<Text> {}, steps = List<Step<Text>>(), event = 1 << 32
 
   // Going round three times fills several blocks, and gives some steps the same event.
@@ -296,7 +267,7 @@ test "a chain that finds no slot to be remembered in hides no hazard" {
   last = classes[69 * 128]
   expect validator.checked.find(chains.empty, last.index) is none
   nest(edit validator, 0, [Lock { class: last }])
-  expect validator.hazards() == [:interrupt(last, last)]
+  expect hazards(validator) == [:interrupt(last, last)]
 }
 
 // It's the time limit that fails this test, if each repeat costs more than the one before.

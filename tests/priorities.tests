@@ -1,35 +1,12 @@
 // Examples of priorities and levels, as a user of the package sees them.
 import lockorder { Acquisition, Exposure, Lock, Validator }
-
-// A validator for two cores, and a brake, a valve and a log.
-fn setup() -> (Validator<Text>, Lock, Lock, Lock) {
-  var validator = Validator<Text>.new(2)
-  brake = Lock { class: validator.add_class("brake") }
-  valve = Lock { class: validator.add_class("valve") }
-  log = Lock { class: validator.add_class("log") }
-  (validator, brake, valve, log)
-}
-
-fn use(edit validator: Validator<Text>, core: Int, lock: Lock, site: Str) {
-  validator.acquire(core, lock, site)
-  validator.release(core, lock)
-}
-
-fn handle(edit validator: Validator<Text>, priority: Int?, lock: Lock, site: Str) {
-  validator.enter_interrupt(0, priority)
-  use(edit validator, 0, lock, site)
-  validator.exit_interrupt(0)
-}
+import ./helpers { explained, nest, nest_in_handler, setup }
 
 // Core 1 is left holding the brake, at the priority of the handler that took it.
 fn share(edit validator: Validator<Text>, brake: Lock) {
-  handle(edit validator, 2, brake, "gust")
+  nest_in_handler(edit validator, 0, [brake], "gust", priority: 2)
   validator.set_level(1, 2)
   validator.acquire(1, brake, "swing")
-}
-
-fn explained(validator: Validator<Text>) -> Text {
-  validator.warnings.map(warning => validator.explain(warning)).join("\n")
 }
 
 test "the first reason that applies is given for a refusal" {
@@ -78,7 +55,7 @@ test "interrupted code gets its own level back, with interrupts enabled" {
 }
 
 test "a lock is safe at its handler's priority" {
-  var (validator, brake, valve, log) = setup()
+  var (validator, brake, valve, log) = setup("brake", "valve")
   share(edit validator, brake)
   expect validator.safe_level(brake.class) == :level(2)
   expect validator.safe_level(valve.class) == :level(0)
@@ -87,14 +64,14 @@ test "a lock is safe at its handler's priority" {
 }
 
 test "a handler keeps its priority, and never falls below it, whatever level it sets" {
-  var (validator, brake, valve, _) = setup()
+  var (validator, brake, valve, _) = setup("brake", "valve")
   validator.enter_interrupt(0, priority: 2)
   validator.set_level(0, 6)
-  use(edit validator, 0, brake, "gust")
+  nest(edit validator, 0, [brake], "gust")
   validator.set_level(0, 0)
   validator.acquire(0, brake, "gust")
   expect validator.enter_interrupt(0, priority: 2) fails :masked
-  handle(edit validator, 3, valve, "bleed")
+  nest_in_handler(edit validator, 0, [valve], "bleed", priority: 3)
   validator.release(0, brake)
   validator.exit_interrupt(0)
   validator.enter_interrupt(0, priority: 1)
@@ -104,7 +81,7 @@ test "a handler keeps its priority, and never falls below it, whatever level it 
 }
 
 test "lowering the level exposes a held lock, once" {
-  var (validator, brake, _, _) = setup()
+  var (validator, brake, _, _) = setup("brake")
   share(edit validator, brake)
   validator.set_level(1, 1)
   validator.set_level(1, 0)
@@ -121,10 +98,10 @@ test "lowering the level exposes a held lock, once" {
 }
 
 test "a more urgent handler that takes a familiar lock is warned of, once" {
-  var (validator, brake, _, _) = setup()
+  var (validator, brake, _, _) = setup("brake")
   share(edit validator, brake)
   validator.release(1, brake)
-  handle(edit validator, 5, brake, "stop")
+  nest_in_handler(edit validator, 0, [brake], "stop", priority: 5)
   validator.enter_interrupt(0, priority: 7)
   validator.acquire(0, brake, "fault")
   expect validator.safe_level(brake.class) == :level(7)
@@ -136,10 +113,10 @@ test "a more urgent handler that takes a familiar lock is warned of, once" {
 }
 
 test "a new edge can lead a handler to a lock that was held too low" {
-  var (validator, brake, valve, _) = setup()
-  handle(edit validator, 3, brake, "gust")
+  var (validator, brake, valve, _) = setup("brake", "valve")
+  nest_in_handler(edit validator, 0, [brake], "gust", priority: 3)
   validator.set_level(1, 2)
-  use(edit validator, 1, valve, "bleed")
+  nest(edit validator, 1, [valve], "bleed")
   validator.disable_interrupts(1)
   validator.acquire(1, brake, "swing")
   expect validator.safe_level(valve.class) == :level(0)
@@ -154,9 +131,9 @@ test "a new edge can lead a handler to a lock that was held too low" {
 }
 
 test "no level is safe from a handler with no priority" {
-  var (validator, brake, _, _) = setup()
+  var (validator, brake, _, _) = setup("brake")
   validator.set_level(0, 255)
-  use(edit validator, 0, brake, "swing")
+  nest(edit validator, 0, [brake], "swing")
   validator.enter_interrupt(0)
   validator.acquire(0, brake, "fault")
   expect validator.safe_level(brake.class) == :interrupts_disabled
@@ -168,8 +145,8 @@ test "no level is safe from a handler with no priority" {
 }
 
 test "a low level exposes nothing until interrupts are enabled" {
-  var (validator, brake, _, _) = setup()
-  handle(edit validator, 4, brake, "gust")
+  var (validator, brake, _, _) = setup("brake")
+  nest_in_handler(edit validator, 0, [brake], "gust", priority: 4)
   validator.set_level(1, 4)
   validator.disable_interrupts(1)
   validator.acquire(1, brake, "swing")
@@ -184,9 +161,9 @@ test "a low level exposes nothing until interrupts are enabled" {
 }
 
 test "a line with a priority needs no level, if that's 0" {
-  var (validator, brake, _, _) = setup()
-  handle(edit validator, 1, brake, "gust")
-  use(edit validator, 1, brake, "swing")
+  var (validator, brake, _, _) = setup("brake")
+  nest_in_handler(edit validator, 0, [brake], "gust", priority: 1)
+  nest(edit validator, 1, [brake], "swing")
   expect explained(validator) == """
     Possible deadlock at event 5: brake is taken in a handler, and is held with interrupts enabled
       core 0 took brake (gust, event 2) in a handler of priority 1
@@ -195,9 +172,9 @@ test "a line with a priority needs no level, if that's 0" {
 }
 
 test "level 255 is safe from the highest priority" {
-  var (validator, brake, _, _) = setup()
-  handle(edit validator, 255, brake, "gust")
+  var (validator, brake, _, _) = setup("brake")
+  nest_in_handler(edit validator, 0, [brake], "gust", priority: 255)
   validator.set_level(1, 255)
-  use(edit validator, 1, brake, "swing")
+  nest(edit validator, 1, [brake], "swing")
   expect validator.safe_level(brake.class) == :level(255) and validator.warnings.is_empty()
 }

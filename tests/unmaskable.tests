@@ -1,31 +1,9 @@
 // Examples of handlers that can't be masked, as a user of the package sees them.
-import lockorder { Lock, Validator }
-
-// A validator for two cores, and a motor, a pump and a log. Each test runs with no chains
-// remembered, with few and with all.
-fn setup() -> (Validator<Text>, Lock, Lock, Lock) {
-  var validator = Validator<Text>.new(2, each(0, 2, lockorder.default_max_chains))
-  motor = Lock { class: validator.add_class("motor") }
-  pump = Lock { class: validator.add_class("pump") }
-  log = Lock { class: validator.add_class("log") }
-  (validator, motor, pump, log)
-}
-
-// Takes the locks in order, and then releases them all.
-fn nest(edit validator: Validator<Text>, core: Int, locks: [Lock], site: Str) {
-  for lock in locks { validator.acquire(core, lock, site) }
-  for lock in reverse locks { validator.release(core, lock) }
-}
-
-fn explained(validator: Validator<Text>) -> Text {
-  validator.warnings.map(warning => validator.explain(warning)).join("\n")
-}
+import ./helpers { explained, nest, nest_in_handler, nest_masked, ranked, setup }
 
 test "a watchdog's wait is warned of, though tasks disable interrupts and a handler came first" {
   var (validator, motor, pump, _) = setup()
-  validator.enter_interrupt(1)
-  nest(edit validator, 1, [motor], "stop")
-  validator.exit_interrupt(1)
+  nest_in_handler(edit validator, 1, [motor], "stop")
   validator.disable_interrupts(0)
   validator.acquire(0, motor, "swing")
   validator.enter_unmaskable_interrupt(0)
@@ -41,9 +19,7 @@ test "a watchdog's wait is warned of, though tasks disable interrupts and a hand
 
 test "a watchdog's wait is warned of once, and also counts as that of a handler with no priority" {
   var (validator, motor, pump, log) = setup()
-  validator.disable_interrupts(1)
-  nest(edit validator, 1, [motor, pump], "swing")
-  validator.enable_interrupts(1)
+  nest_masked(edit validator, 1, [motor, pump], "swing")
   validator.enter_unmaskable_interrupt(0)
   for _ in 0..2 { nest(edit validator, 0, [motor], "bark") }
   validator.exit_interrupt(0)
@@ -97,7 +73,7 @@ test "a watchdog's wait is warned of though nothing else takes the class, and la
   var (validator, motor, pump, log) = setup()
   validator.enter_unmaskable_interrupt(0)
   validator.acquire_by_try(0, log, "bark")
-  validator.acquire(0, Lock { ..motor, rank: 2 }, "bark")
+  validator.acquire(0, ranked(motor, 2), "bark")
   expect validator.safe_level(pump.class) == :level(0)
 
   validator.disable_interrupts(1)
