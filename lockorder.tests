@@ -49,6 +49,23 @@ test "locks that different cores hold are in no order" {
   expect validator.warnings.is_empty()
 }
 
+test "a copy of a validator goes its own way" {
+  var (original, motor, pump, _) = setup()
+  original.acquire(0, motor, "swing")
+  var copied = copy original
+  nest(edit original, 0, [pump], "swing")
+  original.release(0, motor)
+  copied.release(0, motor)
+  for lock in [pump, motor] {
+    original.acquire(1, lock, "check")
+    copied.acquire(1, lock, "check")
+  }
+
+  expect original.events == 6
+  expect original.warnings == [Warning { hazard: :cycle(pump.class, motor.class), event: 6 }]
+  expect copied.events == 4 and copied.warnings.is_empty()
+}
+
 test "a cycle's evidence is the acquisitions that made it, even after a shorter one appears" {
   var (validator, a, b, c) = setup("a", "b", "c")
   nest(edit validator, 0, [a, b])
@@ -134,6 +151,25 @@ test "enabling interrupts exposes the locks that are held, even in a handler" {
   held = Acquisition<Text> { event: 2, core: 0, lock: a, site: "handler" }
   expect validator.evidence(validator.warnings[0])
     == :interrupt(held, [], Exposure { held, event: 3 })
+}
+
+test "disabling interrupts doesn't nest, so one enabling undoes it however often it was done" {
+  var (validator, motor, _, _) = setup()
+  nest_in_handler(edit validator, 1, [motor])
+  validator.disable_interrupts(0)
+  validator.acquire(0, motor, "swing")
+  validator.disable_interrupts(0)
+  is_enabled_early = each(true, false)
+  if is_enabled_early {
+    validator.enable_interrupts(0)
+    expect validator.warnings
+      == [Warning { hazard: :interrupt(motor.class, motor.class), event: 8 }]
+  } else {
+    validator.disable_interrupts(0)
+    validator.release(0, motor)
+    validator.enable_interrupts(0)
+    expect validator.events == 10 and validator.warnings.is_empty()
+  }
 }
 
 test "a handler's lock that leads to an exposed one is found, whichever part comes last" {

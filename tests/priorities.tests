@@ -178,3 +178,16 @@ test "level 255 is safe from the highest priority" {
   nest(edit validator, 1, [brake], "swing")
   expect validator.safe_level(brake.class) == :level(255) and validator.warnings.is_empty()
 }
+
+test "a warning that blames boot code hides a later site of the same hazard" {
+  var (validator, motor, _, _) = setup()
+  nest(edit validator, 0, [motor], "boot")
+  nest_in_handler(edit validator, 1, [motor], "stop", priority: 3)
+  validator.acquire(0, motor, "swing")
+  expect validator.events == 7 and validator.safe_level(motor.class) == :level(3)
+  expect explained(validator) == """
+    Possible deadlock at event 4: motor is taken in a handler, and is held with interrupts enabled
+      core 1 took motor (stop, event 4) in a handler of priority 3
+      core 0 held motor (boot, event 1) with interrupts enabled at event 1
+    """
+}

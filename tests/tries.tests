@@ -125,3 +125,18 @@ test "a lock that's tried while it's held is held twice" {
   expect validator.release(0, motor) fails :not_held
   expect validator.warnings.is_empty()
 }
+
+test "releasing a lock that's held twice lets go of the later one" {
+  var (validator, motor, pump, _) = setup()
+  validator.acquire(0, motor, "swing")
+  validator.acquire_by_try(0, motor, "retry")
+  validator.release(0, motor)
+  nest(edit validator, 0, [pump], "swing")
+  validator.release(0, motor)
+  for lock in [pump, motor] { validator.acquire(1, lock, "check") }
+  expect explained(validator) == """
+    Possible deadlock at event 8: taking motor while holding pump closes a cycle
+      core 0 held motor (swing, event 1) and took pump (swing, event 4)
+      core 1 held pump (check, event 7) and took motor (check, event 8)
+    """
+}
