@@ -61,6 +61,21 @@ fn Trial.finish(self) {
   expect named == too_low
 }
 
+// Plays some random events, each on a random core, and then checks the whole run.
+fn Trial.run(
+  edit self,
+  edit rng: random.Rng,
+  events: Size,
+  next_event: fn(Trial, edit random.Rng, Size) -> Event,
+) {
+  for _ in 0..events {
+    core = rng.below(cores)
+    @play(core, next_event(self, edit rng, core))
+  }
+
+  @finish()
+}
+
 type Few = Int where 0 <= it < 3
 
 type Move =
@@ -132,12 +147,7 @@ fn Trial.likely_event(self, edit rng: random.Rng, core: Size) -> Event {
 test "long runs of likely events are judged as the slow search judges them" (seed: u32) {
   set_time_limit(120s)
   var rng = random.new(seed), trial = Trial(rng.between(2, 10), chain_limits[each(0..3)])
-  for _ in 0..200 {
-    core = rng.below(cores)
-    trial.play(core, trial.likely_event(edit rng, core))
-  }
-
-  trial.finish()
+  trial.run(edit rng, 200, Trial.likely_event)
 }
 
 // Searching after every event would be too slow here, so only the end is searched. By then the
@@ -190,7 +200,7 @@ fn interrupt_event(edit rng: random.Rng) -> Event {
 
 test "interrupts and levels are refused as the slow search refuses them" (seed: u32) {
   var rng = random.new(seed), trial = Trial(1, 0)
-  for _ in 0..100 { trial.play(rng.below(cores), interrupt_event(edit rng)) }
+  trial.run(edit rng, 100, (_, edit dice, _) => interrupt_event(edit dice))
 }
 
 // Each class has a level that it's usually held at, so that hazards come late and on familiar
@@ -226,12 +236,7 @@ fn Trial.event_with_priorities(self, edit rng: random.Rng, core: Size) -> Event 
 test "runs with priorities are judged as the slow search judges them" (seed: u32) {
   set_time_limit(120s)
   var rng = random.new(seed), trial = Trial(rng.between(2, 8), chain_limits[each(0..3)])
-  for _ in 0..150 {
-    core = rng.below(cores)
-    trial.play(core, trial.event_with_priorities(edit rng, core))
-  }
-
-  trial.finish()
+  trial.run(edit rng, 150, Trial.event_with_priorities)
 }
 
 // Firmware whose order is by class and then by rank. It gets any lock at all, but waits for one
@@ -263,12 +268,11 @@ test "runs with tries are judged as the slow search judges them, and only slips 
   set_time_limit(120s)
   slips = each(0.0, 0.1)
   var rng = random.new(seed), trial = Trial(rng.between(1, 5), chain_limits[rng.below(3)])
-  for _ in 0..120 {
-    core = rng.below(cores)
-    trial.play(core, trial.event_with_tries(edit rng, core, slips))
-  }
-
-  trial.finish()
+  trial.run(
+    edit rng,
+    120,
+    (so_far, edit dice, core) => so_far.event_with_tries(edit dice, core, slips),
+  )
   if slips == 0.0 {
     expect trial.validator.warnings.all(warning => warning.hazard is :interrupt(_, _))
   }
@@ -293,10 +297,5 @@ fn Trial.event_with_watchdogs(self, edit rng: random.Rng, core: Size) -> Event {
 test "runs with watchdogs are judged as the slow search judges them" (seed: u32) {
   set_time_limit(120s)
   var rng = random.new(seed), trial = Trial(rng.between(1, 8), chain_limits[rng.below(3)])
-  for _ in 0..150 {
-    core = rng.below(cores)
-    trial.play(core, trial.event_with_watchdogs(edit rng, core))
-  }
-
-  trial.finish()
+  trial.run(edit rng, 150, Trial.event_with_watchdogs)
 }
