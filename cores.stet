@@ -1,4 +1,5 @@
-// Keeps each core's held locks, handlers, level and interrupt switch, and the ids of its chains.
+// Keeps each core's held locks, handlers, level and interrupt switch. The ids of its chains are
+// looked up in core_chains.stet.
 
 part of lockorder
 
@@ -17,21 +18,6 @@ fn Held.lock(self) -> Lock { Lock { class: @class, rank: @rank } }
 fn Held.acquisition(self, core: Size) -> Acquisition<Site> {
   Acquisition { event: @event, core, lock: @lock(), site: @site }
 }
-
-// A chain's marks say what may be left to check when it's taken again, since it has only classes.
-// Its last class also comes earlier in it, or hadn't yet been in a handler of the top urgency, or
-// been exposed at level 0. So a class that only meets priorities or raised levels is checked each
-// time.
-const repeats_class: chains.Marks = 1 << 29
-const new_to_handlers: chains.Marks = 1 << 30
-const unexposed: chains.Marks = 1 << 31
-
-// Only a try or an early release has made it, so all of its checks are left, whatever its other
-// marks say.
-const unchecked: chains.Marks = 1 << 28
-
-// These matter to any code that waits for a lock.
-const order_marks: chains.Marks = unchecked | repeats_class
 
 // One scale for handlers. It's a handler's priority, or the top if it has none, and 0 for other
 // code.
@@ -73,12 +59,6 @@ type Core<Site: Owned + Copy> {
       and waiting.filter == filter_for(depth > 0, waiting.filter & unexposed != 0)
       and every outer in 0..depth { @interrupted[outer].base <= waiting.base }
   }
-
-spec fn filter_for(is_in_handler: Bool, is_enabled: Bool) -> chains.Filter {
-  chains.filter(order_marks)
-    | (if is_in_handler { new_to_handlers } else { 0 })
-    | (if is_enabled { unexposed } else { 0 })
-}
 
 fn Core.interrupts_enabled(self) -> Bool { @filter & unexposed != 0 }
 
@@ -218,107 +198,4 @@ inline fn Core.exit_handler(edit self) fails Refusal {
   @filter = resumed.filter
   @levels = resumed.levels
   proof code_waits(self, old self)
-}
-
-// Sets the id of the chain that ends with one of the running code's locks.
-inline fn Core.set_chain_after(edit self, at: Size, chain: chains.Id) {
-  proved require @base <= at < @held.size, chain != chains.unknown
-  claim @has_same_locks(old self) and @id_before(at + 1) == chain
-  claim every table: Chains {
-    if (old self).has_right_ids(table)
-        and table.stands_for(chain, (old self).chain_before(at + 1)) {
-      @has_right_ids(table)
-    }
-  } by {
-    id_is_set(old self, self, at + 1, table)
-  }
-
-  if at + 1 < @held.size { @held[at + 1].parent = chain } else { @chain = chain }
-}
-
-// Remembers the chain that ends with one of a core's locks.
-inline fn add_chain<Site: Owned + Copy>(
-  edit checked: Chains,
-  edit cores: [Core<Site>],
-  core: Size,
-  at: Size,
-  marks: chains.Marks,
-) -> chains.Id {
-  spec chain = (old cores)[core].chain_before(at + 1)
-
-  proved require have_right_ids(cores, checked), core < cores.size, cores[core].can_extend(at)
-  claim have_same_locks(cores, old cores) and have_right_ids(cores, checked)
-  claim checked.stands_for(result, chain) and checked.marks_at(result) == chains.kept(marks)
-  claim has_been_told(checked, old checked, chain, marks)
-
-  make_room(edit checked, edit cores)
-
-  spec table = checked
-  proof id_is_right(cores[core], at, checked)
-  id = checked.add(cores[core].held[at].parent, cores[core].held[at].class.index, marks)
-  proof ids_stay_right(cores, table, checked)
-  id
-}
-
-inline fn make_room<Site: Owned + Copy>(edit checked: Chains, edit cores: [Core<Site>]) {
-  if checked.is_at_limit() { forget_chains(edit checked, cores) }
-  if checked.is_crowded() { grow_chains(edit checked, edit cores) }
-}
-
-fn forget_chains<Site: Owned + Copy>(edit checked: Chains, cores: [Core<Site>]) {
-  proved require have_right_ids(cores, checked)
-  claim have_right_ids(cores, checked) and not checked.is_at_limit()
-  claim every id: chains.Id { not checked.remembers(id) }
-
-  if checked.forget_without_freeing() {
-    proof ids_stay_right(cores, old checked, checked)
-    return
-  }
-
-  var in_use = List<chains.Id>()
-  for core, state in cores {
-    invariant every done in 0..core { cores[done].has_ids_among(in_use) }
-
-    state.list_ids(edit in_use)
-  }
-
-  checked.forget(in_use)
-  prove every state in cores { state.has_right_ids(checked) } by {
-    ids_carry_over(state, state, old checked, checked)
-  }
-}
-
-inline fn Core.list_ids(self, edit ids: List<chains.Id>) {
-  claim @has_ids_among(ids) and every id in old ids { ids.has(id) }
-
-  ids.push(@chain)
-  for held in @held { ids.push(held.parent) }
-  for waiting in @interrupted { ids.push(waiting.chain) }
-}
-
-fn grow_chains<Site: Owned + Copy>(edit checked: Chains, edit cores: [Core<Site>]) {
-  proved require have_right_ids(cores, checked)
-  claim have_same_locks(cores, old cores) and have_right_ids(cores, checked)
-  claim every core, state in cores { state.is_renamed((old cores)[core], old checked, checked) }
-  claim checked.is_drawn_from(old checked) and checked.is_at_limit() == (old checked).is_at_limit()
-
-  new_ids = checked.grow()
-  for edit state in cores { state.renumber(new_ids) }
-  prove every core, state in cores {
-    state.is_renamed((old cores)[core], old checked, checked)
-  } by {
-    renumbering_renames((old cores)[core], state, new_ids, old checked, checked)
-  }
-
-  prove every core, state in cores { state.has_right_ids(checked) } by {
-    ids_carry_over((old cores)[core], state, old checked, checked)
-  }
-}
-
-fn Core.renumber(edit self, new_ids: [chains.Id]) {
-  claim @has_same_locks(old self) and @is_renumbered(old self, new_ids)
-
-  @chain = new_ids[@chain]
-  for edit held in @held { held.parent = new_ids[held.parent] }
-  for edit waiting in @interrupted { waiting.chain = new_ids[waiting.chain] }
 }

@@ -126,145 +126,6 @@ inline fn Findings.record(edit self, core: Int, event: ProofOnly<Event<Site>>) {
   @history = proof_only(@history + [Report { core, event }])
 }
 
-// The marks for a new chain that ends with this class.
-fn Findings.marks_for(self, class: Class, is_repeated: Bool) -> chains.Marks {
-  claim (result & repeats_class != 0) == is_repeated and result & unchecked == 0
-  claim (result & new_to_handlers == 0) == (@highest_urgency(class.index) == top_urgency)
-  claim (result & unexposed == 0) == (@lowest_level(class.index) == 0)
-
-  var marks = if is_repeated { repeats_class } else { 0 }
-  if @highest_urgency(class.index) < top_urgency { marks |= new_to_handlers }
-  if @lowest_level(class.index) > 0 { marks |= unexposed }
-  marks
-}
-
-// Returns the id for the chain that a core's latest lock has made, and checks it if it's new or
-// has only been made by a try or an early release.
-inline fn Findings.find_chain(
-  edit self,
-  edit checked: Chains,
-  edit cores: [Core<Site>],
-  core: Size,
-  edit warnings: List<Warning>,
-) -> chains.Id {
-  spec state = (old cores)[core]
-  spec last = state.held.size - 1
-
-  proved require core < cores.size, state.can_extend(last), have_right_ids(cores, checked)
-  proved require has_just_taken(@history, core, state.held[state.base..])
-  proved require @known().has_checked_all(checked)
-  claim have_same_locks(cores, old cores) and have_right_ids(cores, checked)
-  claim checked.stands_for(result, state.chain_before(last + 1))
-  claim @known().has_checked(state.chain_before(last + 1), checked.marks_at(result))
-  claim checked.marks_at(result) & unchecked == 0
-  claim @known().has_checked_all(checked) and (old self).known().is_within(@known())
-  claim @order.links
-    == with_links(old @order.links, state.chain_before(last), state.held[last].class.index)
-  claim @has_warned(old self, warnings, old warnings, state.held[last].event)
-
-  at = cores[core].held.size - 1
-  class = cores[core].held[at].class
-  proof id_is_right(state, at, checked)
-  found = checked.find(cores[core].held[at].parent, class.index)
-  if found is some(id) and checked.marks(id) & unchecked == 0 {
-    proof checked_chain_adds_no_edge(
-      @known(),
-      state.chain_before(at),
-      class.index,
-      checked.marks_at(id),
-    )
-    return id
-  }
-
-  is_repeated = @check_chain(core, cores[core].held[cores[core].base..], edit warnings)
-  marks = @marks_for(class, is_repeated)
-
-  spec chain = state.chain_before(at + 1)
-  prove chain_of(state.held[state.base..])[..at - state.base] == state.chain_before(at)
-  proof links_are_added(old @order.links, state.chain_before(at), class.index)
-  proof marks_stay_right((old self).known(), @known(), checked)
-  proof marks_are_kept(@known(), chain, marks)
-  id = found else return add_chain(edit checked, edit cores, core, at, marks)
-  checked.set_marks(id, marks)
-  proof ids_stay_right(cores, old checked, checked)
-  proof told_marks_are_right(@known(), old checked, checked, chain, marks)
-  id
-}
-
-// Makes the checks that the marks on a core's chain call for, and clears those that are done.
-inline fn Findings.check_marks(
-  edit self,
-  core: Size,
-  state: Core<Site>,
-  edit checked: Chains,
-  edit warnings: List<Warning>,
-) {
-  spec chain = state.chain_before(state.held.size)
-
-  proved require has_just_taken(@history, core, state.held[state.base..])
-  proved require last_is_seen(@history, core, state.held[state.base..], state.filter, state.levels)
-  proved require checked.stands_for(state.chain, chain), @known().has_checked_all(checked)
-  proved require @known().has_checked(chain, checked.marks_at(state.chain))
-  proved require checked.marks_at(state.chain) & unchecked == 0
-  proved require are_earlier_ranks_checked(@misnested, state.held[state.base..])
-  claim @known().has_judged(state.held[state.base..], state.filter, state.levels)
-  claim checked.keeps_ids_of(old checked) and @known().has_checked_all(checked)
-  claim @adds_no_edge(old self)
-  claim @has_warned(old self, warnings, old warnings, state.held[state.held.size - 1].event)
-
-  prove chain_of(state.held[state.base..]) == chain
-  marks = checked.marks(state.chain)
-  if marks & state.filter == 0 {
-    proof due_checks_are_enough(
-      @known(),
-      @known(),
-      state.held[state.base..],
-      marks,
-      state.filter,
-      state.levels,
-    )
-    return
-  }
-
-  left =
-    @make_checks(core, state.held[state.base..], marks, state.filter, state.levels, edit warnings)
-  proof marks_stay_right((old self).known(), @known(), checked)
-  checked.set_marks(state.chain, left)
-  proof told_marks_are_right(@known(), old checked, checked, chain, left)
-}
-
-// Returns the marks that are left.
-inline fn Findings.make_checks(
-  edit self,
-  core: Size,
-  locks: [Held<Site>],
-  marks: chains.Marks,
-  filter: chains.Filter,
-  levels: Levels,
-  edit warnings: List<Warning>,
-) -> chains.Marks {
-  proved require has_just_taken(@history, core, locks),
-    last_is_seen(@history, core, locks, filter, levels)
-  proved require @known().has_checked(chain_of(locks), marks), filter & repeats_class != 0
-  proved require are_earlier_ranks_checked(@misnested, locks), marks & unchecked == 0
-  claim @known().has_judged(locks, filter, levels) and @known().has_checked(chain_of(locks), result)
-  claim @adds_no_edge(old self)
-  claim @has_warned(old self, warnings, old warnings, locks[locks.size - 1].event)
-
-  taken = locks[locks.size - 1]
-  due = marks & filter
-  if due & repeats_class != 0 { @check_rank(core, locks, edit warnings) }
-  if due & new_to_handlers != 0 { @note_in_handler(core, taken, levels.urgency, edit warnings) }
-  if due & unexposed != 0 {
-    @note_exposed(core, taken, taken.event, levels.current, edit warnings)
-  }
-
-  proof due_checks_are_enough((old self).known(), @known(), locks, marks, filter, levels)
-
-  // Ranks differ from one time to the next, so a repeated class stays marked.
-  @marks_for(taken.class, marks & repeats_class != 0)
-}
-
 // Learns that the last lock comes after each of the others. Returns true if one of those has its
 // class. A handler's locks aren't put after those of the code that it interrupted: whether they can
 // clash doesn't depend on where an interrupt happened to arrive.

@@ -2,7 +2,7 @@
 
 pub module
 
-part cores, evidence, findings, history, report, steps
+part core_chains, cores, evidence, findings, history, report, steps
 part proofs/cores, proofs/coverage, proofs/deadlock, proofs/findings, proofs/history
 part proofs/ids, proofs/marks, proofs/order, proofs/steps
 
@@ -323,57 +323,6 @@ pub inline fn Validator.acquire(edit self, core: Int, lock: Lock, take site: Sit
   @findings.record(core, proof_only(:acquire(taken)))
 }
 
-// Takes a lock whose chain is new, isn't in its first slot, or has something left to check. No mark
-// stands for the check in a handler that can't be masked, so all of its waits come here too.
-fn Validator.acquire_slowly(edit self, core: Size, lock: Lock, take site: Site) {
-  proved require core < @cores.size
-  claim @has_recorded(old self, core, :acquire(Acquisition { event: @events, core, lock, site }))
-
-  if @cores[core].chain == chains.unknown { @update_chains(core) }
-
-  @events += 1
-  spec taken = Acquisition<Site> { event: @events, core, lock, site }
-  spec event: Event<Site> = :acquire(taken)
-  spec known = @findings.known()
-  spec before = @cores
-  spec history = @findings.history
-  @cores[core].push(@events, lock, site, chains.unknown, is_try: false)
-  proof {
-    one_core_moves(before, @cores, history, core, event)
-    acquisition_is_seen(history, core, event, @cores[core])
-    running_chain(before[core], core, history)
-    one_more_event(history, Report { core, event })
-    prove @cores[core].chain_before(before[core].held.size)
-      == before[core].chain_before(before[core].held.size)
-  }
-
-  @findings.record(core, proof_only(event))
-  spec pushed = @cores
-  chain = @findings.find_chain(edit @checked, edit @cores, core, edit @warnings)
-
-  edit state = @cores[core]
-  state.set_chain_after(state.held.size - 1, chain)
-  proof same_chains(state, pushed[core])
-  proof earlier_ranks_are_checked(known, history, core, taken, state)
-  spec table = @checked
-  @findings.check_marks(core, state, edit @checked, edit @warnings)
-  if state.levels.is_unmaskable {
-    spec judged = @findings.known()
-    @findings.note_unmaskable(core, state.held[state.held.size - 1], edit @warnings)
-    proof marks_stay_right(judged, @findings.known(), @checked)
-    proof stays_judged(
-      judged,
-      @findings.known(),
-      state.held[state.base..],
-      state.filter,
-      state.levels,
-    )
-  }
-
-  proof ids_stay_right(@cores, table, @checked)
-  proof acquisition_is_covered(known, @findings.known(), history, core, taken, state)
-}
-
 // Call this once a try has succeeded, and never for one that failed. A try doesn't wait, so it
 // isn't ordered after the held locks, and doesn't count as a handler taking its class. The lock is
 // then held like any other.
@@ -562,65 +511,4 @@ pub inline fn Validator.exit_interrupt(edit self, core: Int) fails Refusal {
 
 fn Validator.check_core(self, core: Int) fails Refusal {
   if not 0 <= core < @cores.size { fail :unknown_core }
-}
-
-// One event remembers at most this many of the chains that tries and early releases have made. Code
-// that holds more locks seldom holds the same ones again, and if it does, this many more are added.
-const max_restored = 64
-
-// Finds the chains that a try or an early release left unknown. Their locks were checked as they
-// were taken.
-fn Validator.update_chains(edit self, core: Size) {
-  proved require core < @cores.size, @cores[core].chain == chains.unknown
-  claim have_same_locks(@cores, old @cores) and @cores[core].chain != chains.unknown
-
-  size = @cores[core].held.size
-  proof id_is_right(@cores[core], @cores[core].base, @checked)
-  var first = size - 1
-  while @cores[core].held[first].parent == chains.unknown {
-    invariant @cores[core].base <= first < size
-
-    first -= 1
-  }
-
-  var restored = 0
-  for at in first..size {
-    invariant have_same_locks(@cores, old @cores) and have_right_ids(@cores, @checked)
-    invariant @cores[core].id_before(at) != chains.unknown
-      and @findings.known().has_checked_all(@checked)
-
-    proof id_is_right(@cores[core], at, @checked)
-    held = @cores[core].held[at]
-    chain = @checked.find(held.parent, held.class.index) else {
-      if restored == max_restored { return @skip_to_last_chain(core, at) }
-      restored += 1
-      @restore_chain(core, at)
-    }
-
-    @cores[core].set_chain_after(at, chain)
-  }
-}
-
-// Remembers a chain that a try or an early release made, to be checked if some code waits for it.
-fn Validator.restore_chain(edit self, core: Size, at: Size) -> chains.Id {
-  proved require core < @cores.size, @cores[core].can_extend(at)
-  claim have_same_locks(@cores, old @cores)
-  claim @checked.stands_for(result, @cores[core].chain_before(at + 1))
-
-  add_chain(edit @checked, edit @cores, core, at, unchecked)
-}
-
-// Gives the chain of all the running code's locks an id, without remembering those that lead to it.
-// Chains that go on from there are remembered as usual. The id at `at` is the last that's known.
-fn Validator.skip_to_last_chain(edit self, core: Size, at: Size) {
-  proved require core < @cores.size, @cores[core].can_extend(at)
-  claim have_same_locks(@cores, old @cores) and @cores[core].chain != chains.unknown
-
-  make_room(edit @checked, edit @cores)
-  edit state = @cores[core]
-  spec table = @checked
-  chain =
-    @checked.add_nameless(state.held[at].parent, proof_only(state.chain_before(state.held.size)))
-  proof ids_stay_right(@cores, table, @checked)
-  state.set_chain_after(state.held.size - 1, chain)
 }
