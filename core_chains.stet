@@ -84,7 +84,7 @@ fn Validator.acquire_slowly(edit self, core: Size, lock: Lock, take site: Site) 
   proof earlier_ranks_are_checked(known, history, core, taken, state)
   spec table = @checked
   @findings.check_marks(core, state, edit @checked, edit @warnings)
-  if state.levels.is_unmaskable {
+  if state.mode.is_unmaskable() {
     spec judged = @findings.known()
     @findings.note_unmaskable(core, state.held[state.held.size - 1], edit @warnings)
     proof marks_stay_right(judged, @findings.known(), @checked)
@@ -93,7 +93,7 @@ fn Validator.acquire_slowly(edit self, core: Size, lock: Lock, take site: Site) 
       @findings.known(),
       state.held[state.base..],
       state.filter,
-      state.levels,
+      state.mode,
     )
   }
 
@@ -226,12 +226,12 @@ inline fn Findings.check_marks(
   spec chain = state.chain_before(state.held.size)
 
   proved require has_just_taken(@history, core, state.held[state.base..])
-  proved require last_is_seen(@history, core, state.held[state.base..], state.filter, state.levels)
+  proved require last_is_seen(@history, core, state.held[state.base..], state.filter, state.mode)
   proved require checked.stands_for(state.chain, chain), @known().has_checked_all(checked)
   proved require @known().has_checked(chain, checked.marks_at(state.chain))
   proved require checked.marks_at(state.chain) & unchecked == 0
   proved require are_earlier_ranks_checked(@misnested, state.held[state.base..])
-  claim @known().has_judged(state.held[state.base..], state.filter, state.levels)
+  claim @known().has_judged(state.held[state.base..], state.filter, state.mode)
   claim checked.keeps_ids_of(old checked) and @known().has_checked_all(checked)
   claim @adds_no_edge(old self)
   claim @has_warned(old self, warnings, old warnings, state.held[state.held.size - 1].event)
@@ -245,13 +245,13 @@ inline fn Findings.check_marks(
       state.held[state.base..],
       marks,
       state.filter,
-      state.levels,
+      state.mode,
     )
     return
   }
 
   left =
-    @make_checks(core, state.held[state.base..], marks, state.filter, state.levels, edit warnings)
+    @make_checks(core, state.held[state.base..], marks, state.filter, state.mode, edit warnings)
   proof marks_stay_right((old self).known(), @known(), checked)
   checked.set_marks(state.chain, left)
   proof told_marks_are_right(@known(), old checked, checked, chain, left)
@@ -264,26 +264,26 @@ inline fn Findings.make_checks(
   locks: [Held<Site>],
   marks: chains.Marks,
   filter: chains.Filter,
-  levels: Levels,
+  mode: Mode,
   edit warnings: List<Warning>,
 ) -> chains.Marks {
   proved require has_just_taken(@history, core, locks),
-    last_is_seen(@history, core, locks, filter, levels)
+    last_is_seen(@history, core, locks, filter, mode)
   proved require @known().has_checked(chain_of(locks), marks), filter & repeats_class != 0
   proved require are_earlier_ranks_checked(@misnested, locks), marks & unchecked == 0
-  claim @known().has_judged(locks, filter, levels) and @known().has_checked(chain_of(locks), result)
+  claim @known().has_judged(locks, filter, mode) and @known().has_checked(chain_of(locks), result)
   claim @adds_no_edge(old self)
   claim @has_warned(old self, warnings, old warnings, locks[locks.size - 1].event)
 
   taken = locks[locks.size - 1]
   due = marks & filter
   if due & repeats_class != 0 { @check_rank(core, locks, edit warnings) }
-  if due & new_to_handlers != 0 { @note_in_handler(core, taken, levels.urgency, edit warnings) }
+  if due & new_to_handlers != 0 { @note_in_handler(core, taken, mode.urgency(), edit warnings) }
   if due & unexposed != 0 {
-    @note_exposed(core, taken, taken.event, levels.current, edit warnings)
+    @note_exposed(core, taken, taken.event, mode.level, edit warnings)
   }
 
-  proof due_checks_are_enough((old self).known(), @known(), locks, marks, filter, levels)
+  proof due_checks_are_enough((old self).known(), @known(), locks, marks, filter, mode)
 
   // Ranks differ from one time to the next, so a repeated class stays marked.
   @marks_for(taken.class, marks & repeats_class != 0)

@@ -19,24 +19,40 @@ fn Held.acquisition(self, core: Size) -> Acquisition<Site> {
   Acquisition { event: @event, core, lock: @lock(), site: @site }
 }
 
+// The kinds of interrupt handler.
+type Handler = priority(SmallPriority) | no_priority | unmaskable
+
+// A Priority in one byte, since each interrupt copies it.
+type SmallPriority = u8 where it >= 1
+
+// Returns none if the priority is out of range.
+inline fn maskable_handler(priority: Int?) -> Handler? {
+  number = priority else return Handler.no_priority
+  Handler.priority(u8(try Priority.of(number)))
+}
+
 // One scale for handlers. It's a handler's priority, or the top if it has none, and 0 for other
 // code.
 type Urgency = u16 where it <= top_urgency
 
 const top_urgency = 256
 
-// Returns none if the priority is out of range.
-inline fn urgency_of(priority: Int?) -> Urgency? {
-  number = priority else return top_urgency
-  u16(try Priority.of(number))
+inline fn Handler.urgency(self) -> Urgency {
+  match self {
+    :priority(number) => number
+    :no_priority | :unmaskable => top_urgency
+  }
 }
 
-// How urgent a piece of code is, the level that it started with, and the one that it has now. A
-// handler that can't be masked has the top urgency.
-type Levels { urgency: Urgency = 0, start: u8 = 0, current: u8 = 0, is_unmaskable: Bool = false }
+// What a piece of code is, and which interrupts it masks. Its level never falls below its first.
+type Mode { handler: Handler? = none, first_level: u8 = 0, level: u8 = 0 }
+
+inline fn Mode.urgency(self) -> Urgency { @handler?.urgency() else 0 }
+
+inline fn Mode.is_unmaskable(self) -> Bool { @handler is some(:unmaskable) }
 
 // Code that's waiting for a handler to return.
-type Interrupted { base: Size, chain: chains.Id, filter: chains.Filter, levels: Levels }
+type Interrupted { base: Size, chain: chains.Id, filter: chains.Filter, mode: Mode }
 
 type Core<Site: Owned + Copy> {
   // These are in the order that they were taken. Those before `base` belong to interrupted code.
@@ -49,7 +65,7 @@ type Core<Site: Owned + Copy> {
 
   // Has the marks that matter here, and so says whether interrupts are enabled.
   filter: chains.Filter = chains.filter(order_marks | unexposed),
-  levels: Levels = Levels {},
+  mode: Mode = Mode {},
   interrupted: List<Interrupted> = [],
 }
   claim @base <= @held.size
@@ -98,7 +114,7 @@ inline fn Core.switch_interrupts(edit self, is_enabled: Bool) {
 
   if not is_enabled {
     @filter &= ~unexposed
-  } else if not @levels.is_unmaskable {
+  } else if not @mode.is_unmaskable() {
     @filter |= unexposed
   }
 }
@@ -106,7 +122,7 @@ inline fn Core.switch_interrupts(edit self, is_enabled: Bool) {
 inline fn Core.set_level(edit self, level: Level) {
   claim @goes_through(old self, :set_level(level))
 
-  @levels.current = max(u8(level), @levels.start)
+  @mode.level = max(u8(level), @mode.first_level)
 }
 
 inline fn Core.release(edit self, lock: Lock) fails Refusal {
@@ -162,23 +178,22 @@ fn Core.release_early(edit self, lock: Lock) fails Refusal {
   proof lock_is_released(old self, self, at)
 }
 
-inline fn Core.enter_handler(edit self, urgency: Urgency, is_unmaskable: Bool) {
-  proved require if is_unmaskable { urgency == top_urgency } else { @interrupts_enabled() }
-  proved require urgency > @levels.current
-  claim @goes_through(
-    old self,
-    if is_unmaskable { :enter_unmaskable } else { :enter(Priority.of(urgency)) },
-  )
+inline fn Core.enter_handler(edit self, handler: Handler) {
+  proved require @admits(handler)
+  claim @goes_through(old self, handler.arrival())
 
-  @interrupted.push(Interrupted { base: @base, chain: @chain, filter: @filter, levels: @levels })
+  @interrupted.push(Interrupted { base: @base, chain: @chain, filter: @filter, mode: @mode })
   @base = @held.size
   @chain = chains.empty
-  if urgency == top_urgency {
-    @filter = chains.filter(order_marks | new_to_handlers)
-    @levels = Levels { urgency, start: @levels.current, current: @levels.current, is_unmaskable }
-  } else {
-    @filter = chains.filter(order_marks | new_to_handlers | unexposed)
-    @levels = Levels { urgency, start: u8(urgency), current: u8(urgency) }
+  match handler {
+    :priority(number) => {
+      @filter = chains.filter(order_marks | new_to_handlers | unexposed)
+      @mode = Mode { handler, first_level: number, level: number }
+    }
+    :no_priority | :unmaskable => {
+      @filter = chains.filter(order_marks | new_to_handlers)
+      @mode = Mode { handler, first_level: @mode.level, level: @mode.level }
+    }
   }
 
   proof code_waits(old self, self)
@@ -196,6 +211,6 @@ inline fn Core.exit_handler(edit self) fails Refusal {
   @base = resumed.base
   @chain = resumed.chain
   @filter = resumed.filter
-  @levels = resumed.levels
+  @mode = resumed.mode
   proof code_waits(self, old self)
 }

@@ -354,7 +354,7 @@ inline fn Findings.record_unmasking(
 
   @record(core, unmasking)
   if state.interrupts_enabled() {
-    @expose_all(core, state.held[state.base..], event, state.levels.current, edit warnings)
+    @expose_all(core, state.held[state.base..], event, state.mode.level, edit warnings)
   }
 
   proof unmasking_is_covered((old self).known(), @known(), old @history, core, unmasking, state)

@@ -300,7 +300,7 @@ pub inline fn Validator.acquire(edit self, core: Int, lock: Lock, take site: Sit
   if lock.class.index >= @class_names.size { fail :unknown_class }
 
   edit state = @cores[core]
-  if state.levels.is_unmaskable { return @acquire_slowly(core, lock, site) }
+  if state.mode.is_unmaskable() { return @acquire_slowly(core, lock, site) }
 
   proof id_is_right(state, state.held.size, @checked)
   chain = @checked.find_quickly(state.chain, lock.class.index, state.filter)
@@ -351,7 +351,7 @@ pub inline fn Validator.acquire_by_try(edit self, core: Int, lock: Lock, take si
   @findings.record(core, proof_only(event))
   if state.interrupts_enabled() {
     held = state.held[state.held.size - 1]
-    @findings.note_exposed(core, held, @events, state.levels.current, edit @warnings)
+    @findings.note_exposed(core, held, @events, state.mode.level, edit @warnings)
   }
 
   proof try_is_covered(
@@ -455,17 +455,11 @@ pub inline fn Validator.enter_interrupt(edit self, core: Int, priority: Int? = n
   }
 
   @check_core(core)
-  urgency = urgency_of(priority) else fail :out_of_range
+  handler = maskable_handler(priority) else fail :out_of_range
   if not @cores[core].interrupts_enabled() { fail :interrupts_disabled }
-  if urgency <= @cores[core].levels.current { fail :masked }
+  if handler.urgency() <= @cores[core].mode.level { fail :masked }
 
-  if @cores[core].chain == chains.unknown { @update_chains(core) }
-  @events += 1
-  spec before = @cores
-  @cores[core].enter_handler(urgency, is_unmaskable: false)
-  proof one_core_moves(before, @cores, @findings.history, core, :enter(priority))
-  proof nothing_is_new(@findings.known(), @findings.history, core, :enter(priority), old @events)
-  @findings.record(core, proof_only(:enter(priority)))
+  @start_handler(core, handler)
 }
 
 // A handler that can't be masked arrives at any time, even inside another. It counts as one with no
@@ -477,14 +471,25 @@ pub fn Validator.enter_unmaskable_interrupt(edit self, core: Int) fails Refusal 
   claim if fails { fails :unknown_core }
 
   @check_core(core)
+  @start_handler(core, :unmaskable)
+}
 
+inline fn Validator.start_handler(edit self, core: Size, handler: Handler) {
+  spec event = handler.arrival<Site>()
+
+  proved require core < @cores.size, @cores[core].admits(handler)
+  claim @has_recorded(old self, core, event)
+
+  // No warning depends on this. The interrupted code gets its id back when the handler returns, so
+  // its next wait can be quick. Finding the id only at that wait would change `chains_checked`.
   if @cores[core].chain == chains.unknown { @update_chains(core) }
+
   @events += 1
   spec before = @cores
-  @cores[core].enter_handler(top_urgency, is_unmaskable: true)
-  proof one_core_moves(before, @cores, @findings.history, core, :enter_unmaskable)
-  proof nothing_is_new(@findings.known(), @findings.history, core, :enter_unmaskable, old @events)
-  @findings.record(core, proof_only(:enter_unmaskable))
+  @cores[core].enter_handler(handler)
+  proof one_core_moves(before, @cores, @findings.history, core, event)
+  proof nothing_is_new(@findings.known(), @findings.history, core, event, old @events)
+  @findings.record(core, proof_only(event))
 }
 
 // The interrupted code resumes at its own level, with interrupts enabled or disabled as it had

@@ -14,8 +14,26 @@ spec fn holds<Site: Owned + Copy>(locks: [Held<Site>], core: Size) -> [Hold<Site
   locks.map(held => held.hold(core))
 }
 
-spec fn Levels.context(self) -> Context {
-  Context { urgency: @urgency, first_level: @start, level: @current, is_unmaskable: @is_unmaskable }
+spec fn Mode.context(self) -> Context {
+  Context {
+    urgency: @urgency(),
+    first_level: @first_level,
+    level: @level,
+    is_unmaskable: @is_unmaskable(),
+  }
+}
+
+// The event that starts this kind of handler.
+spec fn Handler.arrival<Site: Owned + Copy>(self) -> Event<Site> {
+  match self {
+    :priority(number) => :enter(Int(number))
+    :no_priority => :enter(none)
+    :unmaskable => :enter_unmaskable
+  }
+}
+
+spec fn Core.admits(self, handler: Handler) -> Bool {
+  handler == :unmaskable or (@interrupts_enabled() and handler.urgency() > @mode.level)
 }
 
 // Splits the locks of a core's interrupted code among the pieces that hold them.
@@ -32,7 +50,7 @@ spec fn waiting_locks<Site: Owned + Copy>(
   waiting_locks(locks[..base], interrupted[..interrupted.size - 1]) + [
     Waiting {
       locks: locks[base..],
-      context: last.levels.context(),
+      context: last.mode.context(),
       is_enabled: last.filter & unexposed != 0,
     },
   ]
@@ -41,7 +59,7 @@ spec fn waiting_locks<Site: Owned + Copy>(
 spec fn Core.state(self, core: Size) -> CoreState<Site> {
   CoreState {
     running: holds(@held[@base..], core),
-    context: @levels.context(),
+    context: @mode.context(),
     waiting: waiting_locks(holds(@held[..@base], core), @interrupted),
     is_enabled: @interrupts_enabled(),
   }
@@ -91,14 +109,14 @@ spec fn Held.is_same_lock(self, other: Held<Site>) -> Bool {
 }
 
 spec fn Interrupted.is_same_code(self, other: Interrupted) -> Bool {
-  @base == other.base and @filter == other.filter and @levels == other.levels
+  @base == other.base and @filter == other.filter and @mode == other.mode
 }
 
 // Whether two cores differ only in their ids.
 spec fn Core.has_same_locks(self, other: Core<Site>) -> Bool {
   @base == other.base
     and @filter == other.filter
-    and @levels == other.levels
+    and @mode == other.mode
     and @held.size == other.held.size
     and @interrupted.size == other.interrupted.size
     and (every at, held in @held { held.is_same_lock(other.held[at]) })
@@ -141,8 +159,8 @@ proof fn state_ignores_ids<Site: Owned + Copy>(
 spec fn Core.is_without(self, before: Core<Site>, at: Size) -> Bool {
   before.base <= at < before.held.size
     and @held.size == before.held.size - 1
-    and (@base, @filter, @levels, @interrupted)
-      == (before.base, before.filter, before.levels, before.interrupted)
+    and (@base, @filter, @mode, @interrupted)
+      == (before.base, before.filter, before.mode, before.interrupted)
     and identical(@held[..at], before.held[..at])
     and @id_before(at) == before.id_before(at)
     and every later in at..@held.size {
@@ -173,29 +191,26 @@ spec fn Core.has_interrupted(self, outside: Core<Site>) -> Bool {
           base: outside.base,
           chain: outside.chain,
           filter: outside.filter,
-          levels: outside.levels,
+          mode: outside.mode,
         },
       ]
 }
 
 // Entering a handler and leaving it undo each other.
 proof fn code_waits<Site: Owned + Copy>(outside: Core<Site>, inside: Core<Site>) {
-  spec priority = Priority.of(inside.levels.urgency)
-  spec level = priority else outside.levels.current
+  spec priority = Priority.of(inside.mode.urgency())
+  spec level = priority else outside.mode.level
 
   require inside.has_interrupted(outside)
 
   claim outside.goes_through(inside, :exit)
-  claim if inside.chain == chains.empty
-      and inside.levels.urgency > outside.levels.current
-      and inside.levels.start == level
-      and inside.levels.current == level
+  claim if inside.mode.handler is some(handler)
+      and outside.admits(handler)
+      and inside.chain == chains.empty
+      and inside.mode.first_level == level
+      and inside.mode.level == level
       and inside.interrupts_enabled() == (priority is not none) {
-    if inside.levels.is_unmaskable {
-      if priority is none { inside.goes_through(outside, :enter_unmaskable) }
-    } else {
-      if outside.interrupts_enabled() { inside.goes_through(outside, :enter(priority)) }
-    }
+    inside.goes_through(outside, handler.arrival())
   }
 
   prove every table: Chains {

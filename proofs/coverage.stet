@@ -43,13 +43,13 @@ spec fn are_earlier_ranks_checked<Site: Owned + Copy>(
 }
 
 // Whether the last of the locks has had every check that applies under a filter.
-spec fn Known.has_judged(self, locks: [Held<Site>], filter: chains.Filter, levels: Levels) -> Bool {
+spec fn Known.has_judged(self, locks: [Held<Site>], filter: chains.Filter, mode: Mode) -> Bool {
   opaque
 
   taken = locks.last() else return false
   is_rank_checked(@misnested, locks, locks.size - 1)
-    and (filter & new_to_handlers == 0 or @highest_urgency(taken.class.index) >= levels.urgency)
-    and (filter & unexposed == 0 or @lowest_level(taken.class.index) <= levels.current)
+    and (filter & new_to_handlers == 0 or @highest_urgency(taken.class.index) >= mode.urgency())
+    and (filter & unexposed == 0 or @lowest_level(taken.class.index) <= mode.level)
 }
 
 // It's enough to make the checks that are both marked and in the filter.
@@ -59,7 +59,7 @@ proof fn due_checks_are_enough<Site: Owned + Copy>(
   locks: [Held<Site>],
   marks: chains.Marks,
   filter: chains.Filter,
-  levels: Levels,
+  mode: Mode,
 ) {
   spec due = marks & filter
   spec last = locks.size - 1
@@ -68,10 +68,10 @@ proof fn due_checks_are_enough<Site: Owned + Copy>(
   require filter & repeats_class != 0, marks & unchecked == 0
   require due & repeats_class == 0 or is_rank_checked(later.misnested, locks, last)
   require due & new_to_handlers == 0
-    or later.highest_urgency(locks[last].class.index) >= levels.urgency
-  require due & unexposed == 0 or later.lowest_level(locks[last].class.index) <= levels.current
+    or later.highest_urgency(locks[last].class.index) >= mode.urgency()
+  require due & unexposed == 0 or later.lowest_level(locks[last].class.index) <= mode.level
 
-  claim later.has_judged(locks, filter, levels)
+  claim later.has_judged(locks, filter, mode)
 }
 
 proof fn stays_judged<Site: Owned + Copy>(
@@ -79,10 +79,10 @@ proof fn stays_judged<Site: Owned + Copy>(
   later: Known<Site>,
   locks: [Held<Site>],
   filter: chains.Filter,
-  levels: Levels,
+  mode: Mode,
 ) {
-  require known.has_judged(locks, filter, levels), known.is_within(later)
-  claim later.has_judged(locks, filter, levels)
+  require known.has_judged(locks, filter, mode), known.is_within(later)
+  claim later.has_judged(locks, filter, mode)
 }
 
 // The checks on a core's other locks were made as those were taken.
@@ -131,7 +131,7 @@ proof fn locks_after_taking<Site: Owned + Copy>(
   claim every at, held in before.running { locks[at].lock() == held.taken.lock }
   claim (state.filter & new_to_handlers != 0) == (before.waiting.size > 0)
   claim (state.filter & unexposed != 0) == before.is_enabled
-  claim state.levels.context() == before.context
+  claim state.mode.context() == before.context
 }
 
 proof fn earlier_ranks_are_checked<Site: Owned + Copy>(
@@ -160,8 +160,8 @@ proof fn acquisition_is_covered<Site: Owned + Copy>(
 
   require known.covers(history), known.is_within(later), taken.event == history.size + 1
   require state.follows(core, history + [last]),
-    later.has_judged(state.held[state.base..], state.filter, state.levels)
-  require if state.levels.is_unmaskable { later.unmaskable_waits.has(taken.lock.class) }
+    later.has_judged(state.held[state.base..], state.filter, state.mode)
+  require if state.mode.is_unmaskable() { later.unmaskable_waits.has(taken.lock.class) }
 
   claim later.covers(history + [last])
 
@@ -219,7 +219,7 @@ proof fn unmasking_is_covered<Site: Owned + Copy>(
   require unmasking is :enable | :set_level(_)
   require if state.interrupts_enabled() {
     every held in state.held[state.base..] {
-      later.lowest_level(held.class.index) <= state.levels.current
+      later.lowest_level(held.class.index) <= state.mode.level
     }
   }
 
@@ -240,13 +240,13 @@ proof fn skipping_is_safe<Site: Owned + Copy>(
 
   require known.covers(history), known.links == links_of(history), taken.event == history.size + 1
   require state.follows(core, history + [last]), marks & state.filter == 0
-  require not state.levels.is_unmaskable
+  require not state.mode.is_unmaskable()
   require known.has_checked(earlier + [taken.lock.class.index], marks)
 
   claim known.covers(history + [last]) and known.links == links_of(history + [last])
 
   locks = state.held[state.base..]
-  due_checks_are_enough(known, known, locks, marks, state.filter, state.levels)
+  due_checks_are_enough(known, known, locks, marks, state.filter, state.mode)
   acquisition_is_covered(known, known, history, core, taken, state)
   checked_chain_adds_no_edge(known, earlier, taken.lock.class.index, marks)
 }

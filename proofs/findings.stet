@@ -19,17 +19,17 @@ spec fn last_is_seen<Site: Owned + Copy>(
   core: Size,
   locks: [Held<Site>],
   filter: chains.Filter,
-  levels: Levels,
+  mode: Mode,
 ) -> Bool {
   locks.last() is some(taken)
     and (filter & new_to_handlers == 0 or is_handler_use(history, HandlerUse {
       taken: taken.acquisition(core),
-      urgency: levels.urgency,
+      urgency: mode.urgency(),
     }))
     and (filter & unexposed == 0 or is_exposure(history, Exposure {
       held: taken.acquisition(core),
       event: taken.event,
-      level: levels.current,
+      level: mode.level,
     }))
 }
 
@@ -45,8 +45,8 @@ proof fn acquisition_is_seen<Site: Owned + Copy>(
   require state.follows(core, longer), event is :acquire(taken) and taken.event == longer.size
 
   claim has_just_taken(longer, core, locks)
-    and last_is_seen(longer, core, locks, state.filter, state.levels)
-  claim if state.levels.is_unmaskable {
+    and last_is_seen(longer, core, locks, state.filter, state.mode)
+  claim if state.mode.is_unmaskable() {
     is_unmaskable_wait(longer, locks[locks.size - 1].acquisition(core))
   }
 }
