@@ -29,13 +29,15 @@ const new_to_handlers: chains.Marks = 1 << 30
 // only meets raised levels is checked each time that it's taken with interrupts enabled.
 const unexposed: chains.Marks = 1 << 31
 
-// These matter to any code that waits for a lock.
-const order_marks: chains.Marks = unchecked | repeats_class
+// Picks out the marks whose checks apply to some code.
+inline fn filter_for(is_in_handler: Bool, is_enabled: Bool) -> chains.Filter {
+  marks = unchecked | repeats_class | (if is_in_handler { new_to_handlers } else { 0 })
+  with_switch(chains.filter(marks), is_enabled)
+}
 
-spec fn filter_for(is_in_handler: Bool, is_enabled: Bool) -> chains.Filter {
-  chains.filter(order_marks)
-    | (if is_in_handler { new_to_handlers } else { 0 })
-    | (if is_enabled { unexposed } else { 0 })
+// Returns what a filter becomes when interrupts are enabled or disabled.
+inline fn with_switch(filter: chains.Filter, is_enabled: Bool) -> chains.Filter {
+  if is_enabled { filter | unexposed } else { filter & ~unexposed }
 }
 
 // The marks for a new chain that ends with this class.
@@ -88,13 +90,7 @@ fn Validator.acquire_slowly(edit self, core: Size, lock: Lock, take site: Site) 
     spec judged = @findings.known()
     @findings.note_unmaskable(core, state.held[state.held.size - 1], edit @warnings)
     proof marks_stay_right(judged, @findings.known(), @checked)
-    proof stays_judged(
-      judged,
-      @findings.known(),
-      state.held[state.base..],
-      state.filter,
-      state.mode,
-    )
+    proof stays_judged(judged, @findings.known(), state.held[state.base..], state.mode)
   }
 
   proof ids_stay_right(@cores, table, @checked)
@@ -226,32 +222,24 @@ inline fn Findings.check_marks(
   spec chain = state.chain_before(state.held.size)
 
   proved require has_just_taken(@history, core, state.held[state.base..])
-  proved require last_is_seen(@history, core, state.held[state.base..], state.filter, state.mode)
+  proved require last_is_seen(@history, core, state.held[state.base..], state.mode)
   proved require checked.stands_for(state.chain, chain), @known().has_checked_all(checked)
   proved require @known().has_checked(chain, checked.marks_at(state.chain))
   proved require checked.marks_at(state.chain) & unchecked == 0
   proved require are_earlier_ranks_checked(@misnested, state.held[state.base..])
-  claim @known().has_judged(state.held[state.base..], state.filter, state.mode)
+  claim @known().has_judged(state.held[state.base..], state.mode)
   claim checked.keeps_ids_of(old checked) and @known().has_checked_all(checked)
   claim @adds_no_edge(old self)
   claim @has_warned(old self, warnings, old warnings, state.held[state.held.size - 1].event)
 
   prove chain_of(state.held[state.base..]) == chain
   marks = checked.marks(state.chain)
-  if marks & state.filter == 0 {
-    proof due_checks_are_enough(
-      @known(),
-      @known(),
-      state.held[state.base..],
-      marks,
-      state.filter,
-      state.mode,
-    )
+  if marks & state.mode.filter == 0 {
+    proof due_checks_are_enough(@known(), @known(), state.held[state.base..], marks, state.mode)
     return
   }
 
-  left =
-    @make_checks(core, state.held[state.base..], marks, state.filter, state.mode, edit warnings)
+  left = @make_checks(core, state.held[state.base..], marks, state.mode, edit warnings)
   proof marks_stay_right((old self).known(), @known(), checked)
   checked.set_marks(state.chain, left)
   proof told_marks_are_right(@known(), old checked, checked, chain, left)
@@ -263,27 +251,25 @@ inline fn Findings.make_checks(
   core: Size,
   locks: [Held<Site>],
   marks: chains.Marks,
-  filter: chains.Filter,
   mode: Mode,
   edit warnings: List<Warning>,
 ) -> chains.Marks {
-  proved require has_just_taken(@history, core, locks),
-    last_is_seen(@history, core, locks, filter, mode)
-  proved require @known().has_checked(chain_of(locks), marks), filter & repeats_class != 0
+  proved require has_just_taken(@history, core, locks), last_is_seen(@history, core, locks, mode)
+  proved require @known().has_checked(chain_of(locks), marks)
   proved require are_earlier_ranks_checked(@misnested, locks), marks & unchecked == 0
-  claim @known().has_judged(locks, filter, mode) and @known().has_checked(chain_of(locks), result)
+  claim @known().has_judged(locks, mode) and @known().has_checked(chain_of(locks), result)
   claim @adds_no_edge(old self)
   claim @has_warned(old self, warnings, old warnings, locks[locks.size - 1].event)
 
   taken = locks[locks.size - 1]
-  due = marks & filter
+  due = marks & mode.filter
   if due & repeats_class != 0 { @check_rank(core, locks, edit warnings) }
   if due & new_to_handlers != 0 { @note_in_handler(core, taken, mode.urgency(), edit warnings) }
   if due & unexposed != 0 {
     @note_exposed(core, taken, taken.event, mode.level, edit warnings)
   }
 
-  proof due_checks_are_enough((old self).known(), @known(), locks, marks, filter, mode)
+  proof due_checks_are_enough((old self).known(), @known(), locks, marks, mode)
 
   // Ranks differ from one time to the next, so a repeated class stays marked.
   @marks_for(taken.class, marks & repeats_class != 0)

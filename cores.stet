@@ -45,14 +45,28 @@ inline fn Handler.urgency(self) -> Urgency {
 }
 
 // What a piece of code is, and which interrupts it masks. Its level never falls below its first.
-type Mode { handler: Handler? = none, first_level: u8 = 0, level: u8 = 0 }
+type Mode {
+  handler: Handler? = none,
+  first_level: u8 = 0,
+  level: u8 = 0,
+  interrupts_enabled: Bool = true,
+
+  // The marks whose checks apply to this code. It's kept so that `acquire` needn't work it out.
+  filter: chains.Filter = filter_for(is_in_handler: false, is_enabled: true),
+}
+  claim @filter == filter_for(@handler is not none, @interrupts_enabled)
+
+inline fn Mode.of_handler(handler: Handler, level: u8, interrupts_enabled: Bool) -> Mode {
+  filter = filter_for(is_in_handler: true, is_enabled: interrupts_enabled)
+  Mode { handler, first_level: level, level, interrupts_enabled, filter }
+}
 
 inline fn Mode.urgency(self) -> Urgency { @handler?.urgency() else 0 }
 
 inline fn Mode.is_unmaskable(self) -> Bool { @handler is some(:unmaskable) }
 
 // Code that's waiting for a handler to return.
-type Interrupted { base: Size, chain: chains.Id, filter: chains.Filter, mode: Mode }
+type Interrupted { base: Size, chain: chains.Id, mode: Mode }
 
 type Core<Site: Owned + Copy> {
   // These are in the order that they were taken. Those before `base` belong to interrupted code.
@@ -63,20 +77,16 @@ type Core<Site: Owned + Copy> {
   // chains, and those are unknown until they're next needed. So is the chain that a try makes.
   chain: chains.Id = chains.empty,
 
-  // Has the marks that matter here, and so says whether interrupts are enabled.
-  filter: chains.Filter = chains.filter(order_marks | unexposed),
   mode: Mode = Mode {},
   interrupted: List<Interrupted> = [],
 }
   claim @base <= @held.size
-  claim @filter == filter_for(@interrupted.size > 0, @filter & unexposed != 0)
+  claim (@mode.handler is none) == @interrupted.is_empty()
   claim every depth, waiting in @interrupted {
     waiting.base <= @base
-      and waiting.filter == filter_for(depth > 0, waiting.filter & unexposed != 0)
+      and (waiting.mode.handler is none) == (depth == 0)
       and every outer in 0..depth { @interrupted[outer].base <= waiting.base }
   }
-
-fn Core.interrupts_enabled(self) -> Bool { @filter & unexposed != 0 }
 
 // The chain is the one that ends with this lock.
 inline fn Core.push(
@@ -112,11 +122,10 @@ inline fn Core.push(
 inline fn Core.switch_interrupts(edit self, is_enabled: Bool) {
   claim @goes_through(old self, if is_enabled { :enable } else { :disable })
 
-  if not is_enabled {
-    @filter &= ~unexposed
-  } else if not @mode.is_unmaskable() {
-    @filter |= unexposed
-  }
+  if is_enabled and @mode.is_unmaskable() { return }
+
+  @mode.interrupts_enabled = is_enabled
+  @mode.filter = with_switch(@mode.filter, is_enabled)
 }
 
 inline fn Core.set_level(edit self, level: Level) {
@@ -182,18 +191,12 @@ inline fn Core.enter_handler(edit self, handler: Handler) {
   proved require @admits(handler)
   claim @goes_through(old self, handler.arrival())
 
-  @interrupted.push(Interrupted { base: @base, chain: @chain, filter: @filter, mode: @mode })
+  @interrupted.push(Interrupted { base: @base, chain: @chain, mode: @mode })
   @base = @held.size
   @chain = chains.empty
-  match handler {
-    :priority(number) => {
-      @filter = chains.filter(order_marks | new_to_handlers | unexposed)
-      @mode = Mode { handler, first_level: number, level: number }
-    }
-    :no_priority | :unmaskable => {
-      @filter = chains.filter(order_marks | new_to_handlers)
-      @mode = Mode { handler, first_level: @mode.level, level: @mode.level }
-    }
+  @mode = match handler {
+    :priority(number) => Mode.of_handler(handler, number, interrupts_enabled: true)
+    :no_priority | :unmaskable => Mode.of_handler(handler, @mode.level, interrupts_enabled: false)
   }
 
   proof code_waits(old self, self)
@@ -210,7 +213,6 @@ inline fn Core.exit_handler(edit self) fails Refusal {
   @interrupted.pop()
   @base = resumed.base
   @chain = resumed.chain
-  @filter = resumed.filter
   @mode = resumed.mode
   proof code_waits(self, old self)
 }

@@ -353,7 +353,7 @@ inline fn Findings.record_unmasking(
   claim @has_warned(old self, warnings, old warnings, event)
 
   @record(core, unmasking)
-  if state.interrupts_enabled() {
+  if state.mode.interrupts_enabled {
     @expose_all(core, state.held[state.base..], event, state.mode.level, edit warnings)
   }
 

@@ -303,7 +303,7 @@ pub inline fn Validator.acquire(edit self, core: Int, lock: Lock, take site: Sit
   if state.mode.is_unmaskable() { return @acquire_slowly(core, lock, site) }
 
   proof id_is_right(state, state.held.size, @checked)
-  chain = @checked.find_quickly(state.chain, lock.class.index, state.filter)
+  chain = @checked.find_quickly(state.chain, lock.class.index, state.mode.filter)
     else return @acquire_slowly(core, lock, site)
 
   proof running_chain(state, core, @findings.history)
@@ -349,7 +349,7 @@ pub inline fn Validator.acquire_by_try(edit self, core: Int, lock: Lock, take si
   proof one_core_moves(old @cores, @cores, @findings.history, core, event)
   proof one_more_event(@findings.history, Report { core, event })
   @findings.record(core, proof_only(event))
-  if state.interrupts_enabled() {
+  if state.mode.interrupts_enabled {
     held = state.held[state.held.size - 1]
     @findings.note_exposed(core, held, @events, state.mode.level, edit @warnings)
   }
@@ -456,7 +456,7 @@ pub inline fn Validator.enter_interrupt(edit self, core: Int, priority: Int? = n
 
   @check_core(core)
   handler = maskable_handler(priority) else fail :out_of_range
-  if not @cores[core].interrupts_enabled() { fail :interrupts_disabled }
+  if not @cores[core].mode.interrupts_enabled { fail :interrupts_disabled }
   if handler.urgency() <= @cores[core].mode.level { fail :masked }
 
   @start_handler(core, handler)

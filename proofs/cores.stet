@@ -33,7 +33,7 @@ spec fn Handler.arrival<Site: Owned + Copy>(self) -> Event<Site> {
 }
 
 spec fn Core.admits(self, handler: Handler) -> Bool {
-  handler == :unmaskable or (@interrupts_enabled() and handler.urgency() > @mode.level)
+  handler == :unmaskable or (@mode.interrupts_enabled and handler.urgency() > @mode.level)
 }
 
 // Splits the locks of a core's interrupted code among the pieces that hold them.
@@ -51,7 +51,7 @@ spec fn waiting_locks<Site: Owned + Copy>(
     Waiting {
       locks: locks[base..],
       context: last.mode.context(),
-      is_enabled: last.filter & unexposed != 0,
+      is_enabled: last.mode.interrupts_enabled,
     },
   ]
 }
@@ -61,7 +61,7 @@ spec fn Core.state(self, core: Size) -> CoreState<Site> {
     running: holds(@held[@base..], core),
     context: @mode.context(),
     waiting: waiting_locks(holds(@held[..@base], core), @interrupted),
-    is_enabled: @interrupts_enabled(),
+    is_enabled: @mode.interrupts_enabled,
   }
 }
 
@@ -109,13 +109,12 @@ spec fn Held.is_same_lock(self, other: Held<Site>) -> Bool {
 }
 
 spec fn Interrupted.is_same_code(self, other: Interrupted) -> Bool {
-  @base == other.base and @filter == other.filter and @mode == other.mode
+  @base == other.base and @mode == other.mode
 }
 
 // Whether two cores differ only in their ids.
 spec fn Core.has_same_locks(self, other: Core<Site>) -> Bool {
   @base == other.base
-    and @filter == other.filter
     and @mode == other.mode
     and @held.size == other.held.size
     and @interrupted.size == other.interrupted.size
@@ -159,8 +158,7 @@ proof fn state_ignores_ids<Site: Owned + Copy>(
 spec fn Core.is_without(self, before: Core<Site>, at: Size) -> Bool {
   before.base <= at < before.held.size
     and @held.size == before.held.size - 1
-    and (@base, @filter, @mode, @interrupted)
-      == (before.base, before.filter, before.mode, before.interrupted)
+    and (@base, @mode, @interrupted) == (before.base, before.mode, before.interrupted)
     and identical(@held[..at], before.held[..at])
     and @id_before(at) == before.id_before(at)
     and every later in at..@held.size {
@@ -186,14 +184,8 @@ spec fn Core.has_interrupted(self, outside: Core<Site>) -> Bool {
   identical(@held, outside.held)
     and @base == @held.size
     and @interrupted
-      == outside.interrupted + [
-        Interrupted {
-          base: outside.base,
-          chain: outside.chain,
-          filter: outside.filter,
-          mode: outside.mode,
-        },
-      ]
+      == outside.interrupted
+        + [Interrupted { base: outside.base, chain: outside.chain, mode: outside.mode }]
 }
 
 // Entering a handler and leaving it undo each other.
@@ -209,7 +201,7 @@ proof fn code_waits<Site: Owned + Copy>(outside: Core<Site>, inside: Core<Site>)
       and inside.chain == chains.empty
       and inside.mode.first_level == level
       and inside.mode.level == level
-      and inside.interrupts_enabled() == (priority is not none) {
+      and inside.mode.interrupts_enabled == (priority is not none) {
     inside.goes_through(outside, handler.arrival())
   }
 

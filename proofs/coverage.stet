@@ -42,14 +42,14 @@ spec fn are_earlier_ranks_checked<Site: Owned + Copy>(
   every at in 0..locks.size - 1 { locks[at].is_try or is_rank_checked(misnested, locks, at) }
 }
 
-// Whether the last of the locks has had every check that applies under a filter.
-spec fn Known.has_judged(self, locks: [Held<Site>], filter: chains.Filter, mode: Mode) -> Bool {
+// Whether the last of the locks has had every check that applies in a mode.
+spec fn Known.has_judged(self, locks: [Held<Site>], mode: Mode) -> Bool {
   opaque
 
   taken = locks.last() else return false
   is_rank_checked(@misnested, locks, locks.size - 1)
-    and (filter & new_to_handlers == 0 or @highest_urgency(taken.class.index) >= mode.urgency())
-    and (filter & unexposed == 0 or @lowest_level(taken.class.index) <= mode.level)
+    and (mode.handler is none or @highest_urgency(taken.class.index) >= mode.urgency())
+    and (not mode.interrupts_enabled or @lowest_level(taken.class.index) <= mode.level)
 }
 
 // It's enough to make the checks that are both marked and in the filter.
@@ -58,31 +58,29 @@ proof fn due_checks_are_enough<Site: Owned + Copy>(
   later: Known<Site>,
   locks: [Held<Site>],
   marks: chains.Marks,
-  filter: chains.Filter,
   mode: Mode,
 ) {
-  spec due = marks & filter
+  spec due = marks & mode.filter
   spec last = locks.size - 1
 
   require known.has_checked(chain_of(locks), marks), known.is_within(later), locks.size > 0
-  require filter & repeats_class != 0, marks & unchecked == 0
+  require marks & unchecked == 0
   require due & repeats_class == 0 or is_rank_checked(later.misnested, locks, last)
   require due & new_to_handlers == 0
     or later.highest_urgency(locks[last].class.index) >= mode.urgency()
   require due & unexposed == 0 or later.lowest_level(locks[last].class.index) <= mode.level
 
-  claim later.has_judged(locks, filter, mode)
+  claim later.has_judged(locks, mode)
 }
 
 proof fn stays_judged<Site: Owned + Copy>(
   known: Known<Site>,
   later: Known<Site>,
   locks: [Held<Site>],
-  filter: chains.Filter,
   mode: Mode,
 ) {
-  require known.has_judged(locks, filter, mode), known.is_within(later)
-  claim later.has_judged(locks, filter, mode)
+  require known.has_judged(locks, mode), known.is_within(later)
+  claim later.has_judged(locks, mode)
 }
 
 // The checks on a core's other locks were made as those were taken.
@@ -129,8 +127,8 @@ proof fn locks_after_taking<Site: Owned + Copy>(
 
   claim locks.size == before.running.size + 1 and locks[locks.size - 1].lock() == taken.lock
   claim every at, held in before.running { locks[at].lock() == held.taken.lock }
-  claim (state.filter & new_to_handlers != 0) == (before.waiting.size > 0)
-  claim (state.filter & unexposed != 0) == before.is_enabled
+  claim (state.mode.handler is not none) == (before.waiting.size > 0)
+  claim state.mode.interrupts_enabled == before.is_enabled
   claim state.mode.context() == before.context
 }
 
@@ -160,7 +158,7 @@ proof fn acquisition_is_covered<Site: Owned + Copy>(
 
   require known.covers(history), known.is_within(later), taken.event == history.size + 1
   require state.follows(core, history + [last]),
-    later.has_judged(state.held[state.base..], state.filter, state.mode)
+    later.has_judged(state.held[state.base..], state.mode)
   require if state.mode.is_unmaskable() { later.unmaskable_waits.has(taken.lock.class) }
 
   claim later.covers(history + [last])
@@ -217,7 +215,7 @@ proof fn unmasking_is_covered<Site: Owned + Copy>(
 
   require known.covers(history), known.is_within(later), state.follows(core, history + [last])
   require unmasking is :enable | :set_level(_)
-  require if state.interrupts_enabled() {
+  require if state.mode.interrupts_enabled {
     every held in state.held[state.base..] {
       later.lowest_level(held.class.index) <= state.mode.level
     }
@@ -239,14 +237,14 @@ proof fn skipping_is_safe<Site: Owned + Copy>(
   spec earlier = classes_of(state_of(history, core).running)
 
   require known.covers(history), known.links == links_of(history), taken.event == history.size + 1
-  require state.follows(core, history + [last]), marks & state.filter == 0
+  require state.follows(core, history + [last]), marks & state.mode.filter == 0
   require not state.mode.is_unmaskable()
   require known.has_checked(earlier + [taken.lock.class.index], marks)
 
   claim known.covers(history + [last]) and known.links == links_of(history + [last])
 
   locks = state.held[state.base..]
-  due_checks_are_enough(known, known, locks, marks, state.filter, state.mode)
+  due_checks_are_enough(known, known, locks, marks, state.mode)
   acquisition_is_covered(known, known, history, core, taken, state)
   checked_chain_adds_no_edge(known, earlier, taken.lock.class.index, marks)
 }

@@ -13,20 +13,19 @@ spec fn has_just_taken<Site: Owned + Copy>(
   }
 }
 
-// Whether the history shows the last lock in a handler, and exposed, wherever a filter says so.
+// Whether the history shows the last lock in a handler, and exposed, wherever a mode says so.
 spec fn last_is_seen<Site: Owned + Copy>(
   history: [Report<Site>],
   core: Size,
   locks: [Held<Site>],
-  filter: chains.Filter,
   mode: Mode,
 ) -> Bool {
   locks.last() is some(taken)
-    and (filter & new_to_handlers == 0 or is_handler_use(history, HandlerUse {
+    and (mode.handler is none or is_handler_use(history, HandlerUse {
       taken: taken.acquisition(core),
       urgency: mode.urgency(),
     }))
-    and (filter & unexposed == 0 or is_exposure(history, Exposure {
+    and (not mode.interrupts_enabled or is_exposure(history, Exposure {
       held: taken.acquisition(core),
       event: taken.event,
       level: mode.level,
@@ -44,8 +43,7 @@ proof fn acquisition_is_seen<Site: Owned + Copy>(
 
   require state.follows(core, longer), event is :acquire(taken) and taken.event == longer.size
 
-  claim has_just_taken(longer, core, locks)
-    and last_is_seen(longer, core, locks, state.filter, state.mode)
+  claim has_just_taken(longer, core, locks) and last_is_seen(longer, core, locks, state.mode)
   claim if state.mode.is_unmaskable() {
     is_unmaskable_wait(longer, locks[locks.size - 1].acquisition(core))
   }
