@@ -2,11 +2,11 @@
 // been checked before needn't be checked again.
 //
 // A core has the id of its running code's chain. `acquire` looks up the chain that one more lock
-// makes, and is done if it finds it at once, with no mark that's in the core's filter. Otherwise it
-// calls `acquire_slowly`, which this file follows from top to bottom:
+// makes, and is done if it finds it at once, and its mode may skip the chain's checks. Otherwise
+// it calls `acquire_slowly`, which this file follows from top to bottom:
 // 1. `update_chains` finds the core's id again, if a try or an early release left it unknown.
 // 2. `find_chain` finds the longer chain, or else learns its edges and adds it to the table.
-// 3. `check_marks` makes the checks that the chain's marks call for, which are in findings.stet.
+// 3. `make_checks` makes the checks that are left, each of which is in findings.stet.
 //
 // Adding a chain can make the table forget or grow. The last functions see every core's ids safely
 // through that.
@@ -40,6 +40,12 @@ inline fn with_switch(filter: chains.Filter, is_enabled: Bool) -> chains.Filter 
   if is_enabled { filter | unexposed } else { filter & ~unexposed }
 }
 
+// Whether code in this mode may skip every check on a chain with these marks. A slot has no room
+// for a fifth mark, so a handler that can't be masked has each of its waits checked.
+inline fn Mode.may_skip(self, marks: chains.Marks) -> Bool {
+  marks & @filter == 0 and not @is_unmaskable()
+}
+
 // The marks for a new chain that ends with this class.
 fn Findings.marks_for(self, class: Class, is_repeated: Bool) -> chains.Marks {
   claim (result & repeats_class != 0) == is_repeated and result & unchecked == 0
@@ -52,8 +58,7 @@ fn Findings.marks_for(self, class: Class, is_repeated: Bool) -> chains.Marks {
   marks
 }
 
-// Takes a lock whose chain is new, isn't in its first slot, or has something left to check. No mark
-// stands for the check in a handler that can't be masked, so all of its waits come here too.
+// Takes a lock whose chain is new, isn't in its first slot, or has something left to check.
 fn Validator.acquire_slowly(edit self, core: Size, lock: Lock, take site: Site) {
   proved require core < @cores.size
   claim @has_recorded(old self, core, :acquire(Acquisition { event: @events, core, lock, site }))
@@ -85,14 +90,7 @@ fn Validator.acquire_slowly(edit self, core: Size, lock: Lock, take site: Site) 
   proof same_chains(state, pushed[core])
   proof earlier_ranks_are_checked(known, history, core, taken, state)
   spec table = @checked
-  @findings.check_marks(core, state, edit @checked, edit @warnings)
-  if state.mode.is_unmaskable() {
-    spec judged = @findings.known()
-    @findings.note_unmaskable(core, state.held[state.held.size - 1], edit @warnings)
-    proof marks_stay_right(judged, @findings.known(), @checked)
-    proof stays_judged(judged, @findings.known(), state.held[state.base..], state.mode)
-  }
-
+  @findings.make_checks(core, state, edit @checked, edit @warnings)
   proof ids_stay_right(@cores, table, @checked)
   proof acquisition_is_covered(known, @findings.known(), history, core, taken, state)
 }
@@ -211,8 +209,8 @@ inline fn Findings.find_chain(
   id
 }
 
-// Makes the checks that the marks on a core's chain call for, and clears those that are done.
-inline fn Findings.check_marks(
+// Makes the checks that are left for a core's latest lock, and clears the marks that are done.
+inline fn Findings.make_checks(
   edit self,
   core: Size,
   state: Core<Site>,
@@ -233,46 +231,34 @@ inline fn Findings.check_marks(
   claim @has_warned(old self, warnings, old warnings, state.held[state.held.size - 1].event)
 
   prove chain_of(state.held[state.base..]) == chain
+  mode = state.mode
   marks = checked.marks(state.chain)
-  if marks & state.mode.filter == 0 {
-    proof due_checks_are_enough(@known(), @known(), state.held[state.base..], marks, state.mode)
+  if mode.may_skip(marks) {
+    proof due_checks_are_enough(@known(), @known(), state.held[state.base..], marks, mode)
     return
   }
 
-  left = @make_checks(core, state.held[state.base..], marks, state.mode, edit warnings)
-  proof marks_stay_right((old self).known(), @known(), checked)
-  checked.set_marks(state.chain, left)
-  proof told_marks_are_right(@known(), old checked, checked, chain, left)
-}
-
-// Returns the marks that are left.
-inline fn Findings.make_checks(
-  edit self,
-  core: Size,
-  locks: [Held<Site>],
-  marks: chains.Marks,
-  mode: Mode,
-  edit warnings: List<Warning>,
-) -> chains.Marks {
-  proved require has_just_taken(@history, core, locks), last_is_seen(@history, core, locks, mode)
-  proved require @known().has_checked(chain_of(locks), marks)
-  proved require are_earlier_ranks_checked(@misnested, locks), marks & unchecked == 0
-  claim @known().has_judged(locks, mode) and @known().has_checked(chain_of(locks), result)
-  claim @adds_no_edge(old self)
-  claim @has_warned(old self, warnings, old warnings, locks[locks.size - 1].event)
-
-  taken = locks[locks.size - 1]
+  taken = state.held[state.held.size - 1]
   due = marks & mode.filter
-  if due & repeats_class != 0 { @check_rank(core, locks, edit warnings) }
+  if due & repeats_class != 0 { @check_rank(core, state.held[state.base..], edit warnings) }
   if due & new_to_handlers != 0 { @note_in_handler(core, taken, mode.urgency(), edit warnings) }
   if due & unexposed != 0 {
     @note_exposed(core, taken, taken.event, mode.level, edit warnings)
   }
 
-  proof due_checks_are_enough((old self).known(), @known(), locks, marks, mode)
+  if mode.is_unmaskable() {
+    hint.cold_path()  // Otherwise this rare call slows the waits of all other code.
+    @note_unmaskable(core, taken, edit warnings)
+  }
+
+  proof due_checks_are_enough((old self).known(), @known(), state.held[state.base..], marks, mode)
+  proof marks_stay_right((old self).known(), @known(), checked)
+  if due == 0 { return }
 
   // Ranks differ from one time to the next, so a repeated class stays marked.
-  @marks_for(taken.class, marks & repeats_class != 0)
+  left = @marks_for(taken.class, marks & repeats_class != 0)
+  checked.set_marks(state.chain, left)
+  proof told_marks_are_right(@known(), old checked, checked, chain, left)
 }
 
 // Sets the id of the chain that ends with one of the running code's locks.

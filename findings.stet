@@ -19,8 +19,10 @@ type Findings<Site: Owned + Copy> {
   // For each class that has been waited for in a handler that can't be masked, the first time.
   unmaskable_waits: Map<Class, Acquisition<Site>> = Map(),
 
-  // The classes that handlers have taken, and those that have been held with interrupts enabled.
+  // The classes that handlers have taken, those that handlers that can't be masked have waited for,
+  // and those that have been held with interrupts enabled.
   in_handlers: BitSet = BitSet.new(),
+  in_unmaskable: BitSet = BitSet.new(),
   exposed: BitSet = BitSet.new(),
 
   // Each class's highest urgency in a handler, and its lowest level with interrupts enabled. Like
@@ -63,6 +65,9 @@ type Findings<Site: Owned + Copy> {
   }
 
   // The sets and the lists of numbers are for speed, and only say what the latest of those do.
+  claim every class: Class {
+    @in_unmaskable.has(class.index) == @unmaskable_waits.has(class)
+  }
   claim every class: Class {
     highest = @known().highest_urgency(class.index)
     @in_handlers.has(class.index) == (highest > 0)
@@ -195,8 +200,9 @@ fn Findings.note_unmaskable(
   claim @unmaskable_waits.has(taken.class) and @adds_no_edge(old self)
   claim @has_warned(old self, warnings, old warnings, taken.event)
 
-  if @unmaskable_waits.has(taken.class) { return }
+  if @in_unmaskable.has(taken.class.index) { return }
 
+  @in_unmaskable.add(taken.class.index)
   @unmaskable_waits[taken.class] = taken.acquisition(core)
   warn(edit warnings, :unmaskable(taken.class), taken.event)
 }

@@ -7,6 +7,7 @@ part proofs/cores, proofs/coverage, proofs/deadlock, proofs/findings, proofs/his
 part proofs/ids, proofs/marks, proofs/order, proofs/steps
 
 import bitset { BitSet }
+import hint
 import leb128
 import ./chains { Chains, ClassIndex }
 import ./graph { Graph }
@@ -299,6 +300,7 @@ pub inline fn Validator.acquire(edit self, core: Int, lock: Lock, take site: Sit
   @check_core(core)
   if lock.class.index >= @class_names.size { fail :unknown_class }
 
+  // The next two tests are those of `Mode.may_skip`, since the lookup applies the filter itself.
   edit state = @cores[core]
   if state.mode.is_unmaskable() { return @acquire_slowly(core, lock, site) }
 

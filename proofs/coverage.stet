@@ -50,9 +50,10 @@ spec fn Known.has_judged(self, locks: [Held<Site>], mode: Mode) -> Bool {
   is_rank_checked(@misnested, locks, locks.size - 1)
     and (mode.handler is none or @highest_urgency(taken.class.index) >= mode.urgency())
     and (not mode.interrupts_enabled or @lowest_level(taken.class.index) <= mode.level)
+    and (not mode.is_unmaskable() or @unmaskable_waits.has(taken.class))
 }
 
-// It's enough to make the checks that are both marked and in the filter.
+// It's enough to make the checks that are both marked and in the filter, and the one with no mark.
 proof fn due_checks_are_enough<Site: Owned + Copy>(
   known: Known<Site>,
   later: Known<Site>,
@@ -69,17 +70,8 @@ proof fn due_checks_are_enough<Site: Owned + Copy>(
   require due & new_to_handlers == 0
     or later.highest_urgency(locks[last].class.index) >= mode.urgency()
   require due & unexposed == 0 or later.lowest_level(locks[last].class.index) <= mode.level
+  require not mode.is_unmaskable() or later.unmaskable_waits.has(locks[last].class)
 
-  claim later.has_judged(locks, mode)
-}
-
-proof fn stays_judged<Site: Owned + Copy>(
-  known: Known<Site>,
-  later: Known<Site>,
-  locks: [Held<Site>],
-  mode: Mode,
-) {
-  require known.has_judged(locks, mode), known.is_within(later)
   claim later.has_judged(locks, mode)
 }
 
@@ -159,7 +151,6 @@ proof fn acquisition_is_covered<Site: Owned + Copy>(
   require known.covers(history), known.is_within(later), taken.event == history.size + 1
   require state.follows(core, history + [last]),
     later.has_judged(state.held[state.base..], state.mode)
-  require if state.mode.is_unmaskable() { later.unmaskable_waits.has(taken.lock.class) }
 
   claim later.covers(history + [last])
 
@@ -224,7 +215,7 @@ proof fn unmasking_is_covered<Site: Owned + Copy>(
   claim later.covers(history + [last])
 }
 
-// A chain that passes a core's filter has nothing left to check.
+// A chain that a core may skip has nothing left to check.
 proof fn skipping_is_safe<Site: Owned + Copy>(
   known: Known<Site>,
   history: [Report<Site>],
@@ -237,8 +228,7 @@ proof fn skipping_is_safe<Site: Owned + Copy>(
   spec earlier = classes_of(state_of(history, core).running)
 
   require known.covers(history), known.links == links_of(history), taken.event == history.size + 1
-  require state.follows(core, history + [last]), marks & state.mode.filter == 0
-  require not state.mode.is_unmaskable()
+  require state.follows(core, history + [last]), state.mode.may_skip(marks)
   require known.has_checked(earlier + [taken.lock.class.index], marks)
 
   claim known.covers(history + [last]) and known.links == links_of(history + [last])

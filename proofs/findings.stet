@@ -13,7 +13,7 @@ spec fn has_just_taken<Site: Owned + Copy>(
   }
 }
 
-// Whether the history shows the last lock in a handler, and exposed, wherever a mode says so.
+// Whether the history shows the last lock being taken in this mode.
 spec fn last_is_seen<Site: Owned + Copy>(
   history: [Report<Site>],
   core: Size,
@@ -30,6 +30,7 @@ spec fn last_is_seen<Site: Owned + Copy>(
       event: taken.event,
       level: mode.level,
     }))
+    and (not mode.is_unmaskable() or is_unmaskable_wait(history, taken.acquisition(core)))
 }
 
 proof fn acquisition_is_seen<Site: Owned + Copy>(
@@ -44,9 +45,6 @@ proof fn acquisition_is_seen<Site: Owned + Copy>(
   require state.follows(core, longer), event is :acquire(taken) and taken.event == longer.size
 
   claim has_just_taken(longer, core, locks) and last_is_seen(longer, core, locks, state.mode)
-  claim if state.mode.is_unmaskable() {
-    is_unmaskable_wait(longer, locks[locks.size - 1].acquisition(core))
-  }
 }
 
 // The part of the findings that decides which hazards there are.
