@@ -32,9 +32,9 @@ spec fn backs<Site: Owned + Copy>(
       is_route(history, [step], class, class) and step.is_misnested()
     (:interrupt(taken, steps, exposure), :interrupt(in_handler, exposed)) => is_handler_use(
       history,
-      HandlerUse { taken, urgency: u16(exposure.handler_priority else 256) },
+      HandlerUse { taken, urgency: u16(exposure.handler_priority else no_priority) },
     )
-      and exposure.level < (exposure.handler_priority else 256)
+      and exposure.level < (exposure.handler_priority else no_priority)
       and taken.lock.class == in_handler
       and is_route(history, steps, in_handler, exposed)
       and is_exposure(history, exposure)

@@ -15,8 +15,12 @@ spec type Event<Site: Owned + Copy> =
 
 spec data Report<Site: Owned + Copy> { core: Int, event: Event<Site> }
 
+// A handler with no priority counts as having this one, which no level masks. It's kept apart from
+// the code's `top_urgency`, so that a slip in either would fail the proofs.
+const no_priority = 256
+
 // What a piece of code is, and the level that it has. Code that isn't a handler has an urgency of
-// 0, and a handler has its priority, or else 256.
+// 0, and a handler has its priority.
 spec data Context {
   urgency: Int = 0,
   first_level: Int = 0,
@@ -76,7 +80,7 @@ spec fn CoreState.after(self, event: Event<Site>) -> CoreState<Site> {
       level = priority else @context.level
       CoreState {
         running: [],
-        context: Context { urgency: priority else 256, first_level: level, level },
+        context: Context { urgency: priority else no_priority, first_level: level, level },
         waiting: @waiting
           + [Waiting { locks: @running, context: @context, is_enabled: @is_enabled }],
         is_enabled: priority is not none,
@@ -85,7 +89,7 @@ spec fn CoreState.after(self, event: Event<Site>) -> CoreState<Site> {
     :enter_unmaskable => CoreState {
       running: [],
       context: Context {
-        urgency: 256,
+        urgency: no_priority,
         first_level: @context.level,
         level: @context.level,
         is_unmaskable: true,

@@ -111,7 +111,7 @@ spec fn CoreState.is_seen_in(self, history: [Report<Site>]) -> Bool {
 }
 
 spec fn Context.is_in_range(self) -> Bool {
-  0 <= @first_level <= @level <= 255 and 0 <= @urgency <= 256
+  0 <= @first_level <= @level <= 255 and 0 <= @urgency <= no_priority
 }
 
 // Whether this code is more urgent than some that's waiting, and can't fall below its level.
@@ -137,7 +137,7 @@ proof fn levels_rise<Site: Owned + Copy>(history: [Report<Site>], core: Int) {
 
 // Whether code that can't be masked is a handler of the top urgency with interrupts disabled.
 spec fn Context.fits(self, is_in_handler: Bool, is_enabled: Bool) -> Bool {
-  if @is_unmaskable { is_in_handler and @urgency == 256 and not is_enabled }
+  if @is_unmaskable { is_in_handler and @urgency == no_priority and not is_enabled }
 }
 
 spec fn CoreState.keeps_to_switches(self) -> Bool {
@@ -159,7 +159,7 @@ proof fn switches_are_kept<Site: Owned + Copy>(history: [Report<Site>], core: In
 proof fn unmaskable_waits_are_uses<Site: Owned + Copy>(history: [Report<Site>]) {
   decreases history.size
   claim every taken: Acquisition<Site> {
-    if is_unmaskable_wait(history, taken) { was_in_handler(history, taken, 256) }
+    if is_unmaskable_wait(history, taken) { was_in_handler(history, taken, no_priority) }
   }
 
   if history.last() is some(last) {
