@@ -13,9 +13,10 @@
 
 part of lockorder
 
-// A chain has only classes, so its marks say what may be left to check when it's taken again. This
-// one is on a chain that only a try or an early release has made. All of its checks are left,
-// whatever its other marks say.
+// A chain has only classes, so its four marks say what may be left to check when it's taken again.
+
+// Only a try or an early release has made the chain, so all of its checks are left, whatever its
+// other marks say.
 const unchecked: chains.Marks = 1 << 28
 
 // The chain's last class also comes earlier in it, so their ranks have to be compared.
@@ -46,7 +47,7 @@ inline fn Mode.may_skip(self, marks: chains.Marks) -> Bool {
   marks & @filter == 0 and not @is_unmaskable()
 }
 
-// The marks for a new chain that ends with this class.
+// The marks for a chain that ends with this class, given what's known of the class now.
 fn Findings.marks_for(self, class: Class, is_repeated: Bool) -> chains.Marks {
   claim (result & repeats_class != 0) == is_repeated and result & unchecked == 0
   claim (result & new_to_handlers == 0) == (@highest_urgency(class.index) == top_urgency)

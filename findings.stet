@@ -26,7 +26,9 @@ type Findings<Site: Owned + Copy> {
   exposed: BitSet = BitSet.new(),
 
   // Each class's highest urgency in a handler, and its lowest level with interrupts enabled. Like
-  // the sets, these only reach as far as the last class that's in them.
+  // the sets, these only reach as far as the last class that's in them. The levels are kept as
+  // urgencies since they need one value above 255, for a class that has never been held with
+  // interrupts enabled. A handler can then interrupt a class exactly when its urgency is higher.
   highest_urgencies: List<Urgency> = [],
   lowest_levels: List<Urgency> = [],
 
@@ -38,7 +40,8 @@ type Findings<Site: Owned + Copy> {
   // The events that it has been told of. This takes no time or memory.
   history: ProofOnly<List<Report<Site>>> = proof_only([]),
 }
-  // Nothing is made up: each edge, nesting, use in a handler and exposure is in the history.
+  // Nothing is made up: each edge, nesting, unmaskable wait, use in a handler and exposure is in
+  // the history.
   claim @steps.added.size == @order.links.size
   claim every number, step in @steps.added {
     is_step(@history, step) and step.link() == @order.links[number]

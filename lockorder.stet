@@ -170,7 +170,7 @@ internal proof fn tries_may_break_the_order<Site: Owned + Copy>(
       warning.hazard is not :cycle(_, _) | :nesting(_)
     } by {
       warnings_are_exact(validator, warning.hazard)
-      order_leaves_only_interrupts(validator.history(), order, warning.hazard)
+      order_rules_out_cycles_and_nesting(validator.history(), order, warning.hazard)
     }
   }
 }
@@ -240,7 +240,10 @@ pub fn Validator.new(cores: Size, max_chains: u32 = default_max_chains) -> Valid
   Validator { cores: List.filled(cores, Core<Site> {}), checked: Chains(max_chains) }
 }
 
-// How many times a chain has had to be checked, because it wasn't remembered.
+// How many chains have been added to the table, counting one again if it was forgotten and came
+// back. Those that a try or an early release made are added unchecked, and one event adds at most
+// 64 of them, and then a stand-in for the rest. So this measures work, and isn't an answer. No
+// warning depends on it, and another version may count differently.
 pub fn Validator.chains_checked(self) -> Size { @checked.added }
 
 // The highest priority of any handler that has taken a class, or one that leads to it, or else 0.

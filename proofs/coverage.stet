@@ -1,4 +1,5 @@
-// Why no nesting, use in a handler or exposure is missed, even where a check is skipped.
+// Why no nesting, use in a handler, unmaskable wait or exposure is missed, even where a check is
+// skipped.
 
 part of lockorder
 

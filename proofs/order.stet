@@ -40,7 +40,7 @@ proof fn rising_links_close_no_cycle(links: [Link], order: LockOrder) {
   }
 }
 
-proof fn order_leaves_only_interrupts<Site: Owned + Copy>(
+proof fn order_rules_out_cycles_and_nesting<Site: Owned + Copy>(
   history: [Report<Site>],
   order: LockOrder,
   hazard: Hazard,

@@ -1,5 +1,5 @@
-// The plain version: it keeps every event, and searches them all whenever it's asked. It uses the
-// package's data types, and none of its code.
+// The tests' slow search: it keeps every event, and searches them all whenever it's asked. It uses
+// the package's data types, and none of its code, nor the claims' own search in history.stet.
 import lockorder { Acquisition, Class, Evidence, Hazard, Lock, Refusal, SafeLevel, Step }
 
 pub type Event =

@@ -5,7 +5,7 @@ import random
 import ./driver
 import ./history { Event }
 
-const most_checked = 100
+const most_added = 100
 
 // Returns one or more events that leave the core with this many locks, or nearer to it.
 fn next_events(
@@ -29,17 +29,17 @@ fn next_events(
   }
 }
 
-test "no event checks a chain for each held lock, however they're taken and released" (seed: u32) {
+test "no event adds a chain for each held lock, however they're taken and released" (seed: u32) {
   set_time_limit(120s)
   var rng = random.new(seed), held = List<Lock>()
   var validator = Validator<Int>.new(1, each(0, 50, lockorder.default_max_chains))
   locks = List.filled_by(20, at => Lock { class: validator.add_class("lock {at}") })
-  most = rng.between(most_checked, 4 * most_checked)
+  most = rng.between(most_added, 4 * most_added)
   for _ in 0..most + 50 {
     for event in next_events(edit rng, edit held, locks, most) {
       checked = validator.chains_checked()
       driver.tell(edit validator, 0, event, 0)
-      expect validator.chains_checked() - checked <= most_checked
+      expect validator.chains_checked() - checked <= most_added
     }
   }
 }

@@ -1,6 +1,8 @@
-// The validator as it was before it was tuned, in plain Maps and Lists. The slow search in
-// history.tests says which warnings are right. This also fixes their order, which evidence each is
-// given, and how many chains are checked. It takes only events that are possible.
+// A second validator, in plain Maps and Lists, which checks each event as it comes. The slow search
+// in history.tests says which warnings are right. This is fast enough for longer runs, and also
+// fixes the warnings' order, which evidence each is given, and how many chains are added while no
+// code holds over 64 locks. It takes only events that are possible. It uses the package's data
+// types and the tests' Event, and shares no logic with the package or with the slow search.
 import lockorder { Acquisition, Class, Evidence, Exposure, Hazard, Lock, Priority, Step }
 import ./history { Event }
 
