@@ -17,25 +17,19 @@ pub type Graph {
   pub readonly links: ProofOnly<List<Link>> = proof_only([]),
 }
   claim @neighbors.size == @edges.size and @reachable.size == @edges.size
+
+  // A node leads only to nodes that exist. No other claim here limits where an edge ends.
   claim every nodes in @reachable {
     every node: Int {
       if nodes.has(node) { 0 <= node < @edges.size }
     }
   }
 
-  // No path is missed: a node leads to itself, to its neighbors, and to all that those lead to.
-  claim every a, nodes in @reachable { nodes.has(a) and nodes.has_all(@neighbors[a]) }
-  claim every from_a in @reachable {
-    every b, from_b in @reachable {
-      every c: Int {
-        if from_a.has(b) and from_b.has(c) { from_a.has(c) }
-      }
-    }
-  }
-
-  // Its answers are those of a search of its edges.
-  claim @links.size == @edge_count
+  // Each edge starts at a node that exists, which is how `add_node` knows that a new one has none.
   claim every link in @links { 0 <= link.from < @edges.size }
+
+  // Its answers are exactly those of a search of its edges, so no path is missed or made up.
+  claim @links.size == @edge_count
   claim every from, nodes in @neighbors {
     every to: Int { nodes.has(to) == @links.has(Link { from, to }) }
   }

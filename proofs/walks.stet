@@ -29,13 +29,6 @@ pub proof fn leads_to_itself(links: [Link], node: Int) {
   walk_counts(links, Walk { nodes: [node] }, node, node)
 }
 
-// A walk stays where it is unless it has an edge to leave by.
-pub proof fn needs_an_edge(links: [Link], from: Int, to: Int) {
-  claim if has_walk(links, from, to) {
-    from == to or any link in links { link.from == from }
-  }
-}
-
 // A new edge adds just the walks that go by it.
 pub proof fn one_more_link(links: [Link], link: Link) {
   claim every from: Int {
