@@ -153,7 +153,7 @@ interleaved cores. Reporting them takes about 5 s, of which 3.4 s is the caller'
 which call to make. Explaining all 6,671 warnings takes 0.15 s, and the validator needs about 3 MB.
 These times are from a shared machine, where they vary by a third.
 
-    stet build bench/main.stet -o tmp/bench && tmp/bench
+    stet build bench/scale.stet -o tmp/scale && tmp/scale
 
 | 20 million events over 600 classes | Remembering chains | Not remembering them |
 |-|-|-|

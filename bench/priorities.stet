@@ -1,80 +1,69 @@
 // Times the validator on millions of events from firmware whose handlers have priorities.
 import lockorder { Lock, Validator }
 import random
+import ./routines { Context, Routine, add_locks, cores, pick_in_order, run_at_random, time }
 
-const cores = 8
 const class_count = 400
-const events = 20_000_000
-
-// A task has a priority of 0. Its locks are in order, and are all held at one level.
-data Routine { priority: Int, level: Int, locks: List<Lock> }
 
 // Each class may be taken by code of up to this priority. Later classes allow more.
 fn ceiling(index: Int, priorities: Int) -> Int { index * (priorities + 1) / class_count }
 
-fn careful_routine(edit rng: random.Rng, locks: [Lock], priorities: Int) -> Routine {
-  var picks = List.filled_by(1 + rng.below(8), _ => rng.below(class_count))
-  picks.sort()
-  picks.dedup()
-  Routine {
-    priority: rng.between(0, ceiling(picks[0], priorities)),
-    level: ceiling(picks[picks.size - 1], priorities),
-    locks: picks.map(pick => locks[pick]),
+// A priority of 0 makes it a task.
+fn routine_at(priority: Int, level: Int, take locks: List<Lock>) -> Routine {
+  context: Context = if priority == 0 {
+    :task_at(u8(level))
+  } else {
+    :handler_at(u8(priority), u8(level))
   }
+
+  Routine { locks, context }
 }
 
-fn run(edit validator: Validator<u32>, core: Int, routine: Routine) {
-  if routine.priority > 0 { validator.enter_interrupt(core, routine.priority) }
-  validator.set_level(core, routine.level)
-  for lock in routine.locks { validator.acquire(core, lock, 0) }
-  for lock in reverse routine.locks { validator.release(core, lock) }
-  if routine.priority > 0 { validator.exit_interrupt(core) } else { validator.set_level(core, 0) }
+// Its locks are in order, and are held at the highest of their ceilings.
+fn routine_within_ceilings(edit rng: random.Rng, locks: [Lock], priorities: Int) -> Routine {
+  picks = pick_in_order(edit rng, 8, 0, class_count)
+  priority = rng.between(0, ceiling(picks[0], priorities))
+  routine_at(priority, ceiling(picks[picks.size - 1], priorities), picks.map(pick => locks[pick]))
 }
 
 fn time_careful(priorities: Int) {
   var rng = random.new(1), validator = Validator<u32>.new(cores)
-  locks = List.filled_by(class_count, index => Lock { class: validator.add_class("lock {index}") })
-  routines = List.filled_by(5000, _ => careful_routine(edit rng, locks, priorities))
+  locks = add_locks(edit validator, class_count)
+  firmware = List.filled_by(5000, _ => routine_within_ceilings(edit rng, locks, priorities))
+  time(() => {
+    run_at_random(edit validator, edit rng, firmware)
 
-  start = Clock.monotonic()
-  while validator.events < events {
-    pick = rng.below(routines.size)
-    run(edit validator, pick % cores, routines[pick])
-  }
-
-  // The last class is held one level too low for a handler that takes it.
-  warned = validator.warnings.size
-  last: List<Lock> = [locks[class_count - 1]]
-  run(edit validator, 0, Routine { priority: priorities, level: priorities, locks: last })
-  run(edit validator, 1, Routine { priority: 0, level: priorities - 1, locks: last })
-  is_caught =
-    validator.warnings.any(warning => warning.hazard == :interrupt(last[0].class, last[0].class))
-  Console.print("{priorities} priorities: {warned} warnings, last mistake caught: {is_caught}")
-  Log.line("that took {(Clock.monotonic() - start).ms()} ms")
+    // The last class is held one level too low for a handler that takes it.
+    warned = validator.warnings.size
+    last = locks[class_count - 1]
+    routine_at(priorities, priorities, [last]).run(edit validator, 0)
+    routine_at(0, priorities - 1, [last]).run(edit validator, 1)
+    is_caught =
+      validator.warnings.any(warning => warning.hazard == :interrupt(last.class, last.class))
+    "{priorities} priorities: {warned} warnings, last mistake caught: {is_caught}"
+  })
 }
 
 // The most work that priorities can make. Every class leads to each later one, and is taken at
 // every priority from the lowest, and held at every level from the highest.
 fn time_creeping() {
   var validator = Validator<u32>.new(1)
-  locks = List.filled_by(class_count, index => Lock { class: validator.add_class("lock {index}") })
-  var task = Routine { priority: 0, level: 255, locks }
+  var routine = Routine { locks: add_locks(edit validator, class_count) }
+  time(() => {
+    for priority in 1..=255 {
+      validator.enter_interrupt(0, priority)
+      validator.disable_interrupts(0)
+      routine.context = :task
+      routine.run(edit validator, 0)
+      validator.exit_interrupt(0)
+      routine.context = :task_at(u8(255 - priority))
+      routine.run(edit validator, 0)
+    }
 
-  start = Clock.monotonic()
-  for priority in 1..=255 {
-    validator.enter_interrupt(0, priority)
-    validator.disable_interrupts(0)
-    for lock in locks { validator.acquire(0, lock, 0) }
-    for lock in reverse locks { validator.release(0, lock) }
-    validator.exit_interrupt(0)
-    task.level = 255 - priority
-    run(edit validator, 0, task)
-  }
-
-  explained =
-    validator.warnings.count(warning => validator.explain(warning).contains("of priority 128"))
-  Console.print("creeping: {validator.warnings.size} warnings, {explained} at priority 128")
-  Log.line("that took {(Clock.monotonic() - start).ms()} ms")
+    explained =
+      validator.warnings.count(warning => validator.explain(warning).contains("of priority 128"))
+    "creeping: {validator.warnings.size} warnings, {explained} at priority 128"
+  })
 }
 
 fn main() {

@@ -1,6 +1,7 @@
 // Times the validator on firmware that holds many locks, and seldom the same ones twice.
 import lockorder { Lock, Validator }
 import random
+import ./routines { add_locks, time }
 
 const class_count = 600
 const events = 2_000_000
@@ -41,26 +42,22 @@ fn run_pass(
   }
 }
 
-fn time(load: Load) {
+fn time_load(load: Load) {
   var rng = random.new(1), validator = Validator<u32>.new(2)
   log = Lock { class: validator.add_class("log") }
-  locks = List.filled_by(class_count, index => Lock { class: validator.add_class("lock {index}") })
+  locks = add_locks(edit validator, class_count)
+  time(() => {
+    while validator.events < events { run_pass(edit validator, edit rng, load, locks, log) }
 
-  start = Clock.monotonic()
-  while validator.events < events { run_pass(edit validator, edit rng, load, locks, log) }
-
-  // The last mistake is to wait for an earlier class, just after an early release.
-  warned = validator.warnings.size
-  for lock in [locks[0], locks[2]] { validator.acquire(0, lock, 0) }
-  validator.release(0, locks[0])
-  validator.acquire(0, locks[1], 0)
-  Console.print(
-    "{load.name}: {warned} warnings," + " and {validator.warnings.size - warned} for a last mistake"
-  )
-
-  Log.line("that took {(Clock.monotonic() - start).ms()} ms")
+    // The last mistake is to wait for an earlier class, just after an early release.
+    warned = validator.warnings.size
+    for lock in [locks[0], locks[2]] { validator.acquire(0, lock, 0) }
+    validator.release(0, locks[0])
+    validator.acquire(0, locks[1], 0)
+    "{load.name}: {warned} warnings, and {validator.warnings.size - warned} for a last mistake"
+  })
 }
 
 fn main() {
-  for load in Load.all { time(load) }
+  for load in Load.all { time_load(load) }
 }
