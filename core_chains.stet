@@ -242,7 +242,10 @@ inline fn Findings.make_checks(
   taken = state.held[state.held.size - 1]
   due = marks & mode.filter
   if due & repeats_class != 0 { @check_rank(core, state.held[state.base..], edit warnings) }
-  if due & new_to_handlers != 0 { @note_in_handler(core, taken, mode.urgency(), edit warnings) }
+  if due & new_to_handlers != 0 {
+    @note_in_handler(core, taken, mode.code.urgency(), edit warnings)
+  }
+
   if due & unexposed != 0 {
     @note_exposed(core, taken, taken.event, mode.level, edit warnings)
   }

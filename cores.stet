@@ -19,16 +19,17 @@ fn Held.acquisition(self, core: Size) -> Acquisition<Site> {
   Acquisition { event: @event, core, lock: @lock(), site: @site }
 }
 
-// The kinds of interrupt handler.
-type Handler = priority(SmallPriority) | no_priority | unmaskable
+// What a core can be running. With an optional handler in place of `task`, each wait would branch
+// on whether it's in one, which is hard to predict.
+type Code = task | handler(SmallPriority) | handler_without_priority | unmaskable_handler
 
 // A Priority in one byte, since each interrupt copies it.
 type SmallPriority = u8 where it >= 1
 
 // Returns none if the priority is out of range.
-inline fn maskable_handler(priority: Int?) -> Handler? {
-  number = priority else return Handler.no_priority
-  Handler.priority(u8(try Priority.of(number)))
+inline fn maskable_handler(priority: Int?) -> Code? {
+  number = priority else return Code.handler_without_priority
+  Code.handler(u8(try Priority.of(number)))
 }
 
 // One scale for handlers. It's a handler's priority, or the top if it has none, and 0 for other
@@ -37,16 +38,17 @@ type Urgency = u16 where it <= top_urgency
 
 const top_urgency = 256
 
-inline fn Handler.urgency(self) -> Urgency {
+inline fn Code.urgency(self) -> Urgency {
   match self {
-    :priority(number) => number
-    :no_priority | :unmaskable => top_urgency
+    :task => 0
+    :handler(priority) => priority
+    :handler_without_priority | :unmaskable_handler => top_urgency
   }
 }
 
 // What a piece of code is, and which interrupts it masks. Its level never falls below its first.
 type Mode {
-  handler: Handler? = none,
+  code: Code = :task,
   first_level: u8 = 0,
   level: u8 = 0,
   interrupts_enabled: Bool = true,
@@ -54,16 +56,16 @@ type Mode {
   // The marks whose checks apply to this code. It's kept so that `acquire` needn't work it out.
   filter: chains.Filter = filter_for(is_in_handler: false, is_enabled: true),
 }
-  claim @filter == filter_for(@handler is not none, @interrupts_enabled)
+  claim @filter == filter_for(@code is not :task, @interrupts_enabled)
 
-inline fn Mode.of_handler(handler: Handler, level: u8, interrupts_enabled: Bool) -> Mode {
+inline fn Mode.of_handler(handler: Code, level: u8, interrupts_enabled: Bool) -> Mode {
+  proved require handler != :task
+
   filter = filter_for(is_in_handler: true, is_enabled: interrupts_enabled)
-  Mode { handler, first_level: level, level, interrupts_enabled, filter }
+  Mode { code: handler, first_level: level, level, interrupts_enabled, filter }
 }
 
-inline fn Mode.urgency(self) -> Urgency { @handler?.urgency() else 0 }
-
-inline fn Mode.is_unmaskable(self) -> Bool { @handler is some(:unmaskable) }
+inline fn Mode.is_unmaskable(self) -> Bool { @code is :unmaskable_handler }
 
 // Code that's waiting for a handler to return.
 type Interrupted { base: Size, chain: chains.Id, mode: Mode }
@@ -81,10 +83,10 @@ type Core<Site: Owned + Copy> {
   interrupted: List<Interrupted> = [],
 }
   claim @base <= @held.size
-  claim (@mode.handler is none) == @interrupted.is_empty()
+  claim (@mode.code is :task) == @interrupted.is_empty()
   claim every depth, waiting in @interrupted {
     waiting.base <= @base
-      and (waiting.mode.handler is none) == (depth == 0)
+      and (waiting.mode.code is :task) == (depth == 0)
       and every outer in 0..depth { @interrupted[outer].base <= waiting.base }
   }
 
@@ -187,16 +189,17 @@ fn Core.release_early(edit self, lock: Lock) fails Refusal {
   proof lock_is_released(old self, self, at)
 }
 
-inline fn Core.enter_handler(edit self, handler: Handler) {
+inline fn Core.enter_handler(edit self, handler: Code) {
   proved require @admits(handler)
   claim @goes_through(old self, handler.arrival())
 
   @interrupted.push(Interrupted { base: @base, chain: @chain, mode: @mode })
   @base = @held.size
   @chain = chains.empty
-  @mode = match handler {
-    :priority(number) => Mode.of_handler(handler, number, interrupts_enabled: true)
-    :no_priority | :unmaskable => Mode.of_handler(handler, @mode.level, interrupts_enabled: false)
+  @mode = if handler is :handler(priority) {
+    Mode.of_handler(handler, priority, interrupts_enabled: true)
+  } else {
+    Mode.of_handler(handler, @mode.level, interrupts_enabled: false)
   }
 
   proof code_waits(old self, self)

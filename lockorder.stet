@@ -476,10 +476,10 @@ pub fn Validator.enter_unmaskable_interrupt(edit self, core: Int) fails Refusal 
   claim if fails { fails :unknown_core }
 
   @check_core(core)
-  @start_handler(core, :unmaskable)
+  @start_handler(core, :unmaskable_handler)
 }
 
-inline fn Validator.start_handler(edit self, core: Size, handler: Handler) {
+inline fn Validator.start_handler(edit self, core: Size, handler: Code) {
   spec event = handler.arrival<Site>()
 
   proved require core < @cores.size, @cores[core].admits(handler)

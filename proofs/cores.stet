@@ -16,24 +16,24 @@ spec fn holds<Site: Owned + Copy>(locks: [Held<Site>], core: Size) -> [Hold<Site
 
 spec fn Mode.context(self) -> Context {
   Context {
-    urgency: @urgency(),
+    urgency: @code.urgency(),
     first_level: @first_level,
     level: @level,
     is_unmaskable: @is_unmaskable(),
   }
 }
 
-// The event that starts this kind of handler.
-spec fn Handler.arrival<Site: Owned + Copy>(self) -> Event<Site> {
+// The event that starts this kind of handler. A task is never admitted, so its answer isn't used.
+spec fn Code.arrival<Site: Owned + Copy>(self) -> Event<Site> {
   match self {
-    :priority(number) => :enter(Int(number))
-    :no_priority => :enter(none)
-    :unmaskable => :enter_unmaskable
+    :handler(priority) => :enter(Int(priority))
+    :task | :handler_without_priority => :enter(none)
+    :unmaskable_handler => :enter_unmaskable
   }
 }
 
-spec fn Core.admits(self, handler: Handler) -> Bool {
-  handler == :unmaskable or (@mode.interrupts_enabled and handler.urgency() > @mode.level)
+spec fn Core.admits(self, handler: Code) -> Bool {
+  handler == :unmaskable_handler or (@mode.interrupts_enabled and handler.urgency() > @mode.level)
 }
 
 // Splits the locks of a core's interrupted code among the pieces that hold them.
@@ -190,19 +190,18 @@ spec fn Core.has_interrupted(self, outside: Core<Site>) -> Bool {
 
 // Entering a handler and leaving it undo each other.
 proof fn code_waits<Site: Owned + Copy>(outside: Core<Site>, inside: Core<Site>) {
-  spec priority = Priority.of(inside.mode.urgency())
+  spec priority = Priority.of(inside.mode.code.urgency())
   spec level = priority else outside.mode.level
 
   require inside.has_interrupted(outside)
 
   claim outside.goes_through(inside, :exit)
-  claim if inside.mode.handler is some(handler)
-      and outside.admits(handler)
+  claim if outside.admits(inside.mode.code)
       and inside.chain == chains.empty
       and inside.mode.first_level == level
       and inside.mode.level == level
       and inside.mode.interrupts_enabled == (priority is not none) {
-    inside.goes_through(outside, handler.arrival())
+    inside.goes_through(outside, inside.mode.code.arrival())
   }
 
   prove every table: Chains {

@@ -49,7 +49,7 @@ spec fn Known.has_judged(self, locks: [Held<Site>], mode: Mode) -> Bool {
 
   taken = locks.last() else return false
   is_rank_checked(@misnested, locks, locks.size - 1)
-    and (mode.handler is none or @highest_urgency(taken.class.index) >= mode.urgency())
+    and (mode.code is :task or @highest_urgency(taken.class.index) >= mode.code.urgency())
     and (not mode.interrupts_enabled or @lowest_level(taken.class.index) <= mode.level)
     and (not mode.is_unmaskable() or @unmaskable_waits.has(taken.class))
 }
@@ -69,7 +69,7 @@ proof fn due_checks_are_enough<Site: Owned + Copy>(
   require marks & unchecked == 0
   require due & repeats_class == 0 or is_rank_checked(later.misnested, locks, last)
   require due & new_to_handlers == 0
-    or later.highest_urgency(locks[last].class.index) >= mode.urgency()
+    or later.highest_urgency(locks[last].class.index) >= mode.code.urgency()
   require due & unexposed == 0 or later.lowest_level(locks[last].class.index) <= mode.level
   require not mode.is_unmaskable() or later.unmaskable_waits.has(locks[last].class)
 
@@ -120,7 +120,7 @@ proof fn locks_after_taking<Site: Owned + Copy>(
 
   claim locks.size == before.running.size + 1 and locks[locks.size - 1].lock() == taken.lock
   claim every at, held in before.running { locks[at].lock() == held.taken.lock }
-  claim (state.mode.handler is not none) == (before.waiting.size > 0)
+  claim (state.mode.code is not :task) == (before.waiting.size > 0)
   claim state.mode.interrupts_enabled == before.is_enabled
   claim state.mode.context() == before.context
 }

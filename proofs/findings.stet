@@ -21,9 +21,9 @@ spec fn last_is_seen<Site: Owned + Copy>(
   mode: Mode,
 ) -> Bool {
   locks.last() is some(taken)
-    and (mode.handler is none or is_handler_use(history, HandlerUse {
+    and (mode.code is :task or is_handler_use(history, HandlerUse {
       taken: taken.acquisition(core),
-      urgency: mode.urgency(),
+      urgency: mode.code.urgency(),
     }))
     and (not mode.interrupts_enabled or is_exposure(history, Exposure {
       held: taken.acquisition(core),
