@@ -24,8 +24,6 @@
    warning, and nothing makes that class safe, or any that it leads to.
 
 ## Other rules
-- Hazards are judged by class alone. A cycle is warned of even if one core made all of it, or its
-  two ends are different locks of one class.
 - A nesting's evidence gives the latest held lock of the class whose rank is no lower than the one
   being taken. After a try, that needn't be the latest of its class, or the highest.
 - An interrupt warning's evidence is as of its event: the first acquisition of the handler's class
@@ -42,10 +40,9 @@
   enabled, at its level.
 - A handler's priority is the one that it arrived with, whatever level it sets, and whichever
   handler it interrupted.
-- Setting the level never disables or enables interrupts, and those never change the level. They
-  don't nest, and each of the three is an event even if it changes nothing.
+- Setting the level never disables or enables interrupts, and doing those never changes the level.
+  Each of the three is an event even if it changes nothing.
 - An unknown core is refused as that, whatever else is wrong. After that come a priority or level
   out of range, interrupts being disabled, and the level masking the interrupt, in that order.
   Releasing a lock of an unknown class is refused as not held.
-- Events are numbered from 1, across all cores. A refused event gets no number, and nor does asking
-  for a safe level.
+- A refused event gets no number, and nor does asking for a safe level.
