@@ -1,7 +1,7 @@
 // Times the validator on millions of events from firmware whose handlers have priorities.
 import lockorder { Lock, Validator }
 import random
-import ./routines { Context, Routine, add_locks, cores, pick_in_order, run_at_random, time }
+import ./routines { Context, Routine, add_locks, cores, pick_in_order, report, run_at_random }
 
 const class_count = 400
 
@@ -30,18 +30,18 @@ fn time_careful(priorities: Int) {
   var rng = random.new(1), validator = Validator<u32>.new(cores)
   locks = add_locks(edit validator, class_count)
   firmware = List.filled_by(5000, _ => routine_within_ceilings(edit rng, locks, priorities))
-  time(() => {
-    run_at_random(edit validator, edit rng, firmware)
 
-    // The last class is held one level too low for a handler that takes it.
-    warned = validator.warnings.size
-    last = locks[class_count - 1]
-    routine_at(priorities, priorities, [last]).run(edit validator, 0)
-    routine_at(0, priorities - 1, [last]).run(edit validator, 1)
-    is_caught =
-      validator.warnings.any(warning => warning.hazard == :interrupt(last.class, last.class))
-    "{priorities} priorities: {warned} warnings, last mistake caught: {is_caught}"
-  })
+  start = Clock.monotonic()
+  run_at_random(edit validator, edit rng, firmware)
+
+  // The last class is held one level too low for a handler that takes it.
+  warned = validator.warnings.size
+  last = locks[class_count - 1]
+  routine_at(priorities, priorities, [last]).run(edit validator, 0)
+  routine_at(0, priorities - 1, [last]).run(edit validator, 1)
+  is_caught =
+    validator.warnings.any(warning => warning.hazard == :interrupt(last.class, last.class))
+  report(start, "{priorities} priorities: {warned} warnings, last mistake caught: {is_caught}")
 }
 
 // The most work that priorities can make. Every class leads to each later one, and is taken at
@@ -49,21 +49,21 @@ fn time_careful(priorities: Int) {
 fn time_creeping() {
   var validator = Validator<u32>.new(1)
   var routine = Routine { locks: add_locks(edit validator, class_count) }
-  time(() => {
-    for priority in 1..=255 {
-      validator.enter_interrupt(0, priority)
-      validator.disable_interrupts(0)
-      routine.context = :task
-      routine.run(edit validator, 0)
-      validator.exit_interrupt(0)
-      routine.context = :task_at(u8(255 - priority))
-      routine.run(edit validator, 0)
-    }
 
-    explained =
-      validator.warnings.count(warning => validator.explain(warning).contains("of priority 128"))
-    "creeping: {validator.warnings.size} warnings, {explained} at priority 128"
-  })
+  start = Clock.monotonic()
+  for priority in 1..=255 {
+    validator.enter_interrupt(0, priority)
+    validator.disable_interrupts(0)
+    routine.context = :task
+    routine.run(edit validator, 0)
+    validator.exit_interrupt(0)
+    routine.context = :task_at(u8(255 - priority))
+    routine.run(edit validator, 0)
+  }
+
+  explained =
+    validator.warnings.count(warning => validator.explain(warning).contains("of priority 128"))
+  report(start, "creeping: {validator.warnings.size} warnings, {explained} at priority 128")
 }
 
 fn main() {

@@ -1,7 +1,7 @@
 // Times the validator on firmware that holds many locks, and seldom the same ones twice.
 import lockorder { Lock, Validator }
 import random
-import ./routines { add_locks, time }
+import ./routines { add_locks, report }
 
 const class_count = 600
 const events = 2_000_000
@@ -42,22 +42,25 @@ fn run_pass(
   }
 }
 
-fn time_load(load: Load) {
+fn time(load: Load) {
   var rng = random.new(1), validator = Validator<u32>.new(2)
   log = Lock { class: validator.add_class("log") }
   locks = add_locks(edit validator, class_count)
-  time(() => {
-    while validator.events < events { run_pass(edit validator, edit rng, load, locks, log) }
 
-    // The last mistake is to wait for an earlier class, just after an early release.
-    warned = validator.warnings.size
-    for lock in [locks[0], locks[2]] { validator.acquire(0, lock, 0) }
-    validator.release(0, locks[0])
-    validator.acquire(0, locks[1], 0)
-    "{load.name}: {warned} warnings, and {validator.warnings.size - warned} for a last mistake"
-  })
+  start = Clock.monotonic()
+  while validator.events < events { run_pass(edit validator, edit rng, load, locks, log) }
+
+  // The last mistake is to wait for an earlier class, just after an early release.
+  warned = validator.warnings.size
+  for lock in [locks[0], locks[2]] { validator.acquire(0, lock, 0) }
+  validator.release(0, locks[0])
+  validator.acquire(0, locks[1], 0)
+  report(
+    start,
+    "{load.name}: {warned} warnings, and {validator.warnings.size - warned} for a last mistake",
+  )
 }
 
 fn main() {
-  for load in Load.all { time_load(load) }
+  for load in Load.all { time(load) }
 }

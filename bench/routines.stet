@@ -1,5 +1,5 @@
 // Firmware as routines that each run to their end, and the timing that the benchmarks share.
-import lockorder { Lock, Refusal, Validator }
+import lockorder { Lock, Validator }
 import random
 
 pub const cores = 8
@@ -89,10 +89,8 @@ pub fn pick_in_order(edit rng: random.Rng, depth: Int, low: Int, high: Int) -> L
   picks
 }
 
-// Prints what a load says of its results. The time goes to the log, since it differs in each run.
-pub fn time(load: fn() -> Text fails Refusal) {
-  start = Clock.monotonic()
-  results = load()
+// Prints a load's results. Its time goes to the log, since that differs in each run.
+pub fn report(start: MonotonicTime, results: Str) {
   elapsed = Clock.monotonic() - start
   Console.print(results)
   Log.line("that took {elapsed.ms()} ms")

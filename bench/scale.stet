@@ -1,7 +1,7 @@
 // Times the validator on millions of events over several hundred classes.
 import lockorder { Lock, Validator }
 import random
-import ./routines { Context, Routine, add_locks, cores, pick_in_order, run_at_random, time }
+import ./routines { Context, Routine, add_locks, cores, pick_in_order, report, run_at_random }
 
 const class_count = 600
 
@@ -42,24 +42,27 @@ fn Load.routine(self, edit rng: random.Rng, locks: [Lock], site: u32) -> Routine
   routine
 }
 
-fn time_load(load: Load, max_chains: u32) {
+fn time(load: Load, max_chains: u32) {
   var rng = random.new(1), validator = Validator<u32>.new(cores, max_chains)
   locks = add_locks(edit validator, class_count)
   firmware = List.filled_by(load.routines, site => load.routine(edit rng, locks, u32(site)))
-  time(() => {
-    run_at_random(edit validator, edit rng, firmware)
 
-    // One mistake at the very end mustn't be lost among all that came before.
-    warned = validator.warnings.size
-    Routine { locks: [locks[first_handler_class - 1], locks[0]] }.run(edit validator, 0)
+  start = Clock.monotonic()
+  run_at_random(edit validator, edit rng, firmware)
+
+  // One mistake at the very end mustn't be lost among all that came before.
+  warned = validator.warnings.size
+  Routine { locks: [locks[first_handler_class - 1], locks[0]] }.run(edit validator, 0)
+  report(
+    start,
     "{load.name}, remembering {max_chains} chains: {validator.events} events,"
       + " {validator.chains_checked()} chains checked, {warned} warnings"
-      + " and {validator.warnings.size - warned} for a last mistake"
-  })
+      + " and {validator.warnings.size - warned} for a last mistake",
+  )
 }
 
 fn main() {
   for load in Load.all {
-    for max_chains in [lockorder.default_max_chains, 0] { time_load(load, max_chains) }
+    for max_chains in [lockorder.default_max_chains, 0] { time(load, max_chains) }
   }
 }

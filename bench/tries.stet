@@ -1,7 +1,7 @@
 // Times the validator on millions of events from firmware that goes against its order by tries.
 import lockorder { Lock, Validator }
 import random
-import ./routines { Routine, add_locks, cores, pick_any, run_at_random, time }
+import ./routines { Routine, add_locks, cores, pick_any, report, run_at_random }
 
 const class_count = 600
 
@@ -23,27 +23,30 @@ fn routine_with_tries(edit rng: random.Rng, locks: [Lock], depth: Int) -> Routin
   }
 }
 
-fn time_load(routine_count: Size, depth: Int, max_chains: u32) {
+fn time(routine_count: Size, depth: Int, max_chains: u32) {
   var rng = random.new(1), validator = Validator<u32>.new(cores, max_chains)
   locks = add_locks(edit validator, class_count)
   firmware = List.filled_by(routine_count, _ => routine_with_tries(edit rng, locks, depth))
-  time(() => {
-    run_at_random(edit validator, edit rng, firmware)
 
-    // The last mistake waits for a chain that has just been made by a try.
-    mistake = Routine { locks: [locks[1], locks[0], locks[2]] }
-    Routine { locks: [locks[0], locks[1], locks[2]] }.run(edit validator, 0)
-    Routine { ..mistake, tried: 0b010 }.run(edit validator, 0)
-    warned = validator.warnings.size
-    mistake.run(edit validator, 0)
+  start = Clock.monotonic()
+  run_at_random(edit validator, edit rng, firmware)
+
+  // The last mistake waits for a chain that has just been made by a try.
+  mistake = Routine { locks: [locks[1], locks[0], locks[2]] }
+  Routine { locks: [locks[0], locks[1], locks[2]] }.run(edit validator, 0)
+  Routine { ..mistake, tried: 0b010 }.run(edit validator, 0)
+  warned = validator.warnings.size
+  mistake.run(edit validator, 0)
+  report(
+    start,
     "up to {depth} locks, remembering {max_chains} chains: {warned} warnings,"
-      + " and {validator.warnings.size - warned} for a last mistake"
-  })
+      + " and {validator.warnings.size - warned} for a last mistake",
+  )
 }
 
 fn main() {
   for max_chains in [lockorder.default_max_chains, 0] {
-    time_load(routine_count: 5000, depth: 8, max_chains: max_chains)
-    time_load(routine_count: 1000, depth: 48, max_chains: max_chains)
+    time(routine_count: 5000, depth: 8, max_chains: max_chains)
+    time(routine_count: 1000, depth: 48, max_chains: max_chains)
   }
 }
