@@ -217,5 +217,7 @@ inline fn Core.exit_handler(edit self) fails Refusal {
   @base = resumed.base
   @chain = resumed.chain
   @mode = resumed.mode
+
+  // Leaving undoes entering, so the same lemma serves for both.
   proof code_waits(self, old self)
 }
