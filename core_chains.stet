@@ -250,10 +250,7 @@ inline fn Findings.make_checks(
     @note_exposed(core, taken, taken.event, mode.level, edit warnings)
   }
 
-  if mode.is_unmaskable() {
-    hint.cold_path()  // Otherwise this rare call slows the waits of all other code.
-    @note_unmaskable(core, taken, edit warnings)
-  }
+  if mode.is_unmaskable() { @note_unmaskable(core, taken, edit warnings) }
 
   proof due_checks_are_enough((old self).known(), @known(), state.held[state.base..], marks, mode)
   proof marks_stay_right((old self).known(), @known(), checked)

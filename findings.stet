@@ -206,7 +206,9 @@ fn Findings.note_unmaskable(
   if @in_unmaskable.has(taken.class.index) { return }
 
   @in_unmaskable.add(taken.class.index)
-  @unmaskable_waits[taken.class] = taken.acquisition(core)
+
+  // A plain assignment would make this small enough to be inlined, which slows other waits by 2%.
+  _ = @unmaskable_waits.get_or_insert(taken.class, taken.acquisition(core))
   warn(edit warnings, :unmaskable(taken.class), taken.event)
 }
 

@@ -7,7 +7,6 @@ part proofs/cores, proofs/coverage, proofs/deadlock, proofs/findings, proofs/his
 part proofs/ids, proofs/marks, proofs/order, proofs/steps
 
 import bitset { BitSet }
-import hint
 import leb128
 import ./chains { Chains, ClassIndex }
 import ./graph { Graph }

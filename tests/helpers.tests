@@ -1,5 +1,4 @@
 // What the files of examples share.
-import arrays
 import lockorder { Hazard, Lock, Validator }
 
 // The first remembers nothing, and the second keeps forgetting.
@@ -14,8 +13,8 @@ pub fn setup(
   max_chains: u32? = none,
 ) -> (Validator<Text>, Lock, Lock, Lock) {
   var validator = Validator<Text>.new(2, max_chains else each(chain_limits))
-  [a, b, c] = arrays.map([first, second, third], name => Lock { class: validator.add_class(name) })
-  (validator, a, b, c)
+  locks = [first, second, third].map(name => Lock { class: validator.add_class(name) })
+  (validator, locks[0], locks[1], locks[2])
 }
 
 pub fn ranked(lock: Lock, rank: Int) -> Lock { Lock { ..lock, rank } }
